@@ -1,0 +1,61 @@
+// The periods between changes to the network. A change takes effect at the start of its UTC day.
+import csv
+import time { Date }
+
+data Change { date: Date }
+Change is csv.Csv
+
+// The dates are in order, and none is repeated.
+pub type Changes { dates: List<Date> }
+
+// The days from `first` to `last`, including both.
+pub data Span { first: Date, last: Date } where first <= last
+
+pub fn Changes.parse(text: Str) -> Changes {
+  var rows = csv.named_reader(text, ','), dates = List<Date>()
+  rows.rename_columns(name => name.trim().lower_ascii())
+
+  // Otherwise a lone date would be taken for the header, and the change would be lost.
+  if not rows.names.has("date") { fail NoDateColumn {} }
+  while rows.next() {
+    dates.push(rows.decode<Change>(csv.RecordOptions { trim_cells: true }).date)
+  }
+
+  dates.sort()
+  dates.dedup()
+  Changes { dates }
+}
+
+pub data NoDateColumn {}
+
+NoDateColumn is Shown {
+  fn text(self) -> Text { "the header has no column named date" }
+}
+
+pub fn Changes.period_count(self) -> Int { @dates.size + 1 }
+
+pub fn Changes.find_period(self, day: Date) -> Size {
+  claim result < @period_count()
+  claim result == 0 or @dates[result - 1] <= day
+  claim result == @dates.size or day < @dates[result]
+
+  for period, change in @dates {
+    if day < change { return period }
+  }
+
+  @dates.size
+}
+
+// The part of a period that the catalog covers, if there's any.
+pub fn Changes.span_of(self, period: Size, covered: Span) -> Span? {
+  require period < @period_count()
+
+  var first = covered.first, last = covered.last
+  if @dates.get(period - 1) is some(start) and start > first { first = start }
+  if @dates.get(period) is some(end) and end <= last { last = try end.plus_days(-1) }
+  if first <= last { Span { first, last } } else { none }
+}
+
+pub fn Span.days(self) -> Int { time.days_between(@first, @last) + 1 }
+
+pub fn Span.yearly_rate(self, count: Size) -> F64 { F64(count) * 365.25 / F64(@days()) }
