@@ -1,0 +1,112 @@
+// Reads the events in a CSV catalog. The column names are those of the USGS's downloads.
+import csv
+import time { Date }
+import ./depths { Depth }
+import ./magnitudes { Magnitude }
+import ./segments { Latitude, Longitude }
+
+// Real catalogs leave some depths and magnitudes blank.
+pub data Event {
+  day: Date,
+  latitude: Latitude,
+  longitude: Longitude,
+  depth: Depth?,
+  magnitude: Magnitude?,
+}
+
+pub data BadRow { line: Int, reason: Text }
+
+BadRow is Shown {
+  fn text(self) -> Text { "line {@line}: {@reason}" }
+}
+
+// Where each value is in a row.
+pub type Columns {
+  count: Size,
+  time: Size,
+  latitude: Size,
+  longitude: Size,
+  depth: Size,
+  magnitude: Size,
+}
+
+pub fn Columns.of(header: [Text], line: Int) -> Columns {
+  Columns {
+    count: header.size,
+    time: find_column(header, line, ["time", "date"]),
+    latitude: find_column(header, line, ["latitude", "lat"]),
+    longitude: find_column(header, line, ["longitude", "lon"]),
+    depth: find_column(header, line, ["depth"]),
+    magnitude: find_column(header, line, ["mag", "magnitude"]),
+  }
+}
+
+fn find_column(header: [Text], line: Int, names: [Str]) -> Size {
+  var found = List<Size>()
+  for column, heading in header {
+    if names.any(name => heading.trim().equals_no_case_ascii(name)) { found.push(column) }
+  }
+
+  [column] = found else fail BadRow {
+    line,
+    reason: "the header needs exactly one column named {names.join(" or ")}",
+  }
+
+  column
+}
+
+pub fn each_event(text: Str, handle: fn(Event)) {
+  var rows = csv.reader(text, ',')
+  if not next_row(edit rows) { fail BadRow { line: 1, reason: "there is no header" } }
+  columns = Columns.of(rows.row, rows.line)
+  while next_row(edit rows) { handle(columns.event(rows.row, rows.line)) }
+}
+
+fn next_row(edit rows: csv.Reader) -> Bool {
+  rows.next() catch error {
+    fail BadRow { line: error.line, reason: "{error.kind.message()}" }
+  }
+}
+
+fn Columns.event(self, row: [Text], line: Int) -> Event {
+  if row.size != @count {
+    fail BadRow { line, reason: "expected {@count} cells, but found {row.size}" }
+  }
+
+  day = parse_day(row[@time].trim())
+    else fail bad_cell(line, row[@time], "a time such as 2010-02-27T06:34:11Z")
+  latitude = parse_latitude(row[@latitude].trim())
+    else fail bad_cell(line, row[@latitude], "a latitude from -90 to 90")
+  longitude = parse_longitude(row[@longitude].trim())
+    else fail bad_cell(line, row[@longitude], "a longitude from -180 to 180")
+
+  depth = parse_depth(row[@depth].trim())
+  if depth is none and not row[@depth].is_blank() {
+    fail bad_cell(line, row[@depth], "a depth from -10 to 1000 km")
+  }
+
+  magnitude = magnitudes.parse(row[@magnitude].trim())
+  if magnitude is none and not row[@magnitude].is_blank() {
+    fail bad_cell(line, row[@magnitude], "a magnitude from -5.0 to 9.9")
+  }
+
+  Event { day, latitude, longitude, depth, magnitude }
+}
+
+fn bad_cell(line: Int, cell: Str, expected: Str) -> BadRow {
+  BadRow { line, reason: "expected {expected}, but found \"{cell}\"" }
+}
+
+fn parse_latitude(text: Str) -> Latitude? { Latitude.of(try text.to_float()) }
+fn parse_longitude(text: Str) -> Longitude? { Longitude.of(try text.to_float()) }
+fn parse_depth(text: Str) -> Depth? { Depth.of(try text.to_float()) }
+
+// The UTC day of a date or a time. A time with no offset is in UTC.
+fn parse_day(text: Str) -> Date? {
+  if text.size == "2010-02-27".size { return Date.parse(text) }
+  moment = try (time.parse(text) else time.parse("{text}Z"))
+
+  // The library reads a leap second as the first second of the next day.
+  is_leap_second = text.slice(17, 19) == "60"
+  time.date(if is_leap_second { moment - 1s } else { moment })
+}

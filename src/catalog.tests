@@ -1,0 +1,70 @@
+import tasks
+
+const header = "time,latitude,longitude,depth,mag\n"
+
+fn events_in(text: Str) -> List<Event> {
+  var events = List<Event>()
+  each_event(text, event => events.push(event))
+  events
+}
+
+fn error_in(text: Str) -> Text {
+  _ = events_in(text) catch error { return error.text() }
+  "accepted"
+}
+
+const download = "\u{feff}place,Mag,time,depth,latitude,longitude\r\n"
+  + "\"36 km WNW of Quirihue,\nChile\", 8.8 ,2010-02-27T06:34:11.530Z,22.9,-36.122,-72.898\r\n"
+
+test "columns go by name, and the others are ignored" {
+  day = Date { year: 2010, month: 2, day: 27 }
+  expect events_in(download)
+    == [Event { day, latitude: -36.122, longitude: -72.898, depth: 22.9, magnitude: 88 }]
+}
+
+test "a time counts by its day in UTC" {
+  stamp = each(
+    "2017-01-01",
+    "2017-01-01T00:00:00Z",
+    "2017-01-01 23:59:59.999999999",
+    "2016-12-31T21:00:00-03:00",
+    "2017-01-02T00:30:00+01:00",
+  )
+
+  expect parse_day(stamp) == Date { year: 2017, month: 1, day: 1 }
+}
+
+expect parse_day("2016-12-31T23:59:60.5Z") == Date { year: 2016, month: 12, day: 31 }
+expect parse_day(each("", "2017-02-30", "01/02/2017", "2017-01-01T25:00:00", "2017-01-01x")) is none
+
+test "a depth or a magnitude may be blank" {
+  expect events_in(header + "2020-01-01,0,0, ,\n") is [Event { depth: none, magnitude: none, .. }]
+}
+
+test "a bad row is refused, with its line" {
+  expect error_in(header + "\n2020-01-01,91,0,1,2\n")
+    == `line 3: expected a latitude from -90 to 90, but found "91"`
+  expect error_in(header + "2020-01-01,0,,1,2")
+    == `line 2: expected a longitude from -180 to 180, but found ""`
+  expect error_in(header + "2020-01-01,0,0,33000,2")
+    == `line 2: expected a depth from -10 to 1000 km, but found "33000"`
+  expect error_in(header + "2020-01-01,0,0,1,-9.9")
+    == `line 2: expected a magnitude from -5.0 to 9.9, but found "-9.9"`
+  expect error_in(header + "2020-01-01,0,0,1,4,2") == "line 2: expected 5 cells, but found 6"
+  expect error_in(header + "\"2020") == "line 2: a quote isn't closed"
+}
+
+test "a header has to name each column once" {
+  expect error_in("") == "line 1: there is no header"
+  expect error_in(each("time,lat,lon,depth", "time,lat,lon,depth,mag,magnitude"))
+    == "line 1: the header needs exactly one column named mag or magnitude"
+}
+
+test "a damaged catalog doesn't hang or panic" (position: u8, new_byte: u8?) {
+  var bytes = copy download.bytes
+  at = Int(position) % bytes.size
+  if new_byte is some(byte) { bytes[at] = byte } else { bytes.truncate(at) }
+  _ = tasks.isolated(limits: tasks.Limits { cpu: :total(1s) }, () => error_in(bytes.utf8_lossy()))
+}
+
+expect parse_day("9999-12-31T23:00:00-03:00") is none
