@@ -1,0 +1,98 @@
+// Sorts a catalog's events into cells: one for each segment, depth band and period.
+import time { Date }
+import ./catalog { Event }
+import ./depths { Bands }
+import ./magnitudes { Magnitude }
+import ./periods { Changes, Span }
+import ./segments { Segments }
+import ./tally { Tally }
+
+// How the events are divided up, and which days the user says that the catalog covers.
+pub data Plan { segments: Segments, bands: Bands, changes: Changes, from: Date?, through: Date? }
+
+pub type Survey {
+  pub readonly read: Size = 0,
+  pub readonly outside_dates: Size = 0,
+  pub readonly outside_segments: Size = 0,
+  pub readonly incomplete: Size = 0,
+  // Only the magnitudes are kept, side by side, which is how the vector code wants them.
+  cells: List<List<Magnitude>>,
+  seen: Span? = none,
+}
+  // Every event is in one cell, or is left out for one reason.
+  claim @read == @cells.sum(cell => cell.size) + @outside_dates + @outside_segments + @incomplete
+
+// The periods of one segment and depth band, in order.
+pub data Series { segment: Text, band: Text, periods: List<Period> }
+pub data Period { span: Span, tally: Tally }
+
+pub fn Survey.new(plan: Plan) -> Survey {
+  claim result.read == 0
+
+  cell_count = plan.segments.names.size * plan.bands.count() * plan.changes.period_count()
+  Survey { cells: List.filled(cell_count, List<Magnitude>()) }
+}
+
+pub fn Survey.add(edit self, plan: Plan, event: Event) {
+  claim @read == old @read + 1
+
+  @read += 1
+  @seen = spanning(@seen, Span { first: event.day, last: event.day })
+  if not plan.includes(event.day) {
+    @outside_dates += 1
+    return
+  }
+
+  segment = plan.segments.find(event.latitude, event.longitude) else {
+    @outside_segments += 1
+    return
+  }
+
+  (some(depth), some(magnitude)) = (event.depth, event.magnitude) else {
+    @incomplete += 1
+    return
+  }
+
+  cell = plan.cell(segment, plan.bands.find(depth), plan.changes.find_period(event.day))
+  @cells[cell].push(magnitude)
+}
+
+pub fn Survey.counted(self) -> Int { @cells.sum(cell => cell.size) }
+
+// Unless the user says otherwise, a catalog covers the days from its first event to its last.
+pub fn Survey.covered(self, plan: Plan) -> Span? {
+  first = try (plan.from else @seen?.first)
+  last = try (plan.through else @seen?.last)
+  if first <= last { Span { first, last } } else { none }
+}
+
+pub fn Survey.series(self, plan: Plan, covered: Span) -> List<Series> {
+  var all = List<Series>()
+  for segment, name in plan.segments.names {
+    for band in 0..plan.bands.count() {
+      var in_order = List<Period>()
+      for period in 0..plan.changes.period_count() {
+        span = plan.changes.span_of(period, covered) else continue
+        in_order.push(Period { span, tally: Tally.of(@cells[plan.cell(segment, band, period)]) })
+      }
+
+      all.push(Series { segment: name, band: plan.bands.name(band), periods: in_order })
+    }
+  }
+
+  all
+}
+
+fn Plan.includes(self, day: Date) -> Bool { (@from else day) <= day <= (@through else day) }
+
+fn Plan.cell(self, segment: Size, band: Size, period: Size) -> Int {
+  (segment * @bands.count() + band) * @changes.period_count() + period
+}
+
+fn spanning(seen: Span?, more: Span) -> Span {
+  span = seen else return more
+  Span {
+    first: if more.first < span.first { more.first } else { span.first },
+    last: if more.last > span.last { more.last } else { span.last },
+  }
+}
