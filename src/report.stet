@@ -1,6 +1,6 @@
 // Lays out the results as tables.
 import unicode
-import ./completeness { Estimate, Settings }
+import ./completeness { Estimate }
 import ./magnitudes
 import ./periods { Span }
 import ./survey { Series, Survey }
@@ -23,7 +23,7 @@ pub fn summary(survey: Survey, covered: Span) -> Text {
     + "{survey.incomplete} with no depth or magnitude.\n"
 }
 
-pub fn periods_sheet(all: [Series], settings: Settings) -> Sheet {
+pub fn periods_sheet(all: [Series]) -> Sheet {
   columns = ["segment", "depth_km", "from", "through"].map(words)
     + ["events", "cutoff", "complete", "b", "b_error"].map(number)
     + [words("note")]
@@ -31,7 +31,6 @@ pub fn periods_sheet(all: [Series], settings: Settings) -> Sheet {
   var rows = List<List<Text>>()
   for series in all {
     for period in series.periods {
-      estimate = completeness.estimate(period.tally, settings)
       var row: List<Text> = [
         series.segment,
         series.band,
@@ -39,13 +38,13 @@ pub fn periods_sheet(all: [Series], settings: Settings) -> Sheet {
         "{period.span.last}",
       ]
       row.push("{period.tally.total()}")
-      if estimate is :found(cutoff, slope) {
+      if period.estimate is :found(cutoff, slope) {
         row.append([magnitudes.format(cutoff), "{period.tally.at_least(cutoff)}"])
         row.append([slope.value.to_fixed(2), slope.error.to_fixed(3)])
       }
 
       row.grow_to(columns.size - 1, "")
-      row.push(note(estimate))
+      row.push(note(period.estimate))
       rows.push(row)
     }
   }

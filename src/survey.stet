@@ -1,6 +1,7 @@
 // Sorts a catalog's events into cells: one for each segment, depth band and period.
 import time { Date }
 import ./catalog { Event }
+import ./completeness { Estimate, Settings }
 import ./depths { Bands }
 import ./magnitudes { Magnitude }
 import ./periods { Changes, Span }
@@ -24,7 +25,20 @@ pub type Survey {
 
 // The periods of one segment and depth band, in order.
 pub data Series { segment: Text, band: Text, periods: List<Period> }
-pub data Period { span: Span, tally: Tally }
+
+pub type Period {
+  pub readonly span: Span,
+  pub readonly tally: Tally,
+  pub readonly estimate: Estimate,
+}
+
+pub fn Period.of(span: Span, tally: Tally, settings: Settings) -> Period {
+  Period { span, tally, estimate: completeness.estimate(tally, settings) }
+}
+
+pub fn Period.cutoff(self) -> Magnitude? {
+  if @estimate is :found(cutoff, _) { cutoff } else { none }
+}
 
 pub fn Survey.new(plan: Plan) -> Survey {
   claim result.read == 0
@@ -66,14 +80,15 @@ pub fn Survey.covered(self, plan: Plan) -> Span? {
   if first <= last { Span { first, last } } else { none }
 }
 
-pub fn Survey.series(self, plan: Plan, covered: Span) -> List<Series> {
+pub fn Survey.series(self, plan: Plan, covered: Span, settings: Settings) -> List<Series> {
   var all = List<Series>()
   for segment, name in plan.segments.names {
     for band in 0..plan.bands.count() {
       var in_order = List<Period>()
       for period in 0..plan.changes.period_count() {
         span = plan.changes.span_of(period, covered) else continue
-        in_order.push(Period { span, tally: Tally.of(@cells[plan.cell(segment, band, period)]) })
+        tally = Tally.of(@cells[plan.cell(segment, band, period)])
+        in_order.push(Period.of(span, tally, settings))
       }
 
       all.push(Series { segment: name, band: plan.bands.name(band), periods: in_order })

@@ -48,7 +48,12 @@ test "each cell has just its own events, and the rest are reported" (
   expect survey.counted() == whole.size
 
   var tallied = 0
-  all = if survey.covered(plan) is some(covered) { survey.series(plan, covered) } else { [] }
+  all = if survey.covered(plan) is some(covered) {
+    survey.series(plan, covered, Settings {})
+  } else {
+    []
+  }
+
   for series in all {
     for period in series.periods {
       tallied += period.tally.total()

@@ -1,0 +1,101 @@
+// Compares periods on equal terms: only by the earthquakes that all of them recorded in full.
+import ./magnitudes { Magnitude }
+import ./survey { Period }
+
+// A report has many comparisons, so one in twenty by chance would be too many.
+const significance = 0.01
+
+const negligible_weight = 1e-30
+
+pub table Verdict | words: Str {
+  rose            | "rose"
+  fell            | "fell"
+  unclear         | "no clear change"
+}
+
+// The counts are of events at or above `threshold`.
+pub data Comparison {
+  threshold: Magnitude,
+  before: Size,
+  after: Size,
+  p_value: F64,
+  verdict: Verdict,
+}
+
+pub fn compare(before: Period, after: Period) -> Comparison? {
+  claim match (before.estimate, after.estimate) {
+    (:found(earlier, _), :found(later, _)) => result is some(comparison)
+      and comparison.threshold == max(earlier, later)
+      and comparison.before == before.tally.at_least(comparison.threshold)
+      and comparison.after == after.tally.at_least(comparison.threshold)
+    else => result is none
+  }
+
+  threshold = max(try before.cutoff(), try after.cutoff())
+  (count_before, count_after) = (before.tally.at_least(threshold), after.tally.at_least(threshold))
+  (p_value, verdict) = judge(count_before, before.span.days(), count_after, after.span.days())
+  Comparison { threshold, before: count_before, after: count_after, p_value, verdict }
+}
+
+// Given the cutoffs, it makes no difference how many events the better network recorded among those
+// that the other could miss.
+pub proof fn small_events_change_nothing(other: Period, period: Period, improved: Period) {
+  require improved.span == period.span
+  require period.estimate is :found(_, _) and identical(improved.estimate, period.estimate)
+  require other.estimate is :found(limit, _) and every magnitude: Magnitude {
+    if magnitude >= limit {
+      improved.tally.at_least(magnitude) == period.tally.at_least(magnitude)
+    }
+  }
+
+  claim compare(other, improved)?.verdict == compare(other, period)?.verdict
+  claim compare(improved, other)?.verdict == compare(period, other)?.verdict
+}
+
+// The lowest threshold at which all the periods that have a cutoff can be compared.
+pub fn common_cutoff(periods: [Period]) -> Magnitude? {
+  claim every period in periods {
+    if period.estimate is :found(cutoff, _) { result is some(common) and common >= cutoff }
+  }
+
+  claim if result is some(common) {
+    any period in periods { period.estimate is :found(cutoff, _) and cutoff == common }
+  }
+
+  periods.filter_map(period => period.cutoff()).max()
+}
+
+// If the rate didn't change, each event falls in a period with a chance in proportion to its days.
+// This is the exact two-sided binomial test of that, so it holds for small counts too.
+fn judge(before: Size, days_before: Int, after: Size, days_after: Int) -> (F64, Verdict) {
+  odds = F64(days_after) / F64(days_before)
+  rise = chance_of_at_least(after, before + after, odds)
+  fall = chance_of_at_least(before, before + after, 1.0 / odds)
+  p_value = min(2.0 * min(rise, fall), 1.0)
+  (p_value, if p_value >= significance { :unclear } else if rise < fall { :rose } else { :fell })
+}
+
+// The binomial distribution's upper tail. The weights are relative to the likeliest count's, so
+// none overflows, and each loop stops when they become too small to matter.
+fn chance_of_at_least(wanted: Size, trials: Int, odds: F64) -> F64 {
+  likeliest =
+    (F64(trials) * odds / (1.0 + odds)).to_int(0, trials) else panic("a share of the trials")
+
+  var total = 0.0, tail = 0.0, weight = 1.0
+  for count in likeliest..=trials {
+    total += weight
+    if count >= wanted { tail += weight }
+    weight *= odds * F64(trials - count) / F64(count + 1)
+    if weight < negligible_weight { break }
+  }
+
+  weight = 1.0
+  for count in reverse 0..likeliest {
+    weight *= F64(count + 1) / (odds * F64(trials - count))
+    if weight < negligible_weight { break }
+    total += weight
+    if count >= wanted { tail += weight }
+  }
+
+  tail / total
+}

@@ -1,0 +1,81 @@
+import random
+import time { Date }
+import ./completeness { Settings }
+import ./periods { Span }
+import ./synthetic { ideal, recorded }
+import ./tally { Tally }
+
+// The lengths of the periods matter here, and their dates don't.
+fn period_of(events: [Magnitude], years: Int = 4) -> Period {
+  span = Span {
+    first: Date { year: 2000, month: 1, day: 1 },
+    last: Date { year: 1999 + years, month: 12, day: 31 },
+  }
+
+  Period.of(span, Tally.of(events), Settings {})
+}
+
+test "ten times the events from a better network aren't a rise, nor the reverse a fall" {
+  (sparse, dense) = (period_of(ideal(1000, 40)), period_of(ideal(10_000, 30)))
+  expected = Comparison { threshold: 42, before: 631, after: 631, p_value: 1.0, verdict: :unclear }
+  expect compare(sparse, dense) == expected
+  expect compare(dense, sparse) == expected
+}
+
+test "a real change is found, and it's a change of rate and not of count" {
+  before = period_of(ideal(1000, 40))
+  expect compare(before, period_of(ideal(20_000, 30)))?.verdict == :rose
+  expect compare(before, period_of(ideal(5000, 30)))?.verdict == :fell
+  expect compare(before, period_of(ideal(20_000, 30), years: 8))?.verdict == :unclear
+}
+
+test "a period with no cutoff isn't compared, and doesn't set the common cutoff" {
+  (few, sparse, dense) =
+    (period_of(ideal(9, 60)), period_of(ideal(99, 40)), period_of(ideal(99, 30)))
+  expect compare(few, dense) is none and compare(dense, few) is none
+  expect common_cutoff([dense, few, sparse]) == 42
+  expect common_cutoff([few]) is none
+}
+
+test "a steady fault seldom seems to change when its network improves" {
+  set_time_limit(120s)
+  var rng = random.new(1), false_alarms = 0
+  for _ in 0..100 {
+    before = period_of(recorded(edit rng, 10_000, 25, 35))
+    after = period_of(recorded(edit rng, 10_000, 25, 25))
+    expect after.tally.total() > 4 * before.tally.total()
+    comparison = compare(before, after) else panic("both periods have plenty of events")
+    if comparison.verdict != :unclear { false_alarms += 1 }
+  }
+
+  expect false_alarms <= 3
+}
+
+type Trials = Int where 0 <= it <= 60
+type Days = Int where 1 <= it <= 10_000
+
+test "the tail matches the textbook sum" (
+  wanted: Trials,
+  trials: Trials,
+  ours: Days,
+  theirs: Days,
+) {
+  chance = F64(ours) / F64(ours + theirs)
+  var sum = 0.0, ways = 1.0
+  for count in 0..=trials {
+    if count >= wanted {
+      sum += ways * chance.powi(count) * (1.0 - chance).powi(trials - count)
+    }
+
+    ways *= F64(trials - count) / F64(count + 1)
+  }
+
+  expect (chance_of_at_least(wanted, trials, F64(ours) / F64(theirs)) - sum).abs() < 1e-9
+}
+
+test "verdicts on very small and very large counts" {
+  expect judge(0, 365, 7, 365).1 == :unclear  // 2 / 128
+  expect judge(0, 365, 8, 365).1 == :rose  // 2 / 256
+  expect judge(100, 10_000, 1, 5).1 == :unclear  // That's 20 times the rate, but only one event.
+  expect judge(5_003_100, 365, 4_996_900, 365).0.to_fixed(2) == "0.05"  // 1.96 standard deviations
+}
