@@ -95,8 +95,8 @@ fn run(options: Options) {
     else fail Failure { trouble: :bad_input, message: "catalog: there are no events to count" }
 
   settings = Settings { min_events: options.min_events, margin: options.margin.units }
-  sheet = report.periods_sheet(found.series(plan, covered, settings))
-  io.with_stdout(add => add("{report.summary(found, covered)}\n{sheet.aligned()}")) catch error {
+  tables = report.for_people(found.series(plan, covered, settings))
+  io.with_stdout(add => add("{report.summary(found, covered)}\n{tables}")) catch error {
     fail Failure { trouble: :output_lost, message: "the output is incomplete: {error}" }
   }
 }

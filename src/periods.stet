@@ -58,4 +58,4 @@ pub fn Changes.span_of(self, period: Size, covered: Span) -> Span? {
 
 pub fn Span.days(self) -> Int { time.days_between(@first, @last) + 1 }
 
-pub fn Span.yearly_rate(self, count: Size) -> F64 { F64(count) * 365.25 / F64(@days()) }
+pub fn Span.per_year(self, count: F64) -> F64 { count * 365.25 / F64(@days()) }

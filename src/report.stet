@@ -1,17 +1,18 @@
 // Lays out the results as tables.
 import unicode
+import ./comparison
 import ./completeness { Estimate }
 import ./magnitudes
 import ./periods { Span }
-import ./survey { Series, Survey }
+import ./survey { Period, Series, Survey }
 
 data Column { heading: Text, align: unicode.Align }
-pub type Sheet { columns: List<Column>, rows: List<List<Text>> }
+type Sheet { columns: List<Column>, rows: List<List<Text>> }
 
 fn words(heading: Str) -> Column { Column { heading, align: :left } }
 fn number(heading: Str) -> Column { Column { heading, align: :right } }
 
-pub fn Sheet.aligned(self) -> Text {
+fn Sheet.aligned(self) -> Text {
   headings = @columns.map(column => column.heading)
   unicode.format_table([headings] + @rows, @columns.map(column => column.align))
 }
@@ -23,24 +24,30 @@ pub fn summary(survey: Survey, covered: Span) -> Text {
     + "{survey.incomplete} with no depth or magnitude.\n"
 }
 
-pub fn periods_sheet(all: [Series]) -> Sheet {
+pub fn for_people(all: [Series]) -> Text {
+  "Cutoffs and slopes, with yearly rates from the highest cutoff of each segment and depth band\n"
+    + periods_sheet(all).aligned()
+    + "\nEach period against the one before, from the higher of their two cutoffs\n"
+    + comparisons_sheet(all).aligned()
+}
+
+fn periods_sheet(all: [Series]) -> Sheet {
   columns = ["segment", "depth_km", "from", "through"].map(words)
-    + ["events", "cutoff", "complete", "b", "b_error"].map(number)
+    + ["events", "cutoff", "complete", "b", "b_error", "min_mag", "rate", "rate_error"].map(number)
     + [words("note")]
 
   var rows = List<List<Text>>()
   for series in all {
+    common = comparison.common_cutoff(series.periods)
     for period in series.periods {
-      var row: List<Text> = [
-        series.segment,
-        series.band,
-        "{period.span.first}",
-        "{period.span.last}",
-      ]
+      var row = period_labels(series, period)
       row.push("{period.tally.total()}")
       if period.estimate is :found(cutoff, slope) {
+        threshold = common else panic("this period has a cutoff")
+        count = F64(period.tally.at_least(threshold))
         row.append([magnitudes.format(cutoff), "{period.tally.at_least(cutoff)}"])
         row.append([slope.value.to_fixed(2), slope.error.to_fixed(3)])
+        row.append([magnitudes.format(threshold), rate(period, count), rate(period, count.sqrt())])
       }
 
       row.grow_to(columns.size - 1, "")
@@ -51,6 +58,43 @@ pub fn periods_sheet(all: [Series]) -> Sheet {
 
   Sheet { columns, rows }
 }
+
+fn comparisons_sheet(all: [Series]) -> Sheet {
+  columns = ["segment", "depth_km", "before", "after"].map(words)
+    + ["min_mag", "n_before", "n_after", "rate_before", "rate_after", "p"].map(number)
+    + [words("verdict")]
+
+  var rows = List<List<Text>>()
+  for series in all {
+    // A period with no cutoff is passed over, so that those on each side of it are still compared.
+    usable = series.periods.filter(period => period.cutoff() is not none)
+    for at in 1..usable.size {
+      (before, after) = (usable[at - 1], usable[at])
+      compared = comparison.compare(before, after) else panic("both periods have cutoffs")
+      rows.push([
+        series.segment,
+        series.band,
+        "{before.span.first}",
+        "{after.span.first}",
+        magnitudes.format(compared.threshold),
+        "{compared.before}",
+        "{compared.after}",
+        rate(before, F64(compared.before)),
+        rate(after, F64(compared.after)),
+        compared.p_value.to_fixed(4),
+        compared.verdict.words,
+      ])
+    }
+  }
+
+  Sheet { columns, rows }
+}
+
+fn period_labels(series: Series, period: Period) -> List<Text> {
+  [series.segment, series.band, "{period.span.first}", "{period.span.last}"]
+}
+
+fn rate(period: Period, count: F64) -> Text { period.span.per_year(count).to_fixed(2) }
 
 table note(estimate: Estimate) -> Str {
   :found(_, _)       => ""
