@@ -27,6 +27,7 @@ data Options {
   through: Date?,              // last day that the catalog covers, if not its last event's
   min_events: MinEvents = 50,  // fewest events at or above a cutoff that give a slope
   margin: Margin = 0.2,        // added to the lowest magnitude that looks complete
+  csv: report.Table?,          // print just this table, as CSV
 }
 
 Options is cli.Cli {
@@ -34,7 +35,8 @@ Options is cli.Cli {
   depths as "--depths KM,KM",
   from as "--from DATE",
   through as "--through DATE",
-  margin as "--margin MAG"
+  margin as "--margin MAG",
+  csv as "--csv"
 }
 
 table Trouble | exit_code: u8 {
@@ -95,8 +97,16 @@ fn run(options: Options) {
     else fail Failure { trouble: :bad_input, message: "catalog: there are no events to count" }
 
   settings = Settings { min_events: options.min_events, margin: options.margin.units }
-  tables = report.for_people(found.series(plan, covered, settings))
-  io.with_stdout(add => add("{report.summary(found, covered)}\n{tables}")) catch error {
+  all = found.series(plan, covered, settings)
+  summary = report.summary(found, covered)
+  output = if options.csv is some(which) {
+    io.print_error(summary.trim_end())
+    report.as_csv(which, all)
+  } else {
+    "{summary}\n{report.for_people(all)}"
+  }
+
+  io.with_stdout(add => add(output)) catch error {
     fail Failure { trouble: :output_lost, message: "the output is incomplete: {error}" }
   }
 }

@@ -45,6 +45,44 @@ test "the whole report" with scenarios {
   })
 }
 
+test "the counts as CSV, with the summary kept apart" with scenarios {
+  with_tool(() => {
+    write_file("catalog", header + rows("2020-01-01", -30, [-1, 2, 2]))
+    outcome = run_command(inputs + " --csv counts")
+    expect outcome.stderr.starts_with("Counted 3 of 3 events")
+    expect outcome.stdout.lines() == [
+      "segment,depth_km,from,through,mag,exactly,at_least",
+      "North,<70,2020-01-01,2020-01-01,-0.1,1,3",
+      "North,<70,2020-01-01,2020-01-01,0.0,0,2",
+      "North,<70,2020-01-01,2020-01-01,0.1,0,2",
+      "North,<70,2020-01-01,2020-01-01,0.2,2,2",
+    ]
+  })
+}
+
+test "the periods on each side of an empty one are compared" with scenarios {
+  with_tool(() => {
+    write_file("catalog", sample_catalog())
+    write_file("changes", "date\n2002-01-01\n2004-01-01\n")
+    output = run_command(usual + " --csv comparisons").stdout
+    expect output.lines()[1..] == [
+      "North,all,2002-01-01,2004-01-01,4.2,63,63,31.52,15.75,0.0002,fell",
+      "Center,all,2000-01-01,2004-01-01,4.2,63,126,31.48,31.50,1.0000,no clear change",
+    ]
+  })
+}
+
+test "the margin and the fewest events can be chosen" with scenarios {
+  with_tool(() => {
+    write_file("catalog", sample_catalog())
+    output = run_command(usual + " --csv periods --margin 0 --min-events 101").stdout
+    expect output.lines()[1..3] == [
+      "North,all,2000-01-01,2003-12-31,100,,,,,,,,too few events",
+      "North,all,2004-01-01,2007-12-31,1000,3.0,1000,1.00,0.032,3.0,250.00,7.91,",
+    ]
+  })
+}
+
 fn refusal(exit_code: u8, message: Str) -> CommandResult {
   CommandResult { exit_code, stderr: "completeness: {message}\n" }
 }

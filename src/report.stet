@@ -1,8 +1,9 @@
 // Lays out the results as tables.
+import csv
 import unicode
 import ./comparison
 import ./completeness { Estimate }
-import ./magnitudes
+import ./magnitudes { Magnitude, highest, lowest }
 import ./periods { Span }
 import ./survey { Period, Series, Survey }
 
@@ -29,6 +30,21 @@ pub fn for_people(all: [Series]) -> Text {
     + periods_sheet(all).aligned()
     + "\nEach period against the one before, from the higher of their two cutoffs\n"
     + comparisons_sheet(all).aligned()
+}
+
+pub type Table = periods | comparisons | counts
+
+pub fn as_csv(which: Table, all: [Series]) -> Text {
+  sheet = match which {
+    :periods => periods_sheet(all)
+    :comparisons => comparisons_sheet(all)
+    :counts => counts_sheet(all)
+  }
+
+  var writer = csv.Writer.for_programs(',', line_ending: :lf)
+  writer.write_row(sheet.columns.map(column => column.heading))
+  for row in sheet.rows { writer.write_row(row) }
+  writer.take_text()
 }
 
 fn periods_sheet(all: [Series]) -> Sheet {
@@ -84,6 +100,28 @@ fn comparisons_sheet(all: [Series]) -> Sheet {
         compared.p_value.to_fixed(4),
         compared.verdict.words,
       ])
+    }
+  }
+
+  Sheet { columns, rows }
+}
+
+// A row for each magnitude from a period's smallest event to its largest, for plotting.
+fn counts_sheet(all: [Series]) -> Sheet {
+  columns = ["segment", "depth_km", "from", "through"].map(words)
+    + ["mag", "exactly", "at_least"].map(number)
+
+  var rows = List<List<Text>>()
+  for series in all {
+    for period in series.periods {
+      for tenths in lowest..=highest {
+        magnitude = Magnitude(tenths)
+        (exactly, at_least) = (period.tally.exactly(magnitude), period.tally.at_least(magnitude))
+        if at_least == 0 { break }
+        if exactly == 0 and at_least == period.tally.total() { continue }
+        counts: List<Text> = [magnitudes.format(magnitude), "{exactly}", "{at_least}"]
+        rows.push(period_labels(series, period) + counts)
+      }
     }
   }
 
