@@ -1,6 +1,9 @@
 // Reads the events in a CSV catalog. The column names are those of the USGS's downloads.
+import cores
 import csv
+import io
 import time { Date }
+import csv/split
 import ./depths { Depth }
 import ./magnitudes { Magnitude }
 import ./segments { Latitude, Longitude }
@@ -21,7 +24,7 @@ BadRow is Shown {
 }
 
 // Where each value is in a row.
-pub type Columns {
+type Columns {
   count: Size,
   time: Size,
   latitude: Size,
@@ -30,7 +33,7 @@ pub type Columns {
   magnitude: Size,
 }
 
-pub fn Columns.of(header: [Text], line: Int) -> Columns {
+fn Columns.of(header: [Text], line: Int) -> Columns {
   Columns {
     count: header.size,
     time: find_column(header, line, ["time", "date"]),
@@ -55,17 +58,79 @@ fn find_column(header: [Text], line: Int, names: [Str]) -> Size {
   column
 }
 
-pub fn each_event(text: Str, handle: fn(Event)) {
-  var rows = csv.reader(text, ',')
-  if not next_row(edit rows) { fail BadRow { line: 1, reason: "there is no header" } }
-  columns = Columns.of(rows.row, rows.line)
-  while next_row(edit rows) { handle(columns.event(rows.row, rows.line)) }
+// Whole rows of the file, so that each core can parse a piece of its own.
+data Piece { first_line: Int, bytes: List<u8> }
+type Pieces { reader: io.Reader, piece_size: PieceSize, line: Int = 1 }
+type PieceSize = Int where it >= 1
+
+// Passes each event to `add`, in order, and stops at the first bad row.
+pub fn fold<S: Owned>(
+  take reader: io.Reader,
+  take initial: S,
+  add: concurrent fn(edit S, Event),
+  piece_size: PieceSize = 1 << 18,
+) -> S {
+  var pieces = Pieces { reader, piece_size }
+  columns = pieces.read_header()
+  (total, _) = cores.fold_stream(
+    pieces,
+    Pieces.next,
+    :in_order,
+    initial,
+    piece => columns.events(piece),
+    (edit total, take events) => {
+      for event in events { add(edit total, event) }
+    },
+  )
+
+  total
 }
 
-fn next_row(edit rows: csv.Reader) -> Bool {
-  rows.next() catch error {
-    fail BadRow { line: error.line, reason: "{error.kind.message()}" }
+fn Pieces.read_header(edit self) -> Columns {
+  while @take_rows(1) is some(piece) {
+    text = piece.bytes.utf8_lossy()
+    var rows = csv.reader(text, ',')
+    if piece.next_row(edit rows) { return Columns.of(rows.row, piece.line(rows.line)) }
   }
+
+  fail BadRow { line: 1, reason: "there is no header" }
+}
+
+fn Pieces.next(edit self) -> Piece? { @take_rows(@piece_size) }
+
+// Takes the rows up to the first that ends past `size` bytes, or all that's left.
+fn Pieces.take_rows(edit self, size: PieceSize) -> Piece? {
+  var wanted = size + size / 16 + 1
+  loop {
+    available = @reader.fill(wanted)
+    if available == 0 { return none }
+    row_end = split.split_offsets(@reader.buffered(), size).first()
+    if row_end is none and available >= wanted {
+      wanted = 2 * available
+      continue
+    }
+
+    piece = Piece { first_line: @line, bytes: copy @reader.buffered()[..row_end else available] }
+    @reader.skip(piece.bytes.size)
+    @line += piece.bytes.count(byte => byte == '\n')
+    return piece
+  }
+}
+
+fn Piece.line(self, line_in_piece: Size) -> Int { @first_line + line_in_piece - 1 }
+
+fn Piece.next_row(self, edit rows: csv.Reader) -> Bool {
+  rows.next() catch error {
+    fail BadRow { line: @line(error.line), reason: "{error.kind.message()}" }
+  }
+}
+
+fn Columns.events(self, piece: Piece) -> List<Event> {
+  // Place names may be in Latin-1. A damaged byte in a column that matters is still refused.
+  text = piece.bytes.utf8_lossy()
+  var rows = csv.reader(text, ','), events = List<Event>()
+  while piece.next_row(edit rows) { events.push(@event(rows.row, piece.line(rows.line))) }
+  events
 }
 
 fn Columns.event(self, row: [Text], line: Int) -> Event {

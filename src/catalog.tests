@@ -1,15 +1,21 @@
+import system { FakeDisk }
 import tasks
 
 const header = "time,latitude,longitude,depth,mag\n"
 
-fn events_in(text: Str) -> List<Event> {
-  var events = List<Event>()
-  each_event(text, event => events.push(event))
-  events
+with Fs, Disk, FileInfo, FileControl = FakeDisk.new()
+
+fn events_in(bytes: [u8], piece_size: PieceSize = 1000) -> List<Event> {
+  Fs.files["catalog"] = copy bytes
+  saved_events(piece_size)
 }
 
-fn error_in(text: Str) -> Text {
-  _ = events_in(text) catch error { return error.text() }
+fn saved_events(piece_size: PieceSize) -> List<Event> {
+  fold(io.reader("catalog"), List<Event>(), (edit events, event) => events.push(event), piece_size)
+}
+
+fn error_in(bytes: [u8], piece_size: PieceSize = 1000) -> Text {
+  _ = events_in(bytes, piece_size) catch error { return "{error}" }
   "accepted"
 }
 
@@ -64,7 +70,40 @@ test "a damaged catalog doesn't hang or panic" (position: u8, new_byte: u8?) {
   var bytes = copy download.bytes
   at = Int(position) % bytes.size
   if new_byte is some(byte) { bytes[at] = byte } else { bytes.truncate(at) }
-  _ = tasks.isolated(limits: tasks.Limits { cpu: :total(1s) }, () => error_in(bytes.utf8_lossy()))
+  Fs.files["catalog"] = bytes
+  count = tasks.isolated(limits: tasks.Limits { cpu: :total(1s) }, () => {
+    (saved_events(1000).size) catch BadRow { .. } { 0 }
+  })
+
+  expect count <= 1
 }
 
 expect parse_day("9999-12-31T23:00:00-03:00") is none
+
+table Filler  | text: Str {
+  plain       | ",Iquique\n"
+  quoted      | ",\"a \"\"b\"\",\nc\"\r\n"
+  blank_after | ",\n\n"
+}
+
+type SmallPiece = Int where 1 <= it <= 100
+
+test "however it's cut into pieces, each row is read once, and errors keep their lines" (
+  fillers: List<Filler>,
+  piece_size: SmallPiece,
+) {
+  var text = "\n\n\ntime,latitude,longitude,depth,mag,place\n"
+  for at, filler in fillers { text.add("2020-01-01,0,0,{at % 1000},2{filler.text}") }
+  events = events_in(text + "2020-01-01,0,0,-1,2,unended", piece_size)
+  expect events.map(event => event.depth?.to_int())
+    == List.filled_by(fillers.size + 1, at => some(if at < fillers.size { at % 1000 } else { -1 }))
+
+  line = text.count("\n") + 1
+  expect error_in(text + "x\ny\n", piece_size) == "line {line}: expected 6 cells, but found 1"
+  expect error_in(text + "\"x\ny\n", piece_size) == "line {line}: a quote isn't closed"
+}
+
+test "a place name in Latin-1 is no obstacle" {
+  row = concat(["time,lat,lon,depth,mag,place\n2020-01-01,0,0,1,2,Ays", [0xe9], "n\n"])
+  expect events_in(row).size == 1
+}

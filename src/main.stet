@@ -1,6 +1,6 @@
 // completeness CATALOG --segments FILE --changes FILE
 //
-// Reads the three files and prints the report. This is the only module that does input or output.
+// Reads the three files and prints the report.
 import cli
 import io
 import system
@@ -74,16 +74,16 @@ fn read_text(file: cli.File) -> Text {
 }
 
 fn read_catalog(file: cli.FileOrDash, plan: Plan) -> Survey {
-  bytes = io.reader_or_stdin(file.path()).read_all() catch error {
-    fail Failure { trouble: :unreadable, message: "{error}" }
+  catalog.fold(
+    io.reader_or_stdin(file.path()),
+    Survey.new(plan),
+    (edit found, event) => found.add(plan, event),
+  ) catch error {
+    fail match error {
+      catalog.BadRow(row) => Failure { trouble: :bad_input, message: "catalog: {row}" }
+      io.Error(problem) => Failure { trouble: :unreadable, message: "{problem}" }
+    }
   }
-
-  var found = Survey.new(plan)
-  catalog.each_event(bytes.utf8_lossy(), event => found.add(plan, event)) catch error {
-    fail Failure { trouble: :bad_input, message: "catalog: {error}" }
-  }
-
-  found
 }
 
 fn run(options: Options) {
