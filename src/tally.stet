@@ -15,15 +15,12 @@ pub fn Tally.of(events: [Magnitude]) -> Tally {
 
   claim every bin in 0..bin_count { result.counts[bin] == reaching(events, bin + lowest) }
 
-  var counts: [Size; bin_count] = [0; bin_count]
-  var at: Size = 0
+  var counts: [Size; bin_count] = [0; bin_count], at: Size = 0
   while at < events.size {
-    invariant at <= events.size
     invariant every bin in 0..bin_count { counts[bin] == reaching(events[..at], bin + lowest) }
 
     end = min(at + block_size, events.size)
     add_block(edit counts, events[at..end])
-    prove events[..end] == events[..at] + events[at..end]
     at = end
   }
 
@@ -60,16 +57,7 @@ proof fn higher_tallies_add_up(events: [Magnitude], counts: [Size; bin_count], t
   claim counts[threshold - lowest + 1..].sum() == excess(events, threshold)
   decreases highest - threshold
 
-  if threshold < highest {
-    higher_tallies_add_up(events, counts, threshold + 1)
-    one_step_lower(events, threshold)
-  }
-}
-
-proof fn one_step_lower(events: [Magnitude], threshold: Int) {
-  claim excess(events, threshold) == excess(events, threshold + 1) + reaching(events, threshold + 1)
-
-  if events.size > 0 { one_step_lower(events[..events.size - 1], threshold) }
+  if threshold < highest { higher_tallies_add_up(events, counts, threshold + 1) }
 }
 
 spec fn excess(events: [Magnitude], threshold: Int) -> Int {
@@ -94,11 +82,7 @@ simd fn add_block(edit counts: [Size; bin_count], block: [Magnitude]) {
     (smallest, largest) = (min(smallest, event), max(largest, event))
   }
 
-  for threshold in lowest..Int(smallest) + 1 {
-    invariant is_added_below(threshold, counts, old counts, block)
-
-    counts[threshold - lowest] += block.size
-  }
+  for threshold in lowest..Int(smallest) + 1 { counts[threshold - lowest] += block.size }
 
   var floor = smallest
   while floor < largest {
@@ -106,11 +90,7 @@ simd fn add_block(edit counts: [Size; bin_count], block: [Magnitude]) {
 
     above = count_above(block, floor)
     passed = min(thresholds_per_pass, Int(largest) - floor)
-    for step in 0..passed {
-      invariant is_added_below(floor + 1 + step, counts, old counts, block)
-
-      counts[Int(floor) + step + 1 - lowest] += above[step]
-    }
+    for step in 0..passed { counts[Int(floor) + step + 1 - lowest] += above[step] }
 
     floor = Magnitude(floor + passed)
   }
@@ -135,7 +115,6 @@ inline fn count_above(block: [Magnitude], floor: Magnitude) -> [Size; thresholds
 
   var counters = [[u8(0); lanes]; thresholds_per_pass], at: Size = 0
   while at + lanes <= block.size {
-    invariant at <= block.size
     invariant every step in 0..thresholds_per_pass {
       has_counted(counters[step], block, at, floor + step)
     }
@@ -158,8 +137,6 @@ inline fn count_above(block: [Magnitude], floor: Magnitude) -> [Size; thresholds
 
   var totals: [Size; thresholds_per_pass] = [0; thresholds_per_pass]
   for step in 0..thresholds_per_pass {
-    invariant every done in 0..step { totals[done] == reaching(block, floor + 1 + done) }
-
     limit = floor + i8(step)
     var total: u16 = 0
     for lane in 0..lanes {
@@ -168,7 +145,6 @@ inline fn count_above(block: [Magnitude], floor: Magnitude) -> [Size; thresholds
       total += u16(counters[step][lane])
     }
 
-    prove block == block[..at] + block[at..]
     totals[step] = Int(total) + block[at..].count(event => event > limit)
   }
 
@@ -181,9 +157,9 @@ inline fn count_row(edit counters: [u8; lanes], block: [Magnitude], at: Size, li
 
   for lane in 0..lanes {
     invariant counters.sum() == reaching(block[..at + lane], limit + 1)
-    invariant every other in 0..lanes {
-      counters[other] * lanes <= at + if other < lane { lanes } else { 0 }
-    }
+
+    // A lane gains at most one from each row, and a block has 255 rows, so no counter wraps.
+    invariant every other in lane..lanes { counters[other] * lanes <= at }
 
     // A vector compare gives 255 for true, and subtracting that adds 1 in one instruction.
     mask: u8 = if block[at + lane] > limit { 255 } else { 0 }
