@@ -63,11 +63,13 @@ data Piece { first_line: Int, bytes: List<u8> }
 type Pieces { reader: io.Reader, piece_size: PieceSize, line: Int = 1 }
 type PieceSize = Int where it >= 1
 
-// Passes each event to `add`, in order, and stops at the first bad row.
-pub fn fold<S: Owned>(
+// Calls `prepare` on each event, on any core, and passes the results to `add` in order. It stops at
+// the first bad row.
+pub fn fold<S: Owned, T: Copy + Owned>(
   take reader: io.Reader,
   take initial: S,
-  add: concurrent fn(edit S, Event),
+  prepare: concurrent fn(Event) -> T,
+  add: concurrent fn(edit S, T),
   piece_size: PieceSize = 1 << 18,
 ) -> S {
   var pieces = Pieces { reader, piece_size }
@@ -77,9 +79,9 @@ pub fn fold<S: Owned>(
     Pieces.next,
     :in_order,
     initial,
-    piece => columns.events(piece),
-    (edit total, take events) => {
-      for event in events { add(edit total, event) }
+    piece => columns.events(piece).map(prepare),
+    (edit total, take prepared) => {
+      for item in prepared { add(edit total, item) }
     },
   )
 

@@ -11,7 +11,13 @@ fn events_in(bytes: [u8], piece_size: PieceSize = 1000) -> List<Event> {
 }
 
 fn saved_events(piece_size: PieceSize) -> List<Event> {
-  fold(io.reader("catalog"), List<Event>(), (edit events, event) => events.push(event), piece_size)
+  fold(
+    io.reader("catalog"),
+    List<Event>(),
+    event => event,
+    (edit events, event) => events.push(event),
+    piece_size,
+  )
 }
 
 fn error_in(bytes: [u8], piece_size: PieceSize = 1000) -> Text {

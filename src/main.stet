@@ -77,7 +77,8 @@ fn read_catalog(file: cli.FileOrDash, plan: Plan) -> Survey {
   catalog.fold(
     io.reader_or_stdin(file.path()),
     Survey.new(plan),
-    (edit found, event) => found.add(plan, event),
+    event => plan.place(event),
+    (edit found, placed) => found.add(placed),
   ) catch error {
     fail match error {
       catalog.BadRow(row) => Failure { trouble: :bad_input, message: "catalog: {row}" }

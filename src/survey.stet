@@ -11,6 +11,14 @@ import ./tally { Tally }
 // How the events are divided up, and which days the user says that the catalog covers.
 pub data Plan { segments: Segments, bands: Bands, changes: Changes, from: Date?, through: Date? }
 
+pub type Placed { day: Date, fate: Fate }
+
+type Fate =
+  | counted(cell: Size, magnitude: Magnitude)
+  | outside_dates
+  | outside_segments
+  | incomplete
+
 pub type Survey {
   pub readonly read: Size = 0,
   pub readonly outside_dates: Size = 0,
@@ -47,28 +55,17 @@ pub fn Survey.new(plan: Plan) -> Survey {
   Survey { cells: List.filled(cell_count, List<Magnitude>()) }
 }
 
-pub fn Survey.add(edit self, plan: Plan, event: Event) {
+pub fn Survey.add(edit self, placed: Placed) {
   claim @read == old @read + 1
 
   @read += 1
-  @seen = spanning(@seen, Span { first: event.day, last: event.day })
-  if not plan.includes(event.day) {
-    @outside_dates += 1
-    return
+  @seen = spanning(@seen, Span { first: placed.day, last: placed.day })
+  match placed.fate {
+    :counted(cell, magnitude) => @cells[cell].push(magnitude)
+    :outside_dates => @outside_dates += 1
+    :outside_segments => @outside_segments += 1
+    :incomplete => @incomplete += 1
   }
-
-  segment = plan.segments.find(event.latitude, event.longitude) else {
-    @outside_segments += 1
-    return
-  }
-
-  (some(depth), some(magnitude)) = (event.depth, event.magnitude) else {
-    @incomplete += 1
-    return
-  }
-
-  cell = plan.cell(segment, plan.bands.find(depth), plan.changes.find_period(event.day))
-  @cells[cell].push(magnitude)
 }
 
 pub fn Survey.counted(self) -> Int { @cells.sum(cell => cell.size) }
@@ -96,6 +93,16 @@ pub fn Survey.series(self, plan: Plan, covered: Span, settings: Settings) -> Lis
   }
 
   all
+}
+
+pub fn Plan.place(self, event: Event) -> Placed { Placed { day: event.day, fate: @fate(event) } }
+
+fn Plan.fate(self, event: Event) -> Fate {
+  if not @includes(event.day) { return :outside_dates }
+  segment = @segments.find(event.latitude, event.longitude) else return :outside_segments
+  depth = event.depth else return :incomplete
+  magnitude = event.magnitude else return :incomplete
+  :counted(@cell(segment, @bands.find(depth), @changes.find_period(event.day)), magnitude)
 }
 
 fn Plan.includes(self, day: Date) -> Bool { (@from else day) <= day <= (@through else day) }

@@ -17,13 +17,15 @@ fn small_plan(from: Step?, through: Step?) -> Plan {
 fn survey_of(plan: Plan, samples: [Sample]) -> Survey {
   var survey = Survey.new(plan)
   for sample in samples {
-    survey.add(plan, Event {
+    event = Event {
       day: january(sample.day),
       latitude: F64(sample.latitude),
       longitude: 0.0,
       depth: sample.depth.map(depth => depths.Depth(F64(depth))),
       magnitude: sample.magnitude.map(tenths => Magnitude(tenths)),
-    })
+    }
+
+    survey.add(plan.place(event))
   }
 
   survey
