@@ -83,6 +83,20 @@ test "the margin and the fewest events can be chosen" with scenarios {
   })
 }
 
+test "plenty of events that don't decline get a note, and no slope" with scenarios {
+  with_tool(() => {
+    write_file(
+      "catalog",
+      header
+        + rows("2001-01-01", -25, List.filled(99, Magnitude(40)))
+        + rows("2001-01-01", -25, List.filled(100, Magnitude(30))),
+    )
+    output = run_command(usual + " --csv periods").stdout
+    expect output.lines()[1]
+      == "North,all,2000-01-01,2003-12-31,199,,,,,,,,too few events decline steadily"
+  })
+}
+
 fn refusal(exit_code: u8, message: Str) -> CommandResult {
   CommandResult { exit_code, stderr: "completeness: {message}\n" }
 }

@@ -137,5 +137,5 @@ fn rate(period: Period, count: F64) -> Text { period.span.per_year(count).to_fix
 table note(estimate: Estimate) -> Str {
   :found(_, _)       => ""
   :too_few_events    => "too few events"
-  :no_steady_decline => "no steady decline"
+  :no_steady_decline => "too few events decline steadily"
 }
