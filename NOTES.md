@@ -19,3 +19,18 @@
    only the better network could record never make a fault seem to wake up.
 4. Too few events produce no slope, and no cutoff or comparison that would rest on one.
 5. No row of the catalog vanishes: it's counted, or reported as left out, or it stops the run.
+
+## Other rules
+- A magnitude that's halfway between two tenths rounds up.
+- A row with a blank depth or magnitude is left out, and counted in the summary. Any other bad value
+  stops the run and names its line, including a magnitude that rounds outside -5.0 to 9.9 and a depth
+  outside -10 to 1000 km, so that placeholders such as -9.9 aren't counted.
+- A time is a date or an RFC 3339 timestamp. One with no offset is in UTC.
+- Column names ignore case. The catalog's may also be `date`, `lat`, `lon` and `magnitude`.
+- Repeated rows are separate events, and magnitude scales aren't converted.
+- A segment that crosses longitude 180 needs a box on each side.
+- The default first and last days come from all the rows, even those outside the segments.
+- A repeated change date counts once. A period that lies outside the covered days isn't shown.
+- A year is 365.25 days.
+- A period with no cutoff gets no rate. Comparisons pass over it, to the last period that has one.
+- With `--csv`, the summary goes to standard error.
