@@ -49,16 +49,16 @@ output was lost.
   taking one event at a time.
 - A place inside a box or on its edge gets the segment of the first such box, and any other gets none.
   A depth or a day gets the band or period whose boundaries enclose it.
-- The events that are counted and those that are left out add up to the events that were parsed.
+- The events that are counted and those that are left out add up to the summary's total.
 - Two periods are compared only if both have cutoffs, and by their counts at the higher one. Given
-  the cutoffs, the smaller events that one network missed can't change the verdict.
+  the cutoffs, a period's events below the other's cutoff can't change the verdict.
 - No slope is estimated from fewer than the minimum number of events at or above its cutoff.
 
 ## What's only tested
-Parsing, putting an event in the cell for its segment, band and period, the periods' lengths, the
-choice of cutoff, the values of slopes, rates and p, and printing the report. Tests use plain
-versions and made-up catalogs with known answers, and no real one. test/example.py compares the built
-program's counts with a separate version in Python.
+Parsing every row once, putting an event in the cell for its segment, band and period, the periods'
+lengths, the choice of cutoff, the values of slopes, rates and p, and printing the report. Tests use
+plain versions and made-up catalogs with known answers, and no real one. test/example.py compares the
+built program's counts with a separate version in Python.
 
 ## Speed
 Ten million events (470 MB) take about 0.7 s and 25 MB on four cores, nearly all of it for parsing.
