@@ -11,25 +11,20 @@ import ./tally { Tally }
 // How the events are divided up, and which days the user says that the catalog covers.
 pub data Plan { segments: Segments, bands: Bands, changes: Changes, from: Date?, through: Date? }
 
-pub type Placed { day: Date, fate: Fate }
-
-type Fate =
-  | counted(cell: Size, magnitude: Magnitude)
-  | outside_dates
-  | outside_segments
-  | incomplete
+// Why an event isn't counted. If there are several reasons, the first of these is given.
+pub type Omission = outside_dates | outside_segments | incomplete
 
 pub type Survey {
   pub readonly read: Size = 0,
   pub readonly outside_dates: Size = 0,
   pub readonly outside_segments: Size = 0,
   pub readonly incomplete: Size = 0,
-  // Only the magnitudes are kept, side by side, which is how the vector code wants them.
-  cells: List<List<Magnitude>>,
-  seen: Span? = none,
+  // A cell gets its tally with its first event, since each core's survey uses only a few cells.
+  cells: List<Box<Tally>?>,
+  pub readonly seen: Span? = none,
 }
   // Every event is in one cell, or is left out for one reason.
-  claim @read == @cells.sum(cell => cell.size) + @outside_dates + @outside_segments + @incomplete
+  tested claim @read == @counted() + @outside_dates + @outside_segments + @incomplete
 
 // The periods of one segment and depth band, in order.
 pub data Series { segment: Text, band: Text, periods: List<Period> }
@@ -48,27 +43,53 @@ pub fn Period.cutoff(self) -> Magnitude? {
   if @estimate is :found(cutoff, _) { cutoff } else { none }
 }
 
-pub fn Survey.new(plan: Plan) -> Survey {
+pub fn Survey.new(cell_count: Size) -> Survey {
   claim result.read == 0
 
-  cell_count = plan.segments.names.size * plan.bands.count() * plan.changes.period_count()
-  Survey { cells: List.filled(cell_count, List<Magnitude>()) }
+  Survey { cells: List.filled_by(cell_count, _ => none) }
 }
 
-pub fn Survey.add(edit self, placed: Placed) {
-  claim @read == old @read + 1
+pub fn Survey.count(edit self, cell: Size, events: [Magnitude]) {
+  require cell < @cells.size
+  claim @read == old @read + events.size
 
-  @read += 1
-  @seen = spanning(@seen, Span { first: placed.day, last: placed.day })
-  match placed.fate {
-    :counted(cell, magnitude) => @cells[cell].push(magnitude)
-    :outside_dates => @outside_dates += 1
-    :outside_segments => @outside_segments += 1
-    :incomplete => @incomplete += 1
+  @read += events.size
+  if edit @cells[cell] is some(tally) {
+    tally.add(events)
+  } else {
+    @cells[cell] = Box.of(Tally.of(events))
   }
 }
 
-pub fn Survey.counted(self) -> Int { @cells.sum(cell => cell.size) }
+pub fn Survey.leave_out(edit self, omission: Omission, count: Size) {
+  claim @read == old @read + count
+
+  @read += count
+  match omission {
+    :outside_dates => @outside_dates += count
+    :outside_segments => @outside_segments += count
+    :incomplete => @incomplete += count
+  }
+}
+
+pub fn Survey.see(edit self, days: Span) { @seen = spanning(@seen, days) }
+
+pub fn Survey.merge(edit self, take other: Survey) {
+  require other.cells.size == @cells.size
+  tested claim @read == old @read + other.read
+
+  if other.seen is some(days) { @see(days) }
+  @read += other.read
+  @outside_dates += other.outside_dates
+  @outside_segments += other.outside_segments
+  @incomplete += other.incomplete
+  for cell, found in take other.cells {
+    more = found else continue
+    if edit @cells[cell] is some(tally) { tally.merge(more) } else { @cells[cell] = more }
+  }
+}
+
+pub fn Survey.counted(self) -> Int { @cells.sum(cell => cell?.total() else 0) }
 
 // Unless the user says otherwise, a catalog covers the days from its first event to its last.
 pub fn Survey.covered(self, plan: Plan) -> Span? {
@@ -84,7 +105,12 @@ pub fn Survey.series(self, plan: Plan, covered: Span, settings: Settings) -> Lis
       var in_order = List<Period>()
       for period in 0..plan.changes.period_count() {
         span = plan.changes.span_of(period, covered) else continue
-        tally = Tally.of(@cells[plan.cell(segment, band, period)])
+        tally = if @cells[plan.cell(segment, band, period)] is some(found) {
+          found.value
+        } else {
+          Tally.of([])
+        }
+
         in_order.push(Period.of(span, tally, settings))
       }
 
@@ -95,19 +121,24 @@ pub fn Survey.series(self, plan: Plan, covered: Span, settings: Settings) -> Lis
   all
 }
 
-pub fn Plan.place(self, event: Event) -> Placed { Placed { day: event.day, fate: @fate(event) } }
-
-fn Plan.fate(self, event: Event) -> Fate {
-  if not @includes(event.day) { return :outside_dates }
-  segment = @segments.find(event.latitude, event.longitude) else return :outside_segments
-  depth = event.depth else return :incomplete
-  magnitude = event.magnitude else return :incomplete
-  :counted(@cell(segment, @bands.find(depth), @changes.find_period(event.day)), magnitude)
+pub fn Plan.cell_count(self) -> Size {
+  @segments.names.size * @bands.count() * @changes.period_count()
 }
+
+// An event's fate is the number of its cell, or else one of the three numbers after the cells'.
+pub fn Plan.fate(self, event: Event) -> Size {
+  if not @includes(event.day) { return @left_out(:outside_dates) }
+  segment = @segments.find(event.latitude, event.longitude) else return @left_out(:outside_segments)
+  depth = event.depth else return @left_out(:incomplete)
+  if event.magnitude is none { return @left_out(:incomplete) }
+  @cell(segment, @bands.find(depth), @changes.find_period(event.day))
+}
+
+pub fn Plan.left_out(self, omission: Omission) -> Size { @cell_count() + Int(omission) }
 
 fn Plan.includes(self, day: Date) -> Bool { (@from else day) <= day <= (@through else day) }
 
-fn Plan.cell(self, segment: Size, band: Size, period: Size) -> Int {
+pub fn Plan.cell(self, segment: Size, band: Size, period: Size) -> Size {
   (segment * @bands.count() + band) * @changes.period_count() + period
 }
 

@@ -1,3 +1,5 @@
+import ./sorter { Sorter }
+
 // So few values that most events are on a boundary.
 type Step = Int where 0 <= it <= 5
 data Sample { day: Step, latitude: Step, depth: Step?, magnitude: Step? }
@@ -15,7 +17,7 @@ fn small_plan(from: Step?, through: Step?) -> Plan {
 }
 
 fn survey_of(plan: Plan, samples: [Sample]) -> Survey {
-  var survey = Survey.new(plan)
+  var sorter = Sorter.new(plan)
   for sample in samples {
     event = Event {
       day: january(sample.day),
@@ -25,10 +27,10 @@ fn survey_of(plan: Plan, samples: [Sample]) -> Survey {
       magnitude: sample.magnitude.map(tenths => Magnitude(tenths)),
     }
 
-    survey.add(plan.place(event))
+    sorter.add(plan, event)
   }
 
-  survey
+  sorter.take_survey()
 }
 
 const segment_at: [Str; 6] = ["", "B", "A", "A", "A", ""]

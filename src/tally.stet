@@ -15,16 +15,28 @@ pub fn Tally.of(events: [Magnitude]) -> Tally {
 
   claim every bin in 0..bin_count { result.counts[bin] == reaching(events, bin + lowest) }
 
-  var counts: [Size; bin_count] = [0; bin_count], at: Size = 0
-  while at < events.size {
-    invariant every bin in 0..bin_count { counts[bin] == reaching(events[..at], bin + lowest) }
+  var tally = Tally { counts: [0; bin_count] }
+  tally.add(events)
+  tally
+}
 
-    end = min(at + block_size, events.size)
-    add_block(edit counts, events[at..end])
-    at = end
+pub fn Tally.add(edit self, events: [Magnitude]) {
+  tested claim every bin in 0..bin_count {
+    @counts[bin] == (old @counts)[bin] + reaching(events, bin + lowest)
   }
 
-  Tally { counts }
+  var at: Size = 0
+  while at < events.size {
+    end = min(at + block_size, events.size)
+    add_block(edit @counts, events[at..end])
+    at = end
+  }
+}
+
+pub fn Tally.merge(edit self, other: Tally) {
+  tested claim every bin in 0..bin_count { @counts[bin] == (old @counts)[bin] + other.counts[bin] }
+
+  for bin in 0..bin_count { @counts[bin] += other.counts[bin] }
 }
 
 pub fn Tally.total(self) -> Size { @at_least(lowest) }

@@ -1,0 +1,66 @@
+// Gathers magnitudes in a tray for each fate, and tallies each tray as it fills. So the vector code
+// gets them side by side, and the memory doesn't grow with the catalog.
+import ./catalog { Event }
+import ./magnitudes { Magnitude }
+import ./periods { Span }
+import ./survey { Omission, Plan, Survey }
+
+const tray_size = 512
+
+pub type Sorter {
+  survey: Survey,
+  // For each fate, the position in `trays` after its last magnitude, or 0 if it has no tray.
+  ends: List<Size>,
+  trays: List<Magnitude> = [],
+}
+
+pub fn Sorter.new(plan: Plan) -> Sorter {
+  cell_count = plan.cell_count()
+  Sorter { survey: Survey.new(cell_count), ends: List.filled(cell_count + Omission.all.size, 0) }
+}
+
+pub fn Sorter.add(edit self, plan: Plan, event: Event) {
+  @see(Span { first: event.day, last: event.day })
+  @put(plan.fate(event), event.magnitude else 0)
+}
+
+pub fn Sorter.see(edit self, days: Span) { @survey.see(days) }
+
+// The magnitude of an event that's left out isn't used.
+pub inline fn Sorter.put(edit self, fate: Size, magnitude: Magnitude) {
+  var at = @ends[fate]
+  if at % tray_size == 0 { at = @empty_tray(fate) }
+  @trays[at] = magnitude
+  @ends[fate] = at + 1
+}
+
+// Returns all the events that were added since the last call.
+pub fn Sorter.take_survey(edit self) -> Survey {
+  for fate in 0..@ends.size {
+    if @ends[fate] != 0 { _ = @empty_tray(fate) }
+  }
+
+  @ends.fill(0)
+  @trays.clear()
+  replace(edit @survey, Survey.new(@cell_count()))
+}
+
+// Empties a fate's tray into the survey, or makes it a tray. Returns where that starts.
+fn Sorter.empty_tray(edit self, fate: Size) -> Size {
+  end = @ends[fate]
+  if end == 0 {
+    @trays.grow_by(tray_size, 0)
+    return @trays.size - tray_size
+  }
+
+  start = (end - 1).round_down(tray_size)
+  if fate < @cell_count() {
+    @survey.count(fate, @trays[start..end])
+  } else {
+    @survey.leave_out(Omission.all[fate - @cell_count()], end - start)
+  }
+
+  start
+}
+
+fn Sorter.cell_count(self) -> Size { @ends.size - Omission.all.size }
