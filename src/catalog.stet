@@ -1,5 +1,4 @@
 // Reads the events in a CSV catalog. The column names are those of the USGS's downloads.
-import cores
 import csv
 import io
 import time { Date }
@@ -24,7 +23,7 @@ BadRow is Shown {
 }
 
 // Where each value is in a row.
-type Columns {
+pub data Columns {
   count: Size,
   time: Size,
   latitude: Size,
@@ -58,47 +57,30 @@ fn find_column(header: [Text], line: Int, names: [Str]) -> Size {
   column
 }
 
+const byte_order_mark = "\u{feff}"
+
 // Whole rows of the file, so that each core can parse a piece of its own.
-data Piece { first_line: Int, bytes: List<u8> }
-type Pieces { reader: io.Reader, piece_size: PieceSize, line: Int = 1 }
-type PieceSize = Int where it >= 1
+pub data Piece { first_line: Int, bytes: List<u8> }
+pub data Pieces { reader: io.Reader, piece_size: PieceSize, line: Int = 1 }
+pub type PieceSize = Int where it >= 1
 
-// Calls `prepare` on each event, on any core, and passes the results to `add` in order. It stops at
-// the first bad row.
-pub fn fold<S: Owned, T: Copy + Owned>(
-  take reader: io.Reader,
-  take initial: S,
-  prepare: concurrent fn(Event) -> T,
-  add: concurrent fn(edit S, T),
-  piece_size: PieceSize = 1 << 18,
-) -> S {
-  var pieces = Pieces { reader, piece_size }
-  columns = pieces.read_header()
-  (total, _) = cores.fold_stream(
-    pieces,
-    Pieces.next,
-    :in_order,
-    initial,
-    piece => columns.events(piece).map(prepare),
-    (edit total, take prepared) => {
-      for item in prepared { add(edit total, item) }
-    },
-  )
-
-  total
-}
-
-fn Pieces.read_header(edit self) -> Columns {
+pub fn Pieces.read_header(edit self) -> Columns {
   while @take_rows(1) is some(piece) {
     text = piece.bytes.utf8_lossy()
     var rows = csv.reader(text, ',')
-    if piece.next_row(edit rows) { return Columns.of(rows.row, piece.line(rows.line)) }
+    if not next_row(edit rows, piece.first_line) { continue }
+    columns = Columns.of(rows.row, piece.first_line + rows.line - 1)
+
+    // A header may have been put in front of a file that had none.
+    _ = @reader.fill(byte_order_mark.size)
+    if @reader.buffered().starts_with(byte_order_mark) { @reader.skip(byte_order_mark.size) }
+    return columns
   }
 
   fail BadRow { line: 1, reason: "there is no header" }
 }
 
-fn Pieces.next(edit self) -> Piece? { @take_rows(@piece_size) }
+pub fn Pieces.next(edit self) -> Piece? { @take_rows(@piece_size) }
 
 // Takes the rows up to the first that ends past `size` bytes, or all that's left.
 fn Pieces.take_rows(edit self, size: PieceSize) -> Piece? {
@@ -119,19 +101,23 @@ fn Pieces.take_rows(edit self, size: PieceSize) -> Piece? {
   }
 }
 
-fn Piece.line(self, line_in_piece: Size) -> Int { @first_line + line_in_piece - 1 }
-
-fn Piece.next_row(self, edit rows: csv.Reader) -> Bool {
+fn next_row(edit rows: csv.Reader, first_line: Int) -> Bool {
   rows.next() catch error {
-    fail BadRow { line: @line(error.line), reason: "{error.kind.message()}" }
+    fail BadRow { line: first_line + error.line - 1, reason: "{error.kind.message()}" }
   }
 }
 
-fn Columns.events(self, piece: Piece) -> List<Event> {
-  // Place names may be in Latin-1. A damaged byte in a column that matters is still refused.
-  text = piece.bytes.utf8_lossy()
+// Reads whole rows, and stops at the first bad one.
+pub fn Columns.events(self, bytes: [u8], first_line: Int) -> List<Event> {
+  // Place names may be in Latin-1. A damaged byte in a column that matters is still refused. The
+  // blank line keeps the reader from dropping a byte-order mark wherever a piece happens to start.
+  text = "\n" + bytes.utf8_lossy()
+  blank_line = first_line - 1
   var rows = csv.reader(text, ','), events = List<Event>()
-  while piece.next_row(edit rows) { events.push(@event(rows.row, piece.line(rows.line))) }
+  while next_row(edit rows, blank_line) {
+    events.push(@event(rows.row, blank_line + rows.line - 1))
+  }
+
   events
 }
 

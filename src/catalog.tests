@@ -11,13 +11,13 @@ fn events_in(bytes: [u8], piece_size: PieceSize = 1000) -> List<Event> {
 }
 
 fn saved_events(piece_size: PieceSize) -> List<Event> {
-  fold(
-    io.reader("catalog"),
-    List<Event>(),
-    event => event,
-    (edit events, event) => events.push(event),
-    piece_size,
-  )
+  var pieces = Pieces { reader: io.reader("catalog"), piece_size }, events = List<Event>()
+  columns = pieces.read_header()
+  while pieces.next() is some(piece) {
+    events.append(columns.events(piece.bytes, piece.first_line))
+  }
+
+  events
 }
 
 fn error_in(bytes: [u8], piece_size: PieceSize = 1000) -> Text {
@@ -112,4 +112,10 @@ test "however it's cut into pieces, each row is read once, and errors keep their
 test "a place name in Latin-1 is no obstacle" {
   row = concat(["time,lat,lon,depth,mag,place\n2020-01-01,0,0,1,2,Ays", [0xe9], "n\n"])
   expect events_in(row).size == 1
+}
+
+test "a byte-order mark may follow the header, but can't start a later row" {
+  (row, marked) = ("2020-01-01,0,0,1,2\n", "\u{feff}2020-01-01,0,0,1,2\n")
+  expect events_in(header + marked + row).size == 2
+  expect error_in(header + row + marked, each(1, 1000)).starts_with("line 3: expected a time")
 }

@@ -8,10 +8,10 @@ import time { Date }
 import ./catalog
 import ./completeness { MinEvents, Settings }
 import ./depths { Bands }
-import ./periods { Changes, Span }
+import ./periods { Changes }
+import ./reading
 import ./report
 import ./segments { Segments }
-import ./sorter { Sorter }
 import ./survey { Plan, Survey }
 
 type Tenths = Decimal(1)
@@ -75,22 +75,12 @@ fn read_text(file: cli.File) -> Text {
 }
 
 fn read_catalog(file: cli.FileOrDash, plan: Plan) -> Survey {
-  var sorted = catalog.fold(
-    io.reader_or_stdin(file.path()),
-    Sorter.new(plan),
-    event => (event.day, plan.fate(event), event.magnitude else 0),
-    (edit sorter, (day, fate, magnitude)) => {
-      sorter.see(Span { first: day, last: day })
-      sorter.put(fate, magnitude)
-    },
-  ) catch error {
+  reading.survey(file.path(), plan) catch error {
     fail match error {
       catalog.BadRow(row) => Failure { trouble: :bad_input, message: "catalog: {row}" }
       io.Error(problem) => Failure { trouble: :unreadable, message: "{problem}" }
     }
   }
-
-  sorted.take_survey()
 }
 
 fn run(options: Options) {

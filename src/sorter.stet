@@ -26,6 +26,8 @@ pub fn Sorter.add(edit self, plan: Plan, event: Event) {
 
 pub fn Sorter.see(edit self, days: Span) { @survey.see(days) }
 
+pub fn Sorter.seen(self) -> Span? { @survey.seen }
+
 // The magnitude of an event that's left out isn't used.
 pub inline fn Sorter.put(edit self, fate: Size, magnitude: Magnitude) {
   var at = @ends[fate]

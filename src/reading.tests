@@ -1,0 +1,86 @@
+import system { FakeDisk }
+import ./completeness { Settings }
+import ./depths { Bands }
+import ./periods { Changes }
+import ./report
+import ./segments { Segments }
+
+with Fs, Disk, FileInfo, FileControl = FakeDisk.new()
+
+const header = "place,time,latitude,longitude,depth,mag\n"
+
+fn small_plan() -> Plan {
+  Plan {
+    segments: Segments.parse("name,south,north,west,east\nA,0,1,0,1\n"),
+    bands: Bands.standard(),
+    changes: Changes.parse("date\n2003-01-01\n2006-01-01\n"),
+    from: none,
+    through: none,
+  }
+}
+
+// The summary and every count, or else the error.
+fn outcome(text: Str, piece_size: PieceSize) -> Text {
+  Fs.files["catalog"] = copy text.bytes
+  plan = small_plan()
+  found = survey("catalog", plan, piece_size) catch error { return "{error}" }
+  covered = found.covered(plan) else return "no events"
+  report.summary(found, covered) + report.as_csv(:counts, found.series(plan, covered, Settings {}))
+}
+
+table Place     | text: Str {
+  plain         | "Iquique"
+  after_blanks  | "\n\r\n"
+  quoted        | "\"a \"\"b\"\", c\""
+  like_two_rows | "\"a,2001-01-01,0,0,1,2\nb,2001-01-01,0,0,1,2\nc\""
+}
+
+type SmallPiece = Int where 1 <= it <= 100
+
+fn rows_with(places: [Place]) -> Text {
+  var text: Text = header
+  for at, place in places {
+    text.add("{place.text},200{at % 10}-01-01,{at % 3},0,9,{at % 7}\n")
+  }
+
+  text
+}
+
+test "the pieces' size changes no count and no error" (places: List<Place>, size: SmallPiece) {
+  ending = each("", "a,2001-01-01,0,0,1,2", "x\ny\n", "\"x\ny\n")
+  text = rows_with(places) + ending
+  expect outcome(text, size) == outcome(text, text.size)
+  if ending.ends_with("y\n") {
+    expect outcome(text, size).starts_with("line {text.count("\n") - 1}: ")
+  } else if text != header {
+    count = places.size + Int(ending != "")
+    expect outcome(text, size).contains(" of {count} events")
+  }
+}
+
+fn at_once(text: Str, piece_size: PieceSize) -> Size? {
+  Fs.files["catalog"] = copy text.bytes
+  var pieces = Pieces { reader: io.reader("catalog"), piece_size }
+  job = Job { plan: small_plan(), columns: pieces.read_header() }
+  read_at_once(
+    io.open("catalog"),
+    Body { start: header.size, end: text.size, piece_size },
+    job,
+  )?.read
+}
+
+test "a file is read at once unless a cut is in a quoted cell or a long row" {
+  size = each(1..50)
+  expect at_once(rows_with([:plain, :quoted, :after_blanks, :plain]), size) == 4
+  expect at_once(rows_with([:plain, :like_two_rows, :plain]), 10) is none
+
+  long = header + "{"a".repeat(2 * overlap)},2001-01-01,0,0,1,2\n".repeat(2)
+  expect at_once(long, size) is none
+  expect outcome(long, size).starts_with("Counted 2 of 2")
+}
+
+test "cores that take turns in any order give the same counts" {
+  text = rows_with(List.filled(20, each(Place.quoted, Place.like_two_rows)))
+  expected = outcome(text, text.size)
+  simulate(only: [], () => { expect outcome(text, 64) == expected })
+}
