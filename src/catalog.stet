@@ -150,16 +150,16 @@ fn bad_cell(line: Int, cell: Str, expected: Str) -> BadRow {
   BadRow { line, reason: "expected {expected}, but found \"{cell}\"" }
 }
 
-fn parse_latitude(text: Str) -> Latitude? { Latitude.of(try text.to_float()) }
-fn parse_longitude(text: Str) -> Longitude? { Longitude.of(try text.to_float()) }
-fn parse_depth(text: Str) -> Depth? { Depth.of(try text.to_float()) }
+pub fn parse_latitude(text: [u8]) -> Latitude? { Latitude.of(try text.to_float()) }
+pub fn parse_longitude(text: [u8]) -> Longitude? { Longitude.of(try text.to_float()) }
+pub fn parse_depth(text: [u8]) -> Depth? { Depth.of(try text.to_float()) }
 
 // The UTC day of a date or a time. A time with no offset is in UTC.
-fn parse_day(text: Str) -> Date? {
+pub fn parse_day(text: [u8]) -> Date? {
   if text.size == "2010-02-27".size { return Date.parse(text) }
-  moment = try (time.parse(text) else time.parse("{text}Z"))
+  moment = try (time.parse(text) else time.parse(concat([text, "Z"])))
 
   // The library reads a leap second as the first second of the next day.
-  is_leap_second = text.slice(17, 19) == "60"
+  is_leap_second = text[17..].starts_with("60")
   time.date(if is_leap_second { moment - 1s } else { moment })
 }

@@ -9,7 +9,7 @@ pub const bin_count = highest - lowest + 1
 pub type Magnitude = i8 where lowest <= it <= highest
 
 // Rounds to the nearest tenth. A half goes up, even below zero, so that all bins are equally wide.
-pub fn parse(text: Str) -> Magnitude? {
+pub fn parse(text: [u8]) -> Magnitude? {
   value = try text.to_float()
   Magnitude.of(try (value * 10.0 + 0.5).floor().to_int())
 }

@@ -1,5 +1,6 @@
 // One core's share of the work: it turns pieces of the catalog into a survey.
 import ./catalog { Columns }
+import ./row { Row }
 import ./sorter { Sorter }
 import ./survey { Plan, Survey }
 
@@ -12,7 +13,20 @@ pub fn Scanner.new(job: Job) -> Scanner { Scanner { sorter: Sorter.new(job.plan)
 
 // Reads whole rows, and fails at the first bad one.
 pub fn Scanner.read(edit self, job: Job, text: [u8], first_line: Int) {
-  for event in job.columns.events(text, first_line) { @sorter.add(job.plan, event) }
+  var at: Size = 0
+  while at < text.size { at = @read_row(job, text, at) else break }
+  if at == text.size { return }
+
+  line = first_line + text[..at].count(byte => byte == '\n')
+  for event in job.columns.events(text[at..], line) { @sorter.add(job.plan, event) }
+}
+
+// Reads a row or a blank line, and returns where the next starts.
+fn Scanner.read_row(edit self, job: Job, text: [u8], start: Size) -> Size? {
+  if row.past_line_end(text, start) is some(next) { return next }
+  found = try Row.at(text, start, job.columns)
+  @sorter.add(job.plan, try found.event(text))
+  found.next
 }
 
 pub fn Scanner.take_survey(edit self) -> Survey { @sorter.take_survey() }
