@@ -8,10 +8,17 @@ type Name = Text where not it.is_blank(), "can't be blank"
 data Area { name: Name, south: Latitude, north: Latitude, west: Longitude, east: Longitude }
 Area is csv.Csv
 
-// `segment` is a position in `names`.
-data Part { area: Area, segment: Size }
+// The boxes in the order they're listed, with a list for each edge, so that vector code can search
+// them. `segments` has positions in `names`.
+pub data Boxes {
+  souths: List<F64> = [],
+  norths: List<F64> = [],
+  wests: List<F64> = [],
+  easts: List<F64> = [],
+  segments: List<Size> = [],
+} where souths.size == norths.size == wests.size == easts.size == segments.size
 
-pub type Segments { pub readonly names: List<Text>, parts: List<Part> }
+pub type Segments { pub readonly names: List<Text>, pub readonly boxes: Boxes }
 
 pub type Problem = no_segments | empty_box(line: Size) | overlap(line: Size, other: Text)
 
@@ -26,50 +33,67 @@ Problem is Shown {
 }
 
 pub fn Segments.parse(text: Str) -> Segments {
-  var rows = csv.named_reader(text, ','), names = List<Text>(), parts = List<Part>()
+  var rows = csv.named_reader(text, ','), names = List<Text>()
+  var areas = List<Area>(), segments = List<Size>()
   rows.rename_columns(name => name.trim().lower_ascii())
   while rows.next() {
     area = rows.decode<Area>(csv.RecordOptions { trim_cells: true })
     if area.south >= area.north or area.west >= area.east { fail Problem.empty_box(rows.line) }
-    if parts.first_where(part => part.area.overlaps(area)) is some(other) {
-      fail Problem.overlap(rows.line, other.area.name)
+    if areas.first_where(earlier => earlier.overlaps(area)) is some(other) {
+      fail Problem.overlap(rows.line, other.name)
     }
 
     segment = names.find(area.name) else names.size
     if segment == names.size { names.push(area.name) }
-    parts.push(Part { area, segment })
+    areas.push(area)
+    segments.push(segment)
   }
 
   if names.is_empty() { fail Problem.no_segments }
-  Segments { names, parts }
+  boxes = Boxes {
+    souths: areas.map(area => F64(area.south)),
+    norths: areas.map(area => F64(area.north)),
+    wests: areas.map(area => F64(area.west)),
+    easts: areas.map(area => F64(area.east)),
+    segments,
+  }
+
+  Segments { names, boxes }
 }
 
 // The one segment that has this place. An edge that boxes share goes to the first that's listed.
-pub fn Segments.find(self, latitude: Latitude, longitude: Longitude) -> Size? {
+pub simd fn Segments.find(self, latitude: F64, longitude: F64) -> Size? {
   // No place inside a box or on its edge is lost, and none outside is taken in.
-  claim (result is not none) == any part in @parts { is_within(part.area, latitude, longitude) }
-  claim if result is some(segment) {
-    any at in 0..@parts.size {
-      @parts[at].segment == segment
-        and is_within(@parts[at].area, latitude, longitude)
-        and every earlier in 0..at { not is_within(@parts[earlier].area, latitude, longitude) }
+  tested claim (result is not none)
+    == any at in 0..@boxes.segments.size { is_within(@boxes, at, latitude, longitude) }
+
+  tested claim if result is some(segment) {
+    any at in 0..@boxes.segments.size {
+      @boxes.segments[at] == segment
+        and is_within(@boxes, at, latitude, longitude)
+        and every earlier in 0..at { not is_within(@boxes, earlier, latitude, longitude) }
     }
   }
 
-  for part in @parts {
-    if part.area.has(latitude, longitude) { return part.segment }
+  for at in 0..@boxes.segments.size {
+    if @boxes.has(at, latitude, longitude) { return @boxes.segments[at] }
   }
 
   none
 }
 
-spec fn is_within(area: Area, latitude: F64, longitude: F64) -> Bool {
-  area.south <= latitude <= area.north and area.west <= longitude <= area.east
+spec fn is_within(boxes: Boxes, at: Int, latitude: F64, longitude: F64) -> Bool {
+  require 0 <= at < boxes.segments.size
+
+  boxes.souths[at] <= latitude <= boxes.norths[at]
+    and boxes.wests[at] <= longitude <= boxes.easts[at]
 }
 
-// A catalog is in order of time and not place, so four branches here would be hard to predict.
-fn Area.has(self, latitude: Latitude, longitude: Longitude) -> Bool {
-  (@south <= latitude) & (latitude <= @north) & (@west <= longitude) & (longitude <= @east)
+inline fn Boxes.has(self, at: Size, latitude: F64, longitude: F64) -> Bool {
+  (@souths[at] <= latitude)
+    & (latitude <= @norths[at])
+    & (@wests[at] <= longitude)
+    & (longitude <= @easts[at])
 }
 
 // Sharing an edge or a corner isn't overlapping.
