@@ -43,6 +43,10 @@ fn Columns.of(header: [Text], line: Int) -> Columns {
   }
 }
 
+pub fn Columns.last_needed(self) -> Size {
+  max(max(max(@time, @latitude), max(@longitude, @depth)), @magnitude)
+}
+
 fn find_column(header: [Text], line: Int, names: [Str]) -> Size {
   var found = List<Size>()
   for column, heading in header {

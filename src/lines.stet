@@ -28,13 +28,15 @@ pub type Lines {
   carries: Masks = [0; max_blocks + 2],
 }
 
+pub fn Lines.new() -> Lines { Lines {} }
+
 // Takes every line feed for the end of a row. Returns how many rows it found in the first `size`
 // bytes, and leaves at least a block of `text` after them.
 pub simd fn Lines.split(edit self, text: [u8], size: Size) -> RowCount {
   var count: Size = 0
   for block in 0..block_count(text, size) {
     if count >= max_rows { break }
-    var ends = mask_of(load(text, block), '\n')
+    var ends = mask_of(load_at(text, block * block_size), '\n')
     (after, next) = (block * block_size + 1, count + ends.count_ones())
 
     // Few blocks have more than two, so this saves a branch that's hard to predict.
@@ -68,7 +70,7 @@ simd fn Lines.classify(edit self, text: [u8], blocks: BlockCount) {
 
   var quote_count = 0
   for block in 0..blocks {
-    bytes = load(text, block)
+    bytes = load_at(text, block * block_size)
     quotes = mask_of(bytes, '"')
     @line_feeds[block + 1] = mask_of(bytes, '\n')
     @returns[block + 1] = mask_of(bytes, '\r')
@@ -142,11 +144,10 @@ inline fn block_count(text: [u8], size: Size) -> BlockCount {
   max(min(min(size.ceil_div(block_size), text.size / block_size - 1), max_blocks), 0)
 }
 
-inline fn load(text: [u8], block: BlockCount) -> [u8; block_size] {
-  require block * block_size + block_size <= text.size
-
+pub inline fn load_at(text: [u8], start: Size) -> [u8; block_size] {
+  block = text[start..start + block_size]
   var bytes = [u8(0); block_size]
-  for k in 0..block_size { bytes[k] = text[block * block_size + k] }
+  for k in 0..block_size { bytes[k] = block[k] }
   bytes
 }
 

@@ -44,7 +44,9 @@ pub fn Row.event(self, text: [u8]) -> Event? {
   }
 }
 
-fn Cell.trimmed(self, text: [u8]) -> [u8] { text[@start..@end].trim() }
+pub fn Cell.trimmed(self, text: [u8]) -> [u8] { text[@start..@end].trim() }
+
+pub fn Cell.trimmed_start(self, text: [u8]) -> Size { @end - text[@start..@end].trim_start().size }
 
 // Returns the position after the line ending that's here.
 pub fn past_line_end(text: [u8], at: Size) -> Size? {
