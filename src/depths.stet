@@ -3,7 +3,7 @@
 // In kilometers below sea level, from the highest summit to beneath the deepest earthquakes.
 pub type Depth = F64 where -10.0 <= it <= 1000.0
 
-pub type Bands { boundaries: List<Depth> }
+pub type Bands { pub readonly boundaries: List<Depth> }
 
 // The usual division into shallow, intermediate and deep.
 pub fn Bands.standard() -> Bands { Bands { boundaries: [70.0, 300.0] } }

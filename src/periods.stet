@@ -6,7 +6,7 @@ data Change { date: Date }
 Change is csv.Csv
 
 // The dates are in order, and none is repeated.
-pub type Changes { dates: List<Date> }
+pub type Changes { pub readonly dates: List<Date> }
 
 // The days from `first` to `last`, including both.
 pub data Span { first: Date, last: Date } where first <= last

@@ -37,7 +37,7 @@ pub fn survey(path: Path?, plan: Plan, piece_size: PieceSize = usual_piece_size)
   file = if path is some(named) { some(io.open(named)) } else { io.open_stdin() }
   reader = if file is some(opened) { opened.reader() } else { io.stdin() }
   var pieces = Pieces { reader, piece_size }
-  job = Job { plan, columns: pieces.read_header() }
+  job = Job.new(plan, pieces.read_header())
 
   if file is some(opened) and pieces.reader.size() is some(end) {
     body = Body { start: pieces.reader.position(), end, piece_size }
@@ -59,7 +59,7 @@ fn read_in_order(take pieces: Pieces, job: Job) -> Survey {
       (),
       piece => {
         var scanner = Team.take_idle() else Scanner.new(job)
-        scan(edit scanner, job, piece.bytes, piece.first_line)
+        scan(edit scanner, job, piece.bytes, piece.bytes.size, piece.first_line)
         Team.put_idle(scanner)
       },
       (edit _, _) => {},
@@ -72,8 +72,8 @@ fn read_in_order(take pieces: Pieces, job: Job) -> Survey {
   }
 }
 
-fn scan(edit scanner: Scanner, job: Job, text: [u8], first_line: Int) {
-  scanner.read(job, text, first_line)
+fn scan(edit scanner: Scanner, job: Job, text: [u8], size: Size, first_line: Int) {
+  scanner.read(job, text, size, first_line)
   if scanner.take_finished(job.plan) is some(finished) { Team.hand_in(finished) }
 }
 
@@ -112,7 +112,8 @@ fn read_share(file: io.File, body: Body, job: Job) {
 
     (text, is_last) = (buffer[..size], at + size == body.end)
     start = if piece == 0 { 1 } else { next_line(text, 0, is_last) }
-    scan(edit scanner, job, text[start..next_line(text, min(body.piece_size, size), is_last)], 1)
+    end = next_line(text, min(body.piece_size, size), is_last)
+    scan(edit scanner, job, text[start..], end - start, 1)
   }
 
   Team.hand_in(scanner.take_survey())

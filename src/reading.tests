@@ -61,7 +61,7 @@ test "the pieces' size changes no count and no error" (places: List<Place>, size
 fn at_once(text: Str, piece_size: PieceSize) -> Size? {
   Fs.files["catalog"] = copy text.bytes
   var pieces = Pieces { reader: io.reader("catalog"), piece_size }
-  job = Job { plan: small_plan(), columns: pieces.read_header() }
+  job = Job.new(small_plan(), pieces.read_header())
   read_at_once(
     io.open("catalog"),
     Body { start: header.size, end: text.size, piece_size },

@@ -1,24 +1,55 @@
 // One core's share of the work: it turns pieces of the catalog into a survey.
+import ./batch { Batch, Rules }
 import ./catalog { Columns }
+import ./lines
 import ./row { Row }
 import ./sorter { Sorter }
 import ./survey { Plan, Survey }
 
 // What all the scanners share.
-pub data Job { plan: Plan, columns: Columns }
+pub type Job { pub readonly plan: Plan, columns: Columns, rules: Rules }
 
-pub type Scanner { sorter: Sorter, periods_met: Set<Size> = Set() }
+pub fn Job.new(plan: Plan, columns: Columns) -> Job { Job { plan, columns, rules: Rules.of(plan) } }
 
-pub fn Scanner.new(job: Job) -> Scanner { Scanner { sorter: Sorter.new(job.plan) } }
+pub type Scanner { batch: Box<Batch>, sorter: Sorter, periods_met: Set<Size> = Set() }
 
-// Reads whole rows, and fails at the first bad one.
-pub fn Scanner.read(edit self, job: Job, text: [u8], first_line: Int) {
+pub fn Scanner.new(job: Job) -> Scanner {
+  Scanner { batch: Box.of(Batch.new()), sorter: Sorter.new(job.plan) }
+}
+
+// Reads the whole rows that make up the first `size` bytes, and fails at the first bad one. It's
+// quicker if the rest of `text` has what follows them in the file.
+//
+// There are three ways to read a row, and each leaves what it can't do to the next, slower one.
+pub fn Scanner.read(edit self, job: Job, text: [u8], size: Size, first_line: Int) {
+  require size <= text.size
+
   var at: Size = 0
-  while at < text.size { at = @read_row(job, text, at) else break }
-  if at == text.size { return }
+  while at < size {
+    taken = @read_batch(job, text[at..], size - at)
+    at = if taken > 0 { at + taken } else { @read_row(job, text[..size], at) else break }
+  }
 
+  if at == size { return }
   line = first_line + text[..at].count(byte => byte == '\n')
-  for event in job.columns.events(text[at..], line) { @sorter.add(job.plan, event) }
+  for event in job.columns.events(text[at..size], line) { @sorter.add(job.plan, event) }
+}
+
+// Returns how many bytes it read.
+fn Scanner.read_batch(edit self, job: Job, text: [u8], size: Size) -> Size {
+  @batch.read(job.rules, job.columns, text, size)
+  if @batch.days is some(days) { @sorter.see(days) }
+
+  var from: lines.RowCount = 0
+  loop {
+    odd = @batch.next_odd(from)
+    @sorter.put_all(@batch.fates[from..odd], @batch.magnitudes()[from..odd])
+    start = @batch.start_of(odd)
+    if odd == @batch.count { return start }
+    next = @read_row(job, text[..size], start) else return start
+    if next != @batch.start_of(odd + 1) { return next }
+    from = odd + 1
+  }
 }
 
 // Reads a row or a blank line, and returns where the next starts.

@@ -36,6 +36,12 @@ pub inline fn Sorter.put(edit self, fate: Size, magnitude: Magnitude) {
   @ends[fate] = at + 1
 }
 
+pub fn Sorter.put_all(edit self, fates: [i32], events: [Magnitude]) {
+  require events.size == fates.size
+
+  for at, fate in fates { @put(Size(fate), events[at]) }
+}
+
 // Returns all the events that were added since the last call.
 pub fn Sorter.take_survey(edit self) -> Survey {
   for fate in 0..@ends.size {
