@@ -4,7 +4,7 @@ import masks
 import ./catalog { Columns }
 import ./depths
 import ./grid { Column, Grid, GroupCount, lanes }
-import ./lines { Lines, RowCount, max_rows }
+import ./lines { Lines, RowCount, Skew, max_rows }
 import ./magnitudes { Magnitude }
 import ./periods { Span }
 import ./shape
@@ -58,14 +58,20 @@ fn depth_step(boundary: depths.Depth) -> DepthStep {
 // The fate of a row that has to be read by itself.
 const odd = -1
 
-pub type Batch {
+// A large allocation starts on a cache line, and each of these is a whole number of lines. With
+// anything else among them, every vector would straddle two.
+type Tables {
   rows: Lines = Lines.new(),
-  shapes: Shapes = Shapes.new(),
-  readings: Readings = Readings {},
+  readings: Readings = Readings.new(),
   values: Values = Values {},
   buckets: [u64; max_rows] = [0; max_rows],
-  pub readonly fates: Column = [0; max_rows],
+  fates: Column = [0; max_rows],
   odd_rows: [u16; grid.max_groups] = [0; grid.max_groups],
+}
+
+pub type Batch {
+  tables: Box<Tables> = Box.of(Tables {}),
+  shapes: Shapes = Shapes.new(),
   pub readonly count: RowCount = 0,
   // The first and last days of the rows that aren't odd.
   pub readonly days: Span? = none,
@@ -73,36 +79,51 @@ pub type Batch {
 
 pub fn Batch.new() -> Batch { Batch {} }
 
-// Reads some of the rows in the first `size` bytes of `text`, or perhaps none. An odd row may not
-// be valid, or may not end where it seems to, and then those after it aren't to be trusted.
-pub fn Batch.read(edit self, rules: Rules, columns: Columns, text: [u8], size: Size) {
+// Reads some of the rows from `start` to `end`, or perhaps none. An odd row may not be valid, or
+// may not end where it seems to, and then those after it aren't to be trusted.
+pub fn Batch.read(edit self, rules: Rules, columns: Columns, text: [u8], start: Skew, end: Size) {
+  edit tables = @tables.value
+
   // With no other columns, a shape checks every byte of its row.
   has_other_columns = columns.count > 5
-  @count = if has_other_columns { @rows.follow_quotes(text, size) } else { @rows.split(text, size) }
-  groups = @count.ceil_div(lanes)
+  count = if has_other_columns {
+    tables.rows.follow_quotes(text, start, end)
+  } else {
+    tables.rows.split(text, start, end)
+  }
 
-  @shapes.read(text, columns, @rows, @count, edit @readings)
-  @readings.flags[@count..groups * lanes].fill(shape.odd)
-  if has_other_columns { @check_commas(columns.count - 1, groups) }
-  @values.decode(edit @readings, groups)
-  rules.grid.locate(@values.latitudes, @values.longitudes, groups, edit @buckets, edit @fates)
-  (first, last) = @find_cells(rules, groups)
-  @days = none
+  groups = count.ceil_div(lanes)
+
+  @shapes.read(text, columns, tables.rows, count, edit tables.readings)
+  tables.readings.flags[count..groups * lanes].fill(shape.odd)
+  if has_other_columns { tables.check_commas(columns.count - 1, groups) }
+  tables.values.decode(edit tables.readings, groups)
+  rules.grid.locate(
+    tables.values.latitudes,
+    tables.values.longitudes,
+    groups,
+    edit tables.buckets,
+    edit tables.fates,
+  )
+  (first, last) = tables.find_cells(rules, groups)
+  (@count, @days) = (count, none)
   if first > last { return }
 
   @days = Span { first: values.date_of(first), last: values.date_of(last) }
-  @apply_dates(rules, groups, first, last)
+  tables.apply_dates(rules, groups, first, last)
 }
 
-pub fn Batch.start_of(self, row: RowCount) -> Size { @rows.starts[row] }
+pub fn Batch.fates(self) -> [i32] { @tables.fates }
 
-pub fn Batch.magnitudes(self) -> [Magnitude] { @values.magnitudes }
+pub fn Batch.start_of(self, row: RowCount) -> Size { @tables.rows.start(row) }
+
+pub fn Batch.magnitudes(self) -> [Magnitude] { @tables.values.magnitudes }
 
 // The first odd row from this one on, or else the count of rows.
 pub fn Batch.next_odd(self, from: RowCount) -> RowCount {
   var row: Size = from
   while row < @count {
-    later = @odd_rows[row / lanes] >> (row % lanes)
+    later = @tables.odd_rows[row / lanes] >> (row % lanes)
     if later != 0 { return min(row + later.trailing_zeros(), @count) }
     row = row.round_down(lanes) + lanes
   }
@@ -110,14 +131,13 @@ pub fn Batch.next_odd(self, from: RowCount) -> RowCount {
   @count
 }
 
-simd fn Batch.check_commas(edit self, expected: Int, groups: GroupCount) {
-  wanted = i32(expected)
+simd fn Tables.check_commas(edit self, expected: Int, groups: GroupCount) {
+  wanted = u32(expected)
   for group in 0..groups {
     var flags = [i32(0); lanes]
     for k in 0..lanes {
       at = group * lanes + k
-      found = i32(@rows.commas_before[at + 1]) - i32(@rows.commas_before[at])
-      flags[k] = if found == wanted { @readings.flags[at] } else { shape.odd }
+      flags[k] = @readings.flags[at] | if @rows.comma_count(at) == wanted { 0 } else { shape.odd }
     }
 
     for k in 0..lanes { @readings.flags[group * lanes + k] = flags[k] }
@@ -126,7 +146,7 @@ simd fn Batch.check_commas(edit self, expected: Int, groups: GroupCount) {
 
 // Turns each segment in `fates` into a fate, as if every day were in the first period. Returns the
 // codes of the first and last days.
-simd fn Batch.find_cells(edit self, rules: Rules, groups: GroupCount) -> (i32, i32) {
+simd fn Tables.find_cells(edit self, rules: Rules, groups: GroupCount) -> (i32, i32) {
   var first = [i32.max_value(); lanes], last = [i32(0); lanes]
   for group in 0..groups {
     at = group * lanes
@@ -167,7 +187,7 @@ simd fn Batch.find_cells(edit self, rules: Rules, groups: GroupCount) -> (i32, i
 }
 
 // In a catalog that's in order of time, few batches have a change among their days.
-simd fn Batch.apply_dates(edit self, rules: Rules, groups: GroupCount, first: i32, last: i32) {
+simd fn Tables.apply_dates(edit self, rules: Rules, groups: GroupCount, first: i32, last: i32) {
   passed = rules.changes.partition_point(change => change <= first)
   reached = rules.changes.partition_point(change => change <= last)
   first_period = i32(passed)

@@ -1,153 +1,231 @@
 // Finds where a batch of rows start, from a bit mask for each block of 64 bytes.
 import masks
 
-pub const max_rows = 256
 pub const block_size = 64
 const max_blocks = 256
 const group_size = 8  // A vector holds the masks of this many blocks.
 
-// A block can take the count past `max_rows`.
-const room = max_rows + block_size + 1
+pub const max_rows = 2 * max_blocks
 
 pub type RowCount = Int where 0 <= it <= max_rows
 type BlockCount = Int where 0 <= it <= max_blocks
+type GroupCount = Int where 0 <= it <= max_blocks / group_size
 
-// Each block's mask is at its number plus one, so that every block has two neighbors.
-type Masks = [u64; max_blocks + 2]
+// The first row may start inside the first block, so that blocks needn't straddle cache lines.
+pub type Skew = Int where 0 <= it < block_size
 
+// There's a spare group at each end, so that every block has two neighbors.
+const first_mask = group_size
+const mask_count = max_blocks + 2 * group_size
+type Masks = [u64; mask_count]
+
+type PairSize = Int where 0 <= it <= 2
+
+// A crowded block can take the count past `max_rows`.
+const room = max_rows + block_size
+
+// Its size is a multiple of a cache line's, as is each field's.
 pub type Lines {
-  // Row r is from `starts[r]` to `starts[r + 1]`.
-  pub readonly starts: [u16; room] = [0; room],
-  // After `follow_quotes`, the count of the separators before each start.
-  pub readonly commas_before: [u16; room] = [0; room],
-  line_feeds: Masks = [0; max_blocks + 2],
-  returns: Masks = [0; max_blocks + 2],
-  commas: Masks = [0; max_blocks + 2],
-  quotes: Masks = [0; max_blocks + 2],
-  // All ones if the block starts in a quoted cell.
-  carries: Masks = [0; max_blocks + 2],
+  // Two numbers of 16 bits for each row: where it starts, and how many separators are before that.
+  entries: [u8; 4 * room] = [0; 4 * room],
+  line_feeds: Masks = [0; mask_count],
+  returns: Masks = [0; mask_count],
+  commas: Masks = [0; mask_count],
+  quotes: Masks = [0; mask_count],
+  // For each block, the entries of its first two rows, with just its own separators.
+  pairs: [u64; max_blocks] = [0; max_blocks],
+  comma_counts: [u64; max_blocks] = [0; max_blocks],
+  row_counts: [PairSize; max_blocks] = [0; max_blocks],
 }
 
 pub fn Lines.new() -> Lines { Lines {} }
 
-// Takes every line feed for the end of a row. Returns how many rows it found in the first `size`
-// bytes, and leaves at least a block of `text` after them.
-pub simd fn Lines.split(edit self, text: [u8], size: Size) -> RowCount {
-  var count: Size = 0
-  for block in 0..block_count(text, size) {
-    if count >= max_rows { break }
-    var ends = mask_of(load_at(text, block * block_size), '\n')
-    (after, next) = (block * block_size + 1, count + ends.count_ones())
+// A row ends where the next starts.
+pub inline fn Lines.start(self, row: RowCount) -> u16 { @entries.load_le16(4 * row) }
 
-    // Few blocks have more than two, so this saves a branch that's hard to predict.
-    for step in 1..=2 {
-      @starts[count + step] = u16(after + ends.trailing_zeros())
-      ends = masks.clear_first_set_bit(ends)
-    }
+pub inline fn Lines.size_of(self, row: Size) -> u32 {
+  (@entries.load_le32(4 * row + 4) -% @entries.load_le32(4 * row)) & 0xffff
+}
 
-    var at = count + 3
-    while ends != 0 {
-      @starts[at] = u16(after + ends.trailing_zeros())
-      (ends, at) = (masks.clear_first_set_bit(ends), at + 1)
-    }
+// This is known only after `follow_quotes`.
+pub inline fn Lines.comma_count(self, row: Size) -> u32 {
+  (@entries.load_le32(4 * row + 4) >> 16) -% (@entries.load_le32(4 * row) >> 16)
+}
 
-    count = next
+// Takes every line feed for the end of a row. Returns how many rows it found from `start` to `end`,
+// and leaves at least a block of `text` after them.
+pub simd fn Lines.split(edit self, text: [u8], start: Skew, end: Size) -> RowCount {
+  blocks = block_count(text, end)
+  scanned = text[..blocks * block_size]
+  for block in 0..blocks {
+    @line_feeds[first_mask + block] = mask_of(load_block(scanned, block), '\n')
   }
 
-  @rows_within(count, size)
+  @list_rows(blocks, start, end)
 }
 
 // Like `split`, but passes over quoted cells, and counts the separators. It finds no rows if the
 // text has a misplaced quote or carriage return.
-pub fn Lines.follow_quotes(edit self, text: [u8], size: Size) -> RowCount {
-  blocks = block_count(text, size)
+pub fn Lines.follow_quotes(edit self, text: [u8], start: Skew, end: Size) -> RowCount {
+  blocks = block_count(text, end)
   @classify(text, blocks)
-  if @drop_quoted(blocks) { @rows_within(@list_rows(blocks), size) } else { 0 }
+
+  // What's before the start counts as commas and what's after the end as line feeds, since those
+  // may be beside anything.
+  before = (u64(1) << start) - 1
+  @commas[first_mask] |= before
+  @quotes[first_mask] &= ~before
+  @returns[first_mask] &= ~before
+  for after in first_mask + blocks..first_mask + blocks.round_up(group_size) + 1 {
+    (@line_feeds[after], @returns[after], @quotes[after]) = (u64.max_value(), 0, 0)
+  }
+
+  if not @drop_quoted(blocks.ceil_div(group_size)) { return @list_rows(0, start, end) }
+  @list_rows(blocks, start, end)
 }
 
 simd fn Lines.classify(edit self, text: [u8], blocks: BlockCount) {
-  require blocks * block_size <= text.size or blocks == 0
-
-  var quote_count = 0
+  scanned = text[..blocks * block_size]
   for block in 0..blocks {
-    bytes = load_at(text, block * block_size)
-    quotes = mask_of(bytes, '"')
-    @line_feeds[block + 1] = mask_of(bytes, '\n')
-    @returns[block + 1] = mask_of(bytes, '\r')
-    @commas[block + 1] = mask_of(bytes, ',')
-    @quotes[block + 1] = quotes
-    @carries[block + 1] = u64.wrap(-(quote_count & 1))
-    quote_count += quotes.count_ones()
-  }
-
-  // Whatever follows is treated as line feeds, which may come after anything.
-  for after in blocks + 1..blocks.round_up(group_size) + 2 {
-    (@line_feeds[after], @returns[after], @quotes[after]) = (u64.max_value(), 0, 0)
+    bytes = load_block(scanned, block)
+    @line_feeds[first_mask + block] = mask_of(bytes, '\n')
+    @returns[first_mask + block] = mask_of(bytes, '\r')
+    @commas[first_mask + block] = mask_of(bytes, ',')
+    @quotes[first_mask + block] = mask_of(bytes, '"')
   }
 }
 
+const lane_bits: [u64; group_size] = [1, 2, 4, 8, 16, 32, 64, 128]
+
 // Clears the line feeds and commas that are in quoted cells. Returns false if the text isn't CSV.
-simd fn Lines.drop_quoted(edit self, blocks: BlockCount) -> Bool {
-  var faults = [u64(0); group_size]
-  for group in 0..blocks.ceil_div(group_size) {
-    var unquoted = [u64(0); group_size]
-    first = group * group_size + 1
-    for lane in 0..group_size {
-      at = first + lane
-      unquoted[lane] = ~(running_parity(@quotes[at]) ^ @carries[at])
-      ordinary = ~(@quotes[at] | @commas[at] | @line_feeds[at] | @returns[at])
-      beside_quote = (@quotes[at] <<% 1)
-        | (@quotes[at - 1] >> 63)
-        | (@quotes[at] >> 1)
-        | (@quotes[at + 1] <<% 63)
-      before_line_feed = (@line_feeds[at] >> 1) | (@line_feeds[at + 1] <<% 63)
-      faults[lane] |= unquoted[lane]
-        & ((ordinary & beside_quote) | (@returns[at] & ~before_line_feed))
+simd fn Lines.drop_quoted(edit self, groups: GroupCount) -> Bool {
+  var faults = [u64(0); group_size], carry: u64 = 0
+  for group in 0..groups {
+    first = first_mask + group * group_size
+    var quoted = [u64(0); group_size], flips: u8 = 0
+    for k in 0..group_size { quoted[k] = running_parity(@quotes[first + k]) }
+    for k in 0..group_size {
+      flips |= if quoted[k] >> 63 != 0 { u8(1) << k } else { 0 }
     }
 
-    for lane in 0..group_size { @line_feeds[first + lane] &= unquoted[lane] }
-    for lane in 0..group_size { @commas[first + lane] &= unquoted[lane] }
+    // Bit k says whether block k starts in a quoted cell.
+    var opens = (u64(flips) << 1) | carry
+    opens ^= opens <<% 1
+    opens ^= opens <<% 2
+    opens ^= opens <<% 4
+    opens ^= opens <<% 8
+    carry = (opens >> group_size) & 1
+
+    for k in 0..group_size {
+      quoted[k] = if opens & lane_bits[k] != 0 { ~quoted[k] } else { quoted[k] }
+      at = first + k
+      ordinary = ~(@quotes[at] | @commas[at] | @line_feeds[at] | @returns[at])
+      after_quote = (@quotes[at] <<% 1) | (@quotes[at - 1] >> 63)
+      before_quote = (@quotes[at] >> 1) | (@quotes[at + 1] <<% 63)
+      before_line_feed = (@line_feeds[at] >> 1) | (@line_feeds[at + 1] <<% 63)
+      misplaced = (ordinary & (after_quote | before_quote)) | (@returns[at] & ~before_line_feed)
+      faults[k] |= misplaced & ~quoted[k]
+    }
+
+    for k in 0..group_size { @line_feeds[first + k] &= ~quoted[k] }
+    for k in 0..group_size { @commas[first + k] &= ~quoted[k] }
   }
 
   faults.all(fault => fault == 0)
 }
 
-simd fn Lines.list_rows(edit self, blocks: BlockCount) -> Size {
-  var count: Size = 0, comma_count = 0
-  for block in 0..blocks {
-    if count >= max_rows { break }
-    var ends = @line_feeds[block + 1], at = count + 1
-    commas = @commas[block + 1]
-    count += ends.count_ones()
+fn Lines.list_rows(edit self, blocks: BlockCount, start: Skew, end: Size) -> RowCount {
+  before = (u64(1) << start) - 1
+  @line_feeds[first_mask] &= ~before
+  @commas[first_mask] &= ~before
+  groups = blocks.ceil_div(group_size)
+  @line_feeds[first_mask + blocks..first_mask + groups * group_size].fill(0)
 
-    // The first pass is made even if no row ends here, which saves a branch that's hard to predict.
-    loop {
-      @starts[at] = u16(block * block_size + 1 + ends.trailing_zeros())
-      @commas_before[at] = u16(comma_count + (commas & (ends ^ (ends -% 1))).count_ones())
-      (ends, at) = (masks.clear_first_set_bit(ends), at + 1)
-      if ends == 0 { break }
+  @entries.store_le32(0, u32(start))
+  var count = if @make_pairs(groups) { @list_pairs(groups) } else { @list_crowded(blocks) }
+  while count > 0 and @start(count) > end { count -= 1 }
+  count
+}
+
+// Returns false if more than two rows end in some block.
+simd fn Lines.make_pairs(edit self, groups: GroupCount) -> Bool {
+  var others = [u64(0); group_size]
+  var places: [u64; group_size] = [1, 65, 129, 193, 257, 321, 385, 449]
+  for group in 0..groups {
+    first = group * group_size
+    var pairs = [u64(0); group_size]
+    var comma_counts = [u64(0); group_size]
+    var row_counts = [u64(0); group_size]
+    for k in 0..group_size {
+      (ends, commas) = (@line_feeds[first_mask + first + k], @commas[first_mask + first + k])
+      later = ends & (ends -% 1)
+      others[k] |= later & (later -% 1)
+      pairs[k] = entry(ends, commas, places[k]) | (entry(later, commas, places[k]) <<% 32)
+      comma_counts[k] = (u64(commas.count_ones()) << 16) | (u64(commas.count_ones()) << 48)
+      row_counts[k] = u64(ends.count_ones())
+      places[k] = places[k] +% group_size * block_size
     }
 
-    comma_count += commas.count_ones()
+    for k in 0..group_size { @pairs[first + k] = pairs[k] }
+    for k in 0..group_size { @comma_counts[first + k] = comma_counts[k] }
+    for k in 0..group_size { @row_counts[first + k] = PairSize(min(row_counts[k], 2)) }
+  }
+
+  others.all(ends => ends == 0)
+}
+
+// The entry for the row that follows the first of `ends`. `place` is one past the block's start.
+inline fn entry(ends: u64, commas: u64, place: u64) -> u64 {
+  before = ~ends & (ends -% 1)
+  (place +% u64(before.count_ones())) | (u64((commas & before).count_ones()) << 16)
+}
+
+// Stores both of a block's entries and keeps those that are real, which needs no branch.
+simd fn Lines.list_pairs(edit self, groups: GroupCount) -> RowCount {
+  var count = 0, commas_before: u64 = 0
+  for block in 0..groups * group_size {
+    invariant 0 <= count <= 2 * block
+
+    @entries.store_le64(4 * count + 4, @pairs[block] +% commas_before)
+    count += @row_counts[block]
+    commas_before = commas_before +% @comma_counts[block]
   }
 
   count
 }
 
-fn Lines.rows_within(self, found: Size, size: Size) -> RowCount {
-  var count = min(found, max_rows)
-  while @starts[count] > size { count -= 1 }
-  count
+simd fn Lines.list_crowded(edit self, blocks: BlockCount) -> RowCount {
+  var count: Size = 0, commas_before: u64 = 0
+  for block in 0..blocks {
+    if count >= max_rows { break }
+    var ends = @line_feeds[first_mask + block]
+    commas = @commas[first_mask + block]
+    while ends != 0 {
+      count += 1
+      found = entry(ends, commas, u64(block * block_size + 1)) + (commas_before << 16)
+      @entries.store_le32(4 * count, u32(found))
+      ends = masks.clear_first_set_bit(ends)
+    }
+
+    commas_before += u64(commas.count_ones())
+  }
+
+  min(count, max_rows)
 }
 
-inline fn block_count(text: [u8], size: Size) -> BlockCount {
-  max(min(min(size.ceil_div(block_size), text.size / block_size - 1), max_blocks), 0)
+inline fn block_count(text: [u8], end: Size) -> BlockCount {
+  min(end.ceil_div(block_size), text.size / block_size - 1).clamp(0, max_blocks)
+}
+
+inline fn load_block(text: [u8], block: Size) -> [u8; block_size] {
+  load_at(text, block * block_size)
 }
 
 pub inline fn load_at(text: [u8], start: Size) -> [u8; block_size] {
-  block = text[start..start + block_size]
+  require start <= text.size - block_size
+
   var bytes = [u8(0); block_size]
-  for k in 0..block_size { bytes[k] = block[k] }
+  for k in 0..block_size { bytes[k] = text[start + k] }
   bytes
 }
 

@@ -59,7 +59,8 @@ fn read_in_order(take pieces: Pieces, job: Job) -> Survey {
       (),
       piece => {
         var scanner = Team.take_idle() else Scanner.new(job)
-        scan(edit scanner, job, piece.bytes, piece.bytes.size, piece.first_line)
+        scanner.read(job, piece.bytes, 0, piece.bytes.size, piece.first_line)
+        hand_in_finished(edit scanner, job)
         Team.put_idle(scanner)
       },
       (edit _, _) => {},
@@ -72,8 +73,7 @@ fn read_in_order(take pieces: Pieces, job: Job) -> Survey {
   }
 }
 
-fn scan(edit scanner: Scanner, job: Job, text: [u8], size: Size, first_line: Int) {
-  scanner.read(job, text, size, first_line)
+fn hand_in_finished(edit scanner: Scanner, job: Job) {
   if scanner.take_finished(job.plan) is some(finished) { Team.hand_in(finished) }
 }
 
@@ -103,17 +103,18 @@ fn read_at_once(file: io.File, body: Body, job: Job) -> Survey? {
 
 fn read_share(file: io.File, body: Body, job: Job) {
   var scanner = Scanner.new(job), buffer = List.filled(body.piece_size + overlap, u8(0))
+  first = (body.start - 1).round_down(body.piece_size)
   while Team.deal() is some(piece) {
-    // A piece has the lines that start in its range, so it needs the byte before that too.
-    at = body.start + piece * body.piece_size - 1
-    if at >= body.end - 1 { break }
+    // A piece has the lines that follow the line feeds in its range.
+    at = first + piece * body.piece_size
+    if at >= body.end { break }
     size = min(buffer.size, body.end - at)
     if file.read_at(at, edit buffer[..size]) < size { fail file.error(:changed) }
 
     (text, is_last) = (buffer[..size], at + size == body.end)
-    start = if piece == 0 { 1 } else { next_line(text, 0, is_last) }
-    end = next_line(text, min(body.piece_size, size), is_last)
-    scan(edit scanner, job, text[start..], end - start, 1)
+    start = if piece == 0 { body.start - at } else { next_line(text, 0, is_last) }
+    scanner.read(job, text, start, next_line(text, min(body.piece_size, size), is_last), 1)
+    hand_in_finished(edit scanner, job)
   }
 
   Team.hand_in(scanner.take_survey())

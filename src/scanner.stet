@@ -11,42 +11,52 @@ pub type Job { pub readonly plan: Plan, columns: Columns, rules: Rules }
 
 pub fn Job.new(plan: Plan, columns: Columns) -> Job { Job { plan, columns, rules: Rules.of(plan) } }
 
-pub type Scanner { batch: Box<Batch>, sorter: Sorter, periods_met: Set<Size> = Set() }
+pub type Scanner {
+  batch: Batch,
+  sorter: Sorter,
+  places: List<u64> = List.filled(lines.max_rows, 0),
+  periods_met: Set<Size> = Set(),
+}
 
 pub fn Scanner.new(job: Job) -> Scanner {
-  Scanner { batch: Box.of(Batch.new()), sorter: Sorter.new(job.plan) }
+  Scanner { batch: Batch.new(), sorter: Sorter.new(job.plan) }
 }
 
-// Reads the whole rows that make up the first `size` bytes, and fails at the first bad one. It's
-// quicker if the rest of `text` has what follows them in the file.
+// Reads the whole rows from `start` to `end`, and fails at the first bad one. It's quicker if the
+// rest of `text` has what follows them in the file.
 //
 // There are three ways to read a row, and each leaves what it can't do to the next, slower one.
-pub fn Scanner.read(edit self, job: Job, text: [u8], size: Size, first_line: Int) {
-  require size <= text.size
+pub fn Scanner.read(edit self, job: Job, text: [u8], start: Size, end: Size, first_line: Int) {
+  require start <= end <= text.size
 
-  var at: Size = 0
-  while at < size {
-    taken = @read_batch(job, text[at..], size - at)
-    at = if taken > 0 { at + taken } else { @read_row(job, text[..size], at) else break }
+  var at = start
+  while at < end {
+    base = at.round_down(lines.block_size)
+    next = base + @read_batch(job, text[base..], at - base, end - base)
+    at = if next > at { next } else { @read_row(job, text[..end], at) else break }
   }
 
-  if at == size { return }
-  line = first_line + text[..at].count(byte => byte == '\n')
-  for event in job.columns.events(text[at..size], line) { @sorter.add(job.plan, event) }
+  if at == end { return }
+  line = first_line + text[start..at].count(byte => byte == '\n')
+  for event in job.columns.events(text[at..end], line) { @sorter.add(job.plan, event) }
 }
 
-// Returns how many bytes it read.
-fn Scanner.read_batch(edit self, job: Job, text: [u8], size: Size) -> Size {
-  @batch.read(job.rules, job.columns, text, size)
+// Returns where it stopped.
+fn Scanner.read_batch(edit self, job: Job, text: [u8], start: lines.Skew, end: Size) -> Size {
+  @batch.read(job.rules, job.columns, text, start, end)
   if @batch.days is some(days) { @sorter.see(days) }
 
   var from: lines.RowCount = 0
   loop {
     odd = @batch.next_odd(from)
-    @sorter.put_all(@batch.fates[from..odd], @batch.magnitudes()[from..odd])
-    start = @batch.start_of(odd)
-    if odd == @batch.count { return start }
-    next = @read_row(job, text[..size], start) else return start
+    @sorter.put_all(
+      @batch.fates()[from..odd],
+      @batch.magnitudes()[from..odd],
+      edit @places[..odd - from],
+    )
+    at = @batch.start_of(odd)
+    if odd == @batch.count { return at }
+    next = @read_row(job, text[..end], at) else return at
     if next != @batch.start_of(odd + 1) { return next }
     from = odd + 1
   }

@@ -40,7 +40,7 @@ fn expect_plain_answer(job: Job, text: [u8], following: [u8] = "\n".repeat(2 * l
   var plain = Sorter.new(job.plan), scanner = Scanner.new(job)
   padded = concat([text, following])
   events = job.columns.events(text, 2) catch expected {
-    scanner.read(job, padded, text.size, 2) catch error {
+    scanner.read(job, padded, 0, text.size, 2) catch error {
       expect error == expected
       return
     }
@@ -49,7 +49,7 @@ fn expect_plain_answer(job: Job, text: [u8], following: [u8] = "\n".repeat(2 * l
   }
 
   for event in events { plain.add(job.plan, event) }
-  scanner.read(job, padded, text.size, 2)
+  scanner.read(job, padded, 0, text.size, 2)
   expect scanner.take_survey() == plain.take_survey()
 }
 
@@ -68,8 +68,14 @@ test "any catalog gets the plain version's survey or error" (seed: u32) {
 
 // The fate and magnitude that a batch gives a row, unless it's odd.
 fn vector_answer(edit batch: Batch, job: Job, row: Str) -> (Int, Int)? {
-  batch.read(job.rules, job.columns, row.pad_end(row.size + 2 * lines.block_size, '\n'), row.size)
-  if batch.next_odd(0) == 0 { none } else { (batch.fates[0], batch.magnitudes()[0]) }
+  batch.read(
+    job.rules,
+    job.columns,
+    row.pad_end(row.size + 2 * lines.block_size, '\n'),
+    0,
+    row.size,
+  )
+  if batch.next_odd(0) == 0 { none } else { (batch.fates()[0], batch.magnitudes()[0]) }
 }
 
 test "vector code takes every valid date, and no other" {

@@ -41,11 +41,12 @@ pub fn Shape.fitting_nothing() -> Shape { Shape { base: [0; block_size], range: 
 
 // Returns false if the row doesn't fit.
 pub inline fn Shape.read(self, bytes: [u8; block_size], edit digits: Digits) -> Bool {
-  var values = [u8(0); block_size], picked = [u8(0); digit_count]
+  var values = [u8(0); block_size], picked = [u8(0); block_size]
   for k in 0..block_size { values[k] = bytes[k] -% @base[k] }
-  for k in 0..digit_count { picked[k] = values[@sources[k] & 63] }
+  misfits = masks.bitmask_x64(k => values[k] > @range[k])
+  for k in 0..block_size { picked[k] = values[@sources[k % digit_count] & 63] }
   for k in 0..digit_count { digits[k] = picked[k] }
-  masks.bitmask_x64(k => values[k] > @range[k]) == 0
+  misfits == 0
 }
 
 // The shape of the row that `text` starts with, if its cells are in order.

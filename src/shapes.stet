@@ -10,13 +10,18 @@ const max_shapes = 1024
 const slot_bits = 12
 const max_probes = 8
 
-type Slot = Int where 0 <= it < 1 << slot_bits
+type Slot = u16 where it < 1 << slot_bits
 
 // The digits and the shape's flags for each row of a batch.
-pub data Readings {
-  digits: [Digits; max_rows] = [[0; digit_count]; max_rows],
-  flags: [i32; max_rows] = [0; max_rows],
+pub type Readings {
+  pub digits: [Digits; max_rows] = [[0; digit_count]; max_rows],
+  pub flags: [i32; max_rows] = [0; max_rows],
+  commas: [u64; max_rows] = [0; max_rows],
+  marks: [u64; max_rows] = [0; max_rows],
+  slots: [Slot; max_rows] = [0; max_rows],
 }
+
+pub fn Readings.new() -> Readings { Readings {} }
 
 // A slot has a position in `known`, or 0 if it's empty.
 pub type Shapes { known: List<Shape>, slots: [u16; (1 << slot_bits) + max_probes] }
@@ -25,7 +30,7 @@ pub fn Shapes.new() -> Shapes {
   Shapes { known: [Shape.fitting_nothing()], slots: [0; (1 << slot_bits) + max_probes] }
 }
 
-pub simd fn Shapes.read(
+pub fn Shapes.read(
   edit self,
   text: [u8],
   columns: Columns,
@@ -33,55 +38,73 @@ pub simd fn Shapes.read(
   count: RowCount,
   edit readings: Readings,
 ) {
-  var row: Size = 0
-  while @read_known(text, columns, rows, edit row, count, edit readings) is some(slot) {
+  readings.find_marks(text, rows, count)
+  readings.find_slots(columns, rows, count)
+  var row = @read_known(text, rows, 0, count, edit readings)
+  while row < count {
     readings.flags[row] =
-      @read_new(text[rows.starts[row]..], columns, slot, edit readings.digits[row])
-    row += 1
+      @read_new(text[rows.start(row)..], columns, readings.slots[row], edit readings.digits[row])
+    row = @read_known(text, rows, row + 1, count, edit readings)
   }
 }
 
-// Stops at a row whose shape isn't in its first slot, and returns that slot.
+simd fn Readings.find_marks(edit self, text: [u8], rows: Lines, count: RowCount) {
+  for row in 0..count {
+    bytes = lines.load_at(text, rows.start(row))
+    @commas[row] = lines.mask_of(bytes, ',')
+    @marks[row] = masks.bitmask_x64(k => bytes[k] < '0')
+  }
+}
+
+const lanes = 8
+
+// What follows the needed cells mustn't affect a row's hash.
+simd fn Readings.find_slots(edit self, columns: Columns, rows: Lines, count: RowCount) {
+  commas_needed = columns.last_needed()
+  is_whole_row = commas_needed + 1 == columns.count
+  for group in 0..count.ceil_div(lanes) {
+    first = group * lanes
+    var ends = [u64(0); lanes], slots = [Slot(0); lanes]
+    if is_whole_row {
+      for k in 0..lanes { ends[k] = u64(1) << Int(min(rows.size_of(first + k), 63)) }
+    } else {
+      for k in 0..lanes { ends[k] = @commas[first + k] }
+      for _ in 0..commas_needed {
+        for k in 0..lanes { ends[k] &= ends[k] -% 1 }
+      }
+    }
+
+    for k in 0..lanes {
+      key = (@marks[first + k] +% (@commas[first + k] <<% 1)) & ~ends[k] & (ends[k] -% 1)
+      slots[k] = Slot((key *% 0x9e37_79b9_7f4a_7c15) >> (64 - slot_bits))
+    }
+
+    for k in 0..lanes { @slots[first + k] = slots[k] }
+  }
+}
+
+// Returns the first row whose shape isn't in its first slot, or else the count.
 simd fn Shapes.read_known(
   self,
   text: [u8],
-  columns: Columns,
   rows: Lines,
-  edit next_row: Size,
+  from: RowCount,
   count: RowCount,
   edit readings: Readings,
-) -> Slot? {
-  needed = columns.last_needed() + 1
-  is_whole_row = needed == columns.count
-  for row in next_row..count {
-    start = rows.starts[row]
-    bytes = lines.load_at(text, start)
-    (commas, marks) = (lines.mask_of(bytes, ','), masks.bitmask_x64(k => bytes[k] < '0'))
-
-    // What follows the needed cells mustn't affect the hash.
-    var rest = commas
-    if is_whole_row {
-      rest = lines.mask_of(bytes, '\n')
-    } else {
-      for _ in 1..5 { rest = masks.clear_first_set_bit(rest) }
-      for _ in 5..needed { rest = masks.clear_first_set_bit(rest) }
-    }
-
-    key = (marks +% commas +% commas) & (rest ^ (rest -% 1))
-    slot = Slot((key *% 0x9e37_79b9_7f4a_7c15) >> (64 - slot_bits))
-    found = @known[@slots[slot]]
+) -> RowCount {
+  for row in from..count {
+    found = @known[@slots[readings.slots[row]]]
     readings.flags[row] = found.flags
-    if not found.read(bytes, edit readings.digits[row]) {
-      next_row = row
-      return slot
+    if not found.read(lines.load_at(text, rows.start(row)), edit readings.digits[row]) {
+      return row
     }
   }
 
-  none
+  count
 }
 
 // Tries the slots that follow, and learns the shape if it isn't there. Returns its flags.
-inline fn Shapes.read_new(
+simd fn Shapes.read_new(
   edit self,
   text: [u8],
   columns: Columns,
@@ -89,7 +112,7 @@ inline fn Shapes.read_new(
   edit digits: Digits,
 ) -> i32 {
   bytes = lines.load_at(text, 0)
-  for slot in first..first + max_probes {
+  for slot in Int(first)..Int(first) + max_probes {
     if @slots[slot] == 0 {
       if @known.size == max_shapes { break }
       learned = Shape.of(text, columns) else break
