@@ -5,7 +5,7 @@
 import ./lines { max_rows }
 import ./segments { Segments }
 
-// A coordinate of n units is anywhere from n to n + 1 of these, including both.
+// A coordinate is given in these units, with any further decimals dropped.
 pub const units_per_degree = 10_000
 
 // The answers that aren't segments.
@@ -151,7 +151,7 @@ fn Axis.buckets(self, edges: [F64], first_answer: u16, answer_at: fn(F64) -> u16
   for near in near_edges.chunks_by(offset => offset >> @shift) {
     (low, high) = (near[0], near[near.size - 1])
     buckets.grow_to(low >> @shift, bucket(1, 0, answer, answer))
-    next = answer_at((F64(@origin + high) + 1.5) / F64(units_per_degree))
+    next = answer_at(degrees(@origin + high + 1))
     mask = (1 << @shift) - 1
     buckets.push(bucket(u16(low & mask), u16(high & mask), answer, next))
     answer = next
@@ -164,10 +164,14 @@ fn Axis.buckets(self, edges: [F64], first_answer: u16, answer_at: fn(F64) -> u16
 // The first and last units that may be on this edge.
 fn units_near(edge: F64) -> (Int, Int) {
   units = edge * F64(units_per_degree)
-  low = (units - slack).floor().to_int() else panic("an edge is on the globe")
-  high = (units + slack).floor().to_int() else panic("an edge is on the globe")
+  nearest = units.round().to_int() else panic("an edge is on the globe")
+  if degrees(nearest) == edge { return (nearest, nearest) }
+  low = (units - slack).trunc().to_int() else panic("an edge is on the globe")
+  high = (units + slack).trunc().to_int() else panic("an edge is on the globe")
   (low, high)
 }
+
+fn degrees(units: Int) -> F64 { F64(units) / F64(units_per_degree) }
 
 fn bucket(first: u16, last: u16, before: u16, after: u16) -> Bucket {
   u64(first) | (u64(last) << 16) | (u64(before) << 32) | (u64(after) << 48)

@@ -44,6 +44,14 @@ fn located(segments: Segments, latitudes: Column, longitudes: Column) -> Column 
   found
 }
 
+// The least and greatest numbers with 12 decimals that start with these units.
+fn ends_of_unit(units: Int) -> [F64; 2] {
+  (exact, dropped) = (units * 100_000_000, 99_999_999)
+  low = if units <= 0 { exact - dropped } else { exact }
+  high = if units >= 0 { exact + dropped } else { exact }
+  [F64.from_decimal(low, -12), F64.from_decimal(high, -12)]
+}
+
 test "an answer is the plain search's, wherever the place is in its unit" (seed: u32) {
   var rng = random.new(seed)
   segments = any_segments(edit rng)
@@ -51,10 +59,10 @@ test "an answer is the plain search's, wherever the place is in its unit" (seed:
   longitudes = units_around(edit rng, segments.boxes.wests + segments.boxes.easts)
   for at, answer in located(segments, latitudes, longitudes) {
     if answer == unsure { continue }
-    for (north, east) in [(0, 0), (0, 1), (1, 0), (1, 1)] {
-      latitude = F64(latitudes[at] + north) / 10_000.0
-      longitude = F64(longitudes[at] + east) / 10_000.0
-      expect (segments.find(latitude, longitude) else outside) == answer
+    for latitude in ends_of_unit(latitudes[at]) {
+      for longitude in ends_of_unit(longitudes[at]) {
+        expect (segments.find(latitude, longitude) else outside) == answer
+      }
     }
   }
 }
@@ -66,6 +74,5 @@ test "only the units that touch an edge are unsure" {
     (latitudes[at], longitudes[4 + at]) = (i32(-300_002 + at), i32(-710_002 + at))
   }
 
-  expect located(segments, latitudes, longitudes)[..8]
-    == [1, unsure, unsure, 0, 1, unsure, unsure, outside]
+  expect located(segments, latitudes, longitudes)[..8] == [1, 1, unsure, 0, 1, 1, unsure, outside]
 }

@@ -74,7 +74,7 @@ fn any_cell(edit rng: Rng, columns: Columns, column: Size, is_unusual: Bool) -> 
 }
 
 fn any_fraction(edit rng: Rng) -> Text {
-  places = pick(edit rng, [0, 1, 2, 2, 3, 4, 4, 5, 7, 18])
+  places = pick(edit rng, [0, 1, 2, 2, 3, 4, 4, 5, 7, 12, 18])
   var text: Text = if places > 0 { "." } else { "" }
 
   // Runs of zeros and nines put a value just beside a boundary.

@@ -11,12 +11,7 @@ pub type Job { pub readonly plan: Plan, columns: Columns, rules: Rules }
 
 pub fn Job.new(plan: Plan, columns: Columns) -> Job { Job { plan, columns, rules: Rules.of(plan) } }
 
-pub type Scanner {
-  batch: Batch,
-  sorter: Sorter,
-  places: List<u64> = List.filled(lines.max_rows, 0),
-  periods_met: Set<Size> = Set(),
-}
+pub type Scanner { batch: Batch, sorter: Sorter, periods_met: Set<Size> = Set() }
 
 pub fn Scanner.new(job: Job) -> Scanner {
   Scanner { batch: Batch.new(), sorter: Sorter.new(job.plan) }
@@ -49,11 +44,7 @@ fn Scanner.read_batch(edit self, job: Job, text: [u8], start: lines.Skew, end: S
   var from: lines.RowCount = 0
   loop {
     odd = @batch.next_odd(from)
-    @sorter.put_all(
-      @batch.fates()[from..odd],
-      @batch.magnitudes()[from..odd],
-      edit @places[..odd - from],
-    )
+    @sorter.put_all(@batch.fates()[from..odd], @batch.magnitudes()[from..odd])
     at = @batch.start_of(odd)
     if odd == @batch.count { return at }
     next = @read_row(job, text[..end], at) else return at

@@ -12,7 +12,6 @@ import ./row { Cell, Row }
 //
 //     YYYY MMDD HHDD dddd 0DDD dddd KKKk 0Mmm
 pub const digit_count = 32
-pub type Digits = [u8; digit_count]
 
 // A shape's flags.
 pub const south = 1
@@ -22,7 +21,8 @@ pub const above_sea_level = 8  // The depth reads as 0.
 pub const incomplete = 16
 pub const odd = 32  // The digits mean nothing, and the row has to be read by itself.
 
-// With up to 15 digits in all, a float never rounds up to the next tenth or hundredth.
+// With up to 15 digits in all, different numbers are different floats. So a number never equals a
+// boundary that its first digits fall short of.
 const max_decimals = 12
 
 // A row fits if each of its first 64 bytes is from `base` to `base + range`. That covers the row as
@@ -31,7 +31,7 @@ pub type Shape {
   base: [u8; block_size] = [0; block_size],
   range: [u8; block_size] = [255; block_size],
   // Which byte each digit comes from.
-  sources: Digits = [0; digit_count],
+  sources: [u8; digit_count] = [0; digit_count],
   pub readonly flags: i32 = odd,
   // This keeps the vectors in a list of shapes from straddling cache lines.
   _padding: [u8; 28] = [0; 28],
@@ -40,10 +40,14 @@ pub type Shape {
 pub fn Shape.fitting_nothing() -> Shape { Shape { base: [0; block_size], range: [0; block_size] } }
 
 // Returns false if the row doesn't fit.
-pub inline fn Shape.read(self, bytes: [u8; block_size], edit digits: Digits) -> Bool {
+pub inline fn Shape.read(self, bytes: [u8; block_size], edit digits: [u8]) -> Bool {
+  require digits.size == digit_count
+
   var values = [u8(0); block_size], picked = [u8(0); block_size]
   for k in 0..block_size { values[k] = bytes[k] -% @base[k] }
   misfits = masks.bitmask_x64(k => values[k] > @range[k])
+
+  // Only a shuffle of the full width makes the compiler use AVX-512 here.
   for k in 0..block_size { picked[k] = values[@sources[k % digit_count] & 63] }
   for k in 0..digit_count { digits[k] = picked[k] }
   misfits == 0
@@ -80,6 +84,7 @@ fn Shape.find_digits(edit self, text: [u8], found: Row) -> i32? {
   latitude = try Number.in_cell(text, found.latitude)
   longitude = try Number.in_cell(text, found.longitude)
   if latitude.whole > 2 or longitude.whole > 3 { return none }
+  if max(latitude.decimals, longitude.decimals) > max_decimals { return none }
   @place(latitude, 12, 4)
   @place(longitude, 20, 4)
   var flags: i32 =

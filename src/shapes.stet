@@ -2,7 +2,7 @@
 import masks
 import ./catalog { Columns }
 import ./lines { Lines, RowCount, block_size, max_rows }
-import ./shape { Digits, Shape, digit_count }
+import ./shape { Shape, digit_count }
 
 // Rows of any further shapes are read one at a time.
 const max_shapes = 1024
@@ -14,7 +14,7 @@ type Slot = u16 where it < 1 << slot_bits
 
 // The digits and the shape's flags for each row of a batch.
 pub type Readings {
-  pub digits: [Digits; max_rows] = [[0; digit_count]; max_rows],
+  pub digits: [u8; max_rows * digit_count] = [0; max_rows * digit_count],
   pub flags: [i32; max_rows] = [0; max_rows],
   commas: [u64; max_rows] = [0; max_rows],
   marks: [u64; max_rows] = [0; max_rows],
@@ -42,8 +42,12 @@ pub fn Shapes.read(
   readings.find_slots(columns, rows, count)
   var row = @read_known(text, rows, 0, count, edit readings)
   while row < count {
-    readings.flags[row] =
-      @read_new(text[rows.start(row)..], columns, readings.slots[row], edit readings.digits[row])
+    readings.flags[row] = @read_new(
+      text[rows.start(row)..],
+      columns,
+      readings.slots[row],
+      edit readings.digits[row * digit_count..][..digit_count],
+    )
     row = @read_known(text, rows, row + 1, count, edit readings)
   }
 }
@@ -95,7 +99,10 @@ simd fn Shapes.read_known(
   for row in from..count {
     found = @known[@slots[readings.slots[row]]]
     readings.flags[row] = found.flags
-    if not found.read(lines.load_at(text, rows.start(row)), edit readings.digits[row]) {
+    if not found.read(
+      lines.load_at(text, rows.start(row)),
+      edit readings.digits[row * digit_count..][..digit_count],
+    ) {
       return row
     }
   }
@@ -109,7 +116,7 @@ simd fn Shapes.read_new(
   text: [u8],
   columns: Columns,
   first: Slot,
-  edit digits: Digits,
+  edit digits: [u8],
 ) -> i32 {
   bytes = lines.load_at(text, 0)
   for slot in Int(first)..Int(first) + max_probes {

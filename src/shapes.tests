@@ -13,7 +13,8 @@ test "the table gives each row what its own shape does, or calls it odd" (seed: 
     own = Shape.of(text[rows.start(row)..], columns) else panic("the row is valid")
     var digits = [u8(0); digit_count]
     expect own.read(lines.load_at(text, rows.start(row)), edit digits)
-    expect (readings.digits[row], readings.flags[row]) == (digits, own.flags)
+    expect readings.digits.chunk(row, digit_count) == digits[..]
+    expect readings.flags[row] == own.flags
   }
 }
 

@@ -5,7 +5,7 @@ import ./magnitudes { Magnitude }
 import ./periods { Span }
 import ./survey { Omission, Plan, Survey }
 
-const tray_size = 512
+const tray_size = 1024
 
 pub type Sorter {
   survey: Survey,
@@ -36,37 +36,38 @@ pub inline fn Sorter.put(edit self, fate: Size, magnitude: Magnitude) {
   @ends[fate] = at + 1
 }
 
-// Like `put` for each. `places` is scratch space.
-pub fn Sorter.put_all(edit self, fates: [i32], events: [Magnitude], edit places: [u64]) {
-  require events.size == fates.size, places.size == fates.size
+// Like `put` for each.
+pub fn Sorter.put_all(edit self, fates: [i32], events: [Magnitude]) {
+  require events.size == fates.size
 
-  // In a single loop, each read of an end would wait to learn where the last magnitude was stored.
   var from: Size = 0
   while from < fates.size {
-    to = from + take_places(edit @ends, fates[from..], edit places[from..])
-    fill_places(edit @trays, events[from..to], places[from..to])
+    to = from + put_while_room(edit @ends, edit @trays, fates[from..], events[from..])
     if to < fates.size { @put(Size(fates[to]), events[to]) }
     from = to + 1
   }
 }
 
-// Stops at a fate that has no room, and returns how many got a place.
-fn take_places(edit ends: [Size], fates: [i32], edit places: [u64]) -> Size {
-  require places.size == fates.size
+// Stops at a fate that has no room, and returns how many it put.
+fn put_while_room(
+  edit ends: [Size],
+  edit trays: [Magnitude],
+  fates: [i32],
+  events: [Magnitude],
+) -> Size {
+  require events.size == fates.size
 
   for at, fate in fates {
     place = ends[fate]
     if place % tray_size == 0 { return at }
-    (places[at], ends[fate]) = (u64(place), place + 1)
+    ends[fate] = place + 1
+
+    // Stores that miss the cache wait for one another, and prefetches don't.
+    trays.prefetch(place)
+    trays[place] = events[at]
   }
 
   fates.size
-}
-
-fn fill_places(edit trays: [Magnitude], events: [Magnitude], places: [u64]) {
-  require places.size == events.size
-
-  for at, place in places { trays[place] = events[at] }
 }
 
 // Returns all the events that were added since the last call.

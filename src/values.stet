@@ -81,13 +81,25 @@ pub simd fn Values.decode(edit self, edit readings: Readings, groups: GroupCount
   }
 }
 
+const places = tens_and_ones()
+
+fn tens_and_ones() -> [i8; 64] {
+  var worth = [i8(1); 64]
+  for k in 0..64 by 2 { worth[k] = 10 }
+  worth
+}
+
 inline fn fields_of_two(readings: Readings, row: Size) -> [i32; lanes] {
   require row + 2 <= max_rows
 
   var digits = [u8(0); 64], pairs = [i16(0); 32], both = [i32(0); lanes]
-  for k in 0..32 { digits[k] = readings.digits[row][k] }
-  for k in 0..32 { digits[32 + k] = readings.digits[row + 1][k] }
-  for k in 0..32 { pairs[k] = i16(digits[2 * k]) * 10 + i16(digits[2 * k + 1]) }
+  for k in 0..64 { digits[k] = readings.digits[row * shape.digit_count + k] }
+  for k in 0..32 {
+    // The sum always fits, but only the clamped form is a single instruction.
+    pair = i32(digits[2 * k]) * i32(places[2 * k]) + i32(digits[2 * k + 1]) * i32(places[2 * k + 1])
+    pairs[k] = i16(pair.clamp(-32_768, 32_767))
+  }
+
   for k in 0..lanes {
     both[k] = i32(pairs[2 * k]) * i32(weights[k]) + i32(pairs[2 * k + 1])
   }
@@ -115,10 +127,9 @@ inline fn unzip(rows: [[i32; lanes]; fields]) -> [[i32; lanes]; fields] {
   parted
 }
 
-// Dropping decimals made a negative number larger, so it belongs to the unit before.
 inline fn units(degrees: i32, decimals: i32, sign_flag: i32) -> i32 {
   size = degrees *% grid.units_per_degree +% decimals
-  if sign_flag != 0 { ~size } else { size }
+  if sign_flag != 0 { 0 -% size } else { size }
 }
 
 // The leap day of a century's year is left for the date library.
