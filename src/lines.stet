@@ -2,14 +2,18 @@
 import masks
 
 pub const block_size = 64
-const max_blocks = 256
 const group_size = 8  // A vector holds the masks of this many blocks.
+const group_bytes = group_size * block_size
+const max_groups = 32
+const max_blocks = max_groups * group_size
 
 pub const max_rows = 2 * max_blocks
 
+// Rows that end this near the end of the text may not be found.
+pub const margin = group_bytes + block_size
+
 pub type RowCount = Int where 0 <= it <= max_rows
-type BlockCount = Int where 0 <= it <= max_blocks
-type GroupCount = Int where 0 <= it <= max_blocks / group_size
+type GroupCount = Int where 0 <= it <= max_groups
 
 // The first row may start inside the first block, so that blocks needn't straddle cache lines.
 pub type Skew = Int where 0 <= it < block_size
@@ -55,43 +59,46 @@ pub inline fn Lines.comma_count(self, row: Size) -> u32 {
 // Takes every line feed for the end of a row. Returns how many rows it found from `start` to `end`,
 // and leaves at least a block of `text` after them.
 pub simd fn Lines.split(edit self, text: [u8], start: Skew, end: Size) -> RowCount {
-  blocks = block_count(text, end)
-  scanned = text[..blocks * block_size]
-  for block in 0..blocks {
-    @line_feeds[first_mask + block] = mask_of(load_block(scanned, block), '\n')
-  }
-
-  @list_rows(blocks, start, end)
+  groups = group_count(text, end)
+  for group in 0..groups { mark(edit @line_feeds, group, load_group(text, group), '\n') }
+  @list_rows(groups, start, end)
 }
 
 // Like `split`, but passes over quoted cells, and counts the separators. It finds no rows if the
 // text has a misplaced quote or carriage return.
 pub fn Lines.follow_quotes(edit self, text: [u8], start: Skew, end: Size) -> RowCount {
-  blocks = block_count(text, end)
-  @classify(text, blocks)
+  groups = group_count(text, end)
+  @classify(text, groups)
 
   // What's before the start counts as commas and what's after the end as line feeds, since those
   // may be beside anything.
-  before = (u64(1) << start) - 1
+  (before, after) = ((u64(1) << start) - 1, first_mask + groups * group_size)
   @commas[first_mask] |= before
   @quotes[first_mask] &= ~before
   @returns[first_mask] &= ~before
-  for after in first_mask + blocks..first_mask + blocks.round_up(group_size) + 1 {
-    (@line_feeds[after], @returns[after], @quotes[after]) = (u64.max_value(), 0, 0)
-  }
+  (@line_feeds[after], @quotes[after]) = (u64.max_value(), 0)
 
-  if not @drop_quoted(blocks.ceil_div(group_size)) { return @list_rows(0, start, end) }
-  @list_rows(blocks, start, end)
+  is_csv = @drop_quoted(groups)
+  @list_rows(if is_csv { groups } else { 0 }, start, end)
 }
 
-simd fn Lines.classify(edit self, text: [u8], blocks: BlockCount) {
-  scanned = text[..blocks * block_size]
-  for block in 0..blocks {
-    bytes = load_block(scanned, block)
-    @line_feeds[first_mask + block] = mask_of(bytes, '\n')
-    @returns[first_mask + block] = mask_of(bytes, '\r')
-    @commas[first_mask + block] = mask_of(bytes, ',')
-    @quotes[first_mask + block] = mask_of(bytes, '"')
+simd fn Lines.classify(edit self, text: [u8], groups: GroupCount) {
+  // Most files have no carriage returns, and making sure of that costs less than a fourth mask.
+  var nearest = [u8(255); block_size]
+  for group in 0..groups {
+    blocks = load_group(text, group)
+    mark(edit @line_feeds, group, blocks, '\n')
+    mark(edit @commas, group, blocks, ',')
+    mark(edit @quotes, group, blocks, '"')
+    for block in 0..group_size {
+      for k in 0..block_size { nearest[k] = min(nearest[k], blocks[block][k] ^ '\r') }
+    }
+  }
+
+  if mask_of(nearest, 0) == 0 {
+    @returns.fill(0)
+  } else {
+    for group in 0..groups { mark(edit @returns, group, load_group(text, group), '\r') }
   }
 }
 
@@ -134,15 +141,12 @@ simd fn Lines.drop_quoted(edit self, groups: GroupCount) -> Bool {
   faults.all(fault => fault == 0)
 }
 
-fn Lines.list_rows(edit self, blocks: BlockCount, start: Skew, end: Size) -> RowCount {
+fn Lines.list_rows(edit self, groups: GroupCount, start: Skew, end: Size) -> RowCount {
   before = (u64(1) << start) - 1
   @line_feeds[first_mask] &= ~before
   @commas[first_mask] &= ~before
-  groups = blocks.ceil_div(group_size)
-  @line_feeds[first_mask + blocks..first_mask + groups * group_size].fill(0)
-
   @entries.store_le32(0, u32(start))
-  var count = if @make_pairs(groups) { @list_pairs(groups) } else { @list_crowded(blocks) }
+  var count = if @make_pairs(groups) { @list_pairs(groups) } else { @list_crowded(groups) }
   while count > 0 and @start(count) > end { count -= 1 }
   count
 }
@@ -194,9 +198,9 @@ simd fn Lines.list_pairs(edit self, groups: GroupCount) -> RowCount {
   count
 }
 
-simd fn Lines.list_crowded(edit self, blocks: BlockCount) -> RowCount {
+simd fn Lines.list_crowded(edit self, groups: GroupCount) -> RowCount {
   var count: Size = 0, commas_before: u64 = 0
-  for block in 0..blocks {
+  for block in 0..groups * group_size {
     if count >= max_rows { break }
     var ends = @line_feeds[first_mask + block]
     commas = @commas[first_mask + block]
@@ -213,12 +217,23 @@ simd fn Lines.list_crowded(edit self, blocks: BlockCount) -> RowCount {
   min(count, max_rows)
 }
 
-inline fn block_count(text: [u8], end: Size) -> BlockCount {
-  min(end.ceil_div(block_size), text.size / block_size - 1).clamp(0, max_blocks)
+inline fn group_count(text: [u8], end: Size) -> GroupCount {
+  min(end.ceil_div(group_bytes), (text.size - block_size) / group_bytes).clamp(0, max_groups)
 }
 
-inline fn load_block(text: [u8], block: Size) -> [u8; block_size] {
-  load_at(text, block * block_size)
+type Group = [[u8; block_size]; group_size]
+
+inline fn load_group(text: [u8], group: GroupCount) -> Group {
+  bytes = text[group * group_bytes..][..group_bytes]
+  var blocks = [[u8(0); block_size]; group_size]
+  for block in 0..group_size { blocks[block] = load_at(bytes, block * block_size) }
+  blocks
+}
+
+inline fn mark(edit found: Masks, group: GroupCount, blocks: Group, wanted: u8) {
+  for block in 0..group_size {
+    found[first_mask + group * group_size + block] = mask_of(blocks[block], wanted)
+  }
 }
 
 pub inline fn load_at(text: [u8], start: Size) -> [u8; block_size] {

@@ -15,7 +15,7 @@ fn plain_ends(text: [u8], start: Size, follows_quotes: Bool) -> List<(Int, Int)>
   ends
 }
 
-fn padded(text: [u8]) -> List<u8> { concat([text, "\n".repeat(2 * block_size)]) }
+fn padded(text: [u8]) -> List<u8> { concat([text, "\n".repeat(margin)]) }
 
 fn is_csv(text: [u8]) -> Bool {
   lossy = text.utf8_lossy()

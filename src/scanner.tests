@@ -36,7 +36,7 @@ fn any_plan(edit rng: Rng) -> Plan {
 }
 
 // The plain version has the CSV library read the rows, and places one event at a time.
-fn expect_plain_answer(job: Job, text: [u8], following: [u8] = "\n".repeat(2 * lines.block_size)) {
+fn expect_plain_answer(job: Job, text: [u8], following: [u8] = "\n".repeat(lines.margin)) {
   var plain = Sorter.new(job.plan), scanner = Scanner.new(job)
   padded = concat([text, following])
   events = job.columns.events(text, 2) catch expected {
@@ -61,20 +61,14 @@ test "any catalog gets the plain version's survey or error" (seed: u32) {
 
   // Repeated rows meet shapes that are already known.
   if count < 300 { text = text.repeat(2) }
-  expect_plain_answer(job, text, samples.any_rows(edit rng, job.columns, Size(rng.below(4)), 4))
+  expect_plain_answer(job, text, samples.any_rows(edit rng, job.columns, Size(rng.below(12)), 4))
   samples.damage(edit rng, edit text)
   expect_plain_answer(job, text)
 }
 
 // The fate and magnitude that a batch gives a row, unless it's odd.
 fn vector_answer(edit batch: Batch, job: Job, row: Str) -> (Int, Int)? {
-  batch.read(
-    job.rules,
-    job.columns,
-    row.pad_end(row.size + 2 * lines.block_size, '\n'),
-    0,
-    row.size,
-  )
+  batch.read(job.rules, job.columns, row.pad_end(row.size + lines.margin, '\n'), 0, row.size)
   if batch.next_odd(0) == 0 { none } else { (batch.fates()[0], batch.magnitudes()[0]) }
 }
 

@@ -5,7 +5,7 @@ test "the table gives each row what its own shape does, or calls it odd" (seed: 
   var rng = random.new(seed), shapes = Shapes.new(), rows = Lines.new(), readings = Readings.new()
   columns = samples.any_columns(edit rng)
   body = samples.any_rows(edit rng, columns, 30, 20).repeat(2)
-  text = concat([body, "\n".repeat(2 * block_size)])
+  text = concat([body, "\n".repeat(lines.margin)])
   count = rows.follow_quotes(text, 0, body.size)
   shapes.read(text, columns, rows, count, edit readings)
   for row in 0..count {
@@ -24,7 +24,7 @@ test "a shape is learned once, until the table is full" {
   for kind in 0..max_shapes + 9 {
     numbers = [kind % 11, kind / 11 % 11, kind / 121].map(places => "1.5{"0".repeat(places)}")
     body = "2020-01-02,{numbers.join(",")},4\n".repeat(2)
-    text = body + "\n".repeat(2 * block_size)
+    text = body + "\n".repeat(lines.margin)
     count = rows.split(text, 0, body.size)
     shapes.read(text, columns, rows, count, edit readings)
     expect shapes.known.size == min(kind + 2, max_shapes)
