@@ -138,7 +138,7 @@ simd fn Lines.drop_quoted(edit self, groups: GroupCount) -> Bool {
     for k in 0..group_size { @commas[first + k] &= ~quoted[k] }
   }
 
-  faults.all(fault => fault == 0)
+  is_all_zero(faults)
 }
 
 fn Lines.list_rows(edit self, groups: GroupCount, start: Skew, end: Size) -> RowCount {
@@ -148,6 +148,10 @@ fn Lines.list_rows(edit self, groups: GroupCount, start: Skew, end: Size) -> Row
   @entries.store_le32(0, u32(start))
   var count = if @make_pairs(groups) { @list_pairs(groups) } else { @list_crowded(groups) }
   while count > 0 and @start(count) > end { count -= 1 }
+
+  // Empty rows follow, for the sake of code that takes a whole vector of them.
+  last = @entries.load_le32(4 * count)
+  for spare in 1..=group_size { @entries.store_le32(4 * (count + spare), last) }
   count
 }
 
@@ -175,7 +179,7 @@ simd fn Lines.make_pairs(edit self, groups: GroupCount) -> Bool {
     for k in 0..group_size { @row_counts[first + k] = PairSize(min(row_counts[k], 2)) }
   }
 
-  others.all(ends => ends == 0)
+  is_all_zero(others)
 }
 
 // The entry for the row that follows the first of `ends`. `place` is one past the block's start.
@@ -246,6 +250,12 @@ pub inline fn load_at(text: [u8], start: Size) -> [u8; block_size] {
 
 pub inline fn mask_of(bytes: [u8; block_size], wanted: u8) -> u64 {
   masks.bitmask_x64(k => bytes[k] == wanted)
+}
+
+inline fn is_all_zero(row: [u64; group_size]) -> Bool {
+  var bits: u64 = 0
+  for k in 0..group_size { bits |= row[k] }
+  bits == 0
 }
 
 // Each bit of the result says whether an odd number of the bits up to that one are set.

@@ -52,15 +52,20 @@ pub fn Shapes.read(
   }
 }
 
+const lanes = 8
+
+// Stores are quicker when those to one cache line come together.
 simd fn Readings.find_marks(edit self, text: [u8], rows: Lines, count: RowCount) {
-  for row in 0..count {
-    bytes = lines.load_at(text, rows.start(row))
-    @commas[row] = lines.mask_of(bytes, ',')
-    @marks[row] = masks.bitmask_x64(k => bytes[k] < '0')
+  for group in 0..count.ceil_div(lanes) {
+    first = group * lanes
+    var heads = [[u8(0); block_size]; lanes]
+    for at in 0..lanes { heads[at] = lines.load_at(text, rows.start(first + at)) }
+    for at in 0..lanes { @commas[first + at] = lines.mask_of(heads[at], ',') }
+    for at in 0..lanes {
+      @marks[first + at] = masks.bitmask_x64(k => heads[at][k] < '0')
+    }
   }
 }
-
-const lanes = 8
 
 // What follows the needed cells mustn't affect a row's hash.
 simd fn Readings.find_slots(edit self, columns: Columns, rows: Lines, count: RowCount) {
