@@ -12,7 +12,7 @@ fn period_of(events: [Magnitude], years: Int = 4) -> Period {
     last: Date { year: 1999 + years, month: 12, day: 31 },
   }
 
-  Period.of(span, Tally.of(events), Settings {})
+  Period.of(span, Frozen.of(Tally.of(events)), Settings {})
 }
 
 test "ten times the events from a better network aren't a rise, nor the reverse a fall" {

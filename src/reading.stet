@@ -6,7 +6,7 @@ import ./scanner { Job, Scanner }
 import ./survey { Plan, Survey }
 
 // A piece stays in a core's own cache between being read and being parsed.
-const usual_piece_size = 1 << 17
+const usual_piece_size = 1 << 18
 
 // How far past its end a piece of a file looks for the end of its last row.
 const overlap = 1 << 10

@@ -1,5 +1,6 @@
 // Lays out the results as tables.
 import csv
+import parallel
 import unicode
 import ./comparison
 import ./completeness { Estimate }
@@ -13,9 +14,10 @@ type Sheet { columns: List<Column>, rows: List<List<Text>> }
 fn words(heading: Str) -> Column { Column { heading, align: :left } }
 fn number(heading: Str) -> Column { Column { heading, align: :right } }
 
-fn Sheet.aligned(self) -> Text {
-  headings = @columns.map(column => column.heading)
-  unicode.format_table([headings] + @rows, @columns.map(column => column.align))
+fn Sheet.aligned(take self) -> Text {
+  var rows = take @rows
+  rows.insert(0, @columns.map(column => column.heading))
+  unicode.format_table(rows, @columns.map(column => column.align))
 }
 
 pub fn summary(survey: Survey, covered: Span) -> Text {
@@ -81,29 +83,34 @@ fn comparisons_sheet(all: [Series]) -> Sheet {
     + [words("verdict")]
 
   var rows = List<List<Text>>()
-  for series in all {
-    // A period with no cutoff is passed over, so that those on each side of it are still compared.
-    usable = series.periods.filter(period => period.cutoff() is not none)
-    for at in 1..usable.size {
-      (before, after) = (usable[at - 1], usable[at])
-      compared = comparison.compare(before, after) else panic("both periods have cutoffs")
-      rows.push([
-        series.segment,
-        series.band,
-        "{before.span.first}",
-        "{after.span.first}",
-        magnitudes.format(compared.threshold),
-        "{compared.before}",
-        "{compared.after}",
-        rate(before, F64(compared.before)),
-        rate(after, F64(compared.after)),
-        compared.p_value.to_fixed(4),
-        compared.verdict.words,
-      ])
-    }
+  for some_rows in take parallel.map(all, comparison_rows) { rows.append(some_rows) }
+  Sheet { columns, rows }
+}
+
+fn comparison_rows(series: Series) -> List<List<Text>> {
+  var rows = List<List<Text>>()
+
+  // A period with no cutoff is passed over, so that those on each side of it are still compared.
+  usable = series.periods.filter(period => period.cutoff() is not none)
+  for at in 1..usable.size {
+    (before, after) = (usable[at - 1], usable[at])
+    compared = comparison.compare(before, after) else panic("both periods have cutoffs")
+    rows.push([
+      series.segment,
+      series.band,
+      "{before.span.first}",
+      "{after.span.first}",
+      magnitudes.format(compared.threshold),
+      "{compared.before}",
+      "{compared.after}",
+      rate(before, F64(compared.before)),
+      rate(after, F64(compared.after)),
+      compared.p_value.to_fixed(4),
+      compared.verdict.words,
+    ])
   }
 
-  Sheet { columns, rows }
+  rows
 }
 
 // A row for each magnitude from a period's smallest event to its largest, for plotting.

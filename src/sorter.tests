@@ -30,6 +30,9 @@ test "no magnitude is lost or repeated as trays fill and surveys are merged" {
   total.merge(sorter.take_survey())
   day = time.date(Moment.epoch())
   all = total.series(plan, Span { first: day, last: day }, Settings {})
-  for cell in 0..2 { expect all[cell].periods[0].tally == Tally.of(cells[cell]) }
+  for cell in 0..2 {
+    expect all[cell].periods[0].tally.value == Tally.of(cells[cell])
+  }
+
   expect (total.read, total.incomplete) == (3 * size, size)
 }

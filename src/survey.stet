@@ -1,4 +1,5 @@
 // Sorts a catalog's events into cells: one for each segment, depth band and period.
+import parallel
 import time { Date }
 import ./catalog { Event }
 import ./completeness { Estimate, Settings }
@@ -20,7 +21,7 @@ pub type Survey {
   pub readonly outside_segments: Size = 0,
   pub readonly incomplete: Size = 0,
   // A cell gets its tally with its first event, since each core's survey uses only a few cells.
-  cells: List<Box<Tally>?>,
+  cells: List<Frozen<Tally>?>,
   pub readonly seen: Span? = none,
 }
   // Every event is in one cell, or is left out for one reason.
@@ -31,12 +32,13 @@ pub data Series { segment: Text, band: Text, periods: List<Period> }
 
 pub type Period {
   pub readonly span: Span,
-  pub readonly tally: Tally,
+  pub readonly tally: Frozen<Tally>,
   pub readonly estimate: Estimate,
 }
 
-pub fn Period.of(span: Span, tally: Tally, settings: Settings) -> Period {
-  Period { span, tally, estimate: completeness.estimate(tally, settings) }
+pub fn Period.of(span: Span, take tally: Frozen<Tally>, settings: Settings) -> Period {
+  estimate = completeness.estimate(tally, settings)
+  Period { span, tally, estimate }
 }
 
 pub fn Period.cutoff(self) -> Magnitude? {
@@ -55,9 +57,9 @@ pub fn Survey.count(edit self, cell: Size, events: [Magnitude]) {
 
   @read += events.size
   if edit @cells[cell] is some(tally) {
-    tally.add(events)
+    tally.edit_value(counts => counts.add(events))
   } else {
-    @cells[cell] = Box.of(Tally.of(events))
+    @cells[cell] = Frozen.of(Tally.of(events))
   }
 }
 
@@ -85,7 +87,11 @@ pub fn Survey.merge(edit self, take other: Survey) {
   @incomplete += other.incomplete
   for cell, found in take other.cells {
     more = found else continue
-    if edit @cells[cell] is some(tally) { tally.merge(more) } else { @cells[cell] = more }
+    if edit @cells[cell] is some(tally) {
+      tally.edit_value(counts => counts.merge(more))
+    } else {
+      @cells[cell] = more
+    }
   }
 }
 
@@ -99,26 +105,17 @@ pub fn Survey.covered(self, plan: Plan) -> Span? {
 }
 
 pub fn Survey.series(self, plan: Plan, covered: Span, settings: Settings) -> List<Series> {
-  var all = List<Series>()
-  for segment, name in plan.segments.names {
-    for band in 0..plan.bands.count() {
-      var in_order = List<Period>()
-      for period in 0..plan.changes.period_count() {
-        span = plan.changes.span_of(period, covered) else continue
-        tally = if @cells[plan.cell(segment, band, period)] is some(found) {
-          found.value
-        } else {
-          Tally.of([])
-        }
-
-        in_order.push(Period.of(span, tally, settings))
-      }
-
-      all.push(Series { segment: name, band: plan.bands.name(band), periods: in_order })
+  empty = Frozen.of(Tally.of([]))
+  parallel.filled_by(plan.segments.names.size * plan.bands.count(), at => {
+    (segment, band) = (at / plan.bands.count(), at % plan.bands.count())
+    var in_order = List<Period>()
+    for period in 0..plan.changes.period_count() {
+      span = plan.changes.span_of(period, covered) else continue
+      in_order.push(Period.of(span, @cells[plan.cell(segment, band, period)] else empty, settings))
     }
-  }
 
-  all
+    Series { segment: plan.segments.names[segment], band: plan.bands.name(band), periods: in_order }
+  })
 }
 
 pub fn Plan.cell_count(self) -> Size {
