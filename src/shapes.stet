@@ -27,7 +27,10 @@ pub fn Readings.new() -> Readings { Readings {} }
 pub type Shapes { known: List<Shape>, slots: [u16; (1 << slot_bits) + max_probes] }
 
 pub fn Shapes.new() -> Shapes {
-  Shapes { known: [Shape.fitting_nothing()], slots: [0; (1 << slot_bits) + max_probes] }
+  var known = List<Shape>()
+  known.reserve(max_shapes)
+  known.push(Shape.fitting_nothing())
+  Shapes { known, slots: [0; (1 << slot_bits) + max_probes] }
 }
 
 pub fn Shapes.read(

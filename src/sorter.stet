@@ -6,17 +6,23 @@ import ./periods { Span }
 import ./survey { Omission, Plan, Survey }
 
 const tray_size = 1024
+const reserved_trays = 1024
 
 pub type Sorter {
   survey: Survey,
   // For each fate, the position in `trays` after its last magnitude, or 0 if it has no tray.
   ends: List<Size>,
-  trays: List<Magnitude> = [],
+  trays: List<Magnitude>,
 }
 
 pub fn Sorter.new(plan: Plan) -> Sorter {
   cell_count = plan.cell_count()
-  Sorter { survey: Survey.new(cell_count), ends: List.filled(cell_count + Omission.all.size, 0) }
+  fate_count = cell_count + Omission.all.size
+
+  // Unused room takes no memory, but the smaller lists that growing leaves behind would.
+  var trays = List<Magnitude>()
+  trays.reserve(min(fate_count, reserved_trays) * tray_size)
+  Sorter { survey: Survey.new(cell_count), ends: List.filled(fate_count, 0), trays }
 }
 
 pub fn Sorter.add(edit self, plan: Plan, event: Event) {
