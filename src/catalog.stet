@@ -113,13 +113,14 @@ fn next_row(edit rows: csv.Reader, first_line: Int) -> Bool {
 
 // Reads whole rows, and stops at the first bad one.
 pub fn Columns.events(self, bytes: [u8], first_line: Int) -> List<Event> {
-  // Place names may be in Latin-1. A damaged byte in a column that matters is still refused. The
-  // blank line keeps the reader from dropping a byte-order mark wherever a piece happens to start.
-  text = "\n" + bytes.utf8_lossy()
-  blank_line = first_line - 1
+  // Place names may be in Latin-1. A damaged byte in a column that matters is still refused.
+  var text = bytes.utf8_lossy()
+
+  // The reader drops one byte-order mark, but this isn't the start of the file.
+  if text.starts_with(byte_order_mark) { text.insert(0, byte_order_mark) }
   var rows = csv.reader(text, ','), events = List<Event>()
-  while next_row(edit rows, blank_line) {
-    events.push(@event(rows.row, blank_line + rows.line - 1))
+  while next_row(edit rows, first_line) {
+    events.push(@event(rows.row, first_line + rows.line - 1))
   }
 
   events
