@@ -64,10 +64,10 @@ pub fn Segments.parse(text: Str) -> Segments {
 // The one segment that has this place. An edge that boxes share goes to the first that's listed.
 pub simd fn Segments.find(self, latitude: F64, longitude: F64) -> Size? {
   // No place inside a box or on its edge is lost, and none outside is taken in.
-  tested claim (result is not none)
+  claim (result is not none)
     == any at in 0..@boxes.segments.size { is_within(@boxes, at, latitude, longitude) }
 
-  tested claim if result is some(segment) {
+  claim if result is some(segment) {
     any at in 0..@boxes.segments.size {
       @boxes.segments[at] == segment
         and is_within(@boxes, at, latitude, longitude)

@@ -25,7 +25,9 @@ pub type Survey {
   pub readonly seen: Span? = none,
 }
   // Every event is in one cell, or is left out for one reason.
-  tested claim @read == @counted() + @outside_dates + @outside_segments + @incomplete
+  claim @read == total_of(@cells) + @outside_dates + @outside_segments + @incomplete
+
+spec fn total_of(cells: [Frozen<Tally>?]) -> Int { cells.sum(cell => cell?.total() else 0) }
 
 // The periods of one segment and depth band, in order.
 pub data Series { segment: Text, band: Text, periods: List<Period> }
@@ -76,17 +78,19 @@ pub fn Survey.leave_out(edit self, omission: Omission, count: Size) {
 
 pub fn Survey.see(edit self, days: Span) { @seen = spanning(@seen, days) }
 
-pub fn Survey.merge(edit self, take other: Survey) {
+pub fn Survey.merge(edit self, other: Survey) {
   require other.cells.size == @cells.size
-  tested claim @read == old @read + other.read
+  claim @read == old @read + other.read
 
   if other.seen is some(days) { @see(days) }
   @read += other.read
   @outside_dates += other.outside_dates
   @outside_segments += other.outside_segments
   @incomplete += other.incomplete
-  for cell, found in take other.cells {
-    more = found else continue
+  for cell in 0..@cells.size {
+    invariant total_of(@cells) == total_of(old @cells) + total_of(other.cells[..cell])
+
+    more = other.cells[cell] else continue
     if edit @cells[cell] is some(tally) {
       tally.edit_value(counts => counts.merge(more))
     } else {
@@ -95,7 +99,11 @@ pub fn Survey.merge(edit self, take other: Survey) {
   }
 }
 
-pub fn Survey.counted(self) -> Int { @cells.sum(cell => cell?.total() else 0) }
+pub fn Survey.counted(self) -> Int {
+  claim result + @outside_dates + @outside_segments + @incomplete == @read
+
+  @cells.sum(cell => cell?.total() else 0)
+}
 
 // Unless the user says otherwise, a catalog covers the days from its first event to its last.
 pub fn Survey.covered(self, plan: Plan) -> Span? {

@@ -20,13 +20,17 @@ pub fn Tally.of(events: [Magnitude]) -> Tally {
   tally
 }
 
-pub fn Tally.add(edit self, events: [Magnitude]) {
-  tested claim every bin in 0..bin_count {
+pub inline fn Tally.add(edit self, events: [Magnitude]) {
+  claim every bin in 0..bin_count {
     @counts[bin] == (old @counts)[bin] + reaching(events, bin + lowest)
   }
 
   var at: Size = 0
   while at < events.size {
+    invariant every bin in 0..bin_count {
+      @counts[bin] == (old @counts)[bin] + reaching(events[..at], bin + lowest)
+    }
+
     end = min(at + block_size, events.size)
     add_block(edit @counts, events[at..end])
     at = end
@@ -34,7 +38,7 @@ pub fn Tally.add(edit self, events: [Magnitude]) {
 }
 
 pub fn Tally.merge(edit self, other: Tally) {
-  tested claim every bin in 0..bin_count { @counts[bin] == (old @counts)[bin] + other.counts[bin] }
+  claim every bin in 0..bin_count { @counts[bin] == (old @counts)[bin] + other.counts[bin] }
 
   for bin in 0..bin_count { @counts[bin] += other.counts[bin] }
 }
