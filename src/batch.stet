@@ -12,6 +12,10 @@ import ./shapes { Readings, Shapes }
 import ./survey { Plan }
 import ./values { Values, day_code }
 
+// With these ranges, a fate fits in a vector's lane.
+type CellInSegment = i32 where 0 <= it < 1 << 15
+type Fate = i32 where 0 <= it < 1 << 30
+
 // A plan, in the units of `Values`.
 pub type Rules {
   grid: Grid,
@@ -21,38 +25,44 @@ pub type Rules {
   through: i32,
   // The flags of a shape that make its rows odd.
   odd_flags: i32,
-  // How far apart the cells of neighboring segments and bands are.
-  segment_step: i32,
-  band_step: i32,
-  outside_dates: i32,
-  outside_segments: i32,
-  incomplete: i32,
+  cells_per_segment: CellInSegment,
+  outside_dates: Fate,
+  outside_segments: Fate,
+  incomplete: Fate,
 }
 
-// The first tenth of a km that's all below a boundary, and the one that the boundary cuts, or -1.
-data DepthStep { from: i32, cut: i32 }
+// `from` is the first tenth of a km that's all below a boundary, `cut` is the one that the boundary
+// passes through, or else -1, and `cell` is the first of the band below.
+data DepthStep { from: i32, cut: i32, cell: CellInSegment }
 
-pub fn Rules.of(plan: Plan) -> Rules {
+// It's none if the plan has so many cells that rows have to be read one at a time.
+pub fn Rules.of(plan: Plan) -> Rules? {
+  cells_per_segment = try CellInSegment.of(plan.cell(1, 0, 0))
+  var steps = List<DepthStep>()
+  for above, boundary in plan.bands.boundaries {
+    steps.push(depth_step(boundary, CellInSegment(plan.cell(0, above + 1, 0))))
+  }
+
   is_sea_in_first_band = plan.bands.find(0.0) == 0
   Rules {
     grid: Grid.of(plan.segments),
-    depths: plan.bands.boundaries.map(depth_step),
+    depths: steps,
     changes: plan.changes.dates.map(day_code),
     from: plan.from.map(day_code) else 0,
     through: plan.through.map(day_code) else i32.max_value(),
     odd_flags: if is_sea_in_first_band { shape.odd } else { shape.odd | shape.above_sea_level },
-    segment_step: i32(plan.cell(1, 0, 0)),
-    band_step: i32(plan.cell(0, 1, 0)),
-    outside_dates: i32(plan.left_out(:outside_dates)),
-    outside_segments: i32(plan.left_out(:outside_segments)),
-    incomplete: i32(plan.left_out(:incomplete)),
+    cells_per_segment,
+    outside_dates: try Fate.of(plan.left_out(:outside_dates)),
+    outside_segments: try Fate.of(plan.left_out(:outside_segments)),
+    incomplete: try Fate.of(plan.left_out(:incomplete)),
   }
 }
 
-fn depth_step(boundary: depths.Depth) -> DepthStep {
+fn depth_step(boundary: depths.Depth, cell: CellInSegment) -> DepthStep {
   var from = ((boundary * 10.0).floor().to_int() else panic("a depth is finite")) - 1
   while F64(from) / 10.0 < boundary { from += 1 }
-  DepthStep { from: i32(from), cut: if F64(from) / 10.0 == boundary { -1 } else { i32(from - 1) } }
+  cut = if F64(from) / 10.0 == boundary { -1 } else { from - 1 }
+  DepthStep { from: i32(from), cut: i32(cut), cell }
 }
 
 // The fate of a row that has to be read by itself.
@@ -64,7 +74,8 @@ type Tables {
   rows: Lines = Lines.new(),
   readings: Readings = Readings.new(),
   values: Values = Values {},
-  buckets: [u64; max_rows] = [0; max_rows],
+  scratch: grid.Scratch = grid.Scratch.new(),
+  segments: [grid.Answer; max_rows] = [0; max_rows],
   fates: Column = [0; max_rows],
   odd_rows: [u16; grid.max_groups] = [0; grid.max_groups],
 }
@@ -93,7 +104,6 @@ pub fn Batch.read(edit self, rules: Rules, columns: Columns, text: [u8], start: 
   }
 
   groups = count.ceil_div(lanes)
-
   @shapes.read(text, columns, tables.rows, count, edit tables.readings)
   tables.readings.flags[count..groups * lanes].fill(shape.odd)
   if has_other_columns { tables.check_commas(columns.count - 1, groups) }
@@ -102,9 +112,10 @@ pub fn Batch.read(edit self, rules: Rules, columns: Columns, text: [u8], start: 
     tables.values.latitudes,
     tables.values.longitudes,
     groups,
-    edit tables.buckets,
-    edit tables.fates,
+    edit tables.scratch,
+    edit tables.segments,
   )
+
   (first, last) = tables.find_cells(rules, groups)
   (@count, @days) = (count, none)
   if first > last { return }
@@ -144,31 +155,27 @@ simd fn Tables.check_commas(edit self, expected: Int, groups: GroupCount) {
   }
 }
 
-// Turns each segment in `fates` into a fate, as if every day were in the first period. Returns the
-// codes of the first and last days.
+// Sets the fates as if every day were in the first period. Returns the codes of the first and last
+// days.
 simd fn Tables.find_cells(edit self, rules: Rules, groups: GroupCount) -> (i32, i32) {
   var first = [i32.max_value(); lanes], last = [i32(0); lanes]
   for group in 0..groups {
     at = group * lanes
-    var fates = [i32(0); lanes], flags = [i32(0); lanes]
-    for k in 0..lanes { fates[k] = @fates[at + k] *% rules.segment_step }
+    var bands = [CellInSegment(0); lanes], fates = [i32(0); lanes], flags = [i32(0); lanes]
     for k in 0..lanes { flags[k] = @readings.flags[at + k] }
     for step in rules.depths {
       for k in 0..lanes {
-        fates[k] = if @values.depths[at + k] >= step.from {
-          fates[k] +% rules.band_step
-        } else {
-          fates[k]
-        }
-
+        bands[k] = if @values.depths[at + k] >= step.from { step.cell } else { bands[k] }
         flags[k] = if @values.depths[at + k] == step.cut { shape.odd } else { flags[k] }
       }
     }
 
     for k in 0..lanes {
+      segment = @segments[at + k]
+      fates[k] = segment * rules.cells_per_segment + bands[k]
       fates[k] = if flags[k] & shape.incomplete != 0 { rules.incomplete } else { fates[k] }
-      fates[k] = if @fates[at + k] == grid.outside { rules.outside_segments } else { fates[k] }
-      is_odd = (@fates[at + k] == grid.unsure) | (flags[k] & rules.odd_flags != 0)
+      fates[k] = if segment == grid.outside { rules.outside_segments } else { fates[k] }
+      is_odd = (segment == grid.unsure) | (flags[k] & rules.odd_flags != 0)
       fates[k] = if is_odd { odd } else { fates[k] }
       first[k] = if is_odd { first[k] } else { min(first[k], @values.days[at + k]) }
       last[k] = if is_odd { last[k] } else { max(last[k], @values.days[at + k]) }
@@ -188,21 +195,21 @@ simd fn Tables.find_cells(edit self, rules: Rules, groups: GroupCount) -> (i32, 
 
 // In a catalog that's in order of time, few batches have a change among their days.
 simd fn Tables.apply_dates(edit self, rules: Rules, groups: GroupCount, first: i32, last: i32) {
-  passed = rules.changes.partition_point(change => change <= first)
-  reached = rules.changes.partition_point(change => change <= last)
-  first_period = i32(passed)
+  first_period = CellInSegment(rules.changes.partition_point(change => change <= first))
+  last_period = CellInSegment(rules.changes.partition_point(change => change <= last))
   for group in 0..groups {
     at = group * lanes
     var fates = [i32(0); lanes], periods = [first_period; lanes]
-    for change in rules.changes[passed..reached] {
+    for before in Int(first_period)..Int(last_period) {
+      (change, period) = (rules.changes[before], CellInSegment(before + 1))
       for k in 0..lanes {
-        periods[k] = if @values.days[at + k] >= change { periods[k] +% 1 } else { periods[k] }
+        periods[k] = if @values.days[at + k] >= change { period } else { periods[k] }
       }
     }
 
     for k in 0..lanes {
       (fate, day) = (@fates[at + k], @values.days[at + k])
-      fates[k] = if fate < rules.outside_dates { fate +% periods[k] } else { fate }
+      fates[k] = if fate < rules.outside_dates { fate + periods[k] } else { fate }
       fates[k] = if (day < rules.from) | (day > rules.through) {
         rules.outside_dates
       } else {

@@ -11,6 +11,7 @@ pub const units_per_degree = 10_000
 // The answers that aren't segments.
 pub const outside = 0xfffe
 pub const unsure = 0xffff
+pub type Answer = i32 where 0 <= it <= unsure
 
 pub const lanes = 16
 pub const max_groups = max_rows / lanes
@@ -30,7 +31,10 @@ const longitude_table_size = 8192
 const slack = 0.001
 
 // Cuts the range of the edges into buckets of `1 << shift` units.
-data Axis { origin: i32, last: i32, shift: Shift }
+data Axis { origin: Units, last: Distance, shift: Shift }
+type Units = i32 where -200 * units_per_degree <= it <= 200 * units_per_degree
+type Distance = i32 where 0 <= it <= 400 * units_per_degree
+type BucketCount = i32 where 1 <= it <= latitude_buckets
 type Shift = Int where 0 <= it <= 16
 
 // Four numbers of 16 bits, from the lowest: the first and last positions that may be on an edge,
@@ -70,44 +74,48 @@ pub fn Grid.of(segments: Segments) -> Grid {
   Grid { latitude, longitude, strips, boxes }
 }
 
+pub type Scratch { indexes: Column = [0; max_rows], buckets: [Bucket; max_rows] = [0; max_rows] }
+
+pub fn Scratch.new() -> Scratch { Scratch {} }
+
 // Sets each of `found` to a segment, `outside` or `unsure`.
 pub simd fn Grid.locate(
   self,
   latitudes: Column,
   longitudes: Column,
   groups: GroupCount,
-  edit buckets: [Bucket; max_rows],
-  edit found: Column,
+  edit scratch: Scratch,
+  edit found: [Answer; max_rows],
 ) {
   (latitude, longitude) = (@latitude, @longitude)
-  per_strip = i32(longitude.bucket_count())
+  per_strip = BucketCount(longitude.bucket_count())
   for group in 0..groups {
     var index = [i32(0); lanes]
     for k in 0..lanes {
       index[k] = latitude.offset(latitudes[group * lanes + k]) >> latitude.shift
     }
 
-    for k in 0..lanes { found[group * lanes + k] = index[k] }
+    for k in 0..lanes { scratch.indexes[group * lanes + k] = index[k] }
   }
 
-  look_up(@strips, found, groups, edit buckets)
+  look_up(@strips, scratch.indexes, groups, edit scratch.buckets)
   for group in 0..groups {
     var index = [i32(0); lanes]
     for k in 0..lanes {
       at = group * lanes + k
-      strip = latitude.answer(buckets[at], latitudes[at], 0)
-      index[k] = strip *% per_strip +% (longitude.offset(longitudes[at]) >> longitude.shift)
+      strip = latitude.answer(scratch.buckets[at], latitudes[at], 0)
+      index[k] = strip * per_strip + (longitude.offset(longitudes[at]) >> longitude.shift)
     }
 
-    for k in 0..lanes { found[group * lanes + k] = index[k] }
+    for k in 0..lanes { scratch.indexes[group * lanes + k] = index[k] }
   }
 
-  look_up(@boxes, found, groups, edit buckets)
+  look_up(@boxes, scratch.indexes, groups, edit scratch.buckets)
   for group in 0..groups {
-    var answers = [i32(0); lanes]
+    var answers = [Answer(0); lanes]
     for k in 0..lanes {
       at = group * lanes + k
-      answers[k] = longitude.answer(buckets[at], longitudes[at], unsure)
+      answers[k] = longitude.answer(scratch.buckets[at], longitudes[at], unsure)
     }
 
     for k in 0..lanes { found[group * lanes + k] = answers[k] }
@@ -133,7 +141,7 @@ fn Axis.over(edges: [F64], most_buckets: Int) -> Axis {
   last = units_near(edges.max() else panic("there is a box")).1 + 1 - origin
   var shift = 0
   while last >> shift >= most_buckets { shift += 1 }
-  Axis { origin: i32(origin), last: i32(last), shift }
+  Axis { origin: Units(origin), last: Distance(last), shift }
 }
 
 fn Axis.bucket_count(self) -> Int { (Int(@last) >> @shift) + 1 }
@@ -177,9 +185,11 @@ fn bucket(first: u16, last: u16, before: u16, after: u16) -> Bucket {
   u64(first) | (u64(last) << 16) | (u64(before) << 32) | (u64(after) << 48)
 }
 
-inline fn Axis.offset(self, units: i32) -> i32 { min(max(units -% @origin, 0), @last) }
+inline fn Axis.offset(self, units: i32) -> Distance {
+  min(max(units, @origin), @origin + @last) - @origin
+}
 
-inline fn Axis.answer(self, found: Bucket, units: i32, on_edge: i32) -> i32 {
+inline fn Axis.answer(self, found: Bucket, units: i32, on_edge: Answer) -> Answer {
   (edge, answers) = (u32.wrap(found), u32(found >> 32))
   position = @offset(units) & ((i32(1) << @shift) - 1)
   before = i32(answers & 0xffff)

@@ -38,9 +38,9 @@ fn units_around(edit rng: Rng, edges: [F64]) -> Column {
   column
 }
 
-fn located(segments: Segments, latitudes: Column, longitudes: Column) -> Column {
-  var buckets = [u64(0); max_rows], found = [i32(0); max_rows]
-  Grid.of(segments).locate(latitudes, longitudes, max_groups, edit buckets, edit found)
+fn located(segments: Segments, latitudes: Column, longitudes: Column) -> [Answer; max_rows] {
+  var scratch = Scratch.new(), found = [Answer(0); max_rows]
+  Grid.of(segments).locate(latitudes, longitudes, max_groups, edit scratch, edit found)
   found
 }
 

@@ -168,10 +168,10 @@ simd fn Lines.make_pairs(edit self, groups: GroupCount) -> Bool {
       (ends, commas) = (@line_feeds[first_mask + first + k], @commas[first_mask + first + k])
       later = ends & (ends -% 1)
       others[k] |= later & (later -% 1)
-      pairs[k] = entry(ends, commas, places[k]) | (entry(later, commas, places[k]) <<% 32)
+      pairs[k] = entry(ends, commas, places[k]) | (entry(later, commas, places[k]) << 32)
       comma_counts[k] = (u64(commas.count_ones()) << 16) | (u64(commas.count_ones()) << 48)
       row_counts[k] = u64(ends.count_ones())
-      places[k] = places[k] +% group_size * block_size
+      places[k] = places[k] + group_size * block_size
     }
 
     for k in 0..group_size { @pairs[first + k] = pairs[k] }
@@ -185,7 +185,7 @@ simd fn Lines.make_pairs(edit self, groups: GroupCount) -> Bool {
 // The entry for the row that follows the first of `ends`. `place` is one past the block's start.
 inline fn entry(ends: u64, commas: u64, place: u64) -> u64 {
   before = ~ends & (ends -% 1)
-  (place +% u64(before.count_ones())) | (u64((commas & before).count_ones()) << 16)
+  (place + u64(before.count_ones())) | (u64((commas & before).count_ones()) << 16)
 }
 
 // Stores both of a block's entries and keeps those that are real, which needs no branch.
@@ -194,9 +194,9 @@ simd fn Lines.list_pairs(edit self, groups: GroupCount) -> RowCount {
   for block in 0..groups * group_size {
     invariant 0 <= count <= 2 * block
 
-    @entries.store_le64(4 * count + 4, @pairs[block] +% commas_before)
+    @entries.store_le64(4 * count + 4, @pairs[block] + commas_before)
     count += @row_counts[block]
-    commas_before = commas_before +% @comma_counts[block]
+    commas_before += @comma_counts[block]
   }
 
   count

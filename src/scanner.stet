@@ -7,7 +7,7 @@ import ./sorter { Sorter }
 import ./survey { Plan, Survey }
 
 // What all the scanners share.
-pub type Job { pub readonly plan: Plan, columns: Columns, rules: Rules }
+pub type Job { pub readonly plan: Plan, columns: Columns, rules: Rules? }
 
 pub fn Job.new(plan: Plan, columns: Columns) -> Job { Job { plan, columns, rules: Rules.of(plan) } }
 
@@ -38,7 +38,8 @@ pub fn Scanner.read(edit self, job: Job, text: [u8], start: Size, end: Size, fir
 
 // Returns where it stopped.
 fn Scanner.read_batch(edit self, job: Job, text: [u8], start: lines.Skew, end: Size) -> Size {
-  @batch.read(job.rules, job.columns, text, start, end)
+  rules = job.rules else return start
+  @batch.read(rules, job.columns, text, start, end)
   if @batch.days is some(days) { @sorter.see(days) }
 
   var from: lines.RowCount = 0

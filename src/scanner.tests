@@ -68,7 +68,13 @@ test "any catalog gets the plain version's survey or error" (seed: u32) {
 
 // The fate and magnitude that a batch gives a row, unless it's odd.
 fn vector_answer(edit batch: Batch, job: Job, row: Str) -> (Int, Int)? {
-  batch.read(job.rules, job.columns, row.pad_end(row.size + lines.margin, '\n'), 0, row.size)
+  batch.read(
+    job.rules else panic("the plan is small"),
+    job.columns,
+    row.pad_end(row.size + lines.margin, '\n'),
+    0,
+    row.size,
+  )
   if batch.next_odd(0) == 0 { none } else { (batch.fates()[0], batch.magnitudes()[0]) }
 }
 
@@ -128,4 +134,16 @@ test "a long row, and a quoted cell that looks like rows, are each read as one" 
   long = each("x".repeat(20_000), "\"{"\n{row}x".repeat(each(3, 1000))}\"")
   expect_plain_answer(job, "{row}a\n{row}{long}\n{row}b\n")
   expect_plain_answer(Job.new(job.plan, five), "2020-01-01,1,1,1,\"1\n2021-01-01,1,1,1,1\n\"\n")
+}
+
+test "a plan with too many cells for vector code is still followed" {
+  boundaries = List.filled_by(8192, at => "{F64(at) / 10.0}").join(",")
+  plan = Plan {
+    ..plan_with(boundaries),
+    segments: Segments.parse("name,south,north,west,east\nA,0,2,0,2\n"),
+  }
+
+  job = Job.new(plan, five)
+  expect job.rules is none
+  expect_plain_answer(job, "2020-01-01,1,1,1,1\n2004-01-01,1,1,999,2\n")
 }

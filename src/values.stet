@@ -18,10 +18,10 @@ pub fn date_of(code: Int) -> Date {
 
 // The values of an odd row mean nothing.
 pub data Values {
-  days: Column = [0; max_rows],       // As `day_code` gives them.
-  latitudes: Column = [0; max_rows],  // In the grid's units.
-  longitudes: Column = [0; max_rows],
-  depths: Column = [0; max_rows],  // In tenths of a km, rounded down.
+  days: Column = [0; max_rows],        // As `day_code` gives them.
+  latitudes: Column = [0; max_rows],   // In the grid's units.
+  longitudes: Column = [0; max_rows],  // Likewise.
+  depths: Column = [0; max_rows],      // In tenths of a km, rounded down.
   magnitudes: [Magnitude; max_rows] = [0; max_rows],
 }
 
@@ -34,7 +34,8 @@ const weights: [i16; lanes] = [
 
 const month_days: [i32; lanes] = [0, 31, 28, 31, 30, 31, 30, 31, 31, 30, 31, 30, 31, 0, 0, 0]
 
-// Marks a row as odd unless all its values are in range.
+// Marks a row as odd unless all its values are in range. An odd row's digits may be any bytes, so
+// its lanes are left to wrap. No other row's can.
 pub simd fn Values.decode(edit self, edit readings: Readings, groups: GroupCount) {
   for group in 0..groups {
     first = group * lanes
@@ -61,6 +62,7 @@ pub simd fn Values.decode(edit self, edit readings: Readings, groups: GroupCount
         by_field[7][k]
       }
 
+      // 6554 / 65536 divides these by 10. The 505 is half a tenth, less the lowest magnitude.
       tenths[k] = (((hundredths +% 505) *% 6554) >> 16) + lowest
     }
 
