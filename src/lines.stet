@@ -192,6 +192,7 @@ inline fn entry(ends: u64, commas: u64, place: u64) -> u64 {
 simd fn Lines.list_pairs(edit self, groups: GroupCount) -> RowCount {
   var count = 0, commas_before: u64 = 0
   for block in 0..groups * group_size {
+    // So the store below needs no guard.
     invariant 0 <= count <= 2 * block
 
     @entries.store_le64(4 * count + 4, @pairs[block] + commas_before)

@@ -136,6 +136,7 @@ inline fn count_above(block: [Magnitude], floor: Magnitude) -> [Size; thresholds
     }
 
     for step in 0..thresholds_per_pass {
+      // The thresholds before this one have counted the new row, and the rest haven't.
       invariant every other in 0..thresholds_per_pass {
         has_counted(
           counters[other],
@@ -172,6 +173,7 @@ inline fn count_row(edit counters: [u8; lanes], block: [Magnitude], at: Size, li
   claim has_counted(counters, block, at + lanes, limit)
 
   for lane in 0..lanes {
+    // Together, the lanes have counted every event so far.
     invariant counters.sum() == reaching(block[..at + lane], limit + 1)
 
     // A lane gains at most one from each row, and a block has 255 rows, so no counter wraps.
