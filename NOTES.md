@@ -26,6 +26,7 @@
   stops the run and names its line, including a magnitude that rounds outside -5.0 to 9.9 and a depth
   outside -10 to 1000 km, so that placeholders such as -9.9 aren't counted.
 - A time is a date or an RFC 3339 timestamp. One with no offset is in UTC.
+- A byte-order mark is skipped before the header and just after it. Anywhere else it's part of a cell.
 - Column names ignore case. The catalog's may also be `date`, `lat`, `lon` and `magnitude`.
 - Repeated rows are separate events, and magnitude scales aren't converted.
 - A segment that crosses longitude 180 needs a box on each side.

@@ -46,21 +46,38 @@ output was lost.
 
 ## What's proved
 - The vector code's count at or above every magnitude, and its magnitude sums, equal those from
-  taking one event at a time.
-- A place inside a box or on its edge gets the segment of the first such box, and any other gets none.
-  A depth or a day gets the band or period whose boundaries enclose it.
+  taking one event at a time. Adding events to a tally, or merging two, keeps the counts exact.
+- The search of the boxes gives a place inside a box or on its edge the segment of the first such box,
+  and any other none. The searches of depths and days give the band or period whose boundaries enclose
+  them. Most rows are placed by faster code, and that it agrees with these is only tested.
 - The events that are counted and those that are left out add up to the summary's total.
 - Two periods are compared only if both have cutoffs, and by their counts at the higher one. Given
   the cutoffs, a period's events below the other's cutoff can't change the verdict.
 - No slope is estimated from fewer than the minimum number of events at or above its cutoff.
 
 ## What's only tested
-Parsing every row once, putting an event in the cell for its segment, band and period, the periods'
-lengths, the choice of cutoff, the values of slopes, rates and p, and printing the report. Tests use
-plain versions and made-up catalogs with known answers, and no real one. test/example.py compares the
-built program's counts with a separate version in Python.
+Parsing every row once, putting an event in the cell for its segment, band and period, getting it to
+that cell's tally and the total, the periods' lengths, the choice of cutoff, the values of slopes,
+rates and p, and printing the report. Tests use plain versions and made-up catalogs with known
+answers, and no real one. The fast reader has to give the plain one's counts or error on generated and
+damaged catalogs. test/example.py and test/load.py compare the built program's counts with separate
+versions in Python.
 
 ## Speed
-Ten million events (470 MB) take about 0.7 s and 25 MB on four cores, nearly all of it for parsing.
-With 1,000 boxes they take 5 s. The tallies take 0.5 ns an event with AVX2, which is 20 times faster
-than a count for each threshold, and 1.3 times faster than a scalar histogram.
+These are for four cores, with the file in the system's cache. example/make_load.py makes the catalogs.
+
+| 200 boxes, 8 periods and 3 bands | With AVX-512 | With AVX2 | Only reading the file | Memory |
+|-|-|-|-|-|
+| 10 million rows of a USGS download (1.9 GB) | 0.19 s | 0.33 s | 0.09 s | 9 MB |
+| 20 million rows of five columns (1.1 GB) | 0.14 s | 0.24 s | 0.06 s | 9 MB |
+
+Each core reads its own pieces of the file (src/reading.stet). Vector code then finds a batch of rows
+(lines), lines up their digits (shape, shapes), makes numbers of them (values), and finds their cells
+(grid, batch). The magnitudes are gathered for the vector tallies (sorter, tally).
+
+- A row that this can't be sure of is read by itself (row), which takes 10 to 15 times as long. That's
+  so for a place on an edge, a time that isn't in UTC, a number with an exponent or over 12 decimals,
+  and a row whose needed cells don't end within its first 64 bytes.
+- A pipe is read by one core at a time, at about 1.5 GB a second. A file is read that way too, from
+  the start, if it has a mistake, or if a piece would end in a quoted cell or a row of over 1 KB.
+- A catalog that isn't in order of time, or the reverse, takes 14 MB.
