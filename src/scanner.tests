@@ -147,3 +147,23 @@ test "a plan with too many cells for vector code is still followed" {
   expect job.rules is none
   expect_plain_answer(job, "2020-01-01,1,1,1,1\n2004-01-01,1,1,999,2\n")
 }
+
+test "a depth beside a boundary, or above the sea, gets the plain version's band" {
+  job = Job.new(plan_with(each("70", "0", "-0.05,69.95", "-9.5,0.05,70.1")), five)
+  for whole in ["-9", "-0", "0", "69", "70"] {
+    for decimals in ["", ".04", ".05", ".1", ".5", ".94", ".95", ".999999999999"] {
+      expect_plain_answer(job, "2020-01-01,1,1,{whole}{decimals},1\n")
+    }
+  }
+}
+
+test "a mistake after the needed cells is refused, though the shape is known" {
+  job = Job.new(plan_with("70"), Columns { ..five, count: 7 })
+  good = "2020-01-01,1,1,1,1,a,b\n"
+  bad = good.replace(
+    "a,b",
+    each("a", "a,b,c", "\"a,b\"", "a,b\"c\"", "a,\"b\"c", "a,b\rc", "a,\"b"),
+  )
+  expect job.columns.events(good + bad + good, 1) fails catalog.BadRow { line: 2, .. }
+  expect_plain_answer(job, good + bad + good)
+}
