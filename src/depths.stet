@@ -4,6 +4,10 @@
 pub type Depth = F64 where -10.0 <= it <= 1000.0
 
 pub type Bands { pub readonly boundaries: List<Depth> }
+  // The boundaries rise.
+  claim every deeper in 0..@boundaries.size {
+    every at in 0..deeper { @boundaries[at] < @boundaries[deeper] }
+  }
 
 // The usual division into shallow, intermediate and deep.
 pub fn Bands.standard() -> Bands { Bands { boundaries: [70.0, 300.0] } }
@@ -23,10 +27,18 @@ pub fn Bands.parse(text: Str) -> Bands? {
 
 pub fn Bands.count(self) -> Int { @boundaries.size + 1 }
 
+pub spec fn Bands.has(self, band: Int, depth: F64) -> Bool {
+  0 <= band <= @boundaries.size
+    and (band == 0 or @boundaries[band - 1] <= depth)
+    and (band == @boundaries.size or depth < @boundaries[band])
+}
+
 pub fn Bands.find(self, depth: Depth) -> Size {
   claim result < @count()
-  claim result == 0 or @boundaries[result - 1] <= depth
-  claim result == @boundaries.size or depth < @boundaries[result]
+
+  // The depth is in this band, and in no other.
+  claim @has(result, depth)
+  claim every band in 0..@count() { @has(band, depth) == (band == result) }
 
   for band, bottom in @boundaries {
     if depth < bottom { return band }

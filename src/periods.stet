@@ -5,11 +5,16 @@ import time { Date }
 data Change { date: Date }
 Change is csv.Csv
 
-// The dates are in order, and none is repeated.
 pub type Changes { pub readonly dates: List<Date> }
+  // The dates are in order, and none is repeated.
+  claim every later in 0..@dates.size {
+    every at in 0..later { @dates[at] < @dates[later] }
+  }
 
 // The days from `first` to `last`, including both.
 pub data Span { first: Date, last: Date } where first <= last
+
+pub spec fn Span.has(self, day: Date) -> Bool { @first <= day <= @last }
 
 pub fn Changes.parse(text: Str) -> Changes {
   var rows = csv.named_reader(text, ','), dates = List<Date>()
@@ -34,10 +39,18 @@ NoDateColumn is Shown {
 
 pub fn Changes.period_count(self) -> Int { @dates.size + 1 }
 
+pub spec fn Changes.has(self, period: Int, day: Date) -> Bool {
+  0 <= period <= @dates.size
+    and (period == 0 or @dates[period - 1] <= day)
+    and (period == @dates.size or day < @dates[period])
+}
+
 pub fn Changes.find_period(self, day: Date) -> Size {
   claim result < @period_count()
-  claim result == 0 or @dates[result - 1] <= day
-  claim result == @dates.size or day < @dates[result]
+
+  // The day is in this period, and in no other.
+  claim @has(result, day)
+  claim every period in 0..@period_count() { @has(period, day) == (period == result) }
 
   for period, change in @dates {
     if day < change { return period }
@@ -50,12 +63,21 @@ pub fn Changes.find_period(self, day: Date) -> Size {
 pub fn Changes.span_of(self, period: Size, covered: Span) -> Span? {
   require period < @period_count()
 
+  // So each covered day is in one span, which is that of the period that its events count in.
+  claim every day: Date {
+    (result is some(span) and span.has(day)) == (covered.has(day) and @find_period(day) == period)
+  }
+
   var first = covered.first, last = covered.last
   if @dates.get(period - 1) is some(start) and start > first { first = start }
   if @dates.get(period) is some(end) and end <= last { last = try end.plus_days(-1) }
   if first <= last { Span { first, last } } else { none }
 }
 
-pub fn Span.days(self) -> Int { time.days_between(@first, @last) + 1 }
+pub fn Span.days(self) -> Int {
+  claim result >= 1 and @first.plus_days(result - 1) == @last
+
+  time.days_between(@first, @last) + 1
+}
 
 pub fn Span.per_year(self, count: F64) -> F64 { count * 365.25 / F64(@days()) }
