@@ -19,6 +19,25 @@ pub data Boxes {
 } where souths.size == norths.size == wests.size == easts.size == segments.size
 
 pub type Segments { pub readonly names: List<Text>, pub readonly boxes: Boxes }
+  // Each box is part of a segment, and no two segments have one name.
+  claim every segment in @boxes.segments { segment < @names.size }
+  claim every later in 0..@names.size {
+    every at in 0..later { @names[at] != @names[later] }
+  }
+
+  // Boxes share at most an edge, so their order decides nothing else.
+  claim every later in 0..@boxes.segments.size {
+    every at in 0..later { are_apart(@boxes, at, later) }
+  }
+
+spec fn are_apart(boxes: Boxes, one: Int, other: Int) -> Bool {
+  require 0 <= one < other < boxes.segments.size
+
+  boxes.norths[one] <= boxes.souths[other]
+    or boxes.norths[other] <= boxes.souths[one]
+    or boxes.easts[one] <= boxes.wests[other]
+    or boxes.easts[other] <= boxes.wests[one]
+}
 
 pub type Problem = no_segments | empty_box(line: Size) | overlap(line: Size, other: Text)
 
@@ -37,6 +56,10 @@ pub fn Segments.parse(text: Str) -> Segments {
   var areas = List<Area>(), segments = List<Size>()
   rows.rename_columns(name => name.trim().lower_ascii())
   while rows.next() {
+    invariant every later in 0..areas.size {
+      every at in 0..later { not areas[at].overlaps(areas[later]) }
+    }
+
     area = rows.decode<Area>(csv.RecordOptions { trim_cells: true })
     if area.south >= area.north or area.west >= area.east { fail Problem.empty_box(rows.line) }
     if areas.first_where(earlier => earlier.overlaps(area)) is some(other) {
@@ -63,6 +86,8 @@ pub fn Segments.parse(text: Str) -> Segments {
 
 // The one segment that has this place. An edge that boxes share goes to the first that's listed.
 pub simd fn Segments.find(self, latitude: F64, longitude: F64) -> Size? {
+  claim if result is some(segment) { segment < @names.size }
+
   // No place inside a box or on its edge is lost, and none outside is taken in.
   claim (result is not none)
     == any at in 0..@boxes.segments.size { is_within(@boxes, at, latitude, longitude) }

@@ -127,11 +127,15 @@ pub fn Survey.series(self, plan: Plan, covered: Span, settings: Settings) -> Lis
 }
 
 pub fn Plan.cell_count(self) -> Size {
+  claim result == @cell_number(@segments.names.size, 0, 0)
+
   @segments.names.size * @bands.count() * @changes.period_count()
 }
 
 // An event's fate is the number of its cell, or else one of the three numbers after the cells'.
 pub fn Plan.fate(self, event: Event) -> Size {
+  claim result == @fate_of(event)
+
   if not @includes(event.day) { return @left_out(:outside_dates) }
   segment = @segments.find(event.latitude, event.longitude) else return @left_out(:outside_segments)
   depth = event.depth else return @left_out(:incomplete)
@@ -139,12 +143,49 @@ pub fn Plan.fate(self, event: Event) -> Size {
   @cell(segment, @bands.find(depth), @changes.find_period(event.day))
 }
 
-pub fn Plan.left_out(self, omission: Omission) -> Size { @cell_count() + Int(omission) }
+pub spec fn Plan.fate_of(self, event: Event) -> Int {
+  if @from is some(first) and event.day < first { return @omission_number(:outside_dates) }
+  if @through is some(last) and event.day > last { return @omission_number(:outside_dates) }
+  match (@segments.find(event.latitude, event.longitude), event.depth, event.magnitude) {
+    (none, _, _) => @omission_number(:outside_segments)
+    (some(segment), some(depth), some(_)) =>
+      @cell_number(segment, @bands.find(depth), @changes.find_period(event.day))
+    else => @omission_number(:incomplete)
+  }
+}
+
+pub fn Plan.left_out(self, omission: Omission) -> Size {
+  claim result == @omission_number(omission)
+
+  @cell_count() + Int(omission)
+}
 
 fn Plan.includes(self, day: Date) -> Bool { (@from else day) <= day <= (@through else day) }
 
 pub fn Plan.cell(self, segment: Size, band: Size, period: Size) -> Size {
+  claim result == @cell_number(segment, band, period)
+
   (segment * @bands.count() + band) * @changes.period_count() + period
+}
+
+pub spec fn Plan.cell_number(self, segment: Int, band: Int, period: Int) -> Int {
+  (segment * (@bands.boundaries.size + 1) + band) * (@changes.dates.size + 1) + period
+}
+
+pub spec fn Plan.omission_number(self, omission: Omission) -> Int {
+  @cell_number(@segments.names.size, 0, 0) + Int(omission)
+}
+
+// Each segment, band and period has a cell of its own, and no cell has an omission's number.
+pub proof fn cells_are_distinct(plan: Plan, segment: Size, band: Size, period: Size) {
+  require segment < plan.segments.names.size
+  require band < plan.bands.count() and period < plan.changes.period_count()
+
+  spec cell = plan.cell_number(segment, band, period)
+  claim 0 <= cell < plan.omission_number(:outside_dates)
+  claim cell % plan.changes.period_count() == period
+  claim cell / plan.changes.period_count() % plan.bands.count() == band
+  claim cell / plan.changes.period_count() / plan.bands.count() == segment
 }
 
 fn spanning(seen: Span?, more: Span) -> Span {
