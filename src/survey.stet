@@ -29,6 +29,26 @@ pub type Survey {
 
 spec fn total_of(cells: [Frozen<Tally>?]) -> Int { cells.sum(cell => cell?.total() else 0) }
 
+spec fn count_in(cell: Frozen<Tally>?, threshold: Magnitude) -> Int {
+  cell?.at_least(threshold) else 0
+}
+
+pub spec fn Survey.cell_count(self) -> Int { @cells.size }
+
+// How many events with this fate are at or above a magnitude. Events that are left out lose their
+// magnitudes, so they count at every threshold.
+pub spec fn Survey.at_least(self, fate: Int, threshold: Magnitude) -> Int {
+  if @cells.get(fate) is some(cell) { return count_in(cell, threshold) }
+  match Omission.all.get(fate - @cells.size) {
+    some(:outside_dates) => @outside_dates
+    some(:outside_segments) => @outside_segments
+    some(:incomplete) => @incomplete
+    none => 0
+  }
+}
+
+pub spec fn Survey.has_seen(self, day: Date) -> Bool { @seen is some(span) and span.has(day) }
+
 // The periods of one segment and depth band, in order.
 pub data Series { segment: Text, band: Text, periods: List<Period> }
 
@@ -48,7 +68,8 @@ pub fn Period.cutoff(self) -> Magnitude? {
 }
 
 pub fn Survey.new(cell_count: Size) -> Survey {
-  claim result.read == 0
+  claim result.read == 0 and result.cell_count() == cell_count and result.seen is none
+  claim every fate: Size, threshold: Magnitude { result.at_least(fate, threshold) == 0 }
 
   Survey { cells: List.filled_by(cell_count, _ => none) }
 }
@@ -56,6 +77,14 @@ pub fn Survey.new(cell_count: Size) -> Survey {
 pub fn Survey.count(edit self, cell: Size, events: [Magnitude]) {
   require cell < @cells.size
   claim @read == old @read + events.size
+  claim @cell_count() == (old self).cell_count() and @seen == old @seen
+
+  // The events go to this cell, each at its own magnitude, and nowhere else.
+  claim every fate: Size, threshold: Magnitude {
+    @at_least(fate, threshold)
+      == (old self).at_least(fate, threshold)
+        + if fate == cell { events.count(event => event >= threshold) } else { 0 }
+  }
 
   @read += events.size
   if edit @cells[cell] is some(tally) {
@@ -67,6 +96,12 @@ pub fn Survey.count(edit self, cell: Size, events: [Magnitude]) {
 
 pub fn Survey.leave_out(edit self, omission: Omission, count: Size) {
   claim @read == old @read + count
+  claim @cell_count() == (old self).cell_count() and @seen == old @seen
+  claim every fate: Size, threshold: Magnitude {
+    @at_least(fate, threshold)
+      == (old self).at_least(fate, threshold)
+        + if fate == @cell_count() + Int(omission) { count } else { 0 }
+  }
 
   @read += count
   match omission {
@@ -76,11 +111,33 @@ pub fn Survey.leave_out(edit self, omission: Omission, count: Size) {
   }
 }
 
-pub fn Survey.see(edit self, days: Span) { @seen = spanning(@seen, days) }
+pub fn Survey.see(edit self, days: Span) {
+  claim @seen is some(seen) and is_hull(seen, old @seen else days, days)
+  claim identical(self, Survey { ..old self, seen: @seen })
+
+  @seen = spanning(@seen, days)
+}
+
+// Whether `whole` is the shortest span that has both of the others.
+spec fn is_hull(whole: Span, one: Span, other: Span) -> Bool {
+  [one, other].all(part => whole.first <= part.first and part.last <= whole.last)
+    and (whole.first == one.first or whole.first == other.first)
+    and (whole.last == one.last or whole.last == other.last)
+}
 
 pub fn Survey.merge(edit self, other: Survey) {
   require other.cells.size == @cells.size
   claim @read == old @read + other.read
+  claim @cell_count() == (old self).cell_count()
+  claim every fate: Size, threshold: Magnitude {
+    @at_least(fate, threshold)
+      == (old self).at_least(fate, threshold) + other.at_least(fate, threshold)
+  }
+
+  claim match other.seen {
+    some(days) => @seen is some(seen) and is_hull(seen, old @seen else days, days)
+    none => @seen == old @seen
+  }
 
   if other.seen is some(days) { @see(days) }
   @read += other.read
@@ -89,6 +146,11 @@ pub fn Survey.merge(edit self, other: Survey) {
   @incomplete += other.incomplete
   for cell in 0..@cells.size {
     invariant total_of(@cells) == total_of(old @cells) + total_of(other.cells[..cell])
+    invariant every at in 0..@cells.size, threshold: Magnitude {
+      count_in(@cells[at], threshold)
+        == count_in((old @cells)[at], threshold)
+          + if at < cell { count_in(other.cells[at], threshold) } else { 0 }
+    }
 
     more = other.cells[cell] else continue
     if edit @cells[cell] is some(tally) {
