@@ -74,6 +74,10 @@ pub fn Changes.span_of(self, period: Size, covered: Span) -> Span? {
   if first <= last { Span { first, last } } else { none }
 }
 
+pub spec fn Changes.spans(self, covered: Span) -> [Span] {
+  range_list(0, @period_count()).filter_map(period => @span_of(period, covered))
+}
+
 pub fn Span.days(self) -> Int {
   claim result >= 1 and @first.plus_days(result - 1) == @last
 

@@ -59,6 +59,9 @@ pub type Period {
 }
 
 pub fn Period.of(span: Span, take tally: Frozen<Tally>, settings: Settings) -> Period {
+  claim result.span == span and result.tally == tally
+  claim identical(result.estimate, completeness.estimate(tally, settings))
+
   estimate = completeness.estimate(tally, settings)
   Period { span, tally, estimate }
 }
@@ -169,23 +172,56 @@ pub fn Survey.counted(self) -> Int {
 
 // Unless the user says otherwise, a catalog covers the days from its first event to its last.
 pub fn Survey.covered(self, plan: Plan) -> Span? {
+  // So an event that's counted is in a period that's shown.
+  claim every day: Date {
+    if @has_seen(day) {
+      (result is some(span) and span.has(day)) == plan.includes(day)
+    }
+  }
+
+  claim if result is some(span) {
+    span.first == (plan.from else @seen?.first) and span.last == (plan.through else @seen?.last)
+  }
+
   first = try (plan.from else @seen?.first)
   last = try (plan.through else @seen?.last)
   if first <= last { Span { first, last } } else { none }
 }
 
 pub fn Survey.series(self, plan: Plan, covered: Span, settings: Settings) -> List<Series> {
+  // Each segment and band is shown once, by its name, with its own counts.
+  claim result.size == plan.segments.names.size * plan.bands.count()
+  claim every at, series in result {
+    spec segment = at / plan.bands.count()
+    spec band = at % plan.bands.count()
+    series.segment == plan.segments.names[segment]
+      and series.band == plan.bands.name(band)
+      and series.periods.map(period => period.span) == plan.changes.spans(covered)
+      and every period in series.periods { @is_shown_by(period, plan, segment, band) }
+  }
+
   empty = Frozen.of(Tally.of([]))
   parallel.filled_by(plan.segments.names.size * plan.bands.count(), at => {
     (segment, band) = (at / plan.bands.count(), at % plan.bands.count())
     var in_order = List<Period>()
     for period in 0..plan.changes.period_count() {
+      invariant in_order.map(each => each.span)
+        == range_list(0, period).filter_map(each => plan.changes.span_of(each, covered))
+      invariant every each in in_order { @is_shown_by(each, plan, segment, band) }
+
       span = plan.changes.span_of(period, covered) else continue
       in_order.push(Period.of(span, @cells[plan.cell(segment, band, period)] else empty, settings))
     }
 
     Series { segment: plan.segments.names[segment], band: plan.bands.name(band), periods: in_order }
   })
+}
+
+spec fn Survey.is_shown_by(self, period: Period, plan: Plan, segment: Int, band: Int) -> Bool {
+  cell = plan.cell_number(segment, band, plan.changes.find_period(period.span.first))
+  every threshold: Magnitude {
+    period.tally.at_least(threshold) == @at_least(cell, threshold)
+  }
 }
 
 pub fn Plan.cell_count(self) -> Size {

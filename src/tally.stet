@@ -51,6 +51,14 @@ pub fn Tally.exactly(self, magnitude: Magnitude) -> Int {
   @at_least(magnitude) - if magnitude < highest { @at_least(magnitude + 1) } else { 0 }
 }
 
+pub proof fn exactly_is_exact(tally: Tally, events: [Magnitude], magnitude: Magnitude) {
+  require every threshold: Magnitude {
+    tally.at_least(threshold) == events.count(event => event >= threshold)
+  }
+
+  claim tally.exactly(magnitude) == events.count(event => event == magnitude)
+}
+
 // The sum, in tenths, of how far each event is above the threshold. An event that's n tenths above
 // it is in n of the higher tallies, so adding those gives the sum without another pass.
 pub simd fn Tally.excess_over(self, threshold: Magnitude) -> Int {
