@@ -1,7 +1,8 @@
 // Gathers magnitudes in a tray for each fate, and tallies each tray as it fills. So the vector code
 // gets them side by side, and the memory doesn't grow with the catalog.
+import time { Date }
 import ./catalog { Event }
-import ./magnitudes { Magnitude }
+import ./magnitudes { Magnitude, lowest }
 import ./periods { Span }
 import ./survey { Omission, Plan, Survey }
 
@@ -14,8 +15,65 @@ pub type Sorter {
   ends: List<Size>,
   trays: List<Magnitude>,
 }
+  claim @ends.size == @survey.cell_count() + Omission.all.size
+  claim are_own_trays(@ends, @trays.size)
+
+// Each fate's tray is in the list, and isn't another's.
+spec fn are_own_trays(ends: [Size], room: Int) -> Bool {
+  room % tray_size == 0
+    and (every end in ends { end <= room })
+    and every one in 0..ends.size, other in 0..ends.size {
+      one == other
+        or ends[one] == 0
+        or ends[other] == 0
+        or tray_start(ends[one]) != tray_start(ends[other])
+    }
+}
+
+spec fn tray_start(end: Int) -> Int { (end - 1) / tray_size * tray_size }
+
+// The magnitudes in a fate's tray.
+spec fn waiting(ends: [Size], trays: [Magnitude], fate: Int) -> [Magnitude] {
+  end = ends.get(fate) else return []
+  if 0 < end <= trays.size { trays[tray_start(end)..end] } else { [] }
+}
+
+pub spec fn Sorter.cells(self) -> Int { @survey.cell_count() }
+
+// As `Survey.at_least`, of the events that are tallied and those that are waiting.
+pub spec fn Sorter.at_least(self, fate: Int, threshold: Magnitude) -> Int {
+  @survey.at_least(fate, threshold)
+    + waiting(@ends, @trays, fate).count(event => event >= floor(@cells(), fate, threshold))
+}
+
+pub spec fn Sorter.total(self) -> Int {
+  range_list(0, @ends.size).sum(fate => @at_least(fate, lowest))
+}
+
+pub spec fn Sorter.has_seen(self, day: Date) -> Bool { @survey.has_seen(day) }
+
+pub spec fn Sorter.has_seen_all(self, before: Sorter) -> Bool {
+  if before.seen() is some(days) { @has_seen(days.first) and @has_seen(days.last) }
+}
+
+// An event that's left out counts at every threshold.
+pub spec fn floor(cells: Int, fate: Int, threshold: Magnitude) -> Magnitude {
+  if fate < cells { threshold } else { lowest }
+}
+
+// Whether the only change from `before` is one more event.
+pub spec fn Sorter.has_gained(self, before: Sorter, gained: Int, magnitude: Magnitude) -> Bool {
+  @cells() == before.cells() and every fate: Size, threshold: Magnitude {
+    @at_least(fate, threshold)
+      == before.at_least(fate, threshold)
+        + Int(fate == gained and magnitude >= floor(@cells(), fate, threshold))
+  }
+}
 
 pub fn Sorter.new(plan: Plan) -> Sorter {
+  claim result.cells() == plan.omission_number(:outside_dates) and result.seen() is none
+  claim every fate: Size, threshold: Magnitude { result.at_least(fate, threshold) == 0 }
+
   cell_count = plan.cell_count()
   fate_count = cell_count + Omission.all.size
 
@@ -26,16 +84,42 @@ pub fn Sorter.new(plan: Plan) -> Sorter {
 }
 
 pub fn Sorter.add(edit self, plan: Plan, event: Event) {
+  claim @has_gained(old self, plan.fate_of(event), event.magnitude else 0)
+  claim @total() == (old self).total() + 1
+  claim @has_seen(event.day) and @has_seen_all(old self)
+
+  spec before = self
   @see(Span { first: event.day, last: event.day })
   @put(plan.fate(event), event.magnitude else 0)
+  proof gain_raises_total(before, self, plan.fate(event), event.magnitude else 0)
 }
 
-pub fn Sorter.see(edit self, days: Span) { @survey.see(days) }
+proof fn gain_raises_total(before: Sorter, after: Sorter, fate: Size, magnitude: Magnitude) {
+  require after.has_gained(before, fate, magnitude) and fate < before.ends.size
+  claim after.total() == before.total() + 1
+
+  prove every count in 0..=before.ends.size {
+    range_list(0, count).sum(each => after.at_least(each, lowest))
+      == range_list(0, count).sum(each => before.at_least(each, lowest)) + Int(fate < count)
+  }
+}
+
+pub fn Sorter.see(edit self, days: Span) {
+  claim @has_seen(days.first) and @has_seen(days.last) and @has_seen_all(old self)
+  claim @cells() == (old self).cells()
+  claim every fate: Size, threshold: Magnitude {
+    @at_least(fate, threshold) == (old self).at_least(fate, threshold)
+  }
+
+  @survey.see(days)
+}
 
 pub fn Sorter.seen(self) -> Span? { @survey.seen }
 
 // The magnitude of an event that's left out isn't used.
 pub inline fn Sorter.put(edit self, fate: Size, magnitude: Magnitude) {
+  claim @has_gained(old self, fate, magnitude) and @seen() == (old self).seen()
+
   var at = @ends[fate]
   if at % tray_size == 0 { at = @empty_tray(fate) }
   @trays[at] = magnitude
@@ -45,12 +129,58 @@ pub inline fn Sorter.put(edit self, fate: Size, magnitude: Magnitude) {
 // Like `put` for each.
 pub fn Sorter.put_all(edit self, fates: [i32], events: [Magnitude]) {
   require events.size == fates.size
+  claim @has_gained_all(old self, fates, events, fates.size) and @seen() == (old self).seen()
 
   var from: Size = 0
   while from < fates.size {
+    invariant @has_gained_all(old self, fates, events, min(from, fates.size))
+      and @seen() == (old self).seen()
+
     to = from + put_while_room(edit @ends, edit @trays, fates[from..], events[from..])
+    proof matching_splits(fates, events, from, to)
+    prove @has_gained_all(old self, fates, events, to)
     if to < fates.size { @put(Size(fates[to]), events[to]) }
     from = to + 1
+  }
+}
+
+// Whether the only change from `before` is the first `count` of these events.
+pub spec fn Sorter.has_gained_all(
+  self,
+  before: Sorter,
+  fates: [i32],
+  events: [Magnitude],
+  count: Int,
+) -> Bool {
+  @cells() == before.cells() and every fate: Size, threshold: Magnitude {
+    @at_least(fate, threshold)
+      == before.at_least(fate, threshold)
+        + matching(fates, events, count, fate, floor(@cells(), fate, threshold))
+  }
+}
+
+// How many of the first `count` events have this fate, and are at or above the threshold.
+pub spec fn matching(
+  fates: [i32],
+  events: [Magnitude],
+  count: Int,
+  fate: Int,
+  threshold: Magnitude,
+) -> Int {
+  range_list(0, count).count(
+    at => fates.get(at) is some(own)
+      and own == fate
+      and events.get(at) is some(event)
+      and event >= threshold
+  )
+}
+
+pub proof fn matching_splits(fates: [i32], events: [Magnitude], from: Size, to: Size) {
+  require from <= to <= fates.size == events.size
+  claim every fate: Size, threshold: Magnitude {
+    matching(fates, events, to, fate, threshold)
+      == matching(fates, events, from, fate, threshold)
+        + matching(fates[from..], events[from..], to - from, fate, threshold)
   }
 }
 
@@ -62,8 +192,22 @@ fn put_while_room(
   events: [Magnitude],
 ) -> Size {
   require events.size == fates.size
+  proved require are_own_trays(ends, trays.size)
+  claim result <= fates.size and are_own_trays(ends, trays.size)
+  claim every fate: Size, threshold: Magnitude {
+    waiting(ends, trays, fate).count(event => event >= threshold)
+      == waiting(old ends, old trays, fate).count(event => event >= threshold)
+        + matching(fates, events, result, fate, threshold)
+  }
 
   for at, fate in fates {
+    invariant are_own_trays(ends, trays.size)
+    invariant every each: Size, threshold: Magnitude {
+      waiting(ends, trays, each).count(event => event >= threshold)
+        == waiting(old ends, old trays, each).count(event => event >= threshold)
+          + matching(fates, events, at, each, threshold)
+    }
+
     place = ends[fate]
     if place % tray_size == 0 { return at }
     ends[fate] = place + 1
@@ -78,17 +222,54 @@ fn put_while_room(
 
 // Returns all the events that were added since the last call.
 pub fn Sorter.take_survey(edit self) -> Survey {
+  claim result.read == (old self).total()
+  claim result.cell_count() == @cells() == (old self).cells()
+  claim result.seen == (old self).seen() and @seen() is none
+  claim every fate: Size, threshold: Magnitude {
+    result.at_least(fate, threshold) == (old self).at_least(fate, threshold)
+      and @at_least(fate, threshold) == 0
+  }
+
   for fate in 0..@ends.size {
+    invariant @ends == old @ends and @trays == old @trays and @seen() == (old self).seen()
+    invariant every each: Size, threshold: Magnitude {
+      @survey.at_least(each, threshold)
+        == if each < fate {
+          (old self).at_least(each, threshold)
+        } else {
+          (old @survey).at_least(each, threshold)
+        }
+    }
+
     if @ends[fate] != 0 { _ = @empty_tray(fate) }
   }
 
   @ends.fill(0)
   @trays.clear()
+  proof survey.fates_add_up(@survey)
   replace(edit @survey, Survey.new(@cell_count()))
 }
 
 // Empties a fate's tray into the survey, or makes it a tray. Returns where that starts.
 fn Sorter.empty_tray(edit self, fate: Size) -> Size {
+  claim @ends == old @ends and @seen() == (old self).seen()
+  claim if @ends[fate] == 0 {
+    result == old @trays.size
+      and @trays.size == result + tray_size
+      and @trays[..result] == old @trays
+  } else {
+    result == tray_start(@ends[fate]) and @trays == old @trays
+  }
+
+  claim every each: Size, threshold: Magnitude {
+    @survey.at_least(each, threshold)
+      == if each == fate {
+        (old self).at_least(each, threshold)
+      } else {
+        (old @survey).at_least(each, threshold)
+      }
+  }
+
   end = @ends[fate]
   if end == 0 {
     @trays.grow_by(tray_size, 0)

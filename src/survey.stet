@@ -4,7 +4,7 @@ import time { Date }
 import ./catalog { Event }
 import ./completeness { Estimate, Settings }
 import ./depths { Bands }
-import ./magnitudes { Magnitude }
+import ./magnitudes { Magnitude, lowest }
 import ./periods { Changes, Span }
 import ./segments { Segments }
 import ./tally { Tally }
@@ -45,6 +45,11 @@ pub spec fn Survey.at_least(self, fate: Int, threshold: Magnitude) -> Int {
     some(:incomplete) => @incomplete
     none => 0
   }
+}
+
+pub proof fn fates_add_up(survey: Survey) {
+  claim survey.read == range_list(0, survey.cell_count() + Omission.all.size)
+    .sum(fate => survey.at_least(fate, lowest))
 }
 
 pub spec fn Survey.has_seen(self, day: Date) -> Bool { @seen is some(span) and span.has(day) }
