@@ -4,9 +4,7 @@
 // The answers in the tables come from `Segments.find`. A place that may be on an edge gets none.
 import ./lines { max_rows }
 import ./segments { Segments }
-
-// A coordinate is given in these units, with any further decimals dropped.
-pub const units_per_degree = 10_000
+import ./units { degrees, unit_of, units_per_degree }
 
 // The answers that aren't segments.
 pub const outside = 0xfffe
@@ -26,9 +24,6 @@ const latitude_buckets = 4096
 const fewest_longitude_buckets = 64
 const most_longitude_buckets = 256
 const longitude_table_size = 8192
-
-// Far more than a float's rounding error, and far less than a unit.
-const slack = 0.001
 
 // Cuts the range of the edges into buckets of `1 << shift` units.
 data Axis { origin: Units, last: Distance, shift: Shift }
@@ -137,8 +132,8 @@ inline fn look_up(
 
 // Leaves a unit to spare on each side, which stands for everything beyond.
 fn Axis.over(edges: [F64], most_buckets: Int) -> Axis {
-  origin = units_near(edges.min() else panic("there is a box")).0 - 1
-  last = units_near(edges.max() else panic("there is a box")).1 + 1 - origin
+  origin = Int(unit_of(edges.min() else panic("there is a box"))) - 1
+  last = Int(unit_of(edges.max() else panic("there is a box"))) + 1 - origin
   var shift = 0
   while last >> shift >= most_buckets { shift += 1 }
   Axis { origin: Units(origin), last: Distance(last), shift }
@@ -148,18 +143,13 @@ fn Axis.bucket_count(self) -> Int { (Int(@last) >> @shift) + 1 }
 
 // `answer_at` is asked once for each stretch that follows an edge.
 fn Axis.buckets(self, edges: [F64], first_answer: u16, answer_at: fn(F64) -> u16) -> List<Bucket> {
-  var near_edges = List<Int>()
-  for edge in edges {
-    (low, high) = units_near(edge)
-    for unit in low..=high { near_edges.push(unit - @origin) }
-  }
-
+  var near_edges = edges.map(edge => Int(unit_of(edge)) - @origin)
   near_edges.sort()
   var buckets = List<Bucket>(), answer = first_answer
   for near in near_edges.chunks_by(offset => offset >> @shift) {
     (low, high) = (near[0], near[near.size - 1])
     buckets.grow_to(low >> @shift, bucket(1, 0, answer, answer))
-    next = answer_at(degrees(@origin + high + 1))
+    next = answer_at(degrees(i32(@origin + high + 1)))
     mask = (1 << @shift) - 1
     buckets.push(bucket(u16(low & mask), u16(high & mask), answer, next))
     answer = next
@@ -168,18 +158,6 @@ fn Axis.buckets(self, edges: [F64], first_answer: u16, answer_at: fn(F64) -> u16
   buckets.grow_to(@bucket_count(), bucket(1, 0, answer, answer))
   buckets
 }
-
-// The first and last units that may be on this edge.
-fn units_near(edge: F64) -> (Int, Int) {
-  units = edge * F64(units_per_degree)
-  nearest = units.round().to_int() else panic("an edge is on the globe")
-  if degrees(nearest) == edge { return (nearest, nearest) }
-  low = (units - slack).trunc().to_int() else panic("an edge is on the globe")
-  high = (units + slack).trunc().to_int() else panic("an edge is on the globe")
-  (low, high)
-}
-
-fn degrees(units: Int) -> F64 { F64(units) / F64(units_per_degree) }
 
 fn bucket(first: u16, last: u16, before: u16, after: u16) -> Bucket {
   u64(first) | (u64(last) << 16) | (u64(before) << 32) | (u64(after) << 48)

@@ -32,7 +32,7 @@ fn units_around(edit rng: Rng, edges: [F64]) -> Column {
   var column = [i32(0); max_rows]
   for edit units in column {
     reach = pick(edit rng, [3, 3, 200, 4_000_000])
-    units = i32(units_near(pick(edit rng, edges)).0 + rng.below(2 * reach) - reach)
+    units = i32(Int(unit_of(pick(edit rng, edges))) + rng.below(2 * reach) - reach)
   }
 
   column

@@ -5,6 +5,7 @@ import ./lines { max_rows }
 import ./magnitudes { Magnitude, highest, lowest }
 import ./shape
 import ./shapes { Readings }
+import ./units { units_per_degree }
 
 // A date's century, year, month and day, in seven bits each. Codes are in the order of their dates.
 pub fn day_code(date: Date) -> i32 {
@@ -54,8 +55,8 @@ pub spec fn Values.are_right(self, row: Int, digits: Digits, flags: i32) -> Bool
   Date.of(field_at(digits, row, 0), pair_at(digits, row, 2), pair_at(digits, row, 3)) is some(date)
     and @days[row] == code_of(date)
     and pair_at(digits, row, 4) < 24
-    and latitude < 90 * grid.units_per_degree
-    and longitude < 180 * grid.units_per_degree
+    and latitude < 90 * units_per_degree
+    and longitude < 180 * units_per_degree
     and @latitudes[row] == signed(latitude, flags & shape.south)
     and @longitudes[row] == signed(longitude, flags & shape.west)
     and @depths[row] == field_at(digits, row, 6)
@@ -119,11 +120,11 @@ pub simd fn Values.decode(edit self, edit readings: Readings, groups: GroupCount
     for k in 0..lanes { flags[k] = readings.flags[first + k] }
     for k in 0..lanes { @days[first + k] = joined(by_field[0][k], by_field[1][k]) }
     for k in 0..lanes {
-      @latitudes[first + k] = units(by_field[2][k] & 127, by_field[3][k], flags[k] & shape.south)
+      @latitudes[first + k] = in_units(by_field[2][k] & 127, by_field[3][k], flags[k] & shape.south)
     }
 
     for k in 0..lanes {
-      @longitudes[first + k] = units(by_field[4][k], by_field[5][k], flags[k] & shape.west)
+      @longitudes[first + k] = in_units(by_field[4][k], by_field[5][k], flags[k] & shape.west)
     }
 
     for k in 0..lanes { @depths[first + k] = by_field[6][k] }
@@ -148,7 +149,7 @@ pub simd fn Values.decode(edit self, edit readings: Readings, groups: GroupCount
 
     prove every k in 0..lanes { @days[first + k] == joined(by_field[0][k], by_field[1][k]) }
     prove every k in 0..lanes {
-      @latitudes[first + k] == units(
+      @latitudes[first + k] == in_units(
         by_field[2][k] & 127,
         by_field[3][k],
         (old readings.flags)[first + k] & shape.south,
@@ -291,12 +292,12 @@ inline fn joined(year: i32, month_and_day: i32) -> i32 {
   (year <<% 14) | month_and_day
 }
 
-inline fn units(degrees: i32, decimals: i32, sign_flag: i32) -> i32 {
+inline fn in_units(degrees: i32, decimals: i32, sign_flag: i32) -> i32 {
   claim if 0 <= degrees < 10_000 and 0 <= decimals < 10_000 {
     result == signed(degrees * 10_000 + decimals, sign_flag)
   }
 
-  size = degrees *% grid.units_per_degree +% decimals
+  size = degrees *% units_per_degree +% decimals
   if sign_flag != 0 { 0 -% size } else { size }
 }
 
