@@ -1,6 +1,7 @@
 // Decides the fates of a batch of rows with vector code. It calls a row odd wherever it can't be
 // sure of giving the same answer as `Plan.fate`.
 import masks
+import ./axis { Answer }
 import ./catalog { Columns }
 import ./depths
 import ./grid { Column, Grid, GroupCount, lanes }
@@ -75,7 +76,7 @@ type Tables {
   readings: Readings = Readings.new(),
   values: Values = Values {},
   scratch: grid.Scratch = grid.Scratch.new(),
-  segments: [grid.Answer; max_rows] = [0; max_rows],
+  segments: [Answer; max_rows] = [0; max_rows],
   fates: Column = [0; max_rows],
   odd_rows: [u16; grid.max_groups] = [0; grid.max_groups],
 }

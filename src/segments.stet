@@ -11,10 +11,10 @@ Area is csv.Csv
 // The boxes in the order they're listed, with a list for each edge, so that vector code can search
 // them. `segments` has positions in `names`.
 pub data Boxes {
-  souths: List<F64> = [],
-  norths: List<F64> = [],
-  wests: List<F64> = [],
-  easts: List<F64> = [],
+  souths: List<Latitude> = [],
+  norths: List<Latitude> = [],
+  wests: List<Longitude> = [],
+  easts: List<Longitude> = [],
   segments: List<Size> = [],
 } where souths.size == norths.size == wests.size == easts.size == segments.size
 
@@ -74,10 +74,10 @@ pub fn Segments.parse(text: Str) -> Segments {
 
   if names.is_empty() { fail Problem.no_segments }
   boxes = Boxes {
-    souths: areas.map(area => F64(area.south)),
-    norths: areas.map(area => F64(area.north)),
-    wests: areas.map(area => F64(area.west)),
-    easts: areas.map(area => F64(area.east)),
+    souths: areas.map(area => area.south),
+    norths: areas.map(area => area.north),
+    wests: areas.map(area => area.west),
+    easts: areas.map(area => area.east),
     segments,
   }
 
