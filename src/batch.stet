@@ -11,7 +11,7 @@ import ./periods { Span }
 import ./shape
 import ./shapes { Readings, Shapes }
 import ./survey { Plan }
-import ./values { Values, day_code }
+import ./values { Values, code_of, day_code, is_in_tenth }
 
 // With these ranges, a fate fits in a vector's lane.
 type CellInSegment = i32 where 0 <= it < 1 << 15
@@ -19,6 +19,7 @@ type Fate = i32 where 0 <= it < 1 << 30
 
 // A plan, in the units of `Values`.
 pub type Rules {
+  pub readonly plan: ProofOnly<Plan>,
   grid: Grid,
   depths: List<DepthStep>,
   changes: List<i32>,
@@ -31,13 +32,41 @@ pub type Rules {
   outside_segments: Fate,
   incomplete: Fate,
 }
+  claim @grid.agrees_with(@plan.segments)
+  claim @depths.size == @plan.bands.boundaries.size and every above, step in @depths {
+    step.marks(@plan.bands.boundaries[above]) and step.cell == @plan.cell_number(0, above + 1, 0)
+  }
+
+  claim @changes.size == @plan.changes.dates.size
+    and every at, change in @changes { change == code_of(@plan.changes.dates[at]) }
+  claim if @plan.from is some(first) { @from == code_of(first) } else { @from == 0 }
+  claim if @plan.through is some(last) {
+    @through == code_of(last)
+  } else {
+    @through == i32.max_value()
+  }
+  claim @odd_flags == shape.odd | shape.above_sea_level
+    or (@odd_flags == shape.odd and @plan.bands.find(0.0) == 0)
+  claim @cells_per_segment == @plan.cell_number(1, 0, 0)
+  claim @outside_dates == @plan.omission_number(:outside_dates)
+  claim @outside_segments == @plan.omission_number(:outside_segments)
+  claim @incomplete == @plan.omission_number(:incomplete)
 
 // `from` is the first tenth of a km that's all below a boundary, `cut` is the one that the boundary
 // passes through, or else -1, and `cell` is the first of the band below.
 data DepthStep { from: i32, cut: i32, cell: CellInSegment }
 
+// Whether a depth's tenths, unless they're the cut, tell which side of this boundary it's on.
+spec fn DepthStep.marks(self, boundary: F64) -> Bool {
+  every tenths: i32, depth: F64 {
+    if is_in_tenth(depth, tenths) and tenths != @cut { (tenths >= @from) == (depth >= boundary) }
+  }
+}
+
 // It's none if the plan has so many cells that rows have to be read one at a time.
 pub fn Rules.of(plan: Plan) -> Rules? {
+  claim if result is some(rules) { identical(rules.plan, plan) }
+
   cells_per_segment = try CellInSegment.of(plan.cell(1, 0, 0))
   var steps = List<DepthStep>()
   for above, boundary in plan.bands.boundaries {
@@ -46,6 +75,7 @@ pub fn Rules.of(plan: Plan) -> Rules? {
 
   is_sea_in_first_band = plan.bands.find(0.0) == 0
   Rules {
+    plan: proof_only(plan),
     grid: Grid.of(plan.segments),
     depths: steps,
     changes: plan.changes.dates.map(day_code),
@@ -60,8 +90,15 @@ pub fn Rules.of(plan: Plan) -> Rules? {
 }
 
 fn depth_step(boundary: depths.Depth, cell: CellInSegment) -> DepthStep {
+  claim result.marks(boundary) and result.cell == cell
+
   var from = ((boundary * 10.0).floor().to_int() else panic("a depth is finite")) - 1
-  while F64(from) / 10.0 < boundary { from += 1 }
+  while F64(from) / 10.0 < boundary {
+    invariant -200 <= from <= 20_000 and F64(from - 1) / 10.0 < boundary
+
+    from += 1
+  }
+
   cut = if F64(from) / 10.0 == boundary { -1 } else { from - 1 }
   DepthStep { from: i32(from), cut: i32(cut), cell }
 }

@@ -36,6 +36,10 @@ pub fn date_of(code: Int) -> Date {
   Date.of(year, (code >> 7) & 127, code & 127) else panic("the code is a date's")
 }
 
+pub spec fn is_in_tenth(depth: F64, tenths: i32) -> Bool {
+  0 <= tenths < 10_000 and F64(tenths) / 10.0 <= depth < F64(tenths + 1) / 10.0
+}
+
 // The values of an odd row mean nothing.
 pub data Values {
   days: Column = [0; max_rows],        // As `day_code` gives them.
