@@ -1,8 +1,10 @@
 // Decides the fates of a batch of rows with vector code. It calls a row odd wherever it can't be
 // sure of giving the same answer as `Plan.fate`.
+part proofs/batch
+
 import masks
 import ./axis { Answer }
-import ./catalog { Columns }
+import ./catalog { Columns, Event }
 import ./depths
 import ./grid { Column, Grid, GroupCount, lanes }
 import ./lines { Lines, RowCount, Skew, max_rows }
@@ -146,20 +148,47 @@ pub fn Batch.read(edit self, rules: Rules, columns: Columns, text: [u8], start: 
   tables.readings.flags[count..groups * lanes].fill(shape.odd)
   if has_other_columns { tables.check_commas(columns.count - 1, groups) }
   tables.values.decode(edit tables.readings, groups)
-  rules.grid.locate(
-    tables.values.latitudes,
-    tables.values.longitudes,
-    groups,
-    edit tables.scratch,
-    edit tables.segments,
-  )
+  (@count, @days) = (count, tables.place(rules, groups))
+}
 
-  (first, last) = tables.find_cells(rules, groups)
-  (@count, @days) = (count, none)
-  if first > last { return }
+// Sets the fates from the values. Returns the first and last days of the rows that aren't odd.
+inline fn Tables.place(edit self, rules: Rules, groups: GroupCount) -> Span? {
+  claim every row in 0..groups * lanes, event: Event {
+    if not @is_odd(row) and @values.stand_for(row, @readings.flags[row], event) {
+      @fates[row] == rules.plan.fate_of(event) and result is some(days) and days.has(event.day)
+    }
+  }
 
-  @days = Span { first: values.date_of(first), last: values.date_of(last) }
-  tables.apply_dates(rules, groups, first, last)
+  claim if result is some(days) {
+    @has_day(groups, code_of(days.first)) and @has_day(groups, code_of(days.last))
+  }
+
+  claim every row in 0..groups * lanes { @is_odd(row) or @readings.flags[row] & shape.odd == 0 }
+
+  rules.grid.locate(@values.latitudes, @values.longitudes, groups, edit @scratch, edit @segments)
+  (first, last) = @find_cells(rules, groups)
+  if first > last { return none }
+
+  @apply_dates(rules, groups, first, last)
+  prove every row in 0..groups * lanes, event: Event {
+    if not @is_odd(row) and @values.stand_for(row, @readings.flags[row], event) {
+      @fates[row] == rules.plan.fate_of(event)
+    }
+  } by {
+    fate_is_the_plans(rules, @values, row, @readings.flags[row], @segments[row], event)
+  }
+
+  Span { first: values.date_of(first), last: values.date_of(last) }
+}
+
+spec fn Tables.has_day(self, groups: GroupCount, code: Int) -> Bool {
+  any row in 0..groups * lanes { not @is_odd(row) and @values.days[row] == code }
+}
+
+spec fn Tables.is_odd(self, row: Int) -> Bool {
+  require 0 <= row < max_rows
+
+  has_bit(@odd_rows[row / lanes], row % lanes)
 }
 
 pub fn Batch.fates(self) -> [i32] { @tables.fates }
@@ -196,12 +225,38 @@ simd fn Tables.check_commas(edit self, expected: Int, groups: GroupCount) {
 // Sets the fates as if every day were in the first period. Returns the codes of the first and last
 // days.
 simd fn Tables.find_cells(edit self, rules: Rules, groups: GroupCount) -> (i32, i32) {
+  claim result.0 == i32.max_value() or @has_day(groups, result.0)
+  claim result.1 == 0 or @has_day(groups, result.1)
+  claim every row in 0..groups * lanes {
+    @has_cell(rules, row) and (@is_odd(row) or result.0 <= @values.days[row] <= result.1)
+  }
+
   var first = [i32.max_value(); lanes], last = [i32(0); lanes]
   for group in 0..groups {
+    invariant every row in 0..group * lanes {
+      @has_cell(rules, row)
+        and (@is_odd(row) or first[row % lanes] <= @values.days[row] <= last[row % lanes])
+    }
+
+    invariant every k in 0..lanes {
+      (first[k] == i32.max_value() or @has_day(group, first[k]))
+        and (last[k] == 0 or @has_day(group, last[k]))
+    }
+
     at = group * lanes
     var bands = [CellInSegment(0); lanes], fates = [i32(0); lanes], flags = [i32(0); lanes]
     for k in 0..lanes { flags[k] = @readings.flags[at + k] }
-    for step in rules.depths {
+    for done, step in rules.depths {
+      invariant every k in 0..lanes {
+        bands[k] == first_cell(rules.depths[..done], @values.depths[at + k])
+          and flags[k]
+            == if is_cut(rules.depths[..done], @values.depths[at + k]) {
+              shape.odd
+            } else {
+              @readings.flags[at + k]
+            }
+      }
+
       for k in 0..lanes {
         bands[k] = if @values.depths[at + k] >= step.from { step.cell } else { bands[k] }
         flags[k] = if @values.depths[at + k] == step.cut { shape.odd } else { flags[k] }
@@ -221,10 +276,22 @@ simd fn Tables.find_cells(edit self, rules: Rules, groups: GroupCount) -> (i32, 
 
     for k in 0..lanes { @fates[at + k] = fates[k] }
     @odd_rows[group] = masks.bitmask_x16(k => fates[k] == odd)
+    prove every k in 0..lanes { bands[k] == first_cell(rules.depths, @values.depths[at + k]) }
+    prove every k in 0..lanes {
+      (fates[k] == odd)
+        == rules.is_unsure(@segments[at + k], @readings.flags[at + k], @values.depths[at + k])
+    }
+
+    prove every k in 0..lanes { @is_odd(at + k) == (fates[k] == odd) }
+    prove every k in 0..lanes { @has_cell(rules, at + k) }
   }
 
   var earliest = i32.max_value(), latest = i32(0)
   for k in 0..lanes {
+    invariant every lane in 0..k { earliest <= first[lane] and last[lane] <= latest }
+    invariant earliest == i32.max_value() or @has_day(groups, earliest)
+    invariant latest == 0 or @has_day(groups, latest)
+
     (earliest, latest) = (min(earliest, first[k]), max(latest, last[k]))
   }
 
@@ -233,12 +300,32 @@ simd fn Tables.find_cells(edit self, rules: Rules, groups: GroupCount) -> (i32, 
 
 // In a catalog that's in order of time, few batches have a change among their days.
 simd fn Tables.apply_dates(edit self, rules: Rules, groups: GroupCount, first: i32, last: i32) {
+  claim every row in 0..groups * lanes {
+    if first <= @values.days[row] <= last {
+      @fates[row] == rules.dated((old @fates)[row], @values.days[row])
+    }
+  }
+
   first_period = CellInSegment(rules.changes.partition_point(change => change <= first))
   last_period = CellInSegment(rules.changes.partition_point(change => change <= last))
   for group in 0..groups {
+    invariant every row in 0..group * lanes {
+      if first <= @values.days[row] <= last {
+        @fates[row] == rules.dated((old @fates)[row], @values.days[row])
+      }
+    }
+
+    invariant every row in group * lanes..max_rows { @fates[row] == (old @fates)[row] }
+
     at = group * lanes
     var fates = [i32(0); lanes], periods = [first_period; lanes]
     for before in Int(first_period)..Int(last_period) {
+      invariant every k in 0..lanes {
+        if first <= @values.days[at + k] {
+          periods[k] == min(rules.period_at(@values.days[at + k]), before)
+        }
+      }
+
       (change, period) = (rules.changes[before], CellInSegment(before + 1))
       for k in 0..lanes {
         periods[k] = if @values.days[at + k] >= change { period } else { periods[k] }

@@ -1,11 +1,12 @@
 // Turns a batch's digits into whole numbers, a vector of rows at a time.
 import time { Date }
+import ./catalog { Event }
 import ./grid { Column, GroupCount, lanes }
 import ./lines { max_rows }
 import ./magnitudes { Magnitude, highest, lowest }
 import ./shape
 import ./shapes { Readings }
-import ./units { units_per_degree }
+import ./units { is_in_unit, units_per_degree }
 
 // A date's century, year, month and day, in seven bits each. Codes are in the order of their dates.
 pub fn day_code(date: Date) -> i32 {
@@ -28,9 +29,8 @@ pub proof fn codes_are_in_order(one: Date, other: Date) {
 }
 
 pub fn date_of(code: Int) -> Date {
-  claim every date: Date {
-    if code_of(date) == code { result == date }
-  }
+  require (code >> 14) & 127 < 100
+  claim code_of(result) == code
 
   year = (code >> 21) * 100 + ((code >> 14) & 127)
   Date.of(year, (code >> 7) & 127, code & 127) else panic("the code is a date's")
@@ -66,6 +66,25 @@ pub spec fn Values.are_right(self, row: Int, digits: Digits, flags: i32) -> Bool
     and @depths[row] == field_at(digits, row, 6)
     // It's the nearest tenth, and a half goes up.
     and -5 <= hundredths - 10 * @magnitudes[row] < 5
+}
+
+// Whether a row's values are this event's, less the decimals that were dropped.
+pub spec fn Values.stand_for(self, row: Int, flags: i32, event: Event) -> Bool {
+  require 0 <= row < max_rows
+
+  @days[row] == code_of(event.day)
+    and is_in_unit(event.latitude, @latitudes[row])
+    and is_in_unit(event.longitude, @longitudes[row])
+    and match (event.depth, event.magnitude) {
+      (some(depth), some(magnitude)) => flags & shape.incomplete == 0
+        and magnitude == @magnitudes[row]
+        and if flags & shape.above_sea_level != 0 {
+          depth <= 0.0 and @depths[row] == 0
+        } else {
+          is_in_tenth(depth, @depths[row])
+        }
+      else => flags & shape.incomplete != 0
+    }
 }
 
 type Digits = [u8; max_rows * shape.digit_count]
