@@ -3,6 +3,7 @@
 part proofs/batch
 
 import masks
+import time { Date }
 import ./axis { Answer }
 import ./catalog { Columns, Event }
 import ./depths
@@ -133,6 +134,20 @@ pub fn Batch.new() -> Batch { Batch {} }
 // Reads some of the rows from `start` to `end`, or perhaps none. An odd row may not be valid, or
 // may not end where it seems to, and then those after it aren't to be trusted.
 pub fn Batch.read(edit self, rules: Rules, columns: Columns, text: [u8], start: Skew, end: Size) {
+  claim every row in 0..@count, event: Event {
+    if not @is_odd(row) and @spells(row, event) {
+      @fates()[row] == rules.plan.fate_of(event)
+        and (event.magnitude is none
+          or event.depth is none
+          or event.magnitude == @magnitudes()[row])
+        and @days is some(days)
+        and days.has(event.day)
+    }
+  }
+
+  // What an earlier batch left in the tables can't stretch the days.
+  claim if @days is some(days) { @has_day(days.first) and @has_day(days.last) }
+
   edit tables = @tables.value
 
   // With no other columns, a shape checks every byte of its row.
@@ -147,8 +162,41 @@ pub fn Batch.read(edit self, rules: Rules, columns: Columns, text: [u8], start: 
   @shapes.read(text, columns, tables.rows, count, edit tables.readings)
   tables.readings.flags[count..groups * lanes].fill(shape.odd)
   if has_other_columns { tables.check_commas(columns.count - 1, groups) }
+  prove every row in count..groups * lanes { tables.readings.flags[row] & shape.odd != 0 }
   tables.values.decode(edit tables.readings, groups)
+  prove every row in 0..count, event: Event {
+    spec flags = tables.readings.flags[row]
+    if flags != shape.odd and values.spell(tables.readings.digits, row, flags, event) {
+      tables.values.stand_for(row, flags, event)
+    }
+  } by {
+    if tables.readings.flags[row] != shape.odd
+        and values.spell(tables.readings.digits, row, tables.readings.flags[row], event) {
+      values.spelling_is_kept(
+        tables.values,
+        tables.readings.digits,
+        row,
+        tables.readings.flags[row],
+        event,
+      )
+    }
+  }
+
   (@count, @days) = (count, tables.place(rules, groups))
+}
+
+pub spec fn Batch.is_odd(self, row: Int) -> Bool { 0 <= row < max_rows and @tables.is_odd(row) }
+
+// That a row's digits spell the event in its text is only tested.
+pub spec fn Batch.spells(self, row: Int, event: Event) -> Bool {
+  0 <= row < max_rows
+    and values.spell(@tables.readings.digits, row, @tables.readings.flags[row], event)
+}
+
+spec fn Batch.has_day(self, day: Date) -> Bool {
+  any row in 0..@count {
+    not @is_odd(row) and @tables.values.days[row] == code_of(day)
+  }
 }
 
 // Sets the fates from the values. Returns the first and last days of the rows that aren't odd.
@@ -199,8 +247,13 @@ pub fn Batch.magnitudes(self) -> [Magnitude] { @tables.values.magnitudes }
 
 // The first odd row from this one on, or else the count of rows.
 pub fn Batch.next_odd(self, from: RowCount) -> RowCount {
+  claim min(from, @count) <= result <= @count and (result == @count or @is_odd(result))
+  claim every passed in from..result { not @is_odd(passed) }
+
   var row: Size = from
   while row < @count {
+    invariant row >= from and every passed in from..row { not @is_odd(passed) }
+
     later = @tables.odd_rows[row / lanes] >> (row % lanes)
     if later != 0 { return min(row + later.trailing_zeros(), @count) }
     row = row.round_down(lanes) + lanes
@@ -210,6 +263,11 @@ pub fn Batch.next_odd(self, from: RowCount) -> RowCount {
 }
 
 simd fn Tables.check_commas(edit self, expected: Int, groups: GroupCount) {
+  claim every row in 0..max_rows {
+    @readings.flags[row] == (old @readings.flags)[row]
+      or @readings.flags[row] == (old @readings.flags)[row] | shape.odd
+  }
+
   wanted = u32(expected)
   for group in 0..groups {
     var flags = [i32(0); lanes]

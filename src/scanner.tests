@@ -119,6 +119,25 @@ test "a value out of range is refused, though its shape is known" {
   expect_plain_answer(job, good + good.replace(from, to) + good)
 }
 
+test "the digits of a row that isn't odd spell its event" (seed: u32) {
+  var rng = random.new(seed), batch = Batch.new()
+  job = Job.new(any_plan(edit rng), samples.any_columns(edit rng))
+  text = samples.any_rows(edit rng, job.columns, 30, 20)
+  batch.read(
+    job.rules else panic("the plan is small"),
+    job.columns,
+    concat([text, "\n".repeat(lines.margin)]),
+    0,
+    text.size,
+  )
+  for at in 0..batch.count {
+    if batch.next_odd(at) == at { continue }
+    events = job.columns.events(text[batch.start_of(at)..batch.start_of(at + 1)], 1)
+    expect events.size == 1
+    claim batch.spells(at, events[0])
+  }
+}
+
 test "a row of a download needs no slower way" {
   rest = ",mww,,21,0.5,1,us,us6,2020-01-01,\"3 km W of Aysén, Chile\",earthquake,1,2,0.1,9,a,b,c"
   (count, others) = each((5, ""), (22, rest))

@@ -78,13 +78,44 @@ pub spec fn Values.stand_for(self, row: Int, flags: i32, event: Event) -> Bool {
     and match (event.depth, event.magnitude) {
       (some(depth), some(magnitude)) => flags & shape.incomplete == 0
         and magnitude == @magnitudes[row]
-        and if flags & shape.above_sea_level != 0 {
-          depth <= 0.0 and @depths[row] == 0
-        } else {
-          is_in_tenth(depth, @depths[row])
-        }
+        and is_depth(depth, @depths[row], flags)
       else => flags & shape.incomplete != 0
     }
+}
+
+// Whether a row's digits and flags are this event's, less the decimals that were dropped.
+pub spec fn spell(digits: Digits, row: Int, flags: i32, event: Event) -> Bool {
+  require 0 <= row < max_rows
+
+  hundredths = signed(field_at(digits, row, 7), flags & shape.negative_magnitude)
+  latitude = pair_at(digits, row, 5) * 10_000 + field_at(digits, row, 3)
+  longitude = field_at(digits, row, 4) * 10_000 + field_at(digits, row, 5)
+  are_decimal(digits, row)
+    and Date.of(field_at(digits, row, 0), pair_at(digits, row, 2), pair_at(digits, row, 3))
+      == event.day
+    and is_in_unit(event.latitude, i32(signed(latitude, flags & shape.south)))
+    and is_in_unit(event.longitude, i32(signed(longitude, flags & shape.west)))
+    and match (event.depth, event.magnitude) {
+      (some(depth), some(magnitude)) => flags & shape.incomplete == 0
+        and -5 <= hundredths - 10 * magnitude < 5
+        and is_depth(depth, i32(field_at(digits, row, 6)), flags)
+      else => flags & shape.incomplete != 0
+    }
+}
+
+spec fn is_depth(depth: F64, tenths: i32, flags: i32) -> Bool {
+  if flags & shape.above_sea_level != 0 {
+    depth <= 0.0 and tenths == 0
+  } else {
+    is_in_tenth(depth, tenths)
+  }
+}
+
+pub proof fn spelling_is_kept(decoded: Values, digits: Digits, row: Int, flags: i32, event: Event) {
+  require 0 <= row < max_rows
+    and spell(digits, row, flags, event)
+    and decoded.are_right(row, digits, flags)
+  claim decoded.stand_for(row, flags, event)
 }
 
 type Digits = [u8; max_rows * shape.digit_count]
