@@ -88,8 +88,26 @@ pub fn Pieces.next(edit self) -> Piece? { @take_rows(@piece_size) }
 
 // Takes the rows up to the first that ends past `size` bytes, or all that's left.
 fn Pieces.take_rows(edit self, size: PieceSize) -> Piece? {
+  claim never uses files except [files.read]
+  claim @reader.name == old @reader.name and @reader.end == old @reader.end
+
+  // A piece has just the bytes that were passed, and there's none only at the end of the input.
+  claim every contents: List<u8> {
+    if succeeds and io.holds(@reader.name, contents) {
+      spec from = (old self).reader.position()
+      match result {
+        some(piece) => from <= @reader.position() <= contents.size
+          and piece.bytes == contents[from..@reader.position()]
+        none => from == @reader.position() >= min(contents.size, @reader.end)
+      }
+    }
+  }
+
   var wanted = size + size / 16 + 1
   loop {
+    invariant wanted >= 1 and @reader.position() == (old self).reader.position()
+    invariant @reader.name == old @reader.name and @reader.end == old @reader.end
+
     available = @reader.fill(wanted)
     if available == 0 { return none }
     row_end = split.split_offsets(@reader.buffered(), size).first()

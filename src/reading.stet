@@ -27,6 +27,13 @@ pub fn TeamState.put_idle(edit self, take scanner: Scanner) { @idle.push(scanner
 pub fn TeamState.give_up(edit self) { @has_given_up = true }
 
 pub fn TeamState.deal(edit self) -> Size? {
+  // The pieces are dealt in order, each once.
+  claim if old @has_given_up {
+    result is none
+  } else {
+    result == old @pieces_dealt and @pieces_dealt == old @pieces_dealt + 1
+  }
+
   if @has_given_up { return none }
   @pieces_dealt += 1
   @pieces_dealt - 1
@@ -40,8 +47,9 @@ pub fn survey(path: Path?, plan: Plan, piece_size: PieceSize = usual_piece_size)
   job = Job.new(plan, pieces.read_header())
 
   if file is some(opened) and pieces.reader.size() is some(end) {
-    body = Body { start: pieces.reader.position(), end, piece_size }
-    if body.end - body.start > piece_size and read_at_once(opened, body, job) is some(found) {
+    start = Size(pieces.reader.position())
+    if end - start > piece_size
+        and read_at_once(opened, Body { start, end, piece_size }, job) is some(found) {
       return found
     }
   }
@@ -78,7 +86,7 @@ fn hand_in_finished(edit scanner: Scanner, job: Job) {
 }
 
 // The part of a file that follows its header.
-data Body { start: Int, end: Size, piece_size: PieceSize }
+data Body { start: Size, end: Size, piece_size: PieceSize } where 0 < start <= end
 
 data NoLineEnd {}
 
@@ -102,25 +110,113 @@ fn read_at_once(file: io.File, body: Body, job: Job) -> Survey? {
 }
 
 fn read_share(file: io.File, body: Body, job: Job) {
-  var scanner = Scanner.new(job), buffer = List.filled(body.piece_size + overlap, u8(0))
-  first = (body.start - 1).round_down(body.piece_size)
-  while Team.deal() is some(piece) {
-    // A piece has the lines that follow the line feeds in its range.
-    at = first + piece * body.piece_size
-    if at >= body.end { break }
-    size = min(buffer.size, body.end - at)
-    if file.read_at(at, edit buffer[..size]) < size { fail file.error(:changed) }
+  // Each piece that this core is dealt is read, and no other.
+  claim after Team.deal() returned some(number) { read_piece(piece: number) called }
+  claim if succeeds { read_piece never failed }
 
-    (text, is_last) = (buffer[..size], at + size == body.end)
-    start = if piece == 0 { body.start - at } else { next_line(text, 0, is_last) }
-    scanner.read(job, text, start, next_line(text, min(body.piece_size, size), is_last), 1)
+  claim before read_piece(piece: number) {
+    last Team.deal returned some(dealt)
+      and dealt == number
+      and read_piece.calls.size < Team.deal.calls.size
+  }
+
+  var scanner = Scanner.new(job), buffer = List.filled(body.piece_size + overlap, u8(0))
+  while Team.deal() is some(piece) {
+    if not read_piece(edit scanner, edit buffer, file, body, job, piece) { break }
     hand_in_finished(edit scanner, job)
   }
 
   Team.hand_in(scanner.take_survey())
 }
 
+// Returns false if the file ends before this piece.
+fn read_piece(
+  edit scanner: Scanner,
+  edit buffer: [u8],
+  file: io.File,
+  body: Body,
+  job: Job,
+  piece: Size,
+) -> Bool {
+  require buffer.size >= body.piece_size
+  claim never uses files except [files.read]
+  claim if succeeds {
+    result == (body.offset(piece) < body.end) and Scanner.read.calls.size == Int(result)
+  }
+
+  // The scanner gets the bytes from this piece's cut to the next one's.
+  claim before Scanner.read(_, _, text, start, end, _) {
+    every contents: List<u8> {
+      if io.holds(file.name, contents) and contents.size == body.end {
+        start <= end <= text.size
+          and text[start..end] == contents[body.cut(contents, piece)..body.cut(contents, piece + 1)]
+      }
+    }
+  }
+
+  at = (body.start - 1).round_down(body.piece_size) + piece * body.piece_size
+  if at >= body.end { return false }
+  size = min(buffer.size, body.end - at)
+  if file.read_at(at, edit buffer[..size]) < size { fail file.error(:changed) }
+
+  (start, end) = body.find_rows(piece, buffer[..size], at)
+  scanner.read(job, buffer[..size], start, end, 1)
+  true
+}
+
+// Where a piece's rows start and end in `text`, which was read from `at`.
+fn Body.find_rows(self, piece: Size, text: [u8], at: Int) -> (Size, Size) {
+  proved require at == @offset(piece) and 0 <= at < @end
+  proved require min(@piece_size, @end - at) <= text.size <= @end - at
+  claim if succeeds { result.0 <= result.1 <= text.size }
+  claim every contents: List<u8> {
+    if succeeds and contents.size == @end and appears_at(contents, text, at) {
+      at + result.0 == @cut(contents, piece) and at + result.1 == @cut(contents, piece + 1)
+    }
+  }
+
+  is_last = at + text.size == @end
+  start = if piece == 0 { @start - at } else { next_line(text, 0, is_last) }
+  (start, next_line(text, min(@piece_size, text.size), is_last))
+}
+
 fn next_line(text: [u8], from: Size, is_last: Bool) -> Size {
+  require from <= text.size
+  claim if succeeds {
+    result == line_after(text, from) and (is_last or text[from..].has('\n'))
+  }
+
   if text[from..].find('\n') is some(offset) { return from + offset + 1 }
   if is_last { text.size } else { fail NoLineEnd {} }
+}
+
+// Where a piece's range starts.
+spec fn Body.offset(self, piece: Int) -> Int { ((@start - 1) / @piece_size + piece) * @piece_size }
+
+// Where a piece's rows start. It has the lines that follow the line feeds in its range.
+spec fn Body.cut(self, contents: [u8], piece: Int) -> Int {
+  if piece <= 0 { @start } else { line_after(contents, @offset(piece)) }
+}
+
+spec fn line_after(text: [u8], from: Int) -> Int {
+  require from >= 0
+  claim min(from + 1, text.size) <= result <= text.size
+  claim result == text.size or text[result - 1] == '\n'
+  claim every at in from..result - 1 { text[at] != '\n' }
+  decreases text.size - from
+
+  if from >= text.size { return text.size }
+  if text[from] == '\n' { from + 1 } else { line_after(text, from + 1) }
+}
+
+// The pieces follow one another from the header to the end of the file, and split no line. So each
+// line is in exactly one.
+pub proof fn pieces_tile_the_body(body: Body, contents: [u8], piece: Size) {
+  require contents.size == body.end
+  claim body.cut(contents, 0) == body.start
+  claim body.start <= body.cut(contents, piece) <= body.cut(contents, piece + 1) <= body.end
+  claim if body.offset(piece) >= body.end { body.cut(contents, piece) == body.end }
+
+  spec next = body.cut(contents, piece + 1)
+  claim next == body.end or contents[next - 1] == '\n'
 }

@@ -24,6 +24,10 @@ fn outcome(text: Str, piece_size: PieceSize) -> Text {
   Fs.files["catalog"] = copy text.bytes
   plan = small_plan()
   found = survey("catalog", plan, piece_size) catch error { return "{error}" }
+  described(found, plan)
+}
+
+fn described(found: Survey, plan: Plan) -> Text {
   covered = found.covered(plan) else return "no events"
   report.summary(found, covered) + report.as_csv(:counts, found.series(plan, covered, Settings {}))
 }
@@ -83,4 +87,24 @@ test "cores that take turns in any order give the same counts" {
   text = rows_with(List.filled(20, each(Place.quoted, Place.like_two_rows)))
   expected = outcome(text, text.size)
   simulate(only: [], () => { expect outcome(text, 64) == expected })
+}
+
+test "a failing disk stops the run, or changes no count" {
+  text = rows_with(List.filled(20, Place.quoted))
+  expected = outcome(text, text.size)
+  plan = small_plan()
+  simulate(() => {
+    found = survey("catalog", plan, each(64, 1000)) catch io.Error { .. } { return }
+    expect described(found, plan) == expected
+  })
+}
+
+test "a file that has shrunk isn't taken for a whole one" {
+  text = rows_with(List.filled(20, Place.plain))
+  kept = rows_with(List.filled(each(1, 10, 19), Place.plain))
+  Fs.files["catalog"] = copy kept.bytes
+  var pieces = Pieces { reader: io.reader("catalog"), piece_size: 64 }
+  job = Job.new(small_plan(), pieces.read_header())
+  body = Body { start: header.size, end: text.size, piece_size: 64 }
+  expect read_at_once(io.open("catalog"), body, job) is none
 }
