@@ -32,11 +32,37 @@ pub fn estimate(tally: Tally, settings: Settings) -> Estimate {
   claim if result is :found(cutoff, _) { tally.at_least(cutoff) >= settings.min_events }
   claim if tally.total() < settings.min_events { result is :too_few_events }
 
+  // If any threshold looks complete, there's a cutoff. It's the margin above the lowest of them.
+  claim every threshold: Magnitude {
+    if looks_complete(tally, threshold, settings) {
+      result is :found(cutoff, _) and cutoff <= threshold + settings.margin
+    }
+  }
+
+  claim if result is :found(cutoff, slope) {
+    Magnitude.of(cutoff - settings.margin) is some(threshold)
+      and looks_complete(tally, threshold, settings)
+      and identical(slope_from(tally, cutoff), some(slope))
+  }
+
+  // The count is blamed only if it left no threshold to try.
+  claim (result is :too_few_events) == not has_enough(tally, commonest(tally), settings)
+
   if tally.total() < settings.min_events { return :too_few_events }
 
   // The counts can only decline from the commonest magnitude on.
   var outcome = Estimate.too_few_events
   for tenths in Int(commonest(tally))..=highest - settings.margin {
+    invariant every lower: Magnitude {
+      lower >= tenths or not looks_complete(tally, lower, settings)
+    }
+
+    invariant if tenths == commonest(tally) {
+      outcome is :too_few_events
+    } else {
+      outcome is :no_steady_decline and has_enough(tally, commonest(tally), settings)
+    }
+
     (threshold, cutoff) = (Magnitude(tenths), Magnitude(tenths + settings.margin))
     if tally.at_least(cutoff) < settings.min_events { break }
     if has_stable_slope(tally, threshold) and counts_fit(tally, threshold) {
@@ -49,8 +75,26 @@ pub fn estimate(tally: Tally, settings: Settings) -> Estimate {
   outcome
 }
 
+spec fn looks_complete(tally: Tally, threshold: Magnitude, settings: Settings) -> Bool {
+  threshold >= commonest(tally)
+    and has_enough(tally, threshold, settings)
+    and has_stable_slope(tally, threshold)
+    and counts_fit(tally, threshold)
+    and slope_from(tally, Magnitude(threshold + settings.margin)) is not none
+}
+
+spec fn has_enough(tally: Tally, threshold: Magnitude, settings: Settings) -> Bool {
+  Magnitude.of(threshold + settings.margin) is some(cutoff)
+    and tally.at_least(cutoff) >= settings.min_events
+}
+
 // In a tie, the larger magnitude is the safer start.
 fn commonest(tally: Tally) -> Magnitude {
+  claim every other: Magnitude {
+    tally.exactly(other) < tally.exactly(result)
+      or (other <= result and tally.exactly(other) == tally.exactly(result))
+  }
+
   var best: Magnitude = lowest
   for tenths in lowest..=highest {
     if tally.exactly(Magnitude(tenths)) >= tally.exactly(best) { best = Magnitude(tenths) }
@@ -69,6 +113,8 @@ fn share_kept(tally: Tally, threshold: Magnitude) -> F64? {
 
 // Tinti and Mulargia's (1987) estimate, which allows for the rounding of magnitudes.
 fn slope_from(tally: Tally, threshold: Magnitude) -> Slope? {
+  claim (result is none) == (tally.exactly(threshold) == tally.at_least(threshold))
+
   share = try share_kept(tally, threshold)
   count = F64(tally.at_least(threshold))
   Slope {

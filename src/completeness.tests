@@ -13,6 +13,20 @@ test "a sharp cutoff and its slope are found" {
     and (slope.value - true_slope).abs() < 0.005
 }
 
+type Plenty = Int where 1000 <= it <= 3000
+type Steepness = Int where 7 <= it <= 15  // In tenths.
+
+// The claims take the two tests of a threshold as they are, and would allow them never to pass.
+test "any steady decline with plenty of events gets its cutoff" (
+  count: Plenty,
+  start: Magnitude,
+  steepness: Steepness,
+) {
+  true_cutoff = min(start, 40)
+  expect estimate_of(ideal(count, true_cutoff, F64(steepness) / 10.0)) is :found(cutoff, _)
+    and cutoff == true_cutoff + 2
+}
+
 test "the slope and its error match a worked example" {
   // The mean is 0.1 above the threshold, so each step keeps half, and b is 10 log10(2).
   expect slope_from(Tally.of([10, 30, 30, 31, 33]), 30) is some(slope)

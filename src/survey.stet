@@ -66,9 +66,14 @@ pub type Period {
 pub fn Period.of(span: Span, take tally: Frozen<Tally>, settings: Settings) -> Period {
   claim result.span == span and result.tally == tally
   claim identical(result.estimate, completeness.estimate(tally, settings))
+  claim result.has_enough_events(settings)
 
   estimate = completeness.estimate(tally, settings)
   Period { span, tally, estimate }
+}
+
+spec fn Period.has_enough_events(self, settings: Settings) -> Bool {
+  if @estimate is :found(cutoff, _) { @tally.at_least(cutoff) >= settings.min_events }
 }
 
 pub fn Period.cutoff(self) -> Magnitude? {
@@ -205,6 +210,8 @@ pub fn Survey.series(self, plan: Plan, covered: Span, settings: Settings) -> Lis
       and every period in series.periods { @is_shown_by(period, plan, segment, band) }
   }
 
+  claim every series in result, period in series.periods { period.has_enough_events(settings) }
+
   empty = Frozen.of(Tally.of([]))
   parallel.filled_by(plan.segments.names.size * plan.bands.count(), at => {
     (segment, band) = (at / plan.bands.count(), at % plan.bands.count())
@@ -212,7 +219,9 @@ pub fn Survey.series(self, plan: Plan, covered: Span, settings: Settings) -> Lis
     for period in 0..plan.changes.period_count() {
       invariant in_order.map(each => each.span)
         == range_list(0, period).filter_map(each => plan.changes.span_of(each, covered))
-      invariant every each in in_order { @is_shown_by(each, plan, segment, band) }
+      invariant every each in in_order {
+        @is_shown_by(each, plan, segment, band) and each.has_enough_events(settings)
+      }
 
       span = plan.changes.span_of(period, covered) else continue
       in_order.push(Period.of(span, @cells[plan.cell(segment, band, period)] else empty, settings))

@@ -7,6 +7,9 @@ const block_size = 255 * lanes  // A lane's counter is one byte. A block also fi
 
 // How many events there are at or above each magnitude.
 pub type Tally { counts: [Size; bin_count] }
+  claim every higher in 0..bin_count {
+    every bin in 0..higher { @counts[bin] >= @counts[higher] }
+  }
 
 pub fn Tally.of(events: [Magnitude]) -> Tally {
   claim every threshold: Magnitude {
