@@ -3,12 +3,14 @@
 # version here shares no code with it, and uses exact decimals where the program uses floats.
 import collections
 import csv
+import datetime
 import math
 import os
 import pathlib
 import subprocess
 import sys
 from decimal import Decimal
+from fractions import Fraction
 
 EXAMPLE = pathlib.Path(__file__).resolve().parent.parent / "example"
 PERIOD_STARTS = ["2000-01-01", "2007-01-01", "2014-01-01"]
@@ -24,7 +26,8 @@ def table(name, catalog):
     return rows_of(subprocess.run(command, input=catalog, stdout=subprocess.PIPE, check=True).stdout)
 
 
-def plain_counts(catalog):
+def plain_cells(catalog):
+    """The magnitudes, in tenths, for each segment, band and first day."""
     boxes = rows_of((EXAMPLE / "segments.csv").read_bytes())
     cells = collections.defaultdict(list)
     for event in rows_of(catalog):
@@ -40,6 +43,10 @@ def plain_counts(catalog):
             start = max(start for start in PERIOD_STARTS if start <= event["time"])
             cells[names[0], band, start].append(math.floor(Decimal(event["mag"]) * 10 + Decimal("0.5")))
 
+    return cells
+
+
+def plain_counts(cells):
     return {
         (*cell, f"{tenths / 10:.1f}"): (events.count(tenths), sum(event >= tenths for event in events))
         for cell, events in cells.items()
@@ -54,10 +61,90 @@ def program_counts(catalog):
     }
 
 
+def plain_slope(events, threshold):
+    above = [event - threshold for event in events if event >= threshold]
+    mean = sum(above) / len(above) / 10
+    b = math.log(1 + 0.1 / mean) / (0.1 * math.log(10))
+    share = 10 ** (-b / 10)
+    return b, (1 - share) / (0.1 * math.log(10) * math.sqrt(len(above) * share))
+
+
+def looks_complete(events, threshold):
+    if max(events) <= threshold + 4:
+        return False
+
+    b, error = plain_slope(events, threshold)
+    drift = sum(plain_slope(events, threshold + step)[0] for step in range(5)) / 5 - b
+    counts = [count_from(events, tenths) for tenths in range(threshold, 100)]
+    misfit = max(abs(count - counts[0] * 10 ** (-b * step / 10)) for step, count in enumerate(counts))
+    return abs(drift) <= error and misfit <= math.sqrt(counts[0])
+
+
+def count_from(events, threshold):
+    return sum(event >= threshold for event in events)
+
+
+def plain_cutoff(events):
+    commonest = max(set(events), key=lambda tenths: (events.count(tenths), tenths))
+    tried = (tenths for tenths in range(commonest, 98) if count_from(events, tenths + 2) >= 50)
+    return next((tenths + 2 for tenths in tried if looks_complete(events, tenths)), None)
+
+
+def plain_p(before, days_before, after, days_after):
+    trials = before + after
+    weights = [math.comb(trials, k) * days_after**k * days_before ** (trials - k) for k in range(trials + 1)]
+    return min(1, 2 * Fraction(min(sum(weights[after:]), sum(weights[: after + 1])), sum(weights)))
+
+
+def plain_estimates(cells, days):
+    """The numbers in the periods table and in the comparisons table."""
+    periods, comparisons = {}, {}
+    for series in {cell[:2] for cell in cells}:
+        events = {start: cells[(*series, start)] for start in PERIOD_STARTS if (*series, start) in cells}
+        cutoffs = {start: cutoff for start in events if (cutoff := plain_cutoff(events[start])) is not None}
+        for start, cutoff in cutoffs.items():
+            common = max(cutoffs.values())
+            count, years = count_from(events[start], common), days[start] / 365.25
+            periods[(*series, start)] = [cutoff / 10, count_from(events[start], cutoff), *plain_slope(events[start], cutoff)]
+            periods[(*series, start)] += [common / 10, count / years, math.sqrt(count) / years]
+
+        for first, second in zip(cutoffs, list(cutoffs)[1:]):
+            higher = max(cutoffs[first], cutoffs[second])
+            before, after = count_from(events[first], higher), count_from(events[second], higher)
+            rates = [before * 365.25 / days[first], after * 365.25 / days[second]]
+            p = float(plain_p(before, days[first], after, days[second]))
+            comparisons[(*series, first, second)] = [higher / 10, before, after, *rates, p]
+
+    return periods, comparisons
+
+
+def expect_numbers(rows, keys, decimals, expected):
+    printed = {tuple(map(row.get, keys)): list(map(row.get, decimals)) for row in rows if row["min_mag"]}
+    rounded = {key: [f"{x:.{n}f}" for x, n in zip(numbers, decimals.values())] for key, numbers in expected.items()}
+    assert len(rounded) >= 8 and printed == rounded, (printed, rounded)
+
+
 catalog = subprocess.check_output([sys.executable, EXAMPLE / "make_catalog.py"])
-expected = plain_counts(catalog)
+cells = plain_cells(catalog)
+expected = plain_counts(cells)
 assert len(expected) > 500
 assert program_counts(catalog) == expected, "the counts differ from the plain version's"
+
+last_day = datetime.date.fromisoformat(max(event["time"] for event in rows_of(catalog))[:10])
+bounds = [datetime.date.fromisoformat(start).toordinal() for start in PERIOD_STARTS] + [last_day.toordinal() + 1]
+periods, comparisons = plain_estimates(cells, {start: bounds[at + 1] - bounds[at] for at, start in enumerate(PERIOD_STARTS)})
+expect_numbers(
+    table("periods", catalog),
+    ["segment", "depth_km", "from"],
+    {"cutoff": 1, "complete": 0, "b": 2, "b_error": 3, "min_mag": 1, "rate": 2, "rate_error": 2},
+    periods,
+)
+expect_numbers(
+    table("comparisons", catalog),
+    ["segment", "depth_km", "before", "after"],
+    {"min_mag": 1, "n_before": 0, "n_after": 0, "rate_before": 2, "rate_after": 2, "p": 4},
+    comparisons,
+)
 
 # Every segment has far more events on record in each period, but only one really woke up.
 changed = [
