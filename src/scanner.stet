@@ -1,13 +1,17 @@
 // One core's share of the work: it turns pieces of the catalog into a survey.
+part proofs/scanner
+
 import ./batch { Batch, Rules }
-import ./catalog { Columns }
+import ./catalog { Columns, Event }
 import ./lines
+import ./magnitudes { Magnitude }
 import ./row { Row }
-import ./sorter { Sorter }
+import ./sorter { Sorter, floor, matching }
 import ./survey { Plan, Survey }
 
 // What all the scanners share.
 pub type Job { pub readonly plan: Plan, columns: Columns, rules: Rules? }
+  claim if @rules is some(rules) { identical(rules.plan, @plan) }
 
 pub fn Job.new(plan: Plan, columns: Columns) -> Job { Job { plan, columns, rules: Rules.of(plan) } }
 
@@ -38,17 +42,33 @@ pub fn Scanner.read(edit self, job: Job, text: [u8], start: Size, end: Size, fir
 
 // Returns where it stopped.
 fn Scanner.read_batch(edit self, job: Job, text: [u8], start: lines.Skew, end: Size) -> Size {
+  claim @sorter.cells() == (old @sorter).cells()
+
+  // Each of the batch's rows up to there is counted once, by vector code or else by itself.
+  claim if job.rules is none {
+    result == start and @sorter == old @sorter
+  } else {
+    any count in 0..=@batch.count {
+      @has_read(old @sorter, job, text, end, count) and @stops_at(job, text, end, count, result)
+    }
+  }
+
   rules = job.rules else return start
   @batch.read(rules, job.columns, text, start, end)
   if @batch.days is some(days) { @sorter.see(days) }
 
   var from: lines.RowCount = 0
   loop {
+    invariant from <= @batch.count and @has_read(old @sorter, job, text, end, from)
+
     odd = @batch.next_odd(from)
     @sorter.put_all(@batch.fates()[from..odd], @batch.magnitudes()[from..odd])
+    proof run_adds_up(@batch, job, text, end, from, odd)
+    prove @has_read(old @sorter, job, text, end, odd)
     at = @batch.start_of(odd)
     if odd == @batch.count { return at }
     next = @read_row(job, text[..end], at) else return at
+    prove @has_read(old @sorter, job, text, end, odd + 1)
     if next != @batch.start_of(odd + 1) { return next }
     from = odd + 1
   }
@@ -56,6 +76,13 @@ fn Scanner.read_batch(edit self, job: Job, text: [u8], start: lines.Skew, end: S
 
 // Reads a row or a blank line, and returns where the next starts.
 fn Scanner.read_row(edit self, job: Job, text: [u8], start: Size) -> Size? {
+  claim result == row_end(job, text, start) and @sorter.cells() == (old @sorter).cells()
+  claim every fate: Size, threshold: Magnitude {
+    @sorter.at_least(fate, threshold)
+      == (old @sorter).at_least(fate, threshold)
+        + Int(counts_by_itself(job, text, start, fate, floor(@sorter.cells(), fate, threshold)))
+  }
+
   if row.past_line_end(text, start) is some(next) { return next }
   found = try Row.at(text, start, job.columns)
   @sorter.add(job.plan, try found.event(text))
@@ -67,6 +94,12 @@ pub fn Scanner.take_survey(edit self) -> Survey { @sorter.take_survey() }
 // A catalog is usually in order of time, or the reverse. So on reaching a new period, a scanner has
 // finished with the cells that it holds, and can save their memory by handing them in.
 pub fn Scanner.take_finished(edit self, plan: Plan) -> Survey? {
+  // An event is handed in or kept, and never both.
+  claim every fate: Size, threshold: Magnitude {
+    handed_in = if result is some(finished) { finished.at_least(fate, threshold) } else { 0 }
+    handed_in + @sorter.at_least(fate, threshold) == (old @sorter).at_least(fate, threshold)
+  }
+
   seen = try @sorter.seen()
   met_before = @periods_met.size
   for day in [seen.first, seen.last] { @periods_met.add(plan.changes.find_period(day)) }
