@@ -89,10 +89,9 @@ pub fn Axis.divide(self, edges: [i32]) -> Stretches {
     }
   }
 
+  // A unit's bucket and position tell which side of an edge it's on.
   prove every edge in edges, units: i32 {
     (units < edge) == @is_before(units, edge) and (units > edge) == @is_before(edge, units)
-  } by {
-    buckets_are_in_order(self, edge, units)
   }
 
   var parts = List<Part>(), samples: List<i32> = [@origin]
@@ -105,6 +104,7 @@ pub fn Axis.divide(self, edges: [i32]) -> Stretches {
       if @index(edge) < at { edge < samples[samples.size - 1] }
     }
 
+    // In the buckets so far, no edge parts a unit from its stretch's sample.
     invariant every units: i32 {
       if @index(units) < at and @choose(parts[@index(units)], units) is some(stretch) {
         samples.get(stretch) is some(sample) and is_clear(edges, sample, units)
@@ -149,13 +149,6 @@ fn Axis.outermost(self, edges: [i32]) -> List<(i32, i32)?> {
   }
 
   found
-}
-
-// A unit's bucket and position tell which side of an edge it's on.
-proof fn buckets_are_in_order(axis: Axis, edge: i32, units: i32) {
-  require axis.origin < edge < axis.origin + axis.last
-  claim (units < edge) == axis.is_before(units, edge)
-  claim (units > edge) == axis.is_before(edge, units)
 }
 
 spec fn Axis.is_before(self, one: i32, other: i32) -> Bool {

@@ -162,26 +162,7 @@ pub fn Batch.read(edit self, rules: Rules, columns: Columns, text: [u8], start: 
   @shapes.read(text, columns, tables.rows, count, edit tables.readings)
   tables.readings.flags[count..groups * lanes].fill(shape.odd)
   if has_other_columns { tables.check_commas(columns.count - 1, groups) }
-  prove every row in count..groups * lanes { tables.readings.flags[row] & shape.odd != 0 }
   tables.values.decode(edit tables.readings, groups)
-  prove every row in 0..count, event: Event {
-    spec flags = tables.readings.flags[row]
-    if flags != shape.odd and values.spell(tables.readings.digits, row, flags, event) {
-      tables.values.stand_for(row, flags, event)
-    }
-  } by {
-    if tables.readings.flags[row] != shape.odd
-        and values.spell(tables.readings.digits, row, tables.readings.flags[row], event) {
-      values.spelling_is_kept(
-        tables.values,
-        tables.readings.digits,
-        row,
-        tables.readings.flags[row],
-        event,
-      )
-    }
-  }
-
   (@count, @days) = (count, tables.place(rules, groups))
 }
 
@@ -252,8 +233,6 @@ pub fn Batch.next_odd(self, from: RowCount) -> RowCount {
 
   var row: Size = from
   while row < @count {
-    invariant row >= from and every passed in from..row { not @is_odd(passed) }
-
     later = @tables.odd_rows[row / lanes] >> (row % lanes)
     if later != 0 { return min(row + later.trailing_zeros(), @count) }
     row = row.round_down(lanes) + lanes

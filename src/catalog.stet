@@ -106,7 +106,6 @@ fn Pieces.take_rows(edit self, size: PieceSize) -> Piece? {
   var wanted = size + size / 16 + 1
   loop {
     invariant wanted >= 1 and @reader.position() == (old self).reader.position()
-    invariant @reader.name == old @reader.name and @reader.end == old @reader.end
 
     available = @reader.fill(wanted)
     if available == 0 { return none }

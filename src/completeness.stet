@@ -53,6 +53,7 @@ pub fn estimate(tally: Tally, settings: Settings) -> Estimate {
   // The counts can only decline from the commonest magnitude on.
   var outcome = Estimate.too_few_events
   for tenths in Int(commonest(tally))..=highest - settings.margin {
+    // No lower threshold passed.
     invariant every lower: Magnitude {
       lower >= tenths or not looks_complete(tally, lower, settings)
     }

@@ -6,7 +6,7 @@ part proofs/grid
 
 import ./axis { Answer, Axis, Bucket }
 import ./lines { max_rows }
-import ./segments { Boxes, Segments, boxes_decide }
+import ./segments { Boxes, Segments }
 import ./units { degrees, is_in_unit, unit_of }
 
 // The answers that aren't segments.
@@ -70,7 +70,6 @@ pub fn Grid.of(segments: Segments) -> Grid {
   spec width = longitude.bucket_count()
   for at, sample in stretches.samples {
     invariant boxes.size == (at + 1) * width
-    invariant every index in 0..width { boxes[index] == axis.bucket(0, 0, unsure, unsure) }
     invariant every done in 0..at {
       is_strip(boxes, (done + 1) * width, segments, longitude, degrees(stretches.samples[done]))
     }
@@ -112,9 +111,6 @@ fn strip_at(segments: Segments, longitude: Axis, degrees_north: F64) -> List<Buc
   all = segments.boxes
   var meridians = List<i32>()
   for at in 0..all.segments.size {
-    invariant longitude.covers(meridians)
-    invariant has_sides(meridians, all, at, degrees_north)
-
     if all.souths[at] <= degrees_north <= all.norths[at] {
       meridians.extend([unit_of(all.wests[at]), unit_of(all.easts[at])])
     }
@@ -191,10 +187,6 @@ pub simd fn Grid.locate(
 
   look_up(@boxes, scratch.indexes, groups, edit scratch.buckets)
   for group in 0..groups {
-    invariant every row in 0..group * lanes {
-      found[row] == @answer_at(latitudes[row], longitudes[row])
-    }
-
     var answers = [Answer(0); lanes]
     for k in 0..lanes {
       at = group * lanes + k

@@ -107,16 +107,7 @@ pub simd fn Segments.find(self, latitude: F64, longitude: F64) -> Size? {
   none
 }
 
-// Places that are in the same boxes are in the same segment.
-pub proof fn boxes_decide(segments: Segments, one: (F64, F64), other: (F64, F64)) {
-  require every at in 0..segments.boxes.segments.size {
-    is_within(segments.boxes, at, one.0, one.1) == is_within(segments.boxes, at, other.0, other.1)
-  }
-
-  claim segments.find(one.0, one.1) == segments.find(other.0, other.1)
-}
-
-pub spec fn is_within(boxes: Boxes, at: Int, latitude: F64, longitude: F64) -> Bool {
+spec fn is_within(boxes: Boxes, at: Int, latitude: F64, longitude: F64) -> Bool {
   require 0 <= at < boxes.segments.size
 
   boxes.souths[at] <= latitude <= boxes.norths[at]

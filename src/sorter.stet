@@ -1,5 +1,7 @@
 // Gathers magnitudes in a tray for each fate, and tallies each tray as it fills. So the vector code
 // gets them side by side, and the memory doesn't grow with the catalog.
+part proofs/sorter
+
 import time { Date }
 import ./catalog { Event }
 import ./magnitudes { Magnitude, lowest }
@@ -94,16 +96,6 @@ pub fn Sorter.add(edit self, plan: Plan, event: Event) {
   proof gain_raises_total(before, self, plan.fate(event), event.magnitude else 0)
 }
 
-proof fn gain_raises_total(before: Sorter, after: Sorter, fate: Size, magnitude: Magnitude) {
-  require after.has_gained(before, fate, magnitude) and fate < before.ends.size
-  claim after.total() == before.total() + 1
-
-  prove every count in 0..=before.ends.size {
-    range_list(0, count).sum(each => after.at_least(each, lowest))
-      == range_list(0, count).sum(each => before.at_least(each, lowest)) + Int(fate < count)
-  }
-}
-
 pub fn Sorter.see(edit self, days: Span) {
   claim @has_seen(days.first) and @has_seen(days.last) and @has_seen_all(old self)
   claim @cells() == (old self).cells()
@@ -173,15 +165,6 @@ pub spec fn matching(
       and events.get(at) is some(event)
       and event >= threshold
   )
-}
-
-pub proof fn matching_splits(fates: [i32], events: [Magnitude], from: Size, to: Size) {
-  require from <= to <= fates.size == events.size
-  claim every fate: Size, threshold: Magnitude {
-    matching(fates, events, to, fate, threshold)
-      == matching(fates, events, from, fate, threshold)
-        + matching(fates[from..], events[from..], to - from, fate, threshold)
-  }
 }
 
 // Stops at a fate that has no room, and returns how many it put.

@@ -142,6 +142,7 @@ inline fn count_above(block: [Magnitude], floor: Magnitude) -> [Size; thresholds
 
   var counters = [[u8(0); lanes]; thresholds_per_pass], at: Size = 0
   while at + lanes <= block.size {
+    // Each threshold has counted the rows so far.
     invariant every step in 0..thresholds_per_pass {
       has_counted(counters[step], block, at, floor + step)
     }

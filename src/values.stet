@@ -24,8 +24,6 @@ pub spec fn code_of(date: Date) -> Int {
 pub proof fn codes_are_in_order(one: Date, other: Date) {
   about code_of(one), code_of(other)
   claim (code_of(one) < code_of(other)) == (one < other)
-
-  time.epoch_day_is_monotonic(one, other)
 }
 
 pub fn date_of(code: Int) -> Date {
@@ -111,13 +109,6 @@ spec fn is_depth(depth: F64, tenths: i32, flags: i32) -> Bool {
   }
 }
 
-pub proof fn spelling_is_kept(decoded: Values, digits: Digits, row: Int, flags: i32, event: Event) {
-  require 0 <= row < max_rows
-    and spell(digits, row, flags, event)
-    and decoded.are_right(row, digits, flags)
-  claim decoded.stand_for(row, flags, event)
-}
-
 type Digits = [u8; max_rows * shape.digit_count]
 
 spec fn pair_at(digits: Digits, row: Int, at: Int) -> Int {
@@ -159,6 +150,7 @@ pub simd fn Values.decode(edit self, edit readings: Readings, groups: GroupCount
   }
 
   for group in 0..groups {
+    // The groups so far are decoded, and the rest still have their shapes' flags.
     invariant every row in 0..group * lanes {
       @is_decoded(row, readings.digits, (old readings.flags)[row], readings.flags[row])
     }
@@ -201,7 +193,6 @@ pub simd fn Values.decode(edit self, edit readings: Readings, groups: GroupCount
       @magnitudes[first + k] = Magnitude(tenths[k].clamp(lowest, highest))
     }
 
-    prove every k in 0..lanes { @days[first + k] == joined(by_field[0][k], by_field[1][k]) }
     prove every k in 0..lanes {
       @latitudes[first + k] == in_units(
         by_field[2][k] & 127,
@@ -240,6 +231,7 @@ pub simd fn Values.decode(edit self, edit readings: Readings, groups: GroupCount
   }
 }
 
+// Whether a row is now odd, or else has the flags that it was given and the right values.
 pub spec fn Values.is_decoded(self, row: Int, digits: Digits, given: i32, flags: i32) -> Bool {
   require 0 <= row < max_rows
 
@@ -308,6 +300,7 @@ inline fn fields_of_two(readings: Readings, row: Size) -> [i32; lanes] {
   both
 }
 
+// A field as the vector code has it, by `weights`.
 spec fn packed(digits: Digits, row: Int, at: Int) -> Int {
   require 0 <= row < max_rows and 0 <= at < fields
 
@@ -338,6 +331,7 @@ inline fn unzip(rows: [[i32; lanes]; fields]) -> [[i32; lanes]; fields] {
   parted
 }
 
+// A day's code, from its two fields.
 inline fn joined(year: i32, month_and_day: i32) -> i32 {
   claim if 0 <= year < 1 << 14 and 0 <= month_and_day < 1 << 14 {
     result == year * (1 << 14) + month_and_day

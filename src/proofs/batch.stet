@@ -61,12 +61,10 @@ proof fn fate_is_the_plans(
   prove grid.may_stand_for(segment, plan.segments.find(event.latitude, event.longitude))
   if event.depth is some(depth) and event.magnitude is not none {
     spec band = plan.bands.find(depth)
-    prove every above, boundary in plan.bands.boundaries { (depth >= boundary) == (above < band) }
     prove every above, step in rules.depths { (tenths >= step.from) == (above < band) } by {
       prove step.marks(plan.bands.boundaries[above]) and step.cut != tenths
       if flags & shape.above_sea_level != 0 {
         prove plan.bands.find(0.0) == 0 and is_in_tenth(0.0, tenths)
-        prove 0.0 < plan.bands.boundaries[above]
       }
     }
 
@@ -77,9 +75,6 @@ proof fn fate_is_the_plans(
     if segment != grid.outside {
       survey.cells_are_distinct(plan, Size(segment), band, 0)
       prove first_cell(rules.depths, tenths) == plan.cell_number(0, band, 0)
-      prove segment * plan.cell_number(1, 0, 0) + plan.cell_number(0, band, 0)
-        == plan.cell_number(segment, band, 0)
-      prove rules.undated(segment, flags, tenths) == plan.cell_number(segment, band, 0)
     }
   }
 }

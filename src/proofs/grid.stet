@@ -43,7 +43,6 @@ proof fn meridians_decide(
   claim segments.find(y, x) == segments.find(y, degrees(sample))
 
   units.unit_has_its_degrees(sample)
-  boxes_decide(segments, (y, x), (y, degrees(sample)))
 }
 
 proof fn parallels_decide(
@@ -65,7 +64,6 @@ proof fn parallels_decide(
   claim segments.find(y, x) == segments.find(degrees(sample), x)
 
   units.unit_has_its_degrees(sample)
-  boxes_decide(segments, (y, x), (degrees(sample), x))
 }
 
 spec fn covers_boxes(longitude: Axis, all: Boxes) -> Bool {
