@@ -120,6 +120,13 @@ fn read_share(file: io.File, body: Body, job: Job) {
       and read_piece.calls.size < Team.deal.calls.size
   }
 
+  // It goes on until the file ends or the team gives up, and then hands in what it still holds.
+  claim if succeeds {
+    ((last Team.deal returned none) or (last read_piece returned false))
+      and Scanner.take_survey called
+      and Team.hand_in called
+  }
+
   var scanner = Scanner.new(job), buffer = List.filled(body.piece_size + overlap, u8(0))
   while Team.deal() is some(piece) {
     if not read_piece(edit scanner, edit buffer, file, body, job, piece) { break }

@@ -60,15 +60,18 @@ fn Scanner.read_batch(edit self, job: Job, text: [u8], start: lines.Skew, end: S
   var from: lines.RowCount = 0
   loop {
     invariant from <= @batch.count and @has_read(old @sorter, job, text, end, from)
+    invariant @stops_at(job, text, end, from, @batch.start_of(from))
 
     odd = @batch.next_odd(from)
     @sorter.put_all(@batch.fates()[from..odd], @batch.magnitudes()[from..odd])
     proof run_adds_up(@batch, job, text, end, from, odd)
     prove @has_read(old @sorter, job, text, end, odd)
     at = @batch.start_of(odd)
+    prove @stops_at(job, text, end, odd, at)
     if odd == @batch.count { return at }
     next = @read_row(job, text[..end], at) else return at
     prove @has_read(old @sorter, job, text, end, odd + 1)
+      and @stops_at(job, text, end, odd + 1, next)
     if next != @batch.start_of(odd + 1) { return next }
     from = odd + 1
   }

@@ -62,7 +62,7 @@ spec fn Scanner.has_read(
   }
 }
 
-// Whether `at` is just after the batch's first rows. An odd one may not end where it seemed to.
+// Whether the batch's first rows follow one another, and `at` is just after them.
 spec fn Scanner.stops_at(
   self,
   job: Job,
@@ -71,10 +71,14 @@ spec fn Scanner.stops_at(
   count: lines.RowCount,
   at: Size,
 ) -> Bool {
-  at == @batch.start_of(count)
-    or (@batch.is_odd(count - 1)
-      and end <= text.size
-      and row_end(job, text[..end], @batch.start_of(count - 1)) == at)
+  (every next in 1..count { @end_of(job, text, end, next - 1) == @batch.start_of(next) })
+    and if count == 0 { at == @batch.start_of(0) } else { @end_of(job, text, end, count - 1) == at }
+}
+
+// An odd row may not end where the batch has the next one start.
+spec fn Scanner.end_of(self, job: Job, text: [u8], end: Size, at: lines.RowCount) -> Size? {
+  if not @batch.is_odd(at) { return @batch.start_of(min(at + 1, lines.max_rows)) }
+  if end <= text.size { row_end(job, text[..end], @batch.start_of(at)) } else { none }
 }
 
 proof fn run_adds_up(
