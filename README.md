@@ -45,23 +45,60 @@ output was lost.
   independent events. Aftershocks aren't removed, so decluster first if you want background rates.
 
 ## What's proved
-- The vector code's count at or above every magnitude, and its magnitude sums, equal those from
-  taking one event at a time. Adding events to a tally, or merging two, keeps the counts exact.
-- The search of the boxes gives a place inside a box or on its edge the segment of the first such box,
-  and any other none. The searches of depths and days give the band or period whose boundaries enclose
-  them. Most rows are placed by faster code, and that it agrees with these is only tested.
+Each proof covers one stage, from the file to the report. None covers the whole run, or rules out a
+panic.
+
+**Reading**
+- A file that doesn't change while the cores read it is cut into pieces that have each line after the
+  header exactly once. Pieces are dealt in order, and a core parses each one that it's dealt, once.
+  Input that's read in order is cut into pieces with no gap or overlap, up to its end.
+- In a batch of rows, each one up to where the batch stops is counted once, by the vector code or
+  else by itself.
+
+**Placing**
+- A place inside a box or on its edge gets the segment of the first such box, and any other place
+  gets none. Boxes share at most an edge.
+- A depth is in exactly one band, and a day in exactly one period. A boundary belongs to the deeper
+  band or the later period.
+- Each segment, band and period has a cell of its own. An event goes to its cell, or is left out for
+  the first reason that applies: its date, its place, or a blank depth or magnitude.
+- If the vector code takes a row, it gives it that same cell or reason, and rounds its magnitude to
+  the nearest tenth, with a half going up. This proof starts from the row's digits. That they're the
+  digits of the event in the row's text is only tested.
+
+**Counting**
+- The vector code's counts at and above every magnitude, and its magnitude sums, equal those from
+  taking one event at a time.
+- An event that's been placed adds one to its own cell at its own magnitude, or to its reason for
+  being left out, and to nothing else. That holds while it waits to be tallied, when a core gives up
+  its counts, and when two cores' counts are merged.
 - The events that are counted and those that are left out add up to the summary's total.
+
+**Estimating and comparing**
+- The report is given each segment and band once, and each period with its own cell's counts. Every
+  covered day is in one period's span, which is the period that its events count in, and a span's
+  length is its number of days.
+- A cutoff is found whenever some magnitude, from the commonest up, passes the tests of the slope and
+  the counts and leaves enough events. It's the margin above the lowest such magnitude, and the slope
+  is taken from the cutoff. That those two tests judge rightly, or ever pass, is only tested.
+- No slope is estimated from fewer than the minimum number of events at or above its cutoff.
 - Two periods are compared only if both have cutoffs, and by their counts at the higher one. Given
   the cutoffs, a period's events below the other's cutoff can't change the verdict.
-- No slope is estimated from fewer than the minimum number of events at or above its cutoff.
 
 ## What's only tested
-Parsing every row once, putting an event in the cell for its segment, band and period, getting it to
-that cell's tally and the total, the periods' lengths, the choice of cutoff, the values of slopes,
-rates and p, and printing the report. Tests use plain versions and made-up catalogs with known
-answers, and no real one. The fast reader has to give the plain one's counts or error on generated and
-damaged catalogs. test/example.py and test/load.py compare the built program's counts with separate
-versions in Python.
+- Parsing: the options and the two small files, finding a catalog's rows and cells, lining up their
+  digits, and reading a row by itself, which includes rounding its magnitude.
+- Joining the stages: going from one batch to the next, starting again after a cut in a quoted cell,
+  and gathering every core's counts and first and last days.
+- That the vector code takes ordinary rows. The proofs would let it leave them all to slower code.
+- The values of slopes, rates and p, and printing the report.
+
+Tests use plain versions and made-up catalogs with known answers, and no real one. The fast reader has
+to give the plain one's counts or error on generated and damaged catalogs, and a failing disk may stop
+a run but not change a count. test/example.py and test/load.py compare the built program's counts with
+separate versions in Python, and the first also compares its cutoffs, slopes, rates and p.
+
+The ranges of the values, and that a span doesn't end before it starts, are checked at run time.
 
 ## Speed
 These are for four cores, with the file in the system's cache. example/make_load.py makes the catalogs.
@@ -73,7 +110,7 @@ These are for four cores, with the file in the system's cache. example/make_load
 
 Each core reads its own pieces of the file (src/reading.stet). Vector code then finds a batch of rows
 (lines), lines up their digits (shape, shapes), makes numbers of them (values), and finds their cells
-(grid, batch). The magnitudes are gathered for the vector tallies (sorter, tally).
+(units, axis, grid, batch). The magnitudes are gathered for the vector tallies (sorter, tally).
 
 - A row that this can't be sure of is read by itself (row), which takes 10 to 15 times as long. That's
   so for a place on an edge, a time that isn't in UTC, a number with an exponent or over 12 decimals,
