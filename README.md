@@ -70,7 +70,7 @@ panic.
 - The vector code's counts at and above every magnitude, and its magnitude sums, equal those from
   taking one event at a time.
 - An event that's been placed adds one to its own cell at its own magnitude, or to its reason for
-  being left out, and to nothing else. That holds while it waits to be tallied, when a core gives up
+  being left out, and to nothing else. That holds while it waits to be tallied, when a core hands in
   its counts, and when two cores' counts are merged.
 - The events that are counted and those that are left out add up to the summary's total.
 

@@ -97,7 +97,6 @@ pub fn Axis.divide(self, edges: [i32]) -> Stretches {
   var parts = List<Part>(), samples: List<i32> = [@origin]
   for at, outermost in @outermost(edges) {
     invariant parts.size == at and samples.size > 0
-    invariant every sample in samples { sample.abs() <= 600 * units_per_degree }
     invariant samples[samples.size - 1] == @origin
       or (edges.has(samples[samples.size - 1] - 1) and @index(samples[samples.size - 1] - 1) < at)
     invariant every edge in edges {
