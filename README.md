@@ -49,9 +49,9 @@ Each proof covers one stage, from the file to the report. None covers the whole 
 panic.
 
 **Reading**
-- A file that doesn't change while the cores read it is cut into pieces that have each line after the
-  header exactly once. Pieces are dealt in order, and a core parses each one that it's dealt, once.
-  Input that's read in order is cut into pieces with no gap or overlap, up to its end.
+- A file that doesn't change while the cores read it is cut into pieces that have each line after
+  the header exactly once. Pieces are dealt in order, and a core parses each one that it's dealt,
+  once. Input that's read in order is cut into pieces with no gap or overlap, up to its end.
 - In a batch of rows, each one up to where the batch stops is counted once, by the vector code or
   else by itself.
 
@@ -78,9 +78,9 @@ panic.
 - The report is given each segment and band once, and each period with its own cell's counts. Every
   covered day is in one period's span, which is the period that its events count in, and a span's
   length is its number of days.
-- A cutoff is found whenever some magnitude, from the commonest up, passes the tests of the slope and
-  the counts and leaves enough events. It's the margin above the lowest such magnitude, and the slope
-  is taken from the cutoff. That those two tests judge rightly, or ever pass, is only tested.
+- A cutoff is found whenever some magnitude, from the commonest up, passes the tests of the slope
+  and the counts and leaves enough events. It's the margin above the lowest such magnitude, and the
+  slope is taken from the cutoff. That those two tests judge rightly, or ever pass, is only tested.
 - No slope is estimated from fewer than the minimum number of events at or above its cutoff.
 - Two periods are compared only if both have cutoffs, and by their counts at the higher one. Given
   the cutoffs, a period's events below the other's cutoff can't change the verdict.
@@ -93,10 +93,11 @@ panic.
 - That the vector code takes ordinary rows. The proofs would let it leave them all to slower code.
 - The values of slopes, rates and p, and printing the report.
 
-Tests use plain versions and made-up catalogs with known answers, and no real one. The fast reader has
-to give the plain one's counts or error on generated and damaged catalogs, and a failing disk may stop
-a run but not change a count. test/example.py and test/load.py compare the built program's counts with
-separate versions in Python, and the first also compares its cutoffs, slopes, rates and p.
+Tests use plain versions and made-up catalogs with known answers, and no real one. The fast reader
+has to give the plain one's counts or error on generated and damaged catalogs, and a failing disk
+may stop a run but not change a count. test/example.py and test/load.py compare the built program's
+counts with separate versions in Python, and the first also compares its cutoffs, slopes, rates and
+p.
 
 The ranges of the values, and that a span doesn't end before it starts, are checked at run time.
 
