@@ -119,3 +119,9 @@ test "a byte-order mark may follow the header, but can't start a later row" {
   expect events_in(header + marked + row).size == 2
   expect error_in(header + row + marked, each(1, 1000)).starts_with("line 3: expected a time")
 }
+
+test "blank lines before the header are passed quickly" {
+  Fs.files["catalog"] = concat(["\n".repeat(50_000), header, "2020-01-01,0,0,1,2\n"])
+  expect tasks.isolated(limits: tasks.Limits { cpu: :total(5s) }, () => saved_events(1000).size)
+    == 1
+}
