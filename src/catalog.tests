@@ -125,3 +125,27 @@ test "blank lines before the header are passed quickly" {
   expect tasks.isolated(limits: tasks.Limits { cpu: :total(5s) }, () => saved_events(1000).size)
     == 1
 }
+
+table Scrap | text: Str {
+  line_feed | "\n"
+  cr_lf     | "\r\n"
+  cr        | "\r"
+  mark      | "\u{feff}"
+  quote     | "\""
+  comma     | ","
+  row       | "2020-01-01,0,0,1,2\n"
+}
+
+// A test counts CPU time in steps, so the limit doesn't depend on the machine.
+test "a long run of anything is read or refused quickly, wherever it is" {
+  scrap = each(Scrap.all).text + each("", "\n")
+  (before, after) = each(("", header), (header, ""))
+  Fs.files["catalog"] = concat([before, scrap.repeat(40_000 / scrap.size), after])
+  piece_size = each(1, 100_000)
+  count = tasks.isolated(limits: tasks.Limits { cpu: :total(1s) }, () => {
+    (saved_events(piece_size).size) catch BadRow { .. } { 0 }
+  })
+
+  expect count
+    == if before == header and scrap.starts_with("2020") { 40_000 / scrap.size } else { 0 }
+}
