@@ -2,7 +2,6 @@
 import csv
 import io
 import time { Date }
-import csv/split
 import ./depths { Depth }
 import ./magnitudes { Magnitude }
 import ./segments { Latitude, Longitude }
@@ -109,7 +108,7 @@ fn Pieces.take_rows(edit self, size: PieceSize) -> Piece? {
 
     available = @reader.fill(wanted)
     if available == 0 { return none }
-    row_end = split.split_offsets(@reader.buffered(), size).first()
+    row_end = row_end_past(@reader.buffered(), size)
     if row_end is none and available >= wanted {
       wanted = 2 * available
       continue
@@ -120,6 +119,28 @@ fn Pieces.take_rows(edit self, size: PieceSize) -> Piece? {
     @line += piece.bytes.count(byte => byte == '\n')
     return piece
   }
+}
+
+// Where the first row that ends past `size` bytes ends. It looks no further than that, however much
+// has been read ahead.
+fn row_end_past(bytes: [u8], size: Size) -> Size? {
+  // It's just after a line feed that isn't in a quoted cell.
+  claim if result is some(end) {
+    size < end <= bytes.size
+      and bytes[end - 1] == '\n'
+      and bytes[..end].count(byte => byte == '"') % 2 == 0
+  }
+
+  if size >= bytes.size { return none }
+  var quotes = bytes[..size].count(byte => byte == '"')
+  for at in size..bytes.size {
+    invariant quotes == bytes[..at].count(byte => byte == '"')
+
+    if bytes[at] == '"' { quotes += 1 }
+    if bytes[at] == '\n' and quotes % 2 == 0 { return at + 1 }
+  }
+
+  none
 }
 
 fn next_row(edit rows: csv.Reader, first_line: Int) -> Bool {
