@@ -149,3 +149,32 @@ test "a long run of anything is read or refused quickly, wherever it is" {
   expect count
     == if before == header and scrap.starts_with("2020") { 40_000 / scrap.size } else { 0 }
 }
+
+// The error, and how much of the catalog had to be taken into pieces to find it.
+fn error_and_reach(bytes: [u8], piece_size: PieceSize) -> (Text, Int) {
+  Fs.files["catalog"] = copy bytes
+  var pieces = Pieces { reader: io.reader("catalog"), piece_size }
+  {
+    columns = pieces.read_header()
+    while pieces.next() is some(piece) { _ = columns.events(piece.bytes, piece.first_line) }
+  } catch error {
+    return ("{error}", pieces.reader.position())
+  }
+
+  ("accepted", pieces.reader.position())
+}
+
+test "a stray quote or carriage return is refused without holding the rest of the catalog" {
+  row = "2020-01-01,0,0,1,2\n"
+  (text, expected) = each(
+    (
+      header + "2020-01-01,0\",0,1,2\n" + row.repeat(5000),
+      "line 2: an unquoted cell contains a quote",
+    ),
+    ((header + row.repeat(5000)).replace("\n", "\r"), "line 1: a CR isn't followed by an LF"),
+  )
+
+  (error, reach) = error_and_reach(text, 100)
+  expect error == expected
+  expect reach < 10_000
+}
