@@ -178,3 +178,21 @@ test "a stray quote or carriage return is refused without holding the rest of th
   expect error == expected
   expect reach < 10_000
 }
+
+type FewFillers = List<Filler> where it.size <= 5
+
+test "any damage gets the whole text's error, from a piece that ends soon after it" (
+  fillers: FewFillers,
+  position: u16,
+  piece_size: SmallPiece,
+) {
+  var bytes = copy "time,latitude,longitude,depth,mag,place\n".bytes
+  for filler in fillers { bytes.extend("2020-01-01,0,0,1,2{filler.text}") }
+  bytes.insert(Int(position) % bytes.size, each('"', '\r', '\n', ','))
+
+  // A quote that's never closed can only be told from a long cell at the end of the file.
+  bytes.extend("2020-01-01,0,0,1,2,\"a\"\r\n".repeat(100))
+  (error, reach) = error_and_reach(bytes, piece_size)
+  expect error == error_in(bytes, bytes.size)
+  expect error == "accepted" or reach < 1000
+}
