@@ -85,7 +85,9 @@ pub fn Pieces.read_header(edit self) -> Columns {
 
 pub fn Pieces.next(edit self) -> Piece? { @take_rows(@piece_size) }
 
-// Takes the rows up to the first that ends past `size` bytes, or all that's left.
+// Takes the rows up to the first that ends past `size` bytes, or all that's left. A misplaced quote
+// or carriage return can hide every later row's end, so a piece that has one may end anywhere. It's
+// refused when it's parsed.
 fn Pieces.take_rows(edit self, size: PieceSize) -> Piece? {
   claim never uses files except [files.read]
   claim @reader.name == old @reader.name and @reader.end == old @reader.end
@@ -106,23 +108,23 @@ fn Pieces.take_rows(edit self, size: PieceSize) -> Piece? {
   loop {
     invariant wanted >= 1 and @reader.position() == (old self).reader.position()
 
-    available = @reader.fill(wanted)
+    available = min(@reader.fill(wanted), wanted)
     if available == 0 { return none }
-    row_end = row_end_past(@reader.buffered(), size)
-    if row_end is none and available >= wanted {
-      wanted = 2 * available
+    ahead = @reader.buffered()[..available]
+    row_end = row_end_past(ahead, size)
+    if row_end is none and available == wanted and can_start_csv(ahead) {
+      wanted *= 2
       continue
     }
 
-    piece = Piece { first_line: @line, bytes: copy @reader.buffered()[..row_end else available] }
+    piece = Piece { first_line: @line, bytes: copy ahead[..row_end else available] }
     @reader.skip(piece.bytes.size)
     @line += piece.bytes.count(byte => byte == '\n')
     return piece
   }
 }
 
-// Where the first row that ends past `size` bytes ends. It looks no further than that, however much
-// has been read ahead.
+// The end of the first row that goes past `size` bytes.
 fn row_end_past(bytes: [u8], size: Size) -> Size? {
   // It's just after a line feed that isn't in a quoted cell.
   claim if result is some(end) {
@@ -141,6 +143,16 @@ fn row_end_past(bytes: [u8], size: Size) -> Size? {
   }
 
   none
+}
+
+// Whether these bytes are CSV, or could be with more after them.
+fn can_start_csv(bytes: [u8]) -> Bool {
+  text = (bytes.strip_suffix("\r") else bytes).utf8_lossy()
+  var rows = csv.reader(text, ',')
+  loop {
+    has_row = rows.next() catch error { return error.kind is :unclosed_quote }
+    if not has_row { return true }
+  }
 }
 
 fn next_row(edit rows: csv.Reader, first_line: Int) -> Bool {
