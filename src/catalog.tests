@@ -196,3 +196,9 @@ test "any damage gets the whole text's error, from a piece that ends soon after 
   expect error == error_in(bytes, bytes.size)
   expect error == "accepted" or reach < 1000
 }
+
+test "a message shows only the start of a long cell" {
+  swallowed = "2020-01-01,0,0,1,2\n".repeat(1000)
+  expect error_in(header + "\"{swallowed}\",0,0,1,2\n")
+    == "line 2: expected a time such as 2010-02-27T06:34:11Z, but found \"{swallowed[..60]}…\""
+}
