@@ -201,8 +201,12 @@ fn Columns.event(self, row: [Text], line: Int) -> Event {
   Event { day, latitude, longitude, depth, magnitude }
 }
 
+// Stray quotes can make one cell of most of the file.
+const max_shown_bytes = 60
+
 fn bad_cell(line: Int, cell: Str, expected: Str) -> BadRow {
-  BadRow { line, reason: "expected {expected}, but found \"{cell}\"" }
+  shown = cell.first_bytes(max_shown_bytes) + if cell.size > max_shown_bytes { "…" } else { "" }
+  BadRow { line, reason: "expected {expected}, but found \"{shown}\"" }
 }
 
 pub fn parse_latitude(text: [u8]) -> Latitude? { Latitude.of(try text.to_float()) }
