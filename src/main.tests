@@ -116,6 +116,17 @@ test "bad input exits with 1, and prints no report" with scenarios {
   })
 }
 
+test "a note may be in Latin-1, but a segment's name is a mistake on its line" with scenarios {
+  with_tool(() => {
+    write_file("catalog", sample_catalog())
+    write_file("changes", concat(["date,note\n2004-01-01,nueva estaci", [0xf3], "n\n"]))
+    expect run_command(usual) == CommandResult { stdout: sample_report.utf8_lossy() }
+
+    write_file("segments", concat(["name,south,north,west,east\nAys", [0xe9], "n,0,1,0,1\n"]))
+    expect run_command(usual) == refusal(1, "segments: name: isn't UTF-8 text, on line 2")
+  })
+}
+
 test "a missing file or a wrong option exits with 2" with scenarios {
   with_tool(() => {
     expect run_command(inputs) == refusal(2, `"catalog": no such file or folder`)
