@@ -1,5 +1,5 @@
 // These tests run the real main on a simulated machine.
-import server/scenarios { CommandResult, run_command, start_command, write_file }
+import server/scenarios { CommandResult, read_file, run_command, start_command, write_file }
 import ./magnitudes { Magnitude }
 import ./synthetic { ideal }
 
@@ -124,6 +124,26 @@ test "a note may be in Latin-1, but a segment's name is a mistake on its line" w
 
     write_file("segments", concat(["name,south,north,west,east\nAys", [0xe9], "n,0,1,0,1\n"]))
     expect run_command(usual) == refusal(1, "segments: name: isn't UTF-8 text, on line 2")
+  })
+}
+
+test "no bytes in another column of any file change the report" (note: List<u8>) with scenarios {
+  with_tool(() => {
+    write_file("catalog", header + "2003-01-01,-25,-71,30,4\n2005-01-01,-25,-71,30,5\n")
+    expected = run_command(usual)
+    expect expected.stdout.starts_with("Counted 2 of 2")
+
+    cell = concat(["\"", note.replace("\"", "\"\""), "\""])
+    for name in ["catalog", "segments", "changes"] {
+      text = read_file(name) else panic("it was written")
+      var annotated = List<u8>()
+      for at, line in text.lines() {
+        annotated.extend(concat([line, ",", if at == 0 { "note".bytes } else { cell[..] }, "\n"]))
+      }
+
+      write_file(name, annotated)
+      expect run_command(usual) == expected
+    }
   })
 }
 
