@@ -68,8 +68,9 @@ fn read_plan(options: Options) -> Plan {
   Plan { segments: fault_segments, bands, changes, from: options.from, through: options.through }
 }
 
+// Notes may be in Latin-1, as in the catalog. A damaged byte in a column that matters is refused.
 fn read_text(file: cli.File) -> Text {
-  io.read_text(file.path()) catch error {
+  io.read(file.path()).utf8_lossy() catch error {
     fail Failure { trouble: :unreadable, message: "{error}" }
   }
 }

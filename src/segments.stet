@@ -3,7 +3,10 @@ import csv
 
 pub type Latitude = F64 where -90.0 <= it <= 90.0, "must be from -90 to 90"
 pub type Longitude = F64 where -180.0 <= it <= 180.0, "must be from -180 to 180"
-type Name = Text where not it.is_blank(), "can't be blank"
+
+// Bytes that aren't UTF-8 are all read as U+FFFD, which would make different names one.
+type Name = Text
+  where not it.is_blank(), "can't be blank", not it.contains("\u{fffd}"), "isn't UTF-8 text"
 
 data Area { name: Name, south: Latitude, north: Latitude, west: Longitude, east: Longitude }
 Area is csv.Csv
