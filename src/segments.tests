@@ -25,6 +25,12 @@ test "rows with one name are one segment" {
   expect name_at(segments, 0.5, 1.5) is none
 }
 
+test "a name is the same however its accents and the spaces around it were typed" {
+  retyped = each("Ayse\u{301}n", "Aysén\u{a0}")
+  expect Segments.parse(header + "Aysén,0,1,0,1\n{retyped},1,2,1,2\n").names == ["Aysén"]
+  expect Segments.parse(header + "{retyped},0,1,0,1\nAysen,1,2,1,2\n").names == ["Aysén", "Aysen"]
+}
+
 test "columns go by name, and spaces and capitals don't matter" {
   segments = Segments.parse("West, East, note, Name, South, North\n3, 4, x, A, 1, 2\n")
   expect name_at(segments, 1.5, 3.5) == "A"
