@@ -1,5 +1,6 @@
 // Fault segments. Each is one or more boxes of latitude and longitude, which include their edges.
 import csv
+import unicode
 
 pub type Latitude = F64 where -90.0 <= it <= 90.0, "must be from -90 to 90"
 pub type Longitude = F64 where -180.0 <= it <= 180.0, "must be from -180 to 180"
@@ -69,8 +70,9 @@ pub fn Segments.parse(text: Str) -> Segments {
       fail Problem.overlap(rows.line, other.name)
     }
 
-    segment = names.find(area.name) else names.size
-    if segment == names.size { names.push(area.name) }
+    name = unicode.nfc(unicode.trim(area.name))
+    segment = names.find(name) else names.size
+    if segment == names.size { names.push(name) }
     areas.push(area)
     segments.push(segment)
   }
