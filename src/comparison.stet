@@ -31,6 +31,14 @@ pub fn compare(before: Period, after: Period) -> Comparison? {
     else => result is none
   }
 
+  // The verdict comes from those counts, each with its own period's days.
+  claim if result is some(comparison) {
+    identical(
+      (comparison.p_value, comparison.verdict),
+      judge(comparison.before, before.span.days(), comparison.after, after.span.days()),
+    )
+  }
+
   threshold = max(try before.cutoff(), try after.cutoff())
   (count_before, count_after) = (before.tally.at_least(threshold), after.tally.at_least(threshold))
   (p_value, verdict) = judge(count_before, before.span.days(), count_after, after.span.days())

@@ -73,6 +73,19 @@ test "the tail matches the textbook sum" (
   expect (chance_of_at_least(wanted, trials, F64(ours) / F64(theirs)) - sum).abs() < 1e-9
 }
 
+type Count = Int where 0 <= it <= 5000
+
+test "a verdict never goes against the rates" (
+  before: Count,
+  days_before: Days,
+  after: Count,
+  days_after: Days,
+) {
+  gain = after * days_before - before * days_after
+  verdict = judge(before, days_before, after, days_after).1
+  expect verdict == :unclear or (verdict == :rose and gain > 0) or (verdict == :fell and gain < 0)
+}
+
 test "verdicts on very small and very large counts" {
   expect judge(0, 365, 7, 365).1 == :unclear  // 2 / 128
   expect judge(0, 365, 8, 365).1 == :rose  // 2 / 256
