@@ -72,6 +72,10 @@ pub fn Period.of(span: Span, take tally: Frozen<Tally>, settings: Settings) -> P
   Period { span, tally, estimate }
 }
 
+spec fn Period.is_estimated_by(self, settings: Settings) -> Bool {
+  identical(@estimate, completeness.estimate(@tally, settings))
+}
+
 spec fn Period.has_enough_events(self, settings: Settings) -> Bool {
   if @estimate is :found(cutoff, _) { @tally.at_least(cutoff) >= settings.min_events }
 }
@@ -210,7 +214,10 @@ pub fn Survey.series(self, plan: Plan, covered: Span, settings: Settings) -> Lis
       and every period in series.periods { @is_shown_by(period, plan, segment, band) }
   }
 
-  claim every series in result, period in series.periods { period.has_enough_events(settings) }
+  // Each period's cutoff and slope come from those counts, by the user's settings.
+  claim every series in result, period in series.periods {
+    period.is_estimated_by(settings) and period.has_enough_events(settings)
+  }
 
   empty = Frozen.of(Tally.of([]))
   parallel.filled_by(plan.segments.names.size * plan.bands.count(), at => {
@@ -220,7 +227,9 @@ pub fn Survey.series(self, plan: Plan, covered: Span, settings: Settings) -> Lis
       invariant in_order.map(each => each.span)
         == range_list(0, period).filter_map(each => plan.changes.span_of(each, covered))
       invariant every each in in_order {
-        @is_shown_by(each, plan, segment, band) and each.has_enough_events(settings)
+        @is_shown_by(each, plan, segment, band)
+          and each.is_estimated_by(settings)
+          and each.has_enough_events(settings)
       }
 
       span = plan.changes.span_of(period, covered) else continue
