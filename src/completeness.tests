@@ -61,6 +61,17 @@ test "counts that don't decline give no slope" {
   expect estimate_of(flat) is :no_steady_decline
 }
 
+test "counts fit only within the square root of their total from a steady decline" {
+  (moved, fits) = each((90, true), (110, false))
+
+  // Moving as many down as up keeps the slope.
+  var events = ideal(10_000, 30)
+  first = events.find(31) else panic("many events are at 3.1")
+  events[first..][..moved].fill(30)
+  events[first + moved..][..moved].fill(32)
+  expect counts_fit(Tally.of(events), 30) == fits
+}
+
 test "any slope is a positive number that rests on enough events" (events: List<Magnitude>) {
   if estimate_of(events, Settings { min_events: 2, margin: 0 }) is :found(cutoff, slope) {
     expect events.count(event => event >= cutoff) >= 2

@@ -72,6 +72,18 @@ test "the periods on each side of an empty one are compared" with scenarios {
   })
 }
 
+test "each of three periods is compared with the one before it" with scenarios {
+  with_tool(() => {
+    write_file("changes", "date\n2002-01-01\n2004-01-01\n")
+    write_file("catalog", sample_catalog() + rows("2000-01-01", -25, ideal(100, 50)))
+    output = run_command(usual + " --csv comparisons").stdout
+    expect output.lines()[1..3] == [
+      "North,all,2000-01-01,2002-01-01,5.2,63,6,31.48,3.00,0.0000,fell",
+      "North,all,2002-01-01,2004-01-01,4.2,63,63,31.52,15.75,0.0002,fell",
+    ]
+  })
+}
+
 test "the margin and the fewest events can be chosen" with scenarios {
   with_tool(() => {
     write_file("catalog", sample_catalog())

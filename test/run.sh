@@ -32,5 +32,10 @@ diff out piped
 expect_exit 2 "$PROGRAM" missing --segments segments --changes changes
 expect_text err 'no such file or folder'
 
+if [ -c /dev/full ]; then
+  expect_exit 3 sh -c '"$PROGRAM" catalog --segments segments --changes changes > /dev/full'
+  expect_text err 'the output is incomplete'
+fi
+
 expect_exit 0 "$PROGRAM" --help
 expect_text out usage
