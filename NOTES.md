@@ -1,6 +1,20 @@
 # Notes
 
 ## Open questions
+Each of the first five can make a steady fault get the verdict "rose".
+- **Should `--from` and `--through` be required?** Without them, the covered days run from the first
+  row to the last, even if that row is left out. So one stray date stretches a period and lowers its
+  rate. Add a row from 1960 in Japan to the example, and every shallow segment "rose" in 2007.
+- **Is a margin of 0.2 enough for this network?** It is if detection goes from 16% to 84% within 0.6
+  of a magnitude, where at most 3% of simulated steady faults "rose". If that takes 0.8, up to 14%
+  did, and if it takes 1.0, up to 39%, with the most in small catalogs. `--margin 0.5` brought 10%
+  and 17% down to 1% or less, but leaves half as many events.
+- **Should an event with no depth count?** It's left out, even with `--depths none`, and the summary
+  doesn't say from which period. Blank 30% of the example's depths before 2014, and both steady
+  segments "rose". It could count when there's one band, and be reported by period otherwise.
+- **Did the magnitude scale change with the network?** Scales aren't converted, and a shift isn't
+  noticed. Add 0.1 to the example's magnitudes from 2014, and every segment "rose". The group could
+  supply one scale, or a correction for each period.
 - **Should aftershocks be removed?** The spec doesn't say, so every row counts as one event. The
   verdicts assume independent events, so an aftershock sequence shows as a rise. For background
   rates, supply a declustered catalog.
@@ -15,8 +29,8 @@
 1. The count at every magnitude is exactly what counting one event at a time gives.
 2. An event on a boundary belongs to one segment, one depth band and one period. It's never counted
    twice, and never falls between two.
-3. Two periods are compared only at and above the higher of their cutoffs, so small earthquakes that
-   only the better network could record never make a fault seem to wake up.
+3. Two periods are compared only at and above the higher of their cutoffs. No smaller earthquake
+   counts toward the verdict.
 4. Too few events produce no slope, and no cutoff or comparison that would rest on one.
 5. No row of the catalog vanishes: it's counted, or reported as left out, or it stops the run.
 
@@ -28,10 +42,14 @@
 - A time is a date or an RFC 3339 timestamp. One with no offset is in UTC.
 - A byte-order mark is skipped before the header and just after it. Anywhere else it's part of a cell.
 - Column names ignore case. The catalog's may also be `date`, `lat`, `lon` and `magnitude`.
-- Repeated rows are separate events, and magnitude scales aren't converted.
+- In the segments and the changes, no two columns may have one name, even if they aren't used.
+- A column that isn't used may be in any encoding, such as Latin-1. A segment's name has to be UTF-8.
+- Capitals tell segments' names apart. Spaces around a name don't, nor does how an accent was typed.
+- A message shows at most 60 bytes of a bad cell.
+- Repeated rows are separate events.
 - A segment that crosses longitude 180 needs a box on each side.
-- The default first and last days come from all the rows, even those outside the segments.
 - A repeated change date counts once. A period that lies outside the covered days isn't shown.
 - A year is 365.25 days.
+- A period with no event at or above min_mag gets a rate of 0, with an error of 0.
 - A period with no cutoff gets no rate. Comparisons pass over it, to the last period that has one.
 - With `--csv`, the summary goes to standard error.

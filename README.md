@@ -24,13 +24,13 @@ apart from the segments'.
 | Option | |
 |-|-|
 | `--depths 70,300` | The boundaries between depth bands, or `none`. A boundary belongs to the deeper band |
-| `--from DATE`, `--through DATE` | The days that the catalog covers. Rates depend on these, and by default they're the first and last events' days |
+| `--from DATE`, `--through DATE` | The days that the catalog covers. By default they're the first and last rows' days, so give them if you can: one stray date would change the rates and verdicts |
 | `--min-events 50` | The fewest events at or above a cutoff that give a slope |
-| `--margin 0.2` | What's added to the lowest magnitude that looks complete |
+| `--margin 0.2` | What's added to the lowest magnitude that looks complete. Raise it if the network loses small events gradually, or a better network can look like a rise |
 | `--csv TABLE` | Prints only `periods`, `comparisons` or `counts` (at every magnitude), as CSV |
 
 It exits with 1 for a mistake in a file, 2 for a wrong option or a file that can't be read, and 3 if
-output was lost.
+output was lost, or 141 if that's because a pipe was closed.
 
 ## Reading the report
 - **cutoff** is the magnitude of completeness, and **complete** is the count at or above it.
@@ -75,23 +75,27 @@ panic.
 - The events that are counted and those that are left out add up to the summary's total.
 
 **Estimating and comparing**
-- The report is given each segment and band once, and each period with its own cell's counts. Every
-  covered day is in one period's span, which is the period that its events count in, and a span's
-  length is its number of days.
+- The report is given each segment and band once, and each period with its own cell's counts and the
+  estimate from those. Every covered day is in one period's span, which is the period that its events
+  count in, and a span's length is its number of days.
 - A cutoff is found whenever some magnitude, from the commonest up, passes the tests of the slope
-  and the counts and leaves enough events. It's the margin above the lowest such magnitude, and the
-  slope is taken from the cutoff. That those two tests judge rightly, or ever pass, is only tested.
+  and the counts, and leaves enough events, with some above the cutoff. It's the margin above the
+  lowest such magnitude, and the slope is taken from the cutoff. That those two tests judge rightly,
+  or ever pass, is only tested.
 - No slope is estimated from fewer than the minimum number of events at or above its cutoff.
-- Two periods are compared only if both have cutoffs, and by their counts at the higher one. Given
-  the cutoffs, a period's events below the other's cutoff can't change the verdict.
+- Two periods are compared only if both have cutoffs, and by their counts at the higher one and
+  their own days. Given the cutoffs, a period's events below the other's cutoff can't change the
+  verdict. A cutoff is an estimate, though, and one that's too low can give a false rise (NOTES.md).
 
 ## What's only tested
-- Parsing: the options and the two small files, finding a catalog's rows and cells, lining up their
-  digits, and reading a row by itself, which includes rounding its magnitude.
+- Parsing: the options and the two small files, finding a catalog's header, rows and cells, lining up
+  their digits, and reading a row by itself, which includes rounding its magnitude. So is that a
+  piece that's read in order ends within a row only if it has a mistake.
 - Joining the stages: going from one batch to the next, starting again after a cut in a quoted cell,
   and gathering every core's counts and first and last days.
 - That the vector code takes ordinary rows. The proofs would let it leave them all to slower code.
-- The values of slopes, rates and p, and printing the report.
+- The values of slopes, rates and p, and which verdict a pair of counts gets.
+- The report: which periods it pairs, which counts its rates use, and printing it.
 
 Tests use plain versions and made-up catalogs with known answers, and no real one. The fast reader
 has to give the plain one's counts or error on generated and damaged catalogs, and a failing disk
@@ -118,4 +122,6 @@ Each core reads its own pieces of the file (src/reading.stet). Vector code then 
   and a row whose needed cells don't end within its first 64 bytes.
 - A pipe is read by one core at a time, at about 1.5 GB a second. A file is read that way too, from
   the start, if it has a mistake, or if a piece would end in a quoted cell or a row of over 1 KB.
-- A catalog that isn't in order of time, or the reverse, takes 14 MB.
+- A catalog that isn't in order of time, or the reverse, takes 14 MB. A row is held whole, so a quote
+  that's never closed takes about three times the size of the rest of the file.
+- Each box is checked against all the others, which takes 0.5 s for 10,000 and 5 s for 40,000.
