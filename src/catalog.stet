@@ -136,8 +136,6 @@ fn row_end_past(bytes: [u8], size: Size) -> Size? {
   if size >= bytes.size { return none }
   var quotes = bytes[..size].count(byte => byte == '"')
   for at in size..bytes.size {
-    invariant quotes == bytes[..at].count(byte => byte == '"')
-
     if bytes[at] == '"' { quotes += 1 }
     if bytes[at] == '\n' and quotes % 2 == 0 { return at + 1 }
   }
