@@ -181,3 +181,86 @@ test "a reader that goes away ends the tool with 141" with scenarios {
     expect process.wait_for_exit(1m) == 141
   })
 }
+
+// The catalog has these rows, and Maule is the only segment.
+fn write_maule(changes: [Str], catalog_rows: [Str]) {
+  write_file("segments", "name,south,north,west,east\nMaule,-38,-30,-75,-70\n")
+  write_file("changes", "date\n" + changes.map(day => "{day}\n").join(""))
+  write_file("catalog", header + catalog_rows.map(row => "{row}\n").join(""))
+}
+
+fn gap_refusal(before: Str, after: Str) -> CommandResult {
+  refusal(
+    1,
+    "catalog: there are no rows between {before} and {after}, which are more than 365 days apart, "
+      + "so give both --from and --through to say which days it covers",
+  )
+}
+
+// The rows of a table, after its header.
+fn table_rows(options: Str) -> List<Text> {
+  outcome = run_command("{inputs} {options}")
+  expect outcome.exit_code == 0
+  outcome.stdout.lines()[1..].map(line => "{line}")
+}
+
+test "a stray date is refused, unless it's outside the dates" with scenarios {
+  with_tool(() => {
+    write_maule(
+      ["2000-06-01"],
+      [
+        "2000-01-05T10:00:00Z,-35,-72,20,4.1",
+        "1960-03-20T17:07:30Z,39.8,143.2,15,8.0",
+        "2000-06-01T03:00:00Z,-35,-72,20,4.2",
+        "2000-11-30T22:00:00Z,-35,-72,20,4.1",
+      ],
+    )
+    expect run_command(inputs) == gap_refusal("1960-03-20", "2000-01-05")
+    expect table_rows("--from 2000-01-01 --csv counts") == [
+      "Maule,<70,2000-01-01,2000-05-31,4.1,1,1",
+      "Maule,<70,2000-06-01,2000-11-30,4.1,1,2",
+      "Maule,<70,2000-06-01,2000-11-30,4.2,1,1",
+    ]
+  })
+}
+
+test "rows may be exactly 365 days apart, and one outside the segments counts" with scenarios {
+  with_tool(() => {
+    write_maule(
+      [],
+      [
+        "2003-01-01T23:59:59Z,-35,-72,20,4.0",
+        "2001-01-01T00:00:00Z,-35,-72,20,4.0",
+        "2002-01-01T12:00:00Z,10,-72,20,5.0",
+      ],
+    )
+    expect table_rows("--csv counts") == ["Maule,<70,2001-01-01,2003-01-01,4.0,2,2"]
+  })
+}
+
+test "the latest gap is named, unless both dates are given" with scenarios {
+  with_tool(() => {
+    write_maule(
+      [],
+      [
+        "2001-01-01T23:59:59Z,-35,-72,20,4.0",
+        "2002-01-02T00:00:00Z,-35,-72,20,4.1",
+        "1985-03-03T22:47:07Z,-33.1,-71.9,33,4.2",
+      ],
+    )
+    expect run_command("{inputs} --from 1985-01-01") == gap_refusal("2001-01-01", "2002-01-02")
+    expect table_rows("--from 1985-01-01 --through 2002-12-31 --csv counts") == [
+      "Maule,<70,1985-01-01,2002-12-31,4.0,1,3",
+      "Maule,<70,1985-01-01,2002-12-31,4.1,1,2",
+      "Maule,<70,1985-01-01,2002-12-31,4.2,1,1",
+    ]
+  })
+}
+
+test "a bad row is reported before a gap" with scenarios {
+  with_tool(() => {
+    write_maule([], ["1960-01-01,0,0,1,2", "2020-01-01,0,0,1,2", "2020-01-01,0,0,1,big"])
+    expect run_command(inputs)
+      == refusal(1, `catalog: line 4: expected a magnitude from -5.0 to 9.9, but found "big"`)
+  })
+}
