@@ -1,6 +1,9 @@
 // These tests run the real main on a simulated machine.
+import random
+import time { Date }
 import server/scenarios { CommandResult, read_file, run_command, start_command, write_file }
 import ./magnitudes { Magnitude }
+import ./samples { pick }
 import ./synthetic { ideal }
 
 const header = "time,latitude,longitude,depth,mag\n"
@@ -262,5 +265,48 @@ test "a bad row is reported before a gap" with scenarios {
     write_maule([], ["1960-01-01,0,0,1,2", "2020-01-01,0,0,1,2", "2020-01-01,0,0,1,big"])
     expect run_command(inputs)
       == refusal(1, `catalog: line 4: expected a magnitude from -5.0 to 9.9, but found "big"`)
+  })
+}
+
+fn date(number: Int) -> Date { Date.from_day_number(time.DayNumber(number)) }
+
+fn date_options(from: Int?, through: Int?) -> Text {
+  (from.map(day => " --from {date(day)}") else "")
+    + (through.map(day => " --through {date(day)}") else "")
+}
+
+test "no rate is worked out across a gap, unless both dates are given" (seed: u32) with scenarios {
+  var rng = random.new(seed), days: List<Int> = [rng.below(20_000) - 10_000]
+  for at in 0..rng.below(8) {
+    days.push(days[at] + pick(edit rng, [0, 1, 200, 364, 365, 365, 366, 731, 9000]))
+  }
+
+  // Each date is on a row or just beyond it, so there's a row to cover.
+  (one, other) = (pick(edit rng, days), pick(edit rng, days))
+  from = if rng.below(3) == 0 { some(min(one, other) - rng.below(2)) } else { none }
+  through = if rng.below(3) == 0 { some(max(one, other) + rng.below(2)) } else { none }
+  var catalog_rows = days.map(day => {
+    stamps: List<Text> = ["{date(day)}", "{date(day)}T23:59:59Z", "{date(day - 1)}T22:00:00-03:00"]
+    rest = pick(edit rng, ["-35,-71,30,4", "35,139,30,4", "-35,-71,,4", "-35,-71,30,"])
+    "{pick(edit rng, stamps)},{rest}\n"
+  })
+
+  rng.shuffle(edit catalog_rows)
+  dated = days.filter(day => (from else day) <= day <= (through else day))
+  var latest_gap: (Date, Date)? = none
+  for at in 1..dated.size {
+    if dated[at] - dated[at - 1] > 365 { latest_gap = (date(dated[at - 1]), date(dated[at])) }
+  }
+
+  with_tool(() => {
+    write_file("catalog", header + catalog_rows.join(""))
+    outcome = run_command(inputs + date_options(from, through))
+    if (from is none or through is none) and latest_gap is some((before, after)) {
+      expect outcome == gap_refusal("{before}", "{after}")
+    } else {
+      (first, last) = (date(from else dated[0]), date(through else dated[dated.size - 1]))
+      expect outcome.exit_code == 0
+      expect outcome.stdout.lines()[0].ends_with("from {first} through {last}.")
+    }
   })
 }
