@@ -1,10 +1,7 @@
 # Notes
 
 ## Open questions
-Each of the first five can make a steady fault get the verdict "rose".
-- **Should `--from` and `--through` be required?** Without them, the covered days run from the first
-  row to the last, even if that row is left out. So one stray date stretches a period and lowers its
-  rate. Add a row from 1960 in Japan to the example, and every shallow segment "rose" in 2007.
+Each of the first four can make a steady fault get the verdict "rose".
 - **Is a margin of 0.2 enough for this network?** It is if detection goes from 16% to 84% within 0.6
   of a magnitude, where at most 3% of simulated steady faults "rose". If that takes 0.8, up to 14%
   did, and if it takes 1.0, up to 39%, with the most in small catalogs. `--margin 0.5` brought 10%
@@ -33,6 +30,8 @@ Each of the first five can make a steady fault get the verdict "rose".
    counts toward the verdict.
 4. Too few events produce no slope, and no cutoff or comparison that would rest on one.
 5. No row of the catalog vanishes: it's counted, or reported as left out, or it stops the run.
+6. Unless both `--from` and `--through` are given, no rate is worked out across a gap of more than
+   365 days between rows. Rows outside the dates don't count, and all others do.
 
 ## Other rules
 - A magnitude that's halfway between two tenths rounds up.

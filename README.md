@@ -24,13 +24,19 @@ apart from the segments'.
 | Option | |
 |-|-|
 | `--depths 70,300` | The boundaries between depth bands, or `none`. A boundary belongs to the deeper band |
-| `--from DATE`, `--through DATE` | The days that the catalog covers. By default they're the first and last rows' days, so give them if you can: one stray date would change the rates and verdicts |
+| `--from DATE`, `--through DATE` | The days that the catalog covers. By default they're the first and last rows' days |
 | `--min-events 50` | The fewest events at or above a cutoff that give a slope |
 | `--margin 0.2` | What's added to the lowest magnitude that looks complete. Raise it if the network loses small events gradually, or a better network can look like a rise |
 | `--csv TABLE` | Prints only `periods`, `comparisons` or `counts` (at every magnitude), as CSV |
 
-It exits with 1 for a mistake in a file, 2 for a wrong option or a file that can't be read, and 3 if
-output was lost, or 141 if that's because a pipe was closed.
+The rows can't say which days were covered if there's a gap among them, as after a stray date or a
+historic earthquake. So unless both `--from` and `--through` are given, a catalog is refused if two
+rows' UTC days, with none between them, are more than 365 days apart. The message names the latest
+such gap. Rows outside the dates don't count here, but rows that are left out for another reason do.
+A stray row within a year of the others isn't noticed, so give both dates if you can.
+
+It exits with 1 for a gap or a mistake in a file, 2 for a wrong option or a file that can't be read,
+and 3 if output was lost, or 141 if that's because a pipe was closed.
 
 ## Reading the report
 - **cutoff** is the magnitude of completeness, and **complete** is the count at or above it.

@@ -226,6 +226,17 @@ pub fn Batch.start_of(self, row: RowCount) -> Size { @tables.rows.start(row) }
 
 pub fn Batch.magnitudes(self) -> [Magnitude] { @tables.values.magnitudes }
 
+// The day of each row that isn't odd, if it's after the first of these and before the second.
+pub fn Batch.days_between(self, earlier: Date, later: Date) -> List<Date> {
+  (low, high) = (day_code(earlier), day_code(later))
+  var found = List<Date>()
+  for row, code in @tables.values.days[..@count] {
+    if low < code < high and @next_odd(row) != row { found.push(values.date_of(code)) }
+  }
+
+  found
+}
+
 // The first odd row from this one on, or else the count of rows.
 pub fn Batch.next_odd(self, from: RowCount) -> RowCount {
   claim min(from, @count) <= result <= @count and (result == @count or @is_odd(result))

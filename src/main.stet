@@ -8,9 +8,10 @@ import time { Date }
 import ./catalog
 import ./completeness { MinEvents, Settings }
 import ./depths { Bands }
-import ./periods { Changes }
+import ./periods { Changes, Span }
 import ./reading
 import ./report
+import ./row_days
 import ./segments { Segments }
 import ./survey { Plan, Survey }
 
@@ -84,6 +85,18 @@ fn read_catalog(file: cli.FileOrDash, plan: Plan) -> Survey {
   }
 }
 
+fn covered_days(found: Survey, plan: Plan) -> Span {
+  covered = found.covered(plan) catch gap {
+    message = "catalog: there are no rows between {gap.before} and {gap.after}, "
+      + "which are more than {row_days.max_days_apart} days apart, "
+      + "so give both --from and --through to say which days it covers"
+    fail Failure { trouble: :bad_input, message }
+  }
+
+  covered
+    else fail Failure { trouble: :bad_input, message: "catalog: there are no events to count" }
+}
+
 fn run(options: Options) {
   if options.from is some(first) and options.through is some(last) and first > last {
     fail Failure { trouble: :bad_usage, message: "--from is after --through" }
@@ -91,9 +104,7 @@ fn run(options: Options) {
 
   plan = read_plan(options)
   found = read_catalog(options.catalog, plan)
-  covered = found.covered(plan)
-    else fail Failure { trouble: :bad_input, message: "catalog: there are no events to count" }
-
+  covered = covered_days(found, plan)
   settings = Settings { min_events: options.min_events, margin: options.margin.units }
   all = found.series(plan, covered, settings)
   summary = report.summary(found, covered)

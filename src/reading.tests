@@ -1,8 +1,12 @@
+import random
 import system { FakeDisk }
+import time { Date }
 import ./completeness { Settings }
 import ./depths { Bands }
-import ./periods { Changes }
+import ./periods { Changes, Span }
 import ./report
+import ./row_days { Gap }
+import ./samples { pick }
 import ./segments { Segments }
 
 with Fs, Disk, FileInfo, FileControl = FakeDisk.new()
@@ -41,10 +45,11 @@ table Place     | text: Str {
 
 type SmallPiece = Int where 1 <= it <= 100
 
+// The years' rows are 364 or 365 days apart, so there's no gap.
 fn rows_with(places: [Place]) -> Text {
   var text: Text = header
   for at, place in places {
-    text.add("{place.text},200{at % 10}-01-01,{at % 3},0,9,{at % 7}\n")
+    text.add("{place.text},200{at % 10}-01-{20 - at % 10},{at % 3},0,9,{at % 7}\n")
   }
 
   text
@@ -107,4 +112,29 @@ test "a file that has shrunk isn't taken for a whole one" {
   job = Job.new(small_plan(), pieces.read_header())
   body = Body { start: header.size, end: text.size, piece_size: 64 }
   expect read_at_once(io.open("catalog"), body, job) is none
+}
+
+test "cores find the latest gap, in any order of the rows and size of the pieces" (seed: u32) {
+  var rng = random.new(seed), days = List<Date>(), number = 0, latest: Gap? = none
+  for _ in 0..1 + rng.below(60) {
+    step = pick(edit rng, if rng.below(25) == 0 { [366, 366, 730, 9000] } else { [0, 1, 200, 365] })
+    number += step
+    day = Date.from_day_number(time.DayNumber(number))
+    if step > 365 and days.last() is some(before) { latest = Gap { before, after: day } }
+    days.push(day)
+  }
+
+  whole = Span { first: days[0], last: days[days.size - 1] }
+  match rng.below(3) {
+    0 => rng.shuffle(edit days)
+    1 => days.reverse()
+    else => {}
+  }
+
+  // Vector code leaves the rows on the segment's edge to be read by themselves.
+  rows = days.map(day => "a,{day},{pick(edit rng, ["0.5", "0.5", "7", "1"])},0.5,9,4\n")
+  Fs.files["catalog"] = concat([header, rows.join("")])
+  found = survey("catalog", small_plan(), PieceSize(pick(edit rng, [50, 300, 10_000])))
+  expect found.seen.span() == whole
+  expect found.seen.latest_gap(whole) == latest
 }

@@ -55,7 +55,7 @@ fn Scanner.read_batch(edit self, job: Job, text: [u8], start: lines.Skew, end: S
 
   rules = job.rules else return start
   @batch.read(rules, job.columns, text, start, end)
-  if @batch.days is some(days) { @sorter.see(days) }
+  see_days(edit @sorter, @batch)
 
   var from: lines.RowCount = 0
   loop {
@@ -75,6 +75,22 @@ fn Scanner.read_batch(edit self, job: Job, text: [u8], start: lines.Skew, end: S
     if next != @batch.start_of(odd + 1) { return next }
     from = odd + 1
   }
+}
+
+// A day within a run changes nothing, so most batches only need their first and last days seen.
+fn see_days(edit sorter: Sorter, batch: Batch) {
+  claim sorter.cells() == (old sorter).cells()
+  claim every fate: Size, threshold: Magnitude {
+    sorter.at_least(fate, threshold) == (old sorter).at_least(fate, threshold)
+  }
+
+  days = batch.days else return
+  sorter.see(days.first)
+  sorter.see(days.last)
+  earliest = sorter.seen().run_of(days.first) else panic("it was just seen")
+  latest = sorter.seen().run_of(days.last) else panic("it was just seen")
+  if earliest == latest { return }
+  for day in batch.days_between(earliest.last, latest.first) { sorter.see(day) }
 }
 
 // Reads a row or a blank line, and returns where the next starts.
@@ -103,7 +119,7 @@ pub fn Scanner.take_finished(edit self, plan: Plan) -> Survey? {
     handed_in + @sorter.at_least(fate, threshold) == (old @sorter).at_least(fate, threshold)
   }
 
-  seen = try @sorter.seen()
+  seen = try @sorter.seen().span()
   met_before = @periods_met.size
   for day in [seen.first, seen.last] { @periods_met.add(plan.changes.find_period(day)) }
   if @periods_met.size > met_before { @take_survey() } else { none }

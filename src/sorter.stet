@@ -5,7 +5,7 @@ part proofs/sorter
 import time { Date }
 import ./catalog { Event }
 import ./magnitudes { Magnitude, lowest }
-import ./periods { Span }
+import ./row_days { RowDays }
 import ./survey { Omission, Plan, Survey }
 
 const tray_size = 1024
@@ -55,7 +55,7 @@ pub spec fn Sorter.total(self) -> Int {
 pub spec fn Sorter.has_seen(self, day: Date) -> Bool { @survey.has_seen(day) }
 
 pub spec fn Sorter.has_seen_all(self, before: Sorter) -> Bool {
-  if before.seen() is some(days) { @has_seen(days.first) and @has_seen(days.last) }
+  if before.seen().span() is some(days) { @has_seen(days.first) and @has_seen(days.last) }
 }
 
 // An event that's left out counts at every threshold.
@@ -73,7 +73,7 @@ pub spec fn Sorter.has_gained(self, before: Sorter, gained: Int, magnitude: Magn
 }
 
 pub fn Sorter.new(plan: Plan) -> Sorter {
-  claim result.cells() == plan.omission_number(:outside_dates) and result.seen() is none
+  claim result.cells() == plan.omission_number(:outside_dates) and result.seen().span() is none
   claim every fate: Size, threshold: Magnitude { result.at_least(fate, threshold) == 0 }
 
   cell_count = plan.cell_count()
@@ -91,22 +91,22 @@ pub fn Sorter.add(edit self, plan: Plan, event: Event) {
   claim @has_seen(event.day) and @has_seen_all(old self)
 
   spec before = self
-  @see(Span { first: event.day, last: event.day })
+  @see(event.day)
   @put(plan.fate(event), event.magnitude else 0)
   proof gain_raises_total(before, self, plan.fate(event), event.magnitude else 0)
 }
 
-pub fn Sorter.see(edit self, days: Span) {
-  claim @has_seen(days.first) and @has_seen(days.last) and @has_seen_all(old self)
+pub fn Sorter.see(edit self, day: Date) {
+  claim @has_seen(day) and @has_seen_all(old self)
   claim @cells() == (old self).cells()
   claim every fate: Size, threshold: Magnitude {
     @at_least(fate, threshold) == (old self).at_least(fate, threshold)
   }
 
-  @survey.see(days)
+  @survey.see(day)
 }
 
-pub fn Sorter.seen(self) -> Span? { @survey.seen }
+pub fn Sorter.seen(self) -> read RowDays { @survey.seen }
 
 // The magnitude of an event that's left out isn't used.
 pub inline fn Sorter.put(edit self, fate: Size, magnitude: Magnitude) {
@@ -207,7 +207,7 @@ fn put_while_room(
 pub fn Sorter.take_survey(edit self) -> Survey {
   claim result.read == (old self).total()
   claim result.cell_count() == @cells() == (old self).cells()
-  claim result.seen == (old self).seen() and @seen() is none
+  claim result.seen == (old self).seen() and @seen().span() is none
   claim every fate: Size, threshold: Magnitude {
     result.at_least(fate, threshold) == (old self).at_least(fate, threshold)
       and @at_least(fate, threshold) == 0

@@ -3,7 +3,7 @@ import time
 import ./completeness { Settings }
 import ./depths { Bands }
 import ./magnitudes { bin_count, lowest }
-import ./periods { Changes }
+import ./periods { Changes, Span }
 import ./segments { Segments }
 import ./tally { Tally }
 

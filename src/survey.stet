@@ -6,6 +6,7 @@ import ./completeness { Estimate, Settings }
 import ./depths { Bands }
 import ./magnitudes { Magnitude, lowest }
 import ./periods { Changes, Span }
+import ./row_days { Gap, RowDays }
 import ./segments { Segments }
 import ./tally { Tally }
 
@@ -22,7 +23,7 @@ pub type Survey {
   pub readonly incomplete: Size = 0,
   // A cell gets its tally with its first event, since each core's survey uses only a few cells.
   cells: List<Frozen<Tally>?>,
-  pub readonly seen: Span? = none,
+  pub readonly seen: RowDays = RowDays.new(),
 }
   // Every event is in one cell, or is left out for one reason.
   claim @read == total_of(@cells) + @outside_dates + @outside_segments + @incomplete
@@ -52,7 +53,9 @@ pub proof fn fates_add_up(survey: Survey) {
     .sum(fate => survey.at_least(fate, lowest))
 }
 
-pub spec fn Survey.has_seen(self, day: Date) -> Bool { @seen is some(span) and span.has(day) }
+pub spec fn Survey.has_seen(self, day: Date) -> Bool {
+  @seen.span() is some(span) and span.has(day)
+}
 
 // The periods of one segment and depth band, in order.
 pub data Series { segment: Text, band: Text, periods: List<Period> }
@@ -85,7 +88,7 @@ pub fn Period.cutoff(self) -> Magnitude? {
 }
 
 pub fn Survey.new(cell_count: Size) -> Survey {
-  claim result.read == 0 and result.cell_count() == cell_count and result.seen is none
+  claim result.read == 0 and result.cell_count() == cell_count and result.seen.span() is none
   claim every fate: Size, threshold: Magnitude { result.at_least(fate, threshold) == 0 }
 
   Survey { cells: List.filled_by(cell_count, _ => none) }
@@ -128,18 +131,11 @@ pub fn Survey.leave_out(edit self, omission: Omission, count: Size) {
   }
 }
 
-pub fn Survey.see(edit self, days: Span) {
-  claim @seen is some(seen) and is_hull(seen, old @seen else days, days)
+pub fn Survey.see(edit self, day: Date) {
+  claim @seen.has_gained(old @seen, Span { first: day, last: day })
   claim identical(self, Survey { ..old self, seen: @seen })
 
-  @seen = spanning(@seen, days)
-}
-
-// Whether `whole` is the shortest span that has both of the others.
-spec fn is_hull(whole: Span, one: Span, other: Span) -> Bool {
-  [one, other].all(part => whole.first <= part.first and part.last <= whole.last)
-    and (whole.first == one.first or whole.first == other.first)
-    and (whole.last == one.last or whole.last == other.last)
+  @seen.add(day)
 }
 
 pub fn Survey.merge(edit self, other: Survey) {
@@ -151,12 +147,9 @@ pub fn Survey.merge(edit self, other: Survey) {
       == (old self).at_least(fate, threshold) + other.at_least(fate, threshold)
   }
 
-  claim match other.seen {
-    some(days) => @seen is some(seen) and is_hull(seen, old @seen else days, days)
-    none => @seen == old @seen
-  }
+  claim @seen.is_union(old @seen, other.seen)
 
-  if other.seen is some(days) { @see(days) }
+  @seen.merge(other.seen)
   @read += other.read
   @outside_dates += other.outside_dates
   @outside_segments += other.outside_segments
@@ -184,22 +177,46 @@ pub fn Survey.counted(self) -> Int {
   @cells.sum(cell => cell?.total() else 0)
 }
 
-// Unless the user says otherwise, a catalog covers the days from its first event to its last.
+// Unless the user says otherwise, a catalog covers the days from its first event to its last. If
+// there's a gap among those, the rows can't say what was covered, and it fails with the latest one.
 pub fn Survey.covered(self, plan: Plan) -> Span? {
   // So an event that's counted is in a period that's shown.
   claim every day: Date {
-    if @has_seen(day) {
+    if succeeds and @has_seen(day) {
       (result is some(span) and span.has(day)) == plan.includes(day)
     }
   }
 
-  claim if result is some(span) {
-    span.first == (plan.from else @seen?.first) and span.last == (plan.through else @seen?.last)
+  claim if succeeds and result is some(span) {
+    span.first == (plan.from else @seen.span()?.first)
+      and span.last == (plan.through else @seen.span()?.last)
   }
 
-  first = try (plan.from else @seen?.first)
-  last = try (plan.through else @seen?.last)
-  if first <= last { Span { first, last } } else { none }
+  // Rates are worked out across a gap only if both dates were given.
+  claim every gap: Gap {
+    if succeeds and result is some(span) and @seen.has_gap(gap, span) {
+      plan.from is not none and plan.through is not none
+    }
+  }
+
+  // Nothing else is refused.
+  claim if fails Gap { before, after } {
+    (plan.from is none or plan.through is none)
+      and plan.includes(before)
+      and plan.includes(after)
+      and before <= after
+      and @seen.has_gap(Gap { before, after }, Span { first: before, last: after })
+  }
+
+  first = try (plan.from else @seen.span()?.first)
+  last = try (plan.through else @seen.span()?.last)
+  if first > last { return none }
+  days = Span { first, last }
+  if (plan.from is none or plan.through is none) and @seen.latest_gap(days) is some(gap) {
+    fail gap
+  }
+
+  days
 }
 
 pub fn Survey.series(self, plan: Plan, covered: Span, settings: Settings) -> List<Series> {
@@ -307,12 +324,4 @@ pub proof fn cells_are_distinct(plan: Plan, segment: Size, band: Size, period: S
   claim cell % plan.changes.period_count() == period
   claim cell / plan.changes.period_count() % plan.bands.count() == band
   claim cell / plan.changes.period_count() / plan.bands.count() == segment
-}
-
-fn spanning(seen: Span?, more: Span) -> Span {
-  span = seen else return more
-  Span {
-    first: if more.first < span.first { more.first } else { span.first },
-    last: if more.last > span.last { more.last } else { span.last },
-  }
 }
