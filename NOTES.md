@@ -6,9 +6,9 @@ Each of the first four can make a steady fault get the verdict "rose".
   of a magnitude, where at most 3% of simulated steady faults "rose". If that takes 0.8, up to 14%
   did, and if it takes 1.0, up to 39%, with the most in small catalogs. `--margin 0.5` brought 10%
   and 17% down to 1% or less, but leaves half as many events.
-- **Should an event with no depth count?** It's left out, even with `--depths none`, and the summary
-  doesn't say from which period. Blank 30% of the example's depths before 2014, and both steady
-  segments "rose". It could count when there's one band, and be reported by period otherwise.
+- **Should an event with no depth count?** It's left out, even with `--depths none`.
+  Blank 30% of the example's depths before 2014, and both steady
+  segments "rose". It could count when there's one band.
 - **Did the magnitude scale change with the network?** Scales aren't converted, and a shift isn't
   noticed. Add 0.1 to the example's magnitudes from 2014, and every segment "rose". The group could
   supply one scale, or a correction for each period.
@@ -29,7 +29,8 @@ Each of the first four can make a steady fault get the verdict "rose".
 3. Two periods are compared only at and above the higher of their cutoffs. No smaller earthquake
    counts toward the verdict.
 4. Too few events produce no slope, and no cutoff or comparison that would rest on one.
-5. No row of the catalog vanishes: it's counted, or reported as left out, or it stops the run.
+5. No row of the catalog vanishes: it's counted or reported as left out, exactly once, or it stops
+   the run. The counts on the summary's third line add up to the last on its second.
 6. Unless both `--from` and `--through` are given, no rate is worked out across a gap of more than
    365 days between rows. Rows outside the dates don't count, and all others do.
 

@@ -39,6 +39,9 @@ It exits with 1 for a gap or a mistake in a file, 2 for a wrong option or a file
 and 3 if output was lost, or 141 if that's because a pipe was closed.
 
 ## Reading the report
+- The summary says how many rows were left out, and why. If any had no depth or magnitude, a third
+  line says how many each period lost. A period that lost a larger share than the others has rates
+  that are too low beside theirs.
 - **cutoff** is the magnitude of completeness, and **complete** is the count at or above it.
   Magnitudes are rounded to 0.1. From the commonest one up, the command looks for the first whose
   slope holds steady over the next 0.4 (Woessner and Wiemer, 2005) and whose counts fit that slope

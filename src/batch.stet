@@ -33,7 +33,7 @@ pub type Rules {
   cells_per_segment: CellInSegment,
   outside_dates: Fate,
   outside_segments: Fate,
-  incomplete: Fate,
+  incomplete: Fate,  // In the first period.
 }
   claim @grid.agrees_with(@plan.segments)
   claim @depths.size == @plan.bands.boundaries.size and every above, step in @depths {
@@ -53,7 +53,7 @@ pub type Rules {
   claim @cells_per_segment == @plan.cell_number(1, 0, 0)
   claim @outside_dates == @plan.omission_number(:outside_dates)
   claim @outside_segments == @plan.omission_number(:outside_segments)
-  claim @incomplete == @plan.omission_number(:incomplete)
+  claim @incomplete == @plan.omission_number(:incomplete(0))
 
 // `from` is the first tenth of a km that's all below a boundary, `cut` is the one that the boundary
 // passes through, or else -1, and `cell` is the first of the band below.
@@ -88,7 +88,7 @@ pub fn Rules.of(plan: Plan) -> Rules? {
     cells_per_segment,
     outside_dates: try Fate.of(plan.left_out(:outside_dates)),
     outside_segments: try Fate.of(plan.left_out(:outside_segments)),
-    incomplete: try Fate.of(plan.left_out(:incomplete)),
+    incomplete: try Fate.of(plan.left_out(:incomplete(0))),
   }
 }
 
@@ -382,7 +382,7 @@ simd fn Tables.apply_dates(edit self, rules: Rules, groups: GroupCount, first: i
 
     for k in 0..lanes {
       (fate, day) = (@fates[at + k], @values.days[at + k])
-      fates[k] = if fate < rules.outside_dates { fate + periods[k] } else { fate }
+      fates[k] = if fate != rules.outside_segments { fate + periods[k] } else { fate }
       fates[k] = if (day < rules.from) | (day > rules.through) {
         rules.outside_dates
       } else {

@@ -107,7 +107,7 @@ fn run(options: Options) {
   covered = covered_days(found, plan)
   settings = Settings { min_events: options.min_events, margin: options.margin.units }
   all = found.series(plan, covered, settings)
-  summary = report.summary(found, covered)
+  summary = report.summary(found, plan, covered)
   output = if options.csv is some(which) {
     io.print_error(summary.trim_end())
     report.as_csv(which, all)

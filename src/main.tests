@@ -310,3 +310,75 @@ test "no rate is worked out across a gap, unless both dates are given" (seed: u3
     }
   })
 }
+
+fn write_catalog_with_blanks() {
+  write_maule(
+    ["2000-05-01", "2000-09-01"],
+    [
+      "2000-01-05T10:00:00Z,-35,-72,,4.1",
+      "2000-02-05T10:00:00Z,-35,-72,,3.9",
+      "2000-03-05T10:00:00Z,-35,-72,20,4.0",
+      "2000-04-05T10:00:00Z,10,-72,,4.0",
+      "2000-07-05T10:00:00Z,-35,-72,100,3.5",
+      "2000-09-01T00:00:00Z,-35,-72,20,",
+      "2000-12-05T10:00:00Z,-35,-72,20,3.0",
+    ],
+  )
+}
+
+const blanks_with_bands: [u8] = embed "../test/blanks_with_bands.txt"
+
+test "the summary says which periods lost rows with no depth or magnitude" with scenarios {
+  with_tool(() => {
+    write_catalog_with_blanks()
+    expect run_command("{inputs} --depths 70")
+      == CommandResult { stdout: blanks_with_bands.utf8_lossy() }
+  })
+}
+
+// So few days that rows are often on a change, and changes are often outside the covered days.
+type Day = Int where 0 <= it <= 9
+data Sample { day: Day, is_inside: Bool, has_depth: Bool, has_magnitude: Bool }
+
+fn Sample.row(self) -> Text {
+  latitude = if @is_inside { "-35" } else { "35" }
+  (depth, magnitude) = (if @has_depth { "30" } else { "" }, if @has_magnitude { "4" } else { "" })
+  "{date(@day)},{latitude},-71,{depth},{magnitude}\n"
+}
+
+test "the third line has each shown period's own lost rows, which add up to the second's" (
+  drawn: List<Sample>,
+  changes: List<Day>,
+  from: Day?,
+  through: Day?,
+) with scenarios {
+  first = (from else drawn.map(sample => sample.day).min()) else return
+  last = (through else drawn.map(sample => sample.day).max()) else return
+  if first > last { return }
+
+  lost = drawn.filter(sample => {
+    first <= sample.day <= last
+      and sample.is_inside
+      and not (sample.has_depth and sample.has_magnitude)
+  })
+
+  var parts = List<Text>(), start: Int = first
+  for end in first + 1..=last + 1 {
+    if end <= last and not changes.any(change => change == end) { continue }
+    parts.push("{lost.count(sample => start <= sample.day < end)} from {date(start)}")
+    start = end
+  }
+
+  with_tool(() => {
+    write_file("catalog", header + drawn.map(sample => sample.row()).join(""))
+    write_file("changes", "date\n" + changes.map(day => "{date(day)}\n").join(""))
+    outcome = run_command("{inputs} --csv counts{date_options(from, through)}")
+    summary = outcome.stderr.lines()
+    expect summary[1].ends_with(", {lost.size} with no depth or magnitude.")
+    if lost.is_empty() {
+      expect summary.size == 2
+    } else {
+      expect summary[2..] == ["No depth or magnitude, by period: {parts.join(", ")}."]
+    }
+  })
+}

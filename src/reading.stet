@@ -21,7 +21,7 @@ port type TeamState {
 }
 
 pub fn TeamState.hand_in(edit self, take survey: Survey) { @total.merge(survey) }
-pub fn TeamState.take_total(edit self) -> Survey { replace(edit @total, Survey.new(0)) }
+pub fn TeamState.take_total(edit self) -> Survey { replace(edit @total, Survey.new(0, 0)) }
 pub fn TeamState.take_idle(edit self) -> Scanner? { @idle.pop() }
 pub fn TeamState.put_idle(edit self, take scanner: Scanner) { @idle.push(scanner) }
 pub fn TeamState.give_up(edit self) { @has_given_up = true }
@@ -59,7 +59,7 @@ pub fn survey(path: Path?, plan: Plan, piece_size: PieceSize = usual_piece_size)
 
 // One core at a time reads, and follows the quotes and the line numbers. All of them parse.
 fn read_in_order(take pieces: Pieces, job: Job) -> Survey {
-  with Team = TeamState { total: Survey.new(job.plan.cell_count()) } {
+  with Team = TeamState { total: job.plan.empty_survey() } {
     _ = cores.fold_stream(
       pieces,
       Pieces.next,
@@ -95,7 +95,7 @@ data NoLineEnd {}
 // parses, every cut was between rows. It returns none after any trouble, for `read_in_order` to get
 // past or to explain.
 fn read_at_once(file: io.File, body: Body, job: Job) -> Survey? {
-  with Team = TeamState { total: Survey.new(job.plan.cell_count()) } {
+  with Team = TeamState { total: job.plan.empty_survey() } {
     outcomes = cores.map(List.filled(cores.count(), 0), _ => {
       read_share(file, body, job) catch _ {
         Team.give_up()

@@ -33,7 +33,8 @@ fn outcome(text: Str, piece_size: PieceSize) -> Text {
 
 fn described(found: Survey, plan: Plan) -> Text {
   covered = found.covered(plan) else return "no events"
-  report.summary(found, covered) + report.as_csv(:counts, found.series(plan, covered, Settings {}))
+  report.summary(found, plan, covered)
+    + report.as_csv(:counts, found.series(plan, covered, Settings {}))
 }
 
 table Place     | text: Str {

@@ -6,7 +6,7 @@ import ./comparison
 import ./completeness { Estimate }
 import ./magnitudes { Magnitude, highest, lowest }
 import ./periods { Span }
-import ./survey { Period, Series, Survey }
+import ./survey { Period, Plan, Series, Survey }
 
 data Column { heading: Text, align: unicode.Align }
 type Sheet { columns: List<Column>, rows: List<List<Text>> }
@@ -20,11 +20,18 @@ fn Sheet.aligned(take self) -> Text {
   unicode.format_table(rows, @columns.map(column => column.align))
 }
 
-pub fn summary(survey: Survey, covered: Span) -> Text {
-  "Counted {survey.counted()} of {survey.read} events, from {covered.first} through {covered.last}.\n"
+pub fn summary(survey: Survey, plan: Plan, covered: Span) -> Text {
+  incomplete = survey.incomplete.sum()
+  totals = "Counted {survey.counted()} of {survey.read} events, "
+    + "from {covered.first} through {covered.last}.\n"
     + "Left out: {survey.outside_dates} outside those dates, "
     + "{survey.outside_segments} outside the segments, "
-    + "{survey.incomplete} with no depth or magnitude.\n"
+    + "{incomplete} with no depth or magnitude.\n"
+  if incomplete == 0 { return totals }
+
+  parts =
+    survey.incomplete_by_period(plan, covered).map(((span, count)) => "{count} from {span.first}")
+  "{totals}No depth or magnitude, by period: {parts.join(", ")}.\n"
 }
 
 pub fn for_people(all: [Series]) -> Text {

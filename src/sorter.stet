@@ -17,7 +17,7 @@ pub type Sorter {
   ends: List<Size>,
   trays: List<Magnitude>,
 }
-  claim @ends.size == @survey.cell_count() + Omission.all.size
+  claim @ends.size == @survey.fate_count()
   claim are_own_trays(@ends, @trays.size)
 
 // Each fate's tray is in the list, and isn't another's.
@@ -76,13 +76,13 @@ pub fn Sorter.new(plan: Plan) -> Sorter {
   claim result.cells() == plan.omission_number(:outside_dates) and result.seen().span() is none
   claim every fate: Size, threshold: Magnitude { result.at_least(fate, threshold) == 0 }
 
-  cell_count = plan.cell_count()
-  fate_count = cell_count + Omission.all.size
+  empty = plan.empty_survey()
+  fate_count = empty.fate_count()
 
   // Unused room takes no memory, but the smaller lists that growing leaves behind would.
   var trays = List<Magnitude>()
   trays.reserve(min(fate_count, reserved_trays) * tray_size)
-  Sorter { survey: Survey.new(cell_count), ends: List.filled(fate_count, 0), trays }
+  Sorter { survey: empty, ends: List.filled(fate_count, 0), trays }
 }
 
 pub fn Sorter.add(edit self, plan: Plan, event: Event) {
@@ -230,7 +230,7 @@ pub fn Sorter.take_survey(edit self) -> Survey {
   @ends.fill(0)
   @trays.clear()
   proof survey.fates_add_up(@survey)
-  replace(edit @survey, Survey.new(@cell_count()))
+  replace(edit @survey, Survey.new(@survey.cell_count(), @survey.incomplete.size))
 }
 
 // Empties a fate's tray into the survey, or makes it a tray. Returns where that starts.
@@ -260,13 +260,11 @@ fn Sorter.empty_tray(edit self, fate: Size) -> Size {
   }
 
   start = (end - 1).round_down(tray_size)
-  if fate < @cell_count() {
+  if fate < @survey.cell_count() {
     @survey.count(fate, @trays[start..end])
   } else {
-    @survey.leave_out(Omission.all[fate - @cell_count()], end - start)
+    @survey.leave_out(Omission.numbered(fate - @survey.cell_count()), end - start)
   }
 
   start
 }
-
-fn Sorter.cell_count(self) -> Size { @ends.size - Omission.all.size }

@@ -18,13 +18,13 @@ test "no magnitude is lost or repeated as trays fill and surveys are merged" {
     through: none,
   }
 
-  var rng = random.new(1), sorter = Sorter.new(plan), total = Survey.new(2)
+  var rng = random.new(1), sorter = Sorter.new(plan), total = plan.empty_survey()
   cells =
     List.filled_by(2, _ => List.filled_by(size, _ => Magnitude(lowest + rng.below(bin_count))))
   for at in 0..size {
     if at == taken_at { total.merge(sorter.take_survey()) }
     for cell in 0..2 { sorter.put(cell, cells[cell][at]) }
-    sorter.put(plan.left_out(:incomplete), 0)
+    sorter.put(plan.left_out(:incomplete(0)), 0)
   }
 
   total.merge(sorter.take_survey())
@@ -34,5 +34,5 @@ test "no magnitude is lost or repeated as trays fill and surveys are merged" {
     expect all[cell].periods[0].tally.value == Tally.of(cells[cell])
   }
 
-  expect (total.read, total.incomplete) == (3 * size, size)
+  expect total.read == 3 * size and total.incomplete == [size]
 }

@@ -14,19 +14,40 @@ import ./tally { Tally }
 pub data Plan { segments: Segments, bands: Bands, changes: Changes, from: Date?, through: Date? }
 
 // Why an event isn't counted. If there are several reasons, the first of these is given.
-pub type Omission = outside_dates | outside_segments | incomplete
+pub type Omission = outside_dates | outside_segments | incomplete(period: Size)
+
+// Omissions are numbered from 0, and those with a period come last.
+pub const omissions_without_period = 2
+
+pub fn Omission.number(self) -> Int {
+  match self {
+    :outside_dates => 0
+    :outside_segments => 1
+    :incomplete(period) => omissions_without_period + period
+  }
+}
+
+pub fn Omission.numbered(number: Size) -> Omission {
+  claim result.number() == number
+
+  match number {
+    0 => :outside_dates
+    1 => :outside_segments
+    else => :incomplete(number - omissions_without_period)
+  }
+}
 
 pub type Survey {
   pub readonly read: Size = 0,
   pub readonly outside_dates: Size = 0,
   pub readonly outside_segments: Size = 0,
-  pub readonly incomplete: Size = 0,
+  pub readonly incomplete: List<Size>,  // By period.
   // A cell gets its tally with its first event, since each core's survey uses only a few cells.
   cells: List<Frozen<Tally>?>,
   pub readonly seen: RowDays = RowDays.new(),
 }
   // Every event is in one cell, or is left out for one reason.
-  claim @read == total_of(@cells) + @outside_dates + @outside_segments + @incomplete
+  claim @read == total_of(@cells) + @outside_dates + @outside_segments + @incomplete.sum()
 
 spec fn total_of(cells: [Frozen<Tally>?]) -> Int { cells.sum(cell => cell?.total() else 0) }
 
@@ -34,23 +55,28 @@ spec fn count_in(cell: Frozen<Tally>?, threshold: Magnitude) -> Int {
   cell?.at_least(threshold) else 0
 }
 
-pub spec fn Survey.cell_count(self) -> Int { @cells.size }
+pub fn Survey.cell_count(self) -> Int { @cells.size }
+
+pub fn Survey.fate_count(self) -> Int { @cells.size + omissions_without_period + @incomplete.size }
+
+pub spec fn Survey.has_fates_of(self, other: Survey) -> Bool {
+  @cells.size == other.cells.size and @incomplete.size == other.incomplete.size
+}
 
 // How many events with this fate are at or above a magnitude. Events that are left out lose their
 // magnitudes, so they count at every threshold.
 pub spec fn Survey.at_least(self, fate: Int, threshold: Magnitude) -> Int {
   if @cells.get(fate) is some(cell) { return count_in(cell, threshold) }
-  match Omission.all.get(fate - @cells.size) {
-    some(:outside_dates) => @outside_dates
-    some(:outside_segments) => @outside_segments
-    some(:incomplete) => @incomplete
-    none => 0
+  number = Size.of(fate - @cells.size) else return 0
+  match Omission.numbered(number) {
+    :outside_dates => @outside_dates
+    :outside_segments => @outside_segments
+    :incomplete(period) => @incomplete.get(period) else 0
   }
 }
 
 pub proof fn fates_add_up(survey: Survey) {
-  claim survey.read == range_list(0, survey.cell_count() + Omission.all.size)
-    .sum(fate => survey.at_least(fate, lowest))
+  claim survey.read == range_list(0, survey.fate_count()).sum(fate => survey.at_least(fate, lowest))
 }
 
 pub spec fn Survey.has_seen(self, day: Date) -> Bool {
@@ -87,17 +113,18 @@ pub fn Period.cutoff(self) -> Magnitude? {
   if @estimate is :found(cutoff, _) { cutoff } else { none }
 }
 
-pub fn Survey.new(cell_count: Size) -> Survey {
+pub fn Survey.new(cell_count: Size, period_count: Size) -> Survey {
   claim result.read == 0 and result.cell_count() == cell_count and result.seen.span() is none
+  claim result.incomplete.size == period_count
   claim every fate: Size, threshold: Magnitude { result.at_least(fate, threshold) == 0 }
 
-  Survey { cells: List.filled_by(cell_count, _ => none) }
+  Survey { incomplete: List.filled(period_count, 0), cells: List.filled_by(cell_count, _ => none) }
 }
 
 pub fn Survey.count(edit self, cell: Size, events: [Magnitude]) {
   require cell < @cells.size
   claim @read == old @read + events.size
-  claim @cell_count() == (old self).cell_count() and @seen == old @seen
+  claim @has_fates_of(old self) and @seen == old @seen
 
   // The events go to this cell, each at its own magnitude, and nowhere else.
   claim every fate: Size, threshold: Magnitude {
@@ -116,18 +143,18 @@ pub fn Survey.count(edit self, cell: Size, events: [Magnitude]) {
 
 pub fn Survey.leave_out(edit self, omission: Omission, count: Size) {
   claim @read == old @read + count
-  claim @cell_count() == (old self).cell_count() and @seen == old @seen
+  claim @has_fates_of(old self) and @seen == old @seen
   claim every fate: Size, threshold: Magnitude {
     @at_least(fate, threshold)
       == (old self).at_least(fate, threshold)
-        + if fate == @cell_count() + Int(omission) { count } else { 0 }
+        + if fate == @cell_count() + omission.number() { count } else { 0 }
   }
 
   @read += count
   match omission {
     :outside_dates => @outside_dates += count
     :outside_segments => @outside_segments += count
-    :incomplete => @incomplete += count
+    :incomplete(period) => @incomplete[period] += count
   }
 }
 
@@ -139,9 +166,9 @@ pub fn Survey.see(edit self, day: Date) {
 }
 
 pub fn Survey.merge(edit self, other: Survey) {
-  require other.cells.size == @cells.size
+  require other.cells.size == @cells.size and other.incomplete.size == @incomplete.size
   claim @read == old @read + other.read
-  claim @cell_count() == (old self).cell_count()
+  claim @has_fates_of(old self)
   claim every fate: Size, threshold: Magnitude {
     @at_least(fate, threshold)
       == (old self).at_least(fate, threshold) + other.at_least(fate, threshold)
@@ -153,7 +180,7 @@ pub fn Survey.merge(edit self, other: Survey) {
   @read += other.read
   @outside_dates += other.outside_dates
   @outside_segments += other.outside_segments
-  @incomplete += other.incomplete
+  for period, count in other.incomplete { @incomplete[period] += count }
   for cell in 0..@cells.size {
     invariant total_of(@cells) == total_of(old @cells) + total_of(other.cells[..cell])
     invariant every at in 0..@cells.size, threshold: Magnitude {
@@ -172,7 +199,7 @@ pub fn Survey.merge(edit self, other: Survey) {
 }
 
 pub fn Survey.counted(self) -> Int {
-  claim result + @outside_dates + @outside_segments + @incomplete == @read
+  claim result + @outside_dates + @outside_segments + @incomplete.sum() == @read
 
   @cells.sum(cell => cell?.total() else 0)
 }
@@ -217,6 +244,25 @@ pub fn Survey.covered(self, plan: Plan) -> Span? {
   }
 
   days
+}
+
+// Each period that's shown, with its count of rows that have no depth or magnitude.
+pub fn Survey.incomplete_by_period(self, plan: Plan, covered: Span) -> List<(Span, Size)> {
+  claim result.map(each => each.0) == plan.changes.spans(covered)
+  claim every each in result {
+    @incomplete.get(plan.changes.find_period(each.0.first)) == each.1
+  }
+
+  var shown = List<(Span, Size)>()
+  for period in 0..plan.changes.period_count() {
+    invariant shown.map(each => each.0)
+      == range_list(0, period).filter_map(each => plan.changes.span_of(each, covered))
+
+    span = plan.changes.span_of(period, covered) else continue
+    shown.push((span, @incomplete[period]))
+  }
+
+  shown
 }
 
 pub fn Survey.series(self, plan: Plan, covered: Span, settings: Settings) -> List<Series> {
@@ -270,15 +316,18 @@ pub fn Plan.cell_count(self) -> Size {
   @segments.names.size * @bands.count() * @changes.period_count()
 }
 
-// An event's fate is the number of its cell, or else one of the three numbers after the cells'.
+pub fn Plan.empty_survey(self) -> Survey { Survey.new(@cell_count(), @changes.period_count()) }
+
+// An event's fate is the number of its cell, or else that of its omission, after the cells'.
 pub fn Plan.fate(self, event: Event) -> Size {
   claim result == @fate_of(event)
 
   if not @includes(event.day) { return @left_out(:outside_dates) }
   segment = @segments.find(event.latitude, event.longitude) else return @left_out(:outside_segments)
-  depth = event.depth else return @left_out(:incomplete)
-  if event.magnitude is none { return @left_out(:incomplete) }
-  @cell(segment, @bands.find(depth), @changes.find_period(event.day))
+  period = @changes.find_period(event.day)
+  depth = event.depth else return @left_out(:incomplete(period))
+  if event.magnitude is none { return @left_out(:incomplete(period)) }
+  @cell(segment, @bands.find(depth), period)
 }
 
 pub spec fn Plan.fate_of(self, event: Event) -> Int {
@@ -288,14 +337,14 @@ pub spec fn Plan.fate_of(self, event: Event) -> Int {
     (none, _, _) => @omission_number(:outside_segments)
     (some(segment), some(depth), some(_)) =>
       @cell_number(segment, @bands.find(depth), @changes.find_period(event.day))
-    else => @omission_number(:incomplete)
+    else => @omission_number(:incomplete(@changes.find_period(event.day)))
   }
 }
 
 pub fn Plan.left_out(self, omission: Omission) -> Size {
   claim result == @omission_number(omission)
 
-  @cell_count() + Int(omission)
+  @cell_count() + omission.number()
 }
 
 fn Plan.includes(self, day: Date) -> Bool { (@from else day) <= day <= (@through else day) }
@@ -311,7 +360,7 @@ pub spec fn Plan.cell_number(self, segment: Int, band: Int, period: Int) -> Int 
 }
 
 pub spec fn Plan.omission_number(self, omission: Omission) -> Int {
-  @cell_number(@segments.names.size, 0, 0) + Int(omission)
+  @cell_number(@segments.names.size, 0, 0) + omission.number()
 }
 
 // Each segment, band and period has a cell of its own, and no cell has an omission's number.

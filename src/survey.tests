@@ -48,7 +48,7 @@ test "each cell has just its own events, and the rest are reported" (
   whole = placed.filter(sample => sample.depth is not none and sample.magnitude is not none)
   expect survey.outside_dates == samples.size - dated.size
   expect survey.outside_segments == dated.size - placed.size
-  expect survey.incomplete == placed.size - whole.size
+  expect survey.incomplete.sum() == placed.size - whole.size
   expect survey.counted() == whole.size
 
   var tallied = 0

@@ -1,5 +1,6 @@
 Counted 3310 of 3313 events, from 2000-01-01 through 2007-12-31.
 Left out: 1 outside those dates, 1 outside the segments, 1 with no depth or magnitude.
+No depth or magnitude, by period: 1 from 2000-01-01, 0 from 2004-01-01.
 
 Cutoffs and slopes, with yearly rates from the highest cutoff of each segment and depth band
 segment  depth_km  from        through     events  cutoff  complete     b  b_error  min_mag   rate  rate_error  note

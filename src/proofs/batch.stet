@@ -38,7 +38,7 @@ spec fn Rules.period_at(self, day: i32) -> Int {
 
 spec fn Rules.dated(self, fate: Int, day: i32) -> Int {
   if day < @from or day > @through { return @outside_dates }
-  if fate < @outside_dates { fate + @period_at(day) } else { fate }
+  if fate != @outside_segments { fate + @period_at(day) } else { fate }
 }
 
 proof fn fate_is_the_plans(
