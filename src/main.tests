@@ -382,3 +382,24 @@ test "the third line has each shown period's own lost rows, which add up to the 
     }
   })
 }
+
+const blanks_without_bands: [u8] = embed "../test/blanks_without_bands.txt"
+
+test "with no depth bands, a row with no depth is counted" with scenarios {
+  with_tool(() => {
+    write_catalog_with_blanks()
+    expect run_command("{inputs} --depths none")
+      == CommandResult { stdout: blanks_without_bands.utf8_lossy() }
+  })
+}
+
+test "with no depth bands, a bad depth or a missing column still stops the run" with scenarios {
+  with_tool(() => {
+    write_file("catalog", header + "2001-01-01,-35,-71,-99,4\n")
+    expect run_command(usual)
+      == refusal(1, `catalog: line 2: expected a depth from -10 to 1000 km, but found "-99"`)
+    write_file("catalog", "time,latitude,longitude,mag\n2001-01-01,-35,-71,4\n")
+    expect run_command(usual)
+      == refusal(1, "catalog: line 1: the header needs exactly one column named depth")
+  })
+}
