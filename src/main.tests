@@ -403,3 +403,25 @@ test "with no depth bands, a bad depth or a missing column still stops the run" 
       == refusal(1, "catalog: line 1: the header needs exactly one column named depth")
   })
 }
+
+test "with no depth bands, blanking any depths changes nothing" (seed: u32) with scenarios {
+  var rng = random.new(seed), filled: Text = header, blanked: Text = header
+  for _ in 0..1 + rng.below(40) {
+    // A row on an edge, or with a no-break space, is read by slower code than the others.
+    day = pick(edit rng, ["1999-12-31", "2003-12-31", "2004-01-01"])
+    start = "{day},{pick(edit rng, [-25, -25, -30, 35])},-71"
+    depth = pick(edit rng, ["-2.5", "0", "70", "650.25"])
+    magnitude = pick(edit rng, ["", "-0.5", "4", "4.15", "4.3", "7"])
+    filled.add("{start},{depth},{magnitude}\n")
+    blanked.add("{start},{pick(edit rng, [depth, "", "", " ", "\"\"", "\u{a0}"])},{magnitude}\n")
+  }
+
+  command = usual + pick(edit rng, ["", " --csv counts"])
+  with_tool(() => {
+    write_file("catalog", filled)
+    expected = run_command(command)
+    expect expected.exit_code == 0
+    write_file("catalog", blanked)
+    expect run_command(command) == expected
+  })
+}

@@ -3,7 +3,7 @@ import parallel
 import time { Date }
 import ./catalog { Event }
 import ./completeness { Estimate, Settings }
-import ./depths { Bands }
+import ./depths { Bands, Depth }
 import ./magnitudes { Magnitude, lowest }
 import ./periods { Changes, Span }
 import ./row_days { Gap, RowDays }
@@ -339,6 +339,12 @@ pub spec fn Plan.fate_of(self, event: Event) -> Int {
       @cell_number(segment, @bands.find(depth), @changes.find_period(event.day))
     else => @omission_number(:incomplete(@changes.find_period(event.day)))
   }
+}
+
+// With no depth bands, it makes no difference whether an event has a depth, or what it is.
+pub proof fn depth_matters_only_to_bands(plan: Plan, event: Event, depth: Depth?) {
+  require plan.bands.count() == 1
+  claim plan.fate_of(Event { ..event, depth }) == plan.fate_of(event)
 }
 
 pub fn Plan.left_out(self, omission: Omission) -> Size {
