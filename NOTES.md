@@ -1,14 +1,11 @@
 # Notes
 
 ## Open questions
-Each of the first four can make a steady fault get the verdict "rose".
+Each of the first three can make a steady fault get the verdict "rose".
 - **Is a margin of 0.2 enough for this network?** It is if detection goes from 16% to 84% within 0.6
   of a magnitude, where at most 3% of simulated steady faults "rose". If that takes 0.8, up to 14%
   did, and if it takes 1.0, up to 39%, with the most in small catalogs. `--margin 0.5` brought 10%
   and 17% down to 1% or less, but leaves half as many events.
-- **Should an event with no depth count?** It's left out, even with `--depths none`.
-  Blank 30% of the example's depths before 2014, and both steady
-  segments "rose". It could count when there's one band.
 - **Did the magnitude scale change with the network?** Scales aren't converted, and a shift isn't
   noticed. Add 0.1 to the example's magnitudes from 2014, and every segment "rose". The group could
   supply one scale, or a correction for each period.
@@ -33,12 +30,13 @@ Each of the first four can make a steady fault get the verdict "rose".
    the run. The counts on the summary's third line add up to the last on its second.
 6. Unless both `--from` and `--through` are given, no rate is worked out across a gap of more than
    365 days between rows. Rows outside the dates don't count, and all others do.
+7. With `--depths none`, blanking depths changes nothing in the report.
 
 ## Other rules
 - A magnitude that's halfway between two tenths rounds up.
-- A row with a blank depth or magnitude is left out, and counted in the summary. Any other bad value
-  stops the run and names its line, including a magnitude that rounds outside -5.0 to 9.9 and a depth
-  outside -10 to 1000 km, so that placeholders such as -9.9 aren't counted.
+- A depth or a magnitude may be blank. Any other bad value stops the run and names its line, even
+  with `--depths none`. That includes a magnitude that rounds outside -5.0 to 9.9 and a depth outside
+  -10 to 1000 km, so that placeholders such as -9.9 aren't counted.
 - A time is a date or an RFC 3339 timestamp. One with no offset is in UTC.
 - A byte-order mark is skipped before the header and just after it. Anywhere else it's part of a cell.
 - Column names ignore case. The catalog's may also be `date`, `lat`, `lon` and `magnitude`.

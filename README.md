@@ -29,6 +29,9 @@ apart from the segments'.
 | `--margin 0.2` | What's added to the lowest magnitude that looks complete. Raise it if the network loses small events gradually, or a better network can look like a rise |
 | `--csv TABLE` | Prints only `periods`, `comparisons` or `counts` (at every magnitude), as CSV |
 
+A row with no magnitude is left out. So is one with no depth, except with `--depths none`, when it's
+counted like any other. The `depth` column is needed even then.
+
 The rows can't say which days were covered if there's a gap among them, as after a stray date or a
 historic earthquake. So unless both `--from` and `--through` are given, a catalog is refused if two
 rows' UTC days, with none between them, are more than 365 days apart. The message names the latest

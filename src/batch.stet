@@ -30,6 +30,8 @@ pub type Rules {
   through: i32,
   // The flags of a shape that make its rows odd.
   odd_flags: i32,
+  // Those that leave its rows out.
+  incomplete_flags: i32,
   cells_per_segment: CellInSegment,
   outside_dates: Fate,
   outside_segments: Fate,
@@ -50,6 +52,12 @@ pub type Rules {
   }
   claim @odd_flags == shape.odd | shape.above_sea_level
     or (@odd_flags == shape.odd and @plan.bands.find(0.0) == 0)
+  claim @incomplete_flags
+    == if @plan.bands.count() == 1 {
+      shape.no_magnitude
+    } else {
+      shape.no_magnitude | shape.no_depth
+    }
   claim @cells_per_segment == @plan.cell_number(1, 0, 0)
   claim @outside_dates == @plan.omission_number(:outside_dates)
   claim @outside_segments == @plan.omission_number(:outside_segments)
@@ -77,6 +85,7 @@ pub fn Rules.of(plan: Plan) -> Rules? {
   }
 
   is_sea_in_first_band = plan.bands.find(0.0) == 0
+  needs_depth = plan.bands.band_of(none) is none
   Rules {
     plan: proof_only(plan),
     grid: Grid.of(plan.segments),
@@ -85,6 +94,7 @@ pub fn Rules.of(plan: Plan) -> Rules? {
     from: plan.from.map(day_code) else 0,
     through: plan.through.map(day_code) else i32.max_value(),
     odd_flags: if is_sea_in_first_band { shape.odd } else { shape.odd | shape.above_sea_level },
+    incomplete_flags: shape.no_magnitude | if needs_depth { shape.no_depth } else { 0 },
     cells_per_segment,
     outside_dates: try Fate.of(plan.left_out(:outside_dates)),
     outside_segments: try Fate.of(plan.left_out(:outside_segments)),
@@ -137,9 +147,7 @@ pub fn Batch.read(edit self, rules: Rules, columns: Columns, text: [u8], start: 
   claim every row in 0..@count, event: Event {
     if not @is_odd(row) and @spells(row, event) {
       @fates()[row] == rules.plan.fate_of(event)
-        and (event.magnitude is none
-          or event.depth is none
-          or event.magnitude == @magnitudes()[row])
+        and (event.magnitude is none or event.magnitude == @magnitudes()[row])
         and @days is some(days)
         and days.has(event.day)
     }
@@ -314,7 +322,7 @@ simd fn Tables.find_cells(edit self, rules: Rules, groups: GroupCount) -> (i32, 
     for k in 0..lanes {
       segment = @segments[at + k]
       fates[k] = segment * rules.cells_per_segment + bands[k]
-      fates[k] = if flags[k] & shape.incomplete != 0 { rules.incomplete } else { fates[k] }
+      fates[k] = if flags[k] & rules.incomplete_flags != 0 { rules.incomplete } else { fates[k] }
       fates[k] = if segment == grid.outside { rules.outside_segments } else { fates[k] }
       is_odd = (segment == grid.unsure) | (flags[k] & rules.odd_flags != 0)
       fates[k] = if is_odd { odd } else { fates[k] }

@@ -47,6 +47,12 @@ pub fn Bands.find(self, depth: Depth) -> Size {
   @boundaries.size
 }
 
+// An unknown depth has a band only if there's just one.
+pub fn Bands.band_of(self, depth: Depth?) -> Size? {
+  if depth is some(known) { return @find(known) }
+  if @count() == 1 { 0 } else { none }
+}
+
 pub fn Bands.name(self, band: Size) -> Text {
   require band < @count()
 

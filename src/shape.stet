@@ -18,8 +18,9 @@ pub const south = 1
 pub const west = 2
 pub const negative_magnitude = 4
 pub const above_sea_level = 8  // The depth reads as 0.
-pub const incomplete = 16
-pub const odd = 32  // The digits mean nothing, and the row has to be read by itself.
+pub const no_depth = 16
+pub const no_magnitude = 32
+pub const odd = 64  // The digits mean nothing, and the row has to be read by itself.
 
 // With up to 15 digits in all, different numbers are different floats. So a number never equals a
 // boundary that its first digits fall short of.
@@ -91,7 +92,7 @@ fn Shape.find_digits(edit self, text: [u8], found: Row) -> i32? {
     (if latitude.is_negative { south } else { 0 }) | (if longitude.is_negative { west } else { 0 })
 
   if found.depth.trimmed(text).is_empty() {
-    flags |= incomplete
+    flags |= no_depth
   } else {
     depth = try Number.in_cell(text, found.depth)
     if depth.whole > (if depth.is_negative { 1 } else { 3 }) { return none }
@@ -99,7 +100,7 @@ fn Shape.find_digits(edit self, text: [u8], found: Row) -> i32? {
     if depth.is_negative { flags |= above_sea_level } else { @place(depth, 27, 1) }
   }
 
-  if found.magnitude.trimmed(text).is_empty() { return flags | incomplete }
+  if found.magnitude.trimmed(text).is_empty() { return flags | no_magnitude }
   magnitude = try Number.in_cell(text, found.magnitude)
   if magnitude.whole > 1 { return none }
 

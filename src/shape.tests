@@ -16,7 +16,7 @@ test "a shape lines up the digits of any row that's like its own" {
   short = "2020-01-02, 1 ,\"179\",-3.5,-0.25\r\n"
   expect read_like(short, short)
     == ("2020 0102 0001 0000 0179 0000 0000 0025", above_sea_level | negative_magnitude)
-  expect read_like("2020-01-02,1,2,,\n", "2020-01-02,3,4,,\n")?.1 == incomplete
+  expect read_like("2020-01-02,1,2,,\n", "2020-01-02,3,4,,\n")?.1 == no_depth | no_magnitude
 }
 
 test "a row doesn't fit if any byte but a digit differs" {

@@ -325,9 +325,9 @@ pub fn Plan.fate(self, event: Event) -> Size {
   if not @includes(event.day) { return @left_out(:outside_dates) }
   segment = @segments.find(event.latitude, event.longitude) else return @left_out(:outside_segments)
   period = @changes.find_period(event.day)
-  depth = event.depth else return @left_out(:incomplete(period))
+  band = @bands.band_of(event.depth) else return @left_out(:incomplete(period))
   if event.magnitude is none { return @left_out(:incomplete(period)) }
-  @cell(segment, @bands.find(depth), period)
+  @cell(segment, band, period)
 }
 
 pub spec fn Plan.fate_of(self, event: Event) -> Int {
@@ -337,6 +337,8 @@ pub spec fn Plan.fate_of(self, event: Event) -> Int {
     (none, _, _) => @omission_number(:outside_segments)
     (some(segment), some(depth), some(_)) =>
       @cell_number(segment, @bands.find(depth), @changes.find_period(event.day))
+    (some(segment), none, some(_)) if @bands.boundaries.is_empty() =>
+      @cell_number(segment, 0, @changes.find_period(event.day))
     else => @omission_number(:incomplete(@changes.find_period(event.day)))
   }
 }

@@ -73,12 +73,9 @@ pub spec fn Values.stand_for(self, row: Int, flags: i32, event: Event) -> Bool {
   @days[row] == code_of(event.day)
     and is_in_unit(event.latitude, @latitudes[row])
     and is_in_unit(event.longitude, @longitudes[row])
-    and match (event.depth, event.magnitude) {
-      (some(depth), some(magnitude)) => flags & shape.incomplete == 0
-        and magnitude == @magnitudes[row]
-        and is_depth(depth, @depths[row], flags)
-      else => flags & shape.incomplete != 0
-    }
+    and has_blanks_of(event, flags)
+    and (if event.depth is some(depth) { is_depth(depth, @depths[row], flags) })
+    and if event.magnitude is some(magnitude) { magnitude == @magnitudes[row] }
 }
 
 // Whether a row's digits and flags are this event's, less the decimals that were dropped.
@@ -93,12 +90,14 @@ pub spec fn spell(digits: Digits, row: Int, flags: i32, event: Event) -> Bool {
       == event.day
     and is_in_unit(event.latitude, i32(signed(latitude, flags & shape.south)))
     and is_in_unit(event.longitude, i32(signed(longitude, flags & shape.west)))
-    and match (event.depth, event.magnitude) {
-      (some(depth), some(magnitude)) => flags & shape.incomplete == 0
-        and -5 <= hundredths - 10 * magnitude < 5
-        and is_depth(depth, i32(field_at(digits, row, 6)), flags)
-      else => flags & shape.incomplete != 0
-    }
+    and has_blanks_of(event, flags)
+    and (if event.depth is some(depth) { is_depth(depth, i32(field_at(digits, row, 6)), flags) })
+    and if event.magnitude is some(magnitude) { -5 <= hundredths - 10 * magnitude < 5 }
+}
+
+spec fn has_blanks_of(event: Event, flags: i32) -> Bool {
+  (flags & shape.no_depth != 0) == (event.depth is none)
+    and (flags & shape.no_magnitude != 0) == (event.magnitude is none)
 }
 
 spec fn is_depth(depth: F64, tenths: i32, flags: i32) -> Bool {

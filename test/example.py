@@ -7,6 +7,7 @@ import datetime
 import math
 import os
 import pathlib
+import re
 import subprocess
 import sys
 from decimal import Decimal
@@ -20,8 +21,8 @@ def rows_of(data):
     return list(csv.DictReader(data.decode().splitlines()))
 
 
-def table(name, catalog):
-    command = [os.environ["PROGRAM"], "-", "--csv", name]
+def table(name, catalog, *options):
+    command = [os.environ["PROGRAM"], "-", "--csv", name, *options]
     command += ["--segments", EXAMPLE / "segments.csv", "--changes", EXAMPLE / "changes.csv"]
     return rows_of(subprocess.run(command, input=catalog, stdout=subprocess.PIPE, check=True).stdout)
 
@@ -153,6 +154,15 @@ changed = [
     if row["verdict"] != "no clear change"
 ]
 assert changed == [("Atacama", band, "2014-01-01", "rose") for band in ("<70", "70-300")], changed
+
+# Older rows often lack a depth, which only matters to depth bands.
+blanked = b"".join(
+    re.sub(rb",[^,]*(,[^,]*)$", rb",\1", row) if row < b"2014" and at % 10 < 3 else row
+    for at, row in enumerate(catalog.splitlines(keepends=True))
+)
+assert blanked.count(b",,") > 1000
+for name in ("periods", "comparisons", "counts"):
+    assert table(name, blanked, "--depths", "none") == table(name, catalog, "--depths", "none"), name
 
 # Five million events, which is more than any regional catalog has.
 copies = 100

@@ -17,7 +17,7 @@ spec fn Rules.is_unsure(self, segment: Answer, flags: i32, tenths: i32) -> Bool 
 
 spec fn Rules.undated(self, segment: Answer, flags: i32, tenths: i32) -> Int {
   if segment == grid.outside { return @outside_segments }
-  if flags & shape.incomplete != 0 { return @incomplete }
+  if flags & @incomplete_flags != 0 { return @incomplete }
   segment * @cells_per_segment + first_cell(@depths, tenths)
 }
 
