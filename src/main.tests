@@ -425,3 +425,24 @@ test "with no depth bands, blanking any depths changes nothing" (seed: u32) with
     expect run_command(command) == expected
   })
 }
+
+test "a period with no event at or above min_mag has the error of one" with scenarios {
+  steps = [0, 0, 0, 0, 0, 0, 1, 1, 1, 1, 1, 2, 2, 2, 2, 3, 3, 3, 4, 4, 5, 5, 6, 6, 7, 8, 9, 11, 13]
+  var text = ""
+  for (year, days_apart, smallest) in [(2000, 12, 40), (2001, 3, 20)] {
+    start = Date { year, month: 1, day: 1 }.day_number()
+    for at, step in steps {
+      magnitude = magnitudes.format(Magnitude(smallest + step))
+      text.add("{date(start + at * days_apart)},-35,-72,20,{magnitude}\n")
+    }
+  }
+
+  with_tool(() => {
+    write_maule(["2001-01-01"], text.lines())
+    options = "--depths none --from 2000-01-01 --through 2001-03-31 --min-events 10 --csv periods"
+    expect table_rows(options) == [
+      "Maule,all,2000-01-01,2000-12-31,29,4.2,18,1.16,0.273,4.2,17.96,4.23,",
+      "Maule,all,2001-01-01,2001-03-31,29,2.2,18,1.16,0.273,4.2,0.00,4.06,",
+    ]
+  })
+}
