@@ -48,6 +48,6 @@ Each of the first three can make a steady fault get the verdict "rose".
 - A segment that crosses longitude 180 needs a box on each side.
 - A repeated change date counts once. A period that lies outside the covered days isn't shown.
 - A year is 365.25 days.
-- A period with no event at or above min_mag gets a rate of 0, with an error of 0.
+- Rates and errors have two decimals, so one event's prints as 0.00 in a period of over 200 years.
 - A period with no cutoff gets no rate. Comparisons pass over it, to the last period that has one.
 - With `--csv`, the summary goes to standard error.

@@ -52,7 +52,8 @@ and 3 if output was lost, or 141 if that's because a pipe was closed.
 - **b** is the maximum-likelihood Gutenberg-Richter slope, and **b_error** its standard error.
 - **rate** is the events a year at or above **min_mag**, with its Poisson standard error. In the
   first table, min_mag is the highest cutoff of that segment and band, so all its rates compare. In
-  the second, it's the higher cutoff of the two periods, which are named by their first days.
+  the second, it's the higher cutoff of the two periods, which are named by their first days. A
+  period with no such event has a rate of 0.00, and the error that one event would have.
 - **verdict** is "rose" or "fell" if an exact binomial test gives **p** below 0.01. That assumes
   independent events. Aftershocks aren't removed, so decluster first if you want background rates.
 

@@ -72,7 +72,7 @@ fn periods_sheet(all: [Series]) -> Sheet {
         count = F64(period.tally.at_least(threshold))
         row.append([magnitudes.format(cutoff), "{period.tally.at_least(cutoff)}"])
         row.append([slope.value.to_fixed(2), slope.error.to_fixed(3)])
-        row.append([magnitudes.format(threshold), rate(period, count), rate(period, count.sqrt())])
+        row.append([magnitudes.format(threshold), rate(period, count), rate_error(period, count)])
       }
 
       row.grow_to(columns.size - 1, "")
@@ -147,6 +147,9 @@ fn period_labels(series: Series, period: Period) -> List<Text> {
 }
 
 fn rate(period: Period, count: F64) -> Text { period.span.per_year(count).to_fixed(2) }
+
+// Seeing no events doesn't show that the fault is silent, so that has the error of one event.
+fn rate_error(period: Period, count: F64) -> Text { rate(period, max(count, 1.0).sqrt()) }
 
 table note(estimate: Estimate) -> Str {
   :found(_, _)       => ""

@@ -107,7 +107,7 @@ def plain_estimates(cells, days):
             common = max(cutoffs.values())
             count, years = count_from(events[start], common), days[start] / 365.25
             periods[(*series, start)] = [cutoff / 10, count_from(events[start], cutoff), *plain_slope(events[start], cutoff)]
-            periods[(*series, start)] += [common / 10, count / years, math.sqrt(count) / years]
+            periods[(*series, start)] += [common / 10, count / years, math.sqrt(count or 1) / years]
 
         for first, second in zip(cutoffs, list(cutoffs)[1:]):
             higher = max(cutoffs[first], cutoffs[second])
