@@ -1,23 +1,7 @@
 # Notes
 
 ## Open questions
-Each of the first three can make a steady fault get the verdict "rose".
-- **Is a margin of 0.2 enough for this network?** It is if detection goes from 16% to 84% within 0.6
-  of a magnitude, where at most 3% of simulated steady faults "rose". If that takes 0.8, up to 14%
-  did, and if it takes 1.0, up to 39%, with the most in small catalogs. `--margin 0.5` brought 10%
-  and 17% down to 1% or less, but leaves half as many events.
-- **Did the magnitude scale change with the network?** Scales aren't converted, and a shift isn't
-  noticed. Add 0.1 to the example's magnitudes from 2014, and every segment "rose". The group could
-  supply one scale, or a correction for each period.
-- **Should aftershocks be removed?** The spec doesn't say, so every row counts as one event. The
-  verdicts assume independent events, so an aftershock sequence shows as a rise. For background
-  rates, supply a declustered catalog.
-- **Are boxes enough for the segments?** The spec gives no shape. A segment is one or more boxes of
-  latitude and longitude, which suits a fault that runs north to south.
-- **Which cutoff method does the group use?** The spec names none. This one is slope stability, a
-  test of the counts, and a margin of 0.2. In simulations, the usual 95% goodness-of-fit rule
-  mistook a better network for a rise in most large catalogs.
-- **How few events are too few?** Fewer than 50 at or above the cutoff, unless the user says.
+None.
 
 ## Rules that must always hold
 1. The count at every magnitude is exactly what counting one event at a time gives.

@@ -21,6 +21,9 @@ apart from the segments'.
 | `--segments` | `name`, `south`, `north`, `west` and `east`. Rows with one name make one segment. Boxes may touch but not overlap, and a shared edge goes to the first that's listed |
 | `--changes` | `date`. Each starts a new period at midnight UTC |
 
+The catalog has to be on one magnitude scale. Scales aren't converted, and a shift of 0.1, as at a
+change to the network, can look like a rise.
+
 | Option | |
 |-|-|
 | `--depths 70,300` | The boundaries between depth bands, or `none`. A boundary belongs to the deeper band |
@@ -48,7 +51,10 @@ and 3 if output was lost, or 141 if that's because a pipe was closed.
 - **cutoff** is the magnitude of completeness, and **complete** is the count at or above it.
   Magnitudes are rounded to 0.1. From the commonest one up, the command looks for the first whose
   slope holds steady over the next 0.4 (Woessner and Wiemer, 2005) and whose counts fit that slope
-  (Kolmogorov-Smirnov), and adds the margin.
+  (Kolmogorov-Smirnov), and adds the margin. A margin of 0.2 is enough if detection goes from 16% to
+  84% within 0.6 of a magnitude, where at most 3% of simulated steady faults "rose". If that takes
+  0.8, up to 14% did, and if it takes 1.0, up to 39%. `--margin 0.5` brought the cases that were
+  tried down to 1% or less, but leaves half as many events.
 - **b** is the maximum-likelihood Gutenberg-Richter slope, and **b_error** its standard error.
 - **rate** is the events a year at or above **min_mag**, with its Poisson standard error. In the
   first table, min_mag is the highest cutoff of that segment and band, so all its rates compare. In
@@ -98,7 +104,7 @@ panic.
 - No slope is estimated from fewer than the minimum number of events at or above its cutoff.
 - Two periods are compared only if both have cutoffs, and by their counts at the higher one and
   their own days. Given the cutoffs, a period's events below the other's cutoff can't change the
-  verdict. A cutoff is an estimate, though, and one that's too low can give a false rise (NOTES.md).
+  verdict. A cutoff is an estimate, though, and one that's too low can give a false rise.
 
 ## What's only tested
 - Parsing: the options and the two small files, finding a catalog's header, rows and cells, lining up
