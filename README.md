@@ -80,7 +80,8 @@ panic.
 - A depth is in exactly one band, and a day in exactly one period. A boundary belongs to the deeper
   band or the later period.
 - Each segment, band and period has a cell of its own. An event goes to its cell, or is left out for
-  the first reason that applies: its date, its place, or a blank depth or magnitude.
+  the first reason that applies: its date, its place, or a blank depth or magnitude. With
+  `--depths none`, it makes no difference whether it has a depth, or what that is.
 - If the vector code takes a row, it gives it that same cell or reason, and rounds its magnitude to
   the nearest tenth, with a half going up. This proof starts from the row's digits. That they're the
   digits of the event in the row's text is only tested.
@@ -92,6 +93,14 @@ panic.
   being left out, and to nothing else. That holds while it waits to be tallied, when a core hands in
   its counts, and when two cores' counts are merged.
 - The events that are counted and those that are left out add up to the summary's total.
+- The summary's third line is given each period that's shown, with its own count. That those add up
+  to the second line's last is only tested.
+
+**Gaps**
+- The record of the rows' days has their first and last, and just their gaps, as days are added and
+  two cores' records are merged. That it's given the right days is only tested.
+- Unless both dates are given, the covered days have none of that record's gaps in them. A gap is
+  refused only if it's one of those, within the dates, and a date is missing.
 
 **Estimating and comparing**
 - The report is given each segment and band once, and each period with its own cell's counts and the
@@ -111,7 +120,7 @@ panic.
   their digits, and reading a row by itself, which includes rounding its magnitude. So is that a
   piece that's read in order ends within a row only if it has a mistake.
 - Joining the stages: going from one batch to the next, starting again after a cut in a quoted cell,
-  and gathering every core's counts and first and last days.
+  choosing which of a batch's days to record, and gathering every core's counts and days.
 - That the vector code takes ordinary rows. The proofs would let it leave them all to slower code.
 - The values of slopes, rates and p, and which verdict a pair of counts gets.
 - The report: which periods it pairs, which counts its rates use, and printing it.

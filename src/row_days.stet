@@ -98,7 +98,21 @@ pub fn RowDays.latest_gap(self, bounds: Span) -> Gap? {
     if @has_gap(gap, bounds) { result is some(latest) and gap.after <= latest.after }
   }
 
+  prove every gap: Gap {
+    if @has_gap(gap, bounds) {
+      any at in 1..@runs.size {
+        gap.before == @runs[at - 1].last and gap.after == @runs[at].first
+      }
+    }
+  } by {
+    gap_is_between_runs(self, gap, bounds)
+  }
+
   for at in reverse 1..@runs.size {
+    invariant every later in max(at, 1)..@runs.size {
+      @runs[later - 1].last < bounds.first or bounds.last < @runs[later].first
+    }
+
     gap = Gap { before: @runs[at - 1].last, after: @runs[at].first }
     if bounds.first <= gap.before and gap.after <= bounds.last { return gap }
   }
@@ -115,6 +129,49 @@ pub spec fn RowDays.has_gap(self, gap: Gap, bounds: Span) -> Bool {
     and @has_recent_row(start - 1)
     and @has_recent_row(end)
     and every number in start..end { not @has_recent_row(number) }
+}
+
+proof fn gap_is_between_runs(days: RowDays, gap: Gap, bounds: Span) {
+  require days.has_gap(gap, bounds)
+  claim any at in 1..days.runs.size {
+    gap.before == days.runs[at - 1].last and gap.after == days.runs[at].first
+  }
+
+  spec (start, end) = (gap.before.day_number() + 365, gap.after.day_number())
+  spec earlier = days.runs.find_where(run => is_recent(run, start - 1)) else 0
+  spec later = days.runs.find_where(run => is_recent(run, end)) else 0
+  prove not days.has_recent_row(start) and not days.has_recent_row(end - 1)
+  prove days.runs[earlier].last == gap.before
+  prove days.runs[later].first == gap.after
+  prove earlier < later
+  prove days.has_recent_row(days.runs[earlier + 1].first.day_number())
+  prove later == earlier + 1
+}
+
+// Whichever rows were added, a gap is just two that are over 365 days apart, with none between.
+pub proof fn gaps_are_the_rows(days: RowDays, rows: [Date], gap: Gap, bounds: Span) {
+  require bounds.has(gap.before) and bounds.has(gap.after)
+  require every number: Int {
+    days.has_recent_row(number)
+      == any day in rows { is_recent(Span { first: day, last: day }, number) }
+  }
+
+  claim days.has_gap(gap, bounds)
+    == (rows.has(gap.before)
+      and rows.has(gap.after)
+      and days_between(gap.before, gap.after) > 365
+      and every day in rows { day <= gap.before or gap.after <= day })
+
+  if days.has_gap(gap, bounds) {
+    spec (start, end) = (gap.before.day_number() + 365, gap.after.day_number())
+    prove not days.has_recent_row(start) and not days.has_recent_row(end - 1)
+    prove any day in rows { day.day_number() == gap.before.day_number() }
+    prove any day in rows { day.day_number() == end }
+    prove rows.has(gap.before) and rows.has(gap.after)
+    prove every day in rows { day <= gap.before or gap.after <= day } by {
+      if gap.before < day < gap.after { prove days.has_recent_row(max(start, day.day_number())) }
+    }
+  }
 }
 
 fn spanning(span: Span, more: Span) -> Span {

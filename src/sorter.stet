@@ -65,7 +65,7 @@ pub spec fn floor(cells: Int, fate: Int, threshold: Magnitude) -> Magnitude {
 
 // Whether the only change from `before` is one more event.
 pub spec fn Sorter.has_gained(self, before: Sorter, gained: Int, magnitude: Magnitude) -> Bool {
-  @cells() == before.cells() and every fate: Size, threshold: Magnitude {
+  @survey.has_fates_of(before.survey) and every fate: Size, threshold: Magnitude {
     @at_least(fate, threshold)
       == before.at_least(fate, threshold)
         + Int(fate == gained and magnitude >= floor(@cells(), fate, threshold))
