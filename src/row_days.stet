@@ -109,10 +109,6 @@ pub fn RowDays.latest_gap(self, bounds: Span) -> Gap? {
   }
 
   for at in reverse 1..@runs.size {
-    invariant every later in max(at, 1)..@runs.size {
-      @runs[later - 1].last < bounds.first or bounds.last < @runs[later].first
-    }
-
     gap = Gap { before: @runs[at - 1].last, after: @runs[at].first }
     if bounds.first <= gap.before and gap.after <= bounds.last { return gap }
   }
@@ -163,11 +159,7 @@ pub proof fn gaps_are_the_rows(days: RowDays, rows: [Date], gap: Gap, bounds: Sp
       and every day in rows { day <= gap.before or gap.after <= day })
 
   if days.has_gap(gap, bounds) {
-    spec (start, end) = (gap.before.day_number() + 365, gap.after.day_number())
-    prove not days.has_recent_row(start) and not days.has_recent_row(end - 1)
-    prove any day in rows { day.day_number() == gap.before.day_number() }
-    prove any day in rows { day.day_number() == end }
-    prove rows.has(gap.before) and rows.has(gap.after)
+    spec start = gap.before.day_number() + 365
     prove every day in rows { day <= gap.before or gap.after <= day } by {
       if gap.before < day < gap.after { prove days.has_recent_row(max(start, day.day_number())) }
     }

@@ -79,11 +79,6 @@ pub proof fn fates_add_up(survey: Survey) {
   claim survey.read == range_list(0, survey.fate_count()).sum(fate => survey.at_least(fate, lowest))
 
   spec first = survey.cells.size + omissions_without_period
-  prove every count in 0..=survey.cells.size {
-    range_list(0, count).sum(fate => survey.at_least(fate, lowest))
-      == total_of(survey.cells[..count])
-  }
-
   prove every count in 0..=survey.incomplete.size {
     range_list(0, first + count).sum(fate => survey.at_least(fate, lowest))
       == total_of(survey.cells)
