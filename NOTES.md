@@ -31,6 +31,7 @@ None.
 - Repeated rows are separate events.
 - A segment that crosses longitude 180 needs a box on each side.
 - A repeated change date counts once. A period that lies outside the covered days isn't shown.
+- A date that's given is trusted, however far it is from the nearest row within the dates.
 - A year is 365.25 days.
 - Rates and errors have two decimals, so one event's prints as 0.00 in a period of over 200 years.
 - A period with no cutoff gets no rate. Comparisons pass over it, to the last period that has one.
