@@ -11,10 +11,17 @@ None.
    counts toward the verdict.
 4. Too few events produce no slope, and no cutoff or comparison that would rest on one.
 5. No row of the catalog vanishes: it's counted or reported as left out, exactly once, or it stops
-   the run. The counts on the summary's third line add up to the last on its second.
+   the run. That includes rows on paused days. The summary's counts by period of rows with no depth
+   or magnitude add up to the last count on its second line.
 6. Unless both `--from` and `--through` are given, no rate is worked out across a gap of more than
    365 days between rows. Rows outside the dates don't count, and all others do.
 7. With `--depths none`, blanking depths changes nothing in the report.
+8. No smaller earthquake ever makes a larger one an aftershock, and the order of the catalog's rows
+   changes nothing.
+9. A paused day gives its segment's rates neither events nor time. Every other covered day counts
+   exactly once, however pauses overlap.
+10. The aftershocks are exactly those that checking every pair of rows gives. They stay out of rates,
+    errors, p and verdicts, and stay in the counts, cutoffs and slopes.
 
 ## Other rules
 - A magnitude that's halfway between two tenths rounds up.
@@ -24,7 +31,8 @@ None.
 - A time is a date or an RFC 3339 timestamp. One with no offset is in UTC.
 - A byte-order mark is skipped before the header and just after it. Anywhere else it's part of a cell.
 - Column names ignore case. The catalog's may also be `date`, `lat`, `lon` and `magnitude`.
-- In the segments and the changes, no two columns may have one name, even if they aren't used.
+- In the segments, the changes and the windows, no two columns may have one name, even if they aren't
+  used.
 - A column that isn't used may be in any encoding, such as Latin-1. A segment's name has to be UTF-8.
 - Capitals tell segments' names apart. Spaces around a name don't, nor does how an accent was typed.
 - A message shows at most 60 bytes of a bad cell.
@@ -36,3 +44,8 @@ None.
 - Rates and errors have two decimals, so one event's prints as 0.00 in a period of over 200 years.
 - A period with no cutoff gets no rate. Comparisons pass over it, to the last period that has one.
 - With `--csv`, the summary goes to standard error.
+- A window's `km` may have decimals. A larger magnitude may have a smaller window.
+- "To within a meter" errs toward near, for aftershocks and for pauses: up to 96 cm beyond `km` is
+  within it, and over a meter beyond isn't.
+- A row on a paused day still counts toward the covered days and the gaps.
+- Two pausing events with one day and magnitude have a row each in `--csv pauses`.
