@@ -15,3 +15,7 @@ pub fn parse(text: [u8]) -> Magnitude? {
 }
 
 pub fn format(magnitude: Magnitude) -> Text { (F64(magnitude) / 10.0).to_fixed(1) }
+
+// A magnitude that the user chooses. It isn't rounded, so it has to be a whole number of tenths.
+pub type Chosen = Tenths where -5.0 <= it <= 9.9, "must be from -5.0 to 9.9"
+pub type Tenths = Decimal(1)

@@ -8,6 +8,7 @@ import time { Date }
 import ./catalog
 import ./completeness { MinEvents, Settings }
 import ./depths { Bands }
+import ./magnitudes { Tenths }
 import ./periods { Changes, Span }
 import ./reading
 import ./report
@@ -15,7 +16,6 @@ import ./row_days
 import ./segments { Segments }
 import ./survey { Plan, Survey }
 
-type Tenths = Decimal(1)
 type Margin = Tenths where 0 <= it <= 14.9, "must be from 0 to 14.9"
 
 // Finds the smallest earthquakes that a network reliably recorded in each period, and compares
