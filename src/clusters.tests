@@ -4,7 +4,7 @@ import time { Date }
 import ./catalog { Event }
 import ./magnitudes { Magnitude }
 import ./samples { pick }
-import ./segments { Latitude, Longitude }
+import ./segments { Boxes, Latitude, Longitude, Segments }
 import ./windows { Window, Windows }
 import ./depths
 
@@ -58,5 +58,42 @@ pub fn is_plain_aftershock(event: Event, all: [Event], windows: Windows) -> Bool
       and plain_window(other, windows) is some(window)
       and 0 <= time.days_between(other.day, event.day) <= window.days
       and plain_km(other, event.latitude, event.longitude) <= window.km + 0.0005
+  })
+}
+
+// They're near those events, on both sides of longitude 180. The last has nearly every longitude.
+pub fn small_segments() -> Segments {
+  Segments.parse(
+    "name,south,north,west,east\nWest,-0.5,0.5,179.5,180\nEast,-0.5,0,-180,-179.5\n"
+      + "East,0,0.5,-179.75,-179\nRing,0.75,2,-179.75,179\n"
+  )
+}
+
+pub fn plain_pauses(
+  event: Event,
+  boxes: Boxes,
+  segment: Int,
+  windows: Windows,
+  pause_mag: Magnitude?,
+) -> Bool {
+  window = plain_window(event, windows) else return false
+  if (event.magnitude else return false) < (pause_mag else return false) { return false }
+  for box, owner in boxes.segments {
+    latitude = max(boxes.souths[box], min(event.latitude, boxes.norths[box]))
+    for turn in [-360.0, 0.0, 360.0] {
+      longitude = max(boxes.wests[box], min(event.longitude + turn, boxes.easts[box]))
+      if owner == segment and plain_km(event, latitude, longitude) <= window.km + 0.0005 {
+        return true
+      }
+    }
+  }
+
+  false
+}
+
+pub fn is_plain_paused(day: Date, pausing: [Event], windows: Windows) -> Bool {
+  pausing.any(event => {
+    plain_window(event, windows) is some(window)
+      and 1 <= time.days_between(event.day, day) <= window.days
   })
 }
