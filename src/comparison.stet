@@ -13,7 +13,7 @@ pub table Verdict | words: Str {
   unclear         | "no clear change"
 }
 
-// The counts are of events at or above `threshold`.
+// The counts are of independent events at or above `threshold`.
 pub data Comparison {
   threshold: Magnitude,
   before: Size,
@@ -26,33 +26,34 @@ pub fn compare(before: Period, after: Period) -> Comparison? {
   claim match (before.estimate, after.estimate) {
     (:found(earlier, _), :found(later, _)) => result is some(comparison)
       and comparison.threshold == max(earlier, later)
-      and comparison.before == before.tally.at_least(comparison.threshold)
-      and comparison.after == after.tally.at_least(comparison.threshold)
+      and comparison.before == before.basis.independent.at_least(comparison.threshold)
+      and comparison.after == after.basis.independent.at_least(comparison.threshold)
     else => result is none
   }
 
-  // The verdict comes from those counts, each with its own period's days.
+  // The verdict comes from those counts, each with its own period's unpaused days.
   claim if result is some(comparison) {
     identical(
       (comparison.p_value, comparison.verdict),
-      judge(comparison.before, before.span.days(), comparison.after, after.span.days()),
+      judge(comparison.before, before.basis.days, comparison.after, after.basis.days),
     )
   }
 
   threshold = max(try before.cutoff(), try after.cutoff())
-  (count_before, count_after) = (before.tally.at_least(threshold), after.tally.at_least(threshold))
-  (p_value, verdict) = judge(count_before, before.span.days(), count_after, after.span.days())
+  count_before = before.basis.independent.at_least(threshold)
+  count_after = after.basis.independent.at_least(threshold)
+  (p_value, verdict) = judge(count_before, before.basis.days, count_after, after.basis.days)
   Comparison { threshold, before: count_before, after: count_after, p_value, verdict }
 }
 
 // Given the cutoffs, it makes no difference how many events the better network recorded among those
 // that the other could miss.
 pub proof fn small_events_change_nothing(other: Period, period: Period, improved: Period) {
-  require improved.span == period.span
+  require improved.basis.days == period.basis.days
   require period.estimate is :found(_, _) and identical(improved.estimate, period.estimate)
   require other.estimate is :found(limit, _) and every magnitude: Magnitude {
     if magnitude >= limit {
-      improved.tally.at_least(magnitude) == period.tally.at_least(magnitude)
+      improved.basis.independent.at_least(magnitude) == period.basis.independent.at_least(magnitude)
     }
   }
 

@@ -2,6 +2,7 @@ import random
 import time { Date }
 import ./completeness { Settings }
 import ./periods { Span }
+import ./survey { Basis }
 import ./synthetic { ideal, recorded }
 import ./tally { Tally }
 
@@ -12,7 +13,8 @@ fn period_of(events: [Magnitude], years: Int = 4) -> Period {
     last: Date { year: 1999 + years, month: 12, day: 31 },
   }
 
-  Period.of(span, Frozen.of(Tally.of(events)), Settings {})
+  tally = Frozen.of(Tally.of(events))
+  Period.of(span, tally, Basis { independent: tally, days: Size(span.days()) }, Settings {})
 }
 
 test "ten times the events from a better network aren't a rise, nor the reverse a fall" {
@@ -27,6 +29,19 @@ test "a real change is found, and it's a change of rate and not of count" {
   expect compare(before, period_of(ideal(20_000, 30)))?.verdict == :rose
   expect compare(before, period_of(ideal(5000, 30)))?.verdict == :fell
   expect compare(before, period_of(ideal(20_000, 30), years: 8))?.verdict == :unclear
+}
+
+test "a verdict goes by the independent events and the unpaused days" {
+  (before, busy) = (period_of(ideal(1000, 40)), period_of(ideal(3000, 40)))
+  for (count, days, verdict) in [
+    (1000, 1461, Verdict.unclear),
+    (500, 730, Verdict.unclear),
+    (500, 1461, Verdict.fell),
+    (1000, 730, Verdict.rose),
+  ] {
+    basis = Basis { independent: Frozen.of(Tally.of(ideal(Size(count), 40))), days: Size(days) }
+    expect compare(before, Period.of(busy.span, busy.tally, basis, Settings {}))?.verdict == verdict
+  }
 }
 
 test "a period with no cutoff isn't compared, and doesn't set the common cutoff" {

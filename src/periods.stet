@@ -84,4 +84,8 @@ pub fn Span.days(self) -> Int {
   time.days_between(@first, @last) + 1
 }
 
-pub fn Span.per_year(self, count: F64) -> F64 { count * 365.25 / F64(@days()) }
+pub fn per_year(count: F64, days: Size) -> F64 {
+  require days > 0
+
+  count * 365.25 / F64(days)
+}

@@ -48,4 +48,4 @@ test "a missing header or a bad date is refused" {
   expect Changes.parse("date\n2013-02-30\n") fails csv.RecordError { .. }
 }
 
-expect span("2000-01-01", "2003-12-31").per_year(100.0) == 25.0
+expect per_year(100.0, Size(span("2000-01-01", "2003-12-31").days())) == 25.0

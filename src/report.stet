@@ -5,7 +5,7 @@ import unicode
 import ./comparison
 import ./completeness { Estimate }
 import ./magnitudes { Magnitude, highest, lowest }
-import ./periods { Span }
+import ./periods { Span, per_year }
 import ./survey { Period, Plan, Series, Survey }
 
 data Column { heading: Text, align: unicode.Align }
@@ -69,7 +69,7 @@ fn periods_sheet(all: [Series]) -> Sheet {
       row.push("{period.tally.total()}")
       if period.estimate is :found(cutoff, slope) {
         threshold = common else panic("this period has a cutoff")
-        count = F64(period.tally.at_least(threshold))
+        count = F64(period.basis.independent.at_least(threshold))
         row.append([magnitudes.format(cutoff), "{period.tally.at_least(cutoff)}"])
         row.append([slope.value.to_fixed(2), slope.error.to_fixed(3)])
         row.append([magnitudes.format(threshold), rate(period, count), rate_error(period, count)])
@@ -146,7 +146,7 @@ fn period_labels(series: Series, period: Period) -> List<Text> {
   [series.segment, series.band, "{period.span.first}", "{period.span.last}"]
 }
 
-fn rate(period: Period, count: F64) -> Text { period.span.per_year(count).to_fixed(2) }
+fn rate(period: Period, count: F64) -> Text { per_year(count, period.basis.days).to_fixed(2) }
 
 // Seeing no events doesn't show that the fault is silent, so that has the error of one event.
 fn rate_error(period: Period, count: F64) -> Text { rate(period, max(count, 1.0).sqrt()) }

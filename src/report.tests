@@ -1,5 +1,6 @@
 import time { Date }
 import ./completeness { Settings }
+import ./survey { Basis }
 import ./synthetic { ideal }
 import ./tally { Tally }
 
@@ -10,7 +11,8 @@ data Sample { days: Days, reach: Reach }
 fn Sample.period(self) -> Period {
   first = Date { year: 1900, month: 1, day: 1 }
   span = Span { first, last: first.plus_days(@days - 1) else panic("that's in range") }
-  Period.of(span, Frozen.of(Tally.of(ideal(100, Magnitude(@reach)))), Settings {})
+  tally = Frozen.of(Tally.of(ideal(100, Magnitude(@reach))))
+  Period.of(span, tally, Basis { independent: tally, days: @days }, Settings {})
 }
 
 test "an error is a Poisson count's, and never less than what one event adds to the rate" (

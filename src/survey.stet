@@ -99,15 +99,24 @@ pub type Period {
   pub readonly span: Span,
   pub readonly tally: Frozen<Tally>,
   pub readonly estimate: Estimate,
+  pub readonly basis: Basis,
 }
 
-pub fn Period.of(span: Span, take tally: Frozen<Tally>, settings: Settings) -> Period {
-  claim result.span == span and result.tally == tally
+// The events and the days that a period's rates rest on. Without windows, that's all of them.
+pub data Basis { independent: Frozen<Tally>, days: Size }
+
+pub fn Period.of(
+  span: Span,
+  take tally: Frozen<Tally>,
+  take basis: Basis,
+  settings: Settings,
+) -> Period {
+  claim result.span == span and result.tally == tally and result.basis == basis
   claim identical(result.estimate, completeness.estimate(tally, settings))
   claim result.has_enough_events(settings)
 
   estimate = completeness.estimate(tally, settings)
-  Period { span, tally, estimate }
+  Period { span, tally, estimate, basis }
 }
 
 spec fn Period.is_estimated_by(self, settings: Settings) -> Bool {
@@ -305,7 +314,9 @@ pub fn Survey.series(self, plan: Plan, covered: Span, settings: Settings) -> Lis
       }
 
       span = plan.changes.span_of(period, covered) else continue
-      in_order.push(Period.of(span, @cells[plan.cell(segment, band, period)] else empty, settings))
+      tally = @cells[plan.cell(segment, band, period)] else empty
+      basis = Basis { independent: tally, days: Size(span.days()) }
+      in_order.push(Period.of(span, tally, basis, settings))
     }
 
     Series { segment: plan.segments.names[segment], band: plan.bands.name(band), periods: in_order }
