@@ -5,6 +5,7 @@ import ./catalog { Event }
 import ./completeness { Estimate, Settings }
 import ./depths { Bands, Depth }
 import ./magnitudes { Magnitude, lowest }
+import ./pauses { Pause, PausedDays }
 import ./periods { Changes, Span }
 import ./row_days { Gap, RowDays }
 import ./segments { Segments }
@@ -14,15 +15,16 @@ import ./tally { Tally }
 pub data Plan { segments: Segments, bands: Bands, changes: Changes, from: Date?, through: Date? }
 
 // Why an event isn't counted. If there are several reasons, the first of these is given.
-pub type Omission = outside_dates | outside_segments | incomplete(period: Size)
+pub type Omission = outside_dates | outside_segments | incomplete(period: Size) | paused
 
 // Omissions are numbered from 0, and those with a period come last.
-pub const omissions_without_period = 2
+pub const omissions_without_period = 3
 
 pub fn Omission.number(self) -> Int {
   match self {
     :outside_dates => 0
     :outside_segments => 1
+    :paused => 2
     :incomplete(period) => omissions_without_period + period
   }
 }
@@ -33,6 +35,7 @@ pub fn Omission.numbered(number: Size) -> Omission {
   match number {
     0 => :outside_dates
     1 => :outside_segments
+    2 => :paused
     else => :incomplete(number - omissions_without_period)
   }
 }
@@ -42,12 +45,13 @@ pub type Survey {
   pub readonly outside_dates: Size = 0,
   pub readonly outside_segments: Size = 0,
   pub readonly incomplete: List<Size>,  // By period.
+  pub readonly paused: Size = 0,
   // A cell gets its tally with its first event, since each core's survey uses only a few cells.
   cells: List<Frozen<Tally>?>,
   pub readonly seen: RowDays = RowDays.new(),
 }
   // Every event is in one cell, or is left out for one reason.
-  claim @read == total_of(@cells) + @outside_dates + @outside_segments + @incomplete.sum()
+  claim @read == total_of(@cells) + @outside_dates + @outside_segments + @incomplete.sum() + @paused
 
 spec fn total_of(cells: [Frozen<Tally>?]) -> Int { cells.sum(cell => cell?.total() else 0) }
 
@@ -72,6 +76,7 @@ pub spec fn Survey.at_least(self, fate: Int, threshold: Magnitude) -> Int {
     :outside_dates => @outside_dates
     :outside_segments => @outside_segments
     :incomplete(period) => @incomplete.get(period) else 0
+    :paused => @paused
   }
 }
 
@@ -84,12 +89,20 @@ pub proof fn fates_add_up(survey: Survey) {
       == total_of(survey.cells)
         + survey.outside_dates
         + survey.outside_segments
+        + survey.paused
         + survey.incomplete[..count].sum()
   }
 }
 
 pub spec fn Survey.has_seen(self, day: Date) -> Bool {
   @seen.span() is some(span) and span.has(day)
+}
+
+// What windows add to a survey.
+pub data Background {
+  independent: Survey,  // Just the counted events that aren't aftershocks.
+  pauses: List<Pause>,
+  paused_days: List<PausedDays>,  // By segment.
 }
 
 // The periods of one segment and depth band, in order.
@@ -173,6 +186,7 @@ pub fn Survey.leave_out(edit self, omission: Omission, count: Size) {
     :outside_dates => @outside_dates += count
     :outside_segments => @outside_segments += count
     :incomplete(period) => @incomplete[period] += count
+    :paused => @paused += count
   }
 }
 
@@ -198,6 +212,7 @@ pub fn Survey.merge(edit self, other: Survey) {
   @read += other.read
   @outside_dates += other.outside_dates
   @outside_segments += other.outside_segments
+  @paused += other.paused
   for period, count in other.incomplete { @incomplete[period] += count }
   for cell in 0..@cells.size {
     invariant total_of(@cells) == total_of(old @cells) + total_of(other.cells[..cell])
@@ -217,7 +232,7 @@ pub fn Survey.merge(edit self, other: Survey) {
 }
 
 pub fn Survey.counted(self) -> Int {
-  claim result + @outside_dates + @outside_segments + @incomplete.sum() == @read
+  claim result + @outside_dates + @outside_segments + @incomplete.sum() + @paused == @read
 
   @cells.sum(cell => cell?.total() else 0)
 }
@@ -283,7 +298,13 @@ pub fn Survey.incomplete_by_period(self, plan: Plan, covered: Span) -> List<(Spa
   shown
 }
 
-pub fn Survey.series(self, plan: Plan, covered: Span, settings: Settings) -> List<Series> {
+pub fn Survey.series(
+  self,
+  plan: Plan,
+  covered: Span,
+  settings: Settings,
+  background: read Background? = none,
+) -> List<Series> {
   // Each segment and band is shown once, by its name, with its own counts.
   claim result.size == plan.segments.names.size * plan.bands.count()
   claim every at, series in result {
@@ -314,8 +335,15 @@ pub fn Survey.series(self, plan: Plan, covered: Span, settings: Settings) -> Lis
       }
 
       span = plan.changes.span_of(period, covered) else continue
-      tally = @cells[plan.cell(segment, band, period)] else empty
-      basis = Basis { independent: tally, days: Size(span.days()) }
+      cell = plan.cell(segment, band, period)
+      tally = @cells[cell] else empty
+      basis = if background is some(kept) {
+        days = kept.paused_days[segment].count_unpaused(span)
+        Basis { independent: kept.independent.cells[cell] else empty, days }
+      } else {
+        Basis { independent: tally, days: Size(span.days()) }
+      }
+
       in_order.push(Period.of(span, tally, basis, settings))
     }
 
