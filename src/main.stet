@@ -1,20 +1,24 @@
 // completeness CATALOG --segments FILE --changes FILE
 //
-// Reads the three files and prints the report.
+// Reads the files and prints the report.
 import cli
 import io
 import system
 import time { Date }
 import ./catalog
 import ./completeness { MinEvents, Settings }
+import ./declustering { Rules }
 import ./depths { Bands }
-import ./magnitudes { Tenths }
+import ./magnitudes { Chosen, Magnitude, Tenths }
 import ./periods { Changes, Span }
 import ./reading
 import ./report
 import ./row_days
 import ./segments { Segments }
-import ./survey { Plan, Survey }
+import ./survey { Background, Plan, Survey }
+import ./windows { Windows }
+
+const default_pause_mag: Magnitude = 70
 
 type Margin = Tenths where 0 <= it <= 14.9, "must be from 0 to 14.9"
 
@@ -29,6 +33,8 @@ data Options {
   through: Date?,              // last day that the catalog covers, if not its last event's
   min_events: MinEvents = 50,  // fewest events at or above a cutoff that give a slope
   margin: Margin = 0.2,        // added to the lowest magnitude that looks complete
+  windows: cli.File?,          // CSV with mag, km and days, to keep aftershocks out of the rates
+  pause_mag: Text?,            // smallest magnitude that pauses segments, or none, if not 7.0
   csv: report.Table?,          // print just this table, as CSV
 }
 
@@ -38,6 +44,7 @@ Options is cli.Cli {
   from as "--from DATE",
   through as "--through DATE",
   margin as "--margin MAG",
+  pause_mag as "--pause-mag MAG",
   csv as "--csv"
 }
 
@@ -69,6 +76,24 @@ fn read_plan(options: Options) -> Plan {
   Plan { segments: fault_segments, bands, changes, from: options.from, through: options.through }
 }
 
+fn read_pause_mag(options: Options) -> Magnitude? {
+  text = options.pause_mag else return default_pause_mag
+  if text == "none" { return none }
+  if Tenths.read(text) is some(tenths) and Chosen.of(tenths) is some(chosen) {
+    return Magnitude(chosen.units)
+  }
+
+  message = "--pause-mag needs whole tenths from -5.0 to 9.9, such as 7.5, or none"
+  fail Failure { trouble: :bad_usage, message }
+}
+
+fn read_windows(file: cli.File) -> Windows {
+  text = read_text(file)
+  Windows.parse(text) catch error {
+    fail Failure { trouble: :bad_input, message: "windows: {error}" }
+  }
+}
+
 // Notes may be in Latin-1, as in the catalog. A damaged byte in a column that matters is refused.
 fn read_text(file: cli.File) -> Text {
   io.read(file.path()).utf8_lossy() catch error {
@@ -76,8 +101,12 @@ fn read_text(file: cli.File) -> Text {
   }
 }
 
-fn read_catalog(file: cli.FileOrDash, plan: Plan) -> Survey {
-  reading.survey(file.path(), plan) catch error {
+fn read_catalog(file: cli.FileOrDash, plan: Plan, rules: Rules?) -> (Survey, Background?) {
+  {
+    given = rules else return (reading.survey(file.path(), plan), none)
+    (found, background) = declustering.survey(reading.events(file.path()), plan, given)
+    (found, some(background))
+  } catch error {
     fail match error {
       catalog.BadRow(row) => Failure { trouble: :bad_input, message: "catalog: {row}" }
       io.Error(problem) => Failure { trouble: :unreadable, message: "{problem}" }
@@ -102,17 +131,23 @@ fn run(options: Options) {
     fail Failure { trouble: :bad_usage, message: "--from is after --through" }
   }
 
+  if options.windows is none and options.pause_mag is not none {
+    fail Failure { trouble: :bad_usage, message: "--pause-mag needs --windows" }
+  }
+
+  pause_mag = read_pause_mag(options)
   plan = read_plan(options)
-  found = read_catalog(options.catalog, plan)
+  rules = options.windows.map(file => Rules { windows: read_windows(file), pause_mag })
+  (found, background) = read_catalog(options.catalog, plan, rules)
   covered = covered_days(found, plan)
   settings = Settings { min_events: options.min_events, margin: options.margin.units }
-  all = found.series(plan, covered, settings)
-  summary = report.summary(found, plan, covered)
+  all = found.series(plan, covered, settings, background)
+  summary = report.summary(found, plan, covered, background)
   output = if options.csv is some(which) {
     io.print_error(summary.trim_end())
-    report.as_csv(which, all)
+    report.as_csv(which, all, background)
   } else {
-    "{summary}\n{report.for_people(all)}"
+    "{summary}\n{report.for_people(all, background)}"
   }
 
   io.with_stdout(add => add(output)) catch error {

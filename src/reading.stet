@@ -1,7 +1,7 @@
 // Reads a catalog on all cores.
 import cores
 import io
-import ./catalog { PieceSize, Pieces }
+import ./catalog { Event, PieceSize, Pieces }
 import ./scanner { Job, Scanner }
 import ./survey { Plan, Survey }
 
@@ -55,6 +55,22 @@ pub fn survey(path: Path?, plan: Plan, piece_size: PieceSize = usual_piece_size)
   }
 
   read_in_order(pieces, job)
+}
+
+// Like `survey`, but it keeps every row, since any may have made another an aftershock.
+pub fn events(path: Path?, piece_size: PieceSize = usual_piece_size) -> List<Event> {
+  var pieces = Pieces { reader: io.reader_or_stdin(path), piece_size }
+  columns = pieces.read_header()
+  (all, _) = cores.fold_stream(
+    pieces,
+    Pieces.next,
+    :in_order,
+    List<Event>(),
+    piece => columns.events(piece.bytes, piece.first_line),
+    (edit so_far, more) => so_far.append(more),
+  )
+
+  all
 }
 
 // One core at a time reads, and follows the quotes and the line numbers. All of them parse.

@@ -8,6 +8,7 @@ import ./report
 import ./row_days { Gap }
 import ./samples { pick }
 import ./segments { Segments }
+import ./sorter { Sorter }
 
 with Fs, Disk, FileInfo, FileControl = FakeDisk.new()
 
@@ -138,4 +139,30 @@ test "cores find the latest gap, in any order of the rows and size of the pieces
   found = survey("catalog", small_plan(), PieceSize(pick(edit rng, [50, 300, 10_000])))
   expect found.seen.span() == whole
   expect found.seen.latest_gap(whole) == latest
+}
+
+fn listed(text: Str, piece_size: PieceSize) -> Text {
+  Fs.files["catalog"] = copy text.bytes
+  all = events("catalog", piece_size) catch error { return "{error}" }
+  plan = small_plan()
+  var sorter = Sorter.new(plan)
+  for event in all { sorter.add(plan, event) }
+  described(sorter.take_survey(), plan)
+}
+
+test "the list of events has the survey's rows, or its error" (
+  places: List<Place>,
+  size: SmallPiece,
+) {
+  text = rows_with(places) + each("", "a,2001-01-01,0,0,1,2", "x\ny\n", "\"x\ny\n")
+  expect listed(text, size) == outcome(text, text.size)
+}
+
+test "a failing disk stops the run, or changes no event in the list" {
+  Fs.files["catalog"] = rows_with(List.filled(20, Place.quoted)).into_bytes()
+  expected = events("catalog")
+  simulate(() => {
+    found = events("catalog", 64) catch io.Error { .. } { return }
+    expect found == expected
+  })
 }

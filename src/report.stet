@@ -6,7 +6,7 @@ import ./comparison
 import ./completeness { Estimate }
 import ./magnitudes { Magnitude, highest, lowest }
 import ./periods { Span, per_year }
-import ./survey { Period, Plan, Series, Survey }
+import ./survey { Background, Period, Plan, Series, Survey }
 
 data Column { heading: Text, align: unicode.Align }
 type Sheet { columns: List<Column>, rows: List<List<Text>> }
@@ -20,32 +20,46 @@ fn Sheet.aligned(take self) -> Text {
   unicode.format_table(rows, @columns.map(column => column.align))
 }
 
-pub fn summary(survey: Survey, plan: Plan, covered: Span) -> Text {
+pub fn summary(
+  survey: Survey,
+  plan: Plan,
+  covered: Span,
+  background: read Background? = none,
+) -> Text {
   incomplete = survey.incomplete.sum()
-  totals = "Counted {survey.counted()} of {survey.read} events, "
+  var text = "Counted {survey.counted()} of {survey.read} events, "
     + "from {covered.first} through {covered.last}.\n"
     + "Left out: {survey.outside_dates} outside those dates, "
     + "{survey.outside_segments} outside the segments, "
     + "{incomplete} with no depth or magnitude.\n"
-  if incomplete == 0 { return totals }
 
-  parts =
-    survey.incomplete_by_period(plan, covered).map(((span, count)) => "{count} from {span.first}")
-  "{totals}No depth or magnitude, by period: {parts.join(", ")}.\n"
+  if incomplete > 0 {
+    parts =
+      survey.incomplete_by_period(plan, covered).map(((span, count)) => "{count} from {span.first}")
+    text.add("No depth or magnitude, by period: {parts.join(", ")}.\n")
+  }
+
+  if background is some(kept) {
+    aftershocks = survey.counted() - kept.independent.counted()
+    text.add("Left out on paused days: {survey.paused}. ")
+    text.add("Aftershocks among those counted: {aftershocks}.\n")
+  }
+
+  text
 }
 
-pub fn for_people(all: [Series]) -> Text {
+pub fn for_people(all: [Series], background: read Background?) -> Text {
   "Cutoffs and slopes, with yearly rates from the highest cutoff of each segment and depth band\n"
-    + periods_sheet(all).aligned()
+    + periods_sheet(all, background is not none).aligned()
     + "\nEach period against the one before, from the higher of their two cutoffs\n"
     + comparisons_sheet(all).aligned()
 }
 
 pub type Table = periods | comparisons | counts
 
-pub fn as_csv(which: Table, all: [Series]) -> Text {
+pub fn as_csv(which: Table, all: [Series], background: read Background? = none) -> Text {
   sheet = match which {
-    :periods => periods_sheet(all)
+    :periods => periods_sheet(all, background is not none)
     :comparisons => comparisons_sheet(all)
     :counts => counts_sheet(all)
   }
@@ -56,27 +70,32 @@ pub fn as_csv(which: Table, all: [Series]) -> Text {
   writer.take_text()
 }
 
-fn periods_sheet(all: [Series]) -> Sheet {
-  columns = ["segment", "depth_km", "from", "through"].map(words)
-    + ["events", "cutoff", "complete", "b", "b_error", "min_mag", "rate", "rate_error"].map(number)
-    + [words("note")]
+fn periods_sheet(all: [Series], has_windows: Bool) -> Sheet {
+  var columns = ["segment", "depth_km", "from", "through"].map(words)
+  if has_windows { columns.push(number("days")) }
+  columns.append(["events", "cutoff", "complete", "b", "b_error", "min_mag"].map(number))
+  if has_windows { columns.push(number("independent")) }
+  columns.append([number("rate"), number("rate_error"), words("note")])
 
   var rows = List<List<Text>>()
   for series in all {
     common = comparison.common_cutoff(series.periods)
     for period in series.periods {
       var row = period_labels(series, period)
+      if has_windows { row.push("{period.basis.days}") }
       row.push("{period.tally.total()}")
       if period.estimate is :found(cutoff, slope) {
         threshold = common else panic("this period has a cutoff")
-        count = F64(period.basis.independent.at_least(threshold))
+        count = period.basis.independent.at_least(threshold)
         row.append([magnitudes.format(cutoff), "{period.tally.at_least(cutoff)}"])
         row.append([slope.value.to_fixed(2), slope.error.to_fixed(3)])
-        row.append([magnitudes.format(threshold), rate(period, count), rate_error(period, count)])
+        row.push(magnitudes.format(threshold))
+        if has_windows { row.push("{count}") }
+        row.append([rate(period, F64(count)), rate_error(period, F64(count))])
       }
 
       row.grow_to(columns.size - 1, "")
-      row.push(note(period.estimate))
+      row.push(if period.basis.days == 0 { "all days paused" } else { note(period.estimate) })
       rows.push(row)
     }
   }
