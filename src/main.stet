@@ -135,6 +135,10 @@ fn run(options: Options) {
     fail Failure { trouble: :bad_usage, message: "--pause-mag needs --windows" }
   }
 
+  if options.windows is none and options.csv is some(:pauses) {
+    fail Failure { trouble: :bad_usage, message: "--csv pauses needs --windows" }
+  }
+
   pause_mag = read_pause_mag(options)
   plan = read_plan(options)
   rules = options.windows.map(file => Rules { windows: read_windows(file), pause_mag })
@@ -145,7 +149,7 @@ fn run(options: Options) {
   summary = report.summary(found, plan, covered, background)
   output = if options.csv is some(which) {
     io.print_error(summary.trim_end())
-    report.as_csv(which, all, background)
+    report.as_csv(which, all, plan, covered, background)
   } else {
     "{summary}\n{report.for_people(all, background)}"
   }

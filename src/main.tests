@@ -612,3 +612,57 @@ test "--pause-mag needs --windows, and whole tenths within the range" with scena
     }
   })
 }
+
+test "the pauses as CSV, trimmed to the covered days" with scenarios {
+  with_windows(() => {
+    write_great_earthquakes()
+    outcome = run_command("{windowed} {in_2010} --csv pauses")
+    expect outcome.exit_code == 0 and outcome.stderr.contains("Left out on paused days: 3.")
+    expect outcome.stdout.lines() == [
+      "segment,date,mag,from,through",
+      "Maule,2010-02-27,8.8,2010-02-28,2010-06-07",
+      "Maule,2010-03-11,7.0,2010-03-12,2010-06-19",
+      "Illapel,2009-10-01,7.1,2010-01-01,2010-01-09",
+      "Illapel,2010-03-11,7.0,2010-03-12,2010-06-19",
+      "Fiji,2010-12-01,7.2,2010-12-02,2010-12-31",
+    ]
+
+    expect table_rows("--windows windows {in_2010} --csv pauses --pause-mag none").is_empty()
+    expect run_command("{inputs} --csv pauses") == refusal(2, "--csv pauses needs --windows")
+  })
+}
+
+test "a day's pauses are listed from the largest, once for each event and segment" with scenarios {
+  with_windows(() => {
+    write_maule(
+      [],
+      ["2010-03-01,-35,-72,20,7.0", "2010-03-01,-35,-72,20,7.5", "2010-03-01,-36,-72,20,7.0"],
+    )
+    write_file(
+      "segments",
+      "name,south,north,west,east\nMaule,-38,-35,-75,-70\nMaule,-35,-30,-75,-70\n",
+    )
+    expect table_rows("--windows windows {in_2010} --csv pauses")
+      == ["7.5", "7.0", "7.0"].map(mag => "Maule,2010-03-01,{mag},2010-03-02,2010-06-09")
+  })
+}
+
+test "with windows, the order of the rows changes no table" (seed: u32) with scenarios {
+  var rng = random.new(seed)
+  var catalog_rows = ideal(150, 30).map(event => {
+    place =
+      "{pick(edit rng, ["-25", "-29.9", "-30", "-30.2"])},-71,{pick(edit rng, ["30", "30", ""])}"
+    "{date(12_000 + rng.below(800))},{place},{magnitudes.format(event)}\n"
+  })
+
+  table = pick(edit rng, ["", " --csv counts", " --csv pauses"])
+  command = "{windowed} --depths none --min-events 10 --margin 0 --pause-mag 4.5{table}"
+  with_windows(() => {
+    write_file("catalog", header + catalog_rows.join(""))
+    expected = run_command(command)
+    expect expected.exit_code == 0
+    rng.shuffle(edit catalog_rows)
+    write_file("catalog", header + catalog_rows.join(""))
+    expect run_command(command) == expected
+  })
+}

@@ -35,7 +35,7 @@ fn outcome(text: Str, piece_size: PieceSize) -> Text {
 fn described(found: Survey, plan: Plan) -> Text {
   covered = found.covered(plan) else return "no events"
   report.summary(found, plan, covered)
-    + report.as_csv(:counts, found.series(plan, covered, Settings {}))
+    + report.as_csv(:counts, found.series(plan, covered, Settings {}), plan, covered)
 }
 
 table Place     | text: Str {

@@ -5,7 +5,9 @@ import unicode
 import ./comparison
 import ./completeness { Estimate }
 import ./magnitudes { Magnitude, highest, lowest }
+import ./pauses
 import ./periods { Span, per_year }
+import ./segments { Segments }
 import ./survey { Background, Period, Plan, Series, Survey }
 
 data Column { heading: Text, align: unicode.Align }
@@ -18,6 +20,13 @@ fn Sheet.aligned(take self) -> Text {
   var rows = take @rows
   rows.insert(0, @columns.map(column => column.heading))
   unicode.format_table(rows, @columns.map(column => column.align))
+}
+
+fn Sheet.as_csv(self) -> Text {
+  var writer = csv.Writer.for_programs(',', line_ending: :lf)
+  writer.write_row(@columns.map(column => column.heading))
+  for row in @rows { writer.write_row(row) }
+  writer.take_text()
 }
 
 pub fn summary(
@@ -55,19 +64,23 @@ pub fn for_people(all: [Series], background: read Background?) -> Text {
     + comparisons_sheet(all).aligned()
 }
 
-pub type Table = periods | comparisons | counts
+pub type Table = periods | comparisons | counts | pauses
 
-pub fn as_csv(which: Table, all: [Series], background: read Background? = none) -> Text {
+pub fn as_csv(
+  which: Table,
+  all: [Series],
+  plan: Plan,
+  covered: Span,
+  background: read Background? = none,
+) -> Text {
   sheet = match which {
     :periods => periods_sheet(all, background is not none)
     :comparisons => comparisons_sheet(all)
     :counts => counts_sheet(all)
+    :pauses => pauses_sheet(background else panic("it needs --windows"), plan.segments, covered)
   }
 
-  var writer = csv.Writer.for_programs(',', line_ending: :lf)
-  writer.write_row(sheet.columns.map(column => column.heading))
-  for row in sheet.rows { writer.write_row(row) }
-  writer.take_text()
+  sheet.as_csv()
 }
 
 fn periods_sheet(all: [Series], has_windows: Bool) -> Sheet {
@@ -155,6 +168,21 @@ fn counts_sheet(all: [Series]) -> Sheet {
         counts: List<Text> = [magnitudes.format(magnitude), "{exactly}", "{at_least}"]
         rows.push(period_labels(series, period) + counts)
       }
+    }
+  }
+
+  Sheet { columns, rows }
+}
+
+fn pauses_sheet(background: Background, segments: Segments, covered: Span) -> Sheet {
+  columns = [words("segment"), words("date"), number("mag"), words("from"), words("through")]
+
+  var rows = List<List<Text>>()
+  for segment, name in segments.names {
+    for pause in pauses.of_segment(background.pauses, segments.boxes, segment) {
+      span = pause.span(covered) else continue
+      magnitude = magnitudes.format(pause.magnitude)
+      rows.push([name, "{pause.day}", magnitude, "{span.first}", "{span.last}"])
     }
   }
 

@@ -20,7 +20,7 @@ test "an error is a Poisson count's, and never less than what one event adds to 
   other: Sample,
 ) {
   series = Series { segment: "A", band: "all", periods: [one.period(), other.period()] }
-  printed = as_csv(:periods, [series])
+  printed = periods_sheet([series], has_windows: false).as_csv()
   for at, period in series.periods {
     cells = printed.lines()[at + 1].split(',').list()
     threshold = magnitudes.parse(cells[9]) else panic("the period has a min_mag")
