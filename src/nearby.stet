@@ -15,18 +15,46 @@ pub fn Search.finds(self, spot: Spot) -> Bool {
 
 // A tree has a few spots of its own, or else two branches.
 pub type Tree { bounds: Bounds, spots: List<Spot>, branches: List<Tree> }
+  claim every spot in @spots { @bounds.has(spot) }
+  claim every branch in @branches {
+    @bounds.has(branch.bounds.low) and @bounds.has(branch.bounds.high)
+  }
+
+pub spec fn Tree.holds(self, spot: Spot) -> Bool {
+  @spots.has(spot) or any branch in @branches { branch.holds(spot) }
+}
+
+proof fn bounds_have_all(tree: Tree, spot: Spot) {
+  claim if tree.holds(spot) { tree.bounds.has(spot) }
+
+  prove every branch in tree.branches {
+    if branch.holds(spot) { branch.bounds.has(spot) }
+  } by {
+    bounds_have_all(branch, spot)
+  }
+}
 
 pub fn Tree.has_any(self, search: Search) -> Bool {
+  claim result == any spot: Spot { @holds(spot) and search.finds(spot) }
+
+  prove every spot: Spot {
+    if @holds(spot) { @bounds.has(spot) }
+  } by {
+    bounds_have_all(self, spot)
+  }
+
   @bounds.may_have(search)
     and (@spots.any(spot => search.finds(spot)) or @branches.any(branch => branch.has_any(search)))
 }
 
 // How far its searches will go. It changes their speed, and never their answers.
-pub data Scale { km: F64, days: Int }
+pub data Scale { reach: Reach, days: Int }
 
 // Each branch has half of a side, so a tree is never much over 100 deep.
 pub fn Tree.of(take spots: List<Spot>, scale: Scale) -> Tree {
   require not spots.is_empty()
+  claim every spot: Spot { result.holds(spot) == (old spots).has(spot) }
+  claim result.bounds.is_tight(old spots)
 
   bounds = Bounds.of(spots)
   side = bounds.longest_side(scale)
@@ -54,11 +82,31 @@ fn Spot.along(self, side: Side) -> Int {
 // Two opposite corners of a box in space and time.
 data Bounds { low: Spot, high: Spot }
 
+spec fn Bounds.has(self, spot: Spot) -> Bool {
+  (low, place, high) = (@low.place, spot.place, @high.place)
+  low.x <= place.x <= high.x
+    and low.y <= place.y <= high.y
+    and low.z <= place.z <= high.z
+    and @low.day <= spot.day <= @high.day
+}
+
+// Whether any box that has all these spots has this one's corners.
+spec fn Bounds.is_tight(self, spots: [Spot]) -> Bool {
+  every outer: Bounds {
+    if every spot in spots { outer.has(spot) } { outer.has(@low) and outer.has(@high) }
+  }
+}
+
 fn Bounds.of(spots: [Spot]) -> Bounds {
   require not spots.is_empty()
+  claim every spot in spots { result.has(spot) }
+  claim result.is_tight(spots)
 
   var low = spots[0], high = spots[0]
-  for spot in spots {
+  for at, spot in spots {
+    invariant every earlier in spots[..at] { Bounds { low, high }.has(earlier) }
+    invariant Bounds { low, high }.is_tight(spots)
+
     low = lesser(low, spot)
     high = greater(high, spot)
   }
@@ -68,6 +116,10 @@ fn Bounds.of(spots: [Spot]) -> Bounds {
 
 // No spot in the box is nearer to the center than this point of it.
 fn Bounds.may_have(self, search: Search) -> Bool {
+  claim every spot: Spot {
+    if @has(spot) and search.finds(spot) { result }
+  }
+
   nearest = lesser(greater(Spot { place: search.center, day: @low.day }, @low), @high)
   max(search.first, @low.day) <= min(search.last, @high.day)
     and search.reach.spans(search.center, nearest.place)
@@ -75,7 +127,7 @@ fn Bounds.may_have(self, search: Search) -> Bool {
 
 fn Bounds.longest_side(self, scale: Scale) -> Side {
   Side.all.max_by(side => {
-    usual = if side == :day { F64(scale.days) } else { scale.km * sphere.cm_per_km }
+    usual = if side == :day { F64(scale.days) } else { F64(scale.reach.squared).sqrt() }
     F64(@high.along(side) - @low.along(side)) / (usual + 1.0)
   }) else panic("there are four")
 }

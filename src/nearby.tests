@@ -14,7 +14,8 @@ test "a tree finds a spot just when looking at every one does" (seed: u32) {
   var rng = random.new(seed)
   steps = pick(edit rng, [1, 2, 5, 30])
   spots = List.filled_by(1 + rng.below(300), _ => any_spot(edit rng, steps))
-  scale = Scale { km: pick(edit rng, [0.0, 20.0, 2000.0]), days: pick(edit rng, [0, 3, 36_500]) }
+  usual = Reach.of(Km(pick(edit rng, [0.0, 20.0, 2000.0])))
+  scale = Scale { reach: usual, days: pick(edit rng, [0, 3, 36_500]) }
   tree = Tree.of(spots, scale)
   for _ in 0..50 {
     near = any_spot(edit rng, steps + 2)

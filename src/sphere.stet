@@ -4,7 +4,7 @@ import ./segments { Latitude, Longitude }
 import ./windows { Km }
 
 const radius = 637_100_000
-pub const cm_per_km = 100_000.0
+const cm_per_km = 100_000.0
 
 // A distance is judged to within a meter, and errs toward near. Rounding two points changes theirs
 // by less than 2 cm.
