@@ -19,6 +19,11 @@ pub data Pause {
   window: Window,
 }
 
+// It covers the window's days after the event's own.
+pub spec fn Pause.covers(self, number: Int) -> Bool {
+  1 <= number - @day.day_number() <= @window.days
+}
+
 // They're in order of date, with the largest of a day first.
 pub fn find_all(events: [Event], windows: Windows, pause_mag: Magnitude?) -> List<Pause> {
   var all = events.filter_map(event => Pause.of(event, windows, pause_mag))
@@ -76,6 +81,10 @@ fn Run.size(self) -> Int { max(@last - @first + 1, 0) }
 
 // The covered days that it pauses, if there are any.
 pub fn Pause.span(self, covered: Span) -> Span? {
+  claim every day: Date {
+    (result is some(span) and span.has(day)) == (covered.has(day) and @covers(day.day_number()))
+  }
+
   run = @run().within(covered)
   if run.size() == 0 { return none }
   Span {
@@ -92,11 +101,32 @@ pub type PausedDays { runs: List<Run> }
     every at in 0..later { @runs[at].last < @runs[later].first }
   }
 
+pub spec fn PausedDays.covers(self, number: Int) -> Bool { is_in_any(@runs, number) }
+
+spec fn is_in_any(runs: [Run], number: Int) -> Bool {
+  any run in runs { run.first <= number <= run.last }
+}
+
 pub fn PausedDays.of(pauses: [Pause]) -> PausedDays {
   require every at in 1..pauses.size { pauses[at - 1].day <= pauses[at].day }
+  claim every number: Int {
+    result.covers(number) == any pause in pauses { pause.covers(number) }
+  }
 
   var runs = List<Run>()
-  for pause in pauses {
+  for at, pause in pauses {
+    invariant every number: Int {
+      is_in_any(runs, number) == any earlier in pauses[..at] { earlier.covers(number) }
+    }
+
+    // The last run ends with a pause that started no later than this one.
+    invariant if runs.last() is some(latest) {
+      any earlier in pauses[..at] {
+        earlier.day.day_number() + earlier.window.days == latest.last
+      }
+    }
+
+    prove every earlier in pauses[..at] { earlier.day <= pause.day }
     var run = pause.run()
     if runs.last() is some(before) { run.first = max(run.first, before.last + 1) }
     if run.size() > 0 { runs.push(run) }
@@ -106,10 +136,40 @@ pub fn PausedDays.of(pauses: [Pause]) -> PausedDays {
 }
 
 pub fn PausedDays.has(self, day: Date) -> Bool {
+  claim result == @covers(day.day_number())
+
   number = day.day_number()
   @runs.get(@runs.partition_point(run => run.last < number)) is some(run) and run.first <= number
 }
 
+// Each day that isn't paused counts once.
+pub spec fn PausedDays.unpaused_in(self, span: Span) -> Int {
+  range_list(span.first.day_number(), span.last.day_number() + 1).count(day => not @covers(day))
+}
+
 pub fn PausedDays.count_unpaused(self, span: Span) -> Size {
+  claim result == @unpaused_in(span)
+
+  proof runs_add_up(@runs, span.first.day_number(), span.last.day_number() + 1)
   Size(span.days() - @runs.sum(run => run.within(span).size()))
+}
+
+proof fn runs_add_up(runs: [Run], from: Int, to: Int) {
+  require from <= to
+  require every later in 0..runs.size {
+    every at in 0..later { runs[at].last < runs[later].first }
+  }
+
+  claim runs.sum(run => max(min(run.last + 1, to) - max(run.first, from), 0))
+    == to - from - range_list(from, to).count(day => not is_in_any(runs, day))
+  decreases to - from
+
+  if from < to {
+    runs_add_up(runs, from, to - 1)
+    prove every count in 0..=runs.size {
+      runs[..count].sum(run => max(min(run.last + 1, to) - max(run.first, from), 0))
+        == runs[..count].sum(run => max(min(run.last + 1, to - 1) - max(run.first, from), 0))
+          + Int(is_in_any(runs[..count], to - 1))
+    }
+  }
 }

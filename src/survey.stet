@@ -313,7 +313,10 @@ pub fn Survey.series(
     series.segment == plan.segments.names[segment]
       and series.band == plan.bands.name(band)
       and series.periods.map(period => period.span) == plan.changes.spans(covered)
-      and every period in series.periods { @is_shown_by(period, plan, segment, band) }
+      and every period in series.periods {
+        @is_shown_by(period, plan, segment, band)
+          and period.is_based_on(background, plan, segment, band)
+      }
   }
 
   // Each period's cutoff and slope come from those counts, by the user's settings.
@@ -330,6 +333,7 @@ pub fn Survey.series(
         == range_list(0, period).filter_map(each => plan.changes.span_of(each, covered))
       invariant every each in in_order {
         @is_shown_by(each, plan, segment, band)
+          and each.is_based_on(background, plan, segment, band)
           and each.is_estimated_by(settings)
           and each.has_enough_events(settings)
       }
@@ -356,6 +360,23 @@ spec fn Survey.is_shown_by(self, period: Period, plan: Plan, segment: Int, band:
   every threshold: Magnitude {
     period.tally.at_least(threshold) == @at_least(cell, threshold)
   }
+}
+
+// Its rates have its own cell's independent events, and each day that its segment isn't paused.
+spec fn Period.is_based_on(
+  self,
+  background: read Background?,
+  plan: Plan,
+  segment: Int,
+  band: Int,
+) -> Bool {
+  kept = background else return @basis.independent == @tally and @basis.days == @span.days()
+  cell = plan.cell_number(segment, band, plan.changes.find_period(@span.first))
+  kept.paused_days.get(segment) is some(paused)
+    and @basis.days == paused.unpaused_in(@span)
+    and every threshold: Magnitude {
+      @basis.independent.at_least(threshold) == kept.independent.at_least(cell, threshold)
+    }
 }
 
 pub fn Plan.cell_count(self) -> Size {
