@@ -148,3 +148,9 @@ pub proof fn smaller_is_no_cause(event: Event, others: [Event], smaller: Event, 
   require event.magnitude is some(own) and smaller.magnitude is some(theirs) and theirs < own
   claim is_aftershock(event, others + [smaller], windows) == is_aftershock(event, others, windows)
 }
+
+// The order of the rows changes no aftershock.
+pub proof fn order_is_ignored(event: Event, all: [Event], shuffled: [Event], windows: Windows) {
+  require is_permutation(all, shuffled)
+  claim is_aftershock(event, all, windows) == is_aftershock(event, shuffled, windows)
+}

@@ -24,14 +24,33 @@ pub spec fn Pause.covers(self, number: Int) -> Bool {
   1 <= number - @day.day_number() <= @window.days
 }
 
-// They're in order of date, with the largest of a day first.
 pub fn find_all(events: [Event], windows: Windows, pause_mag: Magnitude?) -> List<Pause> {
+  claim is_permutation(result, events.filter_map(event => Pause.of(event, windows, pause_mag)))
+
+  // They're in order of date, with the largest of a day first.
+  claim every at in 1..result.size {
+    (earlier, later) = (result[at - 1], result[at])
+    earlier.day < later.day or (earlier.day == later.day and earlier.magnitude >= later.magnitude)
+  }
+
   var all = events.filter_map(event => Pause.of(event, windows, pause_mag))
   all.sort_by(pause => (pause.day.day_number(), -Int(pause.magnitude)))
   all
 }
 
 fn Pause.of(event: Event, windows: Windows, pause_mag: Magnitude?) -> Pause? {
+  claim (result is not none)
+    == (event.magnitude is some(own)
+      and pause_mag is some(least)
+      and own >= least
+      and windows.find(own) is not none)
+  claim if result is some(pause) {
+    pause.day == event.day
+      and pause.magnitude == event.magnitude
+      and identical((pause.latitude, pause.longitude), (event.latitude, event.longitude))
+      and identical(some(pause.window), windows.find(pause.magnitude))
+  }
+
   magnitude = try event.magnitude
   if magnitude < try pause_mag { return none }
   window = try windows.find(magnitude)

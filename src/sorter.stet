@@ -90,10 +90,18 @@ pub fn Sorter.add(edit self, plan: Plan, event: Event) {
   claim @total() == (old self).total() + 1
   claim @has_seen(event.day) and @has_seen_all(old self)
 
+  @add_as(plan.fate(event), event)
+}
+
+pub fn Sorter.add_as(edit self, fate: Size, event: Event) {
+  claim @has_gained(old self, fate, event.magnitude else 0)
+  claim @total() == (old self).total() + 1
+  claim @has_seen(event.day) and @has_seen_all(old self)
+
   spec before = self
   @see(event.day)
-  @put(plan.fate(event), event.magnitude else 0)
-  proof gain_raises_total(before, self, plan.fate(event), event.magnitude else 0)
+  @put(fate, event.magnitude else 0)
+  proof gain_raises_total(before, self, fate, event.magnitude else 0)
 }
 
 pub fn Sorter.see(edit self, day: Date) {
