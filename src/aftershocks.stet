@@ -85,7 +85,6 @@ pub fn Causes.of(events: [Event], windows: Windows) -> Causes {
 
   var by_magnitude = List.filled_by(bin_count, _ => List<Spot>())
   for at, event in events {
-    invariant by_magnitude.size == bin_count
     invariant every bin in 0..bin_count, spot: Spot {
       by_magnitude[bin].has(spot) == has_shock(events[..at], Magnitude(bin + lowest), spot)
     }

@@ -103,10 +103,7 @@ fn Bounds.of(spots: [Spot]) -> Bounds {
   claim result.is_tight(spots)
 
   var low = spots[0], high = spots[0]
-  for at, spot in spots {
-    invariant every earlier in spots[..at] { Bounds { low, high }.has(earlier) }
-    invariant Bounds { low, high }.is_tight(spots)
-
+  for spot in spots {
     low = lesser(low, spot)
     high = greater(high, spot)
   }

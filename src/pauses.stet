@@ -145,7 +145,6 @@ pub fn PausedDays.of(pauses: [Pause]) -> PausedDays {
       }
     }
 
-    prove every earlier in pauses[..at] { earlier.day <= pause.day }
     var run = pause.run()
     if runs.last() is some(before) { run.first = max(run.first, before.last + 1) }
     if run.size() > 0 { runs.push(run) }
@@ -183,12 +182,5 @@ proof fn runs_add_up(runs: [Run], from: Int, to: Int) {
     == to - from - range_list(from, to).count(day => not is_in_any(runs, day))
   decreases to - from
 
-  if from < to {
-    runs_add_up(runs, from, to - 1)
-    prove every count in 0..=runs.size {
-      runs[..count].sum(run => max(min(run.last + 1, to) - max(run.first, from), 0))
-        == runs[..count].sum(run => max(min(run.last + 1, to - 1) - max(run.first, from), 0))
-          + Int(is_in_any(runs[..count], to - 1))
-    }
-  }
+  if from < to { runs_add_up(runs, from, to - 1) }
 }
