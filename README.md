@@ -12,7 +12,7 @@ In that made-up catalog, Tarapacá's shallow events go from 249 to 6,169 a perio
 says "no clear change". Only Atacama, whose rate really doubles, is said to have risen.
 
 ## Input
-All three files are CSV with a header. Other columns are ignored, and so is the order of the rows,
+All the files are CSV with a header. Other columns are ignored, and so is the order of the rows,
 apart from the segments'.
 
 | File | Columns |
@@ -20,6 +20,7 @@ apart from the segments'.
 | The catalog, or `-` for standard input | `time`, `latitude`, `longitude`, `depth` (km) and `mag`, as in a USGS download |
 | `--segments` | `name`, `south`, `north`, `west` and `east`. Rows with one name make one segment. Boxes may touch but not overlap, and a shared edge goes to the first that's listed |
 | `--changes` | `date`. Each starts a new period at midnight UTC |
+| `--windows`, which is optional | `mag` (whole tenths, none repeated), `km` (0 to 2000) and `days` (whole, 0 to 36500). See [Aftershocks](#aftershocks) |
 
 The catalog has to be on one magnitude scale. Scales aren't converted, and a shift of 0.1, as at a
 change to the network, can look like a rise.
@@ -30,7 +31,8 @@ change to the network, can look like a rise.
 | `--from DATE`, `--through DATE` | The days that the catalog covers. By default they're the first and last rows' days |
 | `--min-events 50` | The fewest events at or above a cutoff that give a slope |
 | `--margin 0.2` | What's added to the lowest magnitude that looks complete. Raise it if the network loses small events gradually, or a better network can look like a rise |
-| `--csv TABLE` | Prints only `periods`, `comparisons` or `counts` (at every magnitude), as CSV |
+| `--pause-mag 7.0` | With `--windows`, the smallest magnitude that pauses the segments near it, or `none` |
+| `--csv TABLE` | Prints only `periods`, `comparisons`, `counts` (at every magnitude) or, with `--windows`, `pauses`, as CSV |
 
 A row with no magnitude is left out. So is one with no depth, except with `--depths none`, when it's
 counted like any other. The `depth` column is needed even then.
@@ -61,7 +63,44 @@ and 3 if output was lost, or 141 if that's because a pipe was closed.
   the second, it's the higher cutoff of the two periods, which are named by their first days. A
   period with no such event has a rate of 0.00, and the error that one event would have.
 - **verdict** is "rose" or "fell" if an exact binomial test gives **p** below 0.01. That assumes
-  independent events. Aftershocks aren't removed, so decluster first if you want background rates.
+  independent events, so give `--windows` if the catalog has aftershocks.
+
+## Aftershocks
+Aftershocks can make a steady fault seem to change. `--windows` keeps them out of the rates:
+
+    tmp/main tmp/catalog.csv --segments example/segments.csv --changes example/changes.csv \
+      --windows example/windows.csv --csv pauses
+
+    Counted 46839 of 50000 events, from 2000-01-01 through 2023-12-31.
+    Left out: 0 outside those dates, 2124 outside the segments, 0 with no depth or magnitude.
+    Left out on paused days: 1037. Aftershocks among those counted: 10707.
+    segment,date,mag,from,through
+    Atacama,2005-10-03,7.6,2005-10-04,2006-11-07
+    Atacama,2010-11-18,7.0,2010-11-19,2011-12-23
+    Maule,2008-01-17,7.2,2008-01-18,2009-02-20
+    Maule,2009-03-07,7.1,2009-03-08,2010-04-11
+
+Without `--csv pauses` it prints the report, where Atacama is still the only segment that rose.
+
+- An event's **window** is the row with the largest `mag` at or below its rounded magnitude, if
+  there's one. That goes for every row with a magnitude, even an aftershock or one that's left out.
+- An **aftershock** is 0 to `days` UTC days after an event with a window, is within its `km` by great
+  circle, and is smaller, or equal and on a later day. Depth and the time of day play no part.
+  Aftershocks stay in `events`, the cutoffs, `complete`, the slopes and the counts table, since
+  removing them bends the slope. Rates, errors, `n_before`, `n_after`, p and verdicts leave them out.
+- A great earthquake's window swallows ordinary events too. So one at or above `--pause-mag`
+  **pauses** each segment that has a box within its `km`, for the `days` days after its own. That's
+  measured to the box's point that's nearest in latitude and in longitude. The segment's events on
+  those days are left out, if no other reason applies, and the days come off its periods.
+- The periods table gains **days**, which are the unpaused ones, and **independent**, the count behind
+  the rate. `--csv pauses` lists each pause that has a covered day, trimmed to those days.
+
+The limits:
+- Aftershocks that outlast their window, or lie beyond it, can still look like a rise.
+- Crowded windows understate a real rise, since the busier a fault is, the more of its ordinary events
+  fall in one. The example has no true aftershocks, and still loses 10,707 events, mostly small ones.
+- Earthquakes before the catalog starts are unseen, as are those outside its area. Their aftershocks
+  count, and they pause nothing. So supply earlier rows if you have them, and set `--from`.
 
 ## What's proved
 Each proof covers one stage, from the file to the report. None covers the whole run, or rules out a
@@ -93,14 +132,28 @@ panic.
   being left out, and to nothing else. That holds while it waits to be tallied, when a core hands in
   its counts, and when two cores' counts are merged.
 - The events that are counted and those that are left out add up to the summary's total.
-- The summary's third line is given each period that's shown, with its own count. That those add up
-  to the second line's last is only tested.
+- The summary's line on rows with no depth or magnitude is given each period that's shown, with its
+  own count. That those add up to the second line's last is only tested.
 
 **Gaps**
 - The record of the rows' days has their first and last, and just their gaps, as days are added and
   two cores' records are merged. That it's given the right days is only tested.
 - Unless both dates are given, the covered days have none of that record's gaps in them. A gap is
   refused only if it's one of those, within the dates, and a date is missing.
+
+**Aftershocks and pauses**
+- An event's window is the row with the largest magnitude at or below its own.
+- The aftershocks are exactly those that checking every pair gives, by the same measure of distance.
+  That this is the great circle's, to within a meter, is only tested.
+- No smaller earthquake makes a larger one an aftershock, and the order of the rows changes no
+  aftershock. That it changes nothing else in the report is only tested.
+- Each row that was read is counted or left out once. It's left out as paused just if no other reason
+  applies and its segment is paused that day. The independent events are just the counted ones that
+  aren't aftershocks.
+- Just the rows with a window, at or above `--pause-mag`, make pauses. A segment's paused days are
+  those of the pauses that are found to reach it. Finding those is only tested.
+- A period is given its own independent events, and each of its unpaused days once, however pauses
+  overlap. Without `--windows`, it's given all its events and days.
 
 **Estimating and comparing**
 - The report is given each segment and band once, and each period with its own cell's counts and the
@@ -111,16 +164,18 @@ panic.
   lowest such magnitude, and the slope is taken from the cutoff. That those two tests judge rightly,
   or ever pass, is only tested.
 - No slope is estimated from fewer than the minimum number of events at or above its cutoff.
-- Two periods are compared only if both have cutoffs, and by their counts at the higher one and
-  their own days. Given the cutoffs, a period's events below the other's cutoff can't change the
-  verdict. A cutoff is an estimate, though, and one that's too low can give a false rise.
+- Two periods are compared only if both have cutoffs, and by their independent events from the
+  higher one up, and their own unpaused days. Given the cutoffs and those days, a period's count of
+  events below the other's cutoff can't change the verdict. A cutoff is an estimate, though, and one
+  that's too low can give a false rise.
 
 ## What's only tested
-- Parsing: the options and the two small files, finding a catalog's header, rows and cells, lining up
+- Parsing: the options and the small files, finding a catalog's header, rows and cells, lining up
   their digits, and reading a row by itself, which includes rounding its magnitude. So is that a
   piece that's read in order ends within a row only if it has a mistake.
 - Joining the stages: going from one batch to the next, starting again after a cut in a quoted cell,
-  choosing which of a batch's days to record, and gathering every core's counts and days.
+  choosing which of a batch's days to record, and gathering every core's counts and days, or with
+  `--windows` its rows.
 - That the vector code takes ordinary rows. The proofs would let it leave them all to slower code.
 - The values of slopes, rates and p, and which verdict a pair of counts gets.
 - The report: which periods it pairs, which counts its rates use, and printing it.
@@ -129,9 +184,12 @@ Tests use plain versions and made-up catalogs with known answers, and no real on
 has to give the plain one's counts or error on generated and damaged catalogs, and a failing disk
 may stop a run but not change a count. test/example.py and test/load.py compare the built program's
 counts with separate versions in Python, and the first also compares its cutoffs, slopes, rates and
-p.
+p. test/windows.py does that for aftershocks, paused days and rates. It also simulates 100 steady
+faults, each with a magnitude 8.8 and with aftershocks that stay within their windows. 91 "rose"
+without windows, all "fell" with windows and no pauses, and none changed with both.
 
-The ranges of the values, and that a span doesn't end before it starts, are checked at run time.
+The ranges of the values, that a span doesn't end before it starts, and that a rate has at least one
+day, are checked at run time.
 
 ## Speed
 These are for four cores, with the file in the system's cache. example/make_load.py makes the catalogs.
@@ -153,3 +211,8 @@ Each core reads its own pieces of the file (src/reading.stet). Vector code then 
 - A catalog that isn't in order of time, or the reverse, takes 14 MB. A row is held whole, so a quote
   that's never closed takes about three times the size of the rest of the file.
 - Each box is checked against all the others, which takes 0.5 s for 10,000 and 5 s for 40,000.
+
+With `--windows`, every row is read by the plain reader and kept, which takes about 300 MB a million.
+Each magnitude's events go in a k-d tree (aftershocks, nearby). A million events, a third of them in
+one sequence, take under 2 s with the example's windows, from a file or a pipe, and the slowest windows
+that were tried took 4 s. 20 million events take 22 s and 6 GB.
