@@ -49,7 +49,7 @@ pub fn compare(before: Period, after: Period) -> Comparison? {
 // Given the cutoffs, it makes no difference how many events the better network recorded among those
 // that the other could miss.
 pub proof fn small_events_change_nothing(other: Period, period: Period, improved: Period) {
-  require improved.basis.days == period.basis.days
+  require other.basis.days > 0 and improved.basis.days == period.basis.days > 0
   require period.estimate is :found(_, _) and identical(improved.estimate, period.estimate)
   require other.estimate is :found(limit, _) and every magnitude: Magnitude {
     if magnitude >= limit {
