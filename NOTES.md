@@ -1,14 +1,18 @@
 # Notes
 
 ## Open questions
-None.
+- **What should `--min-mag` do where it's below a cutoff?** Its ticket asks for rates from MAG up, but
+  there that would break rule 3, and a better network would look like a rise. So those rows keep the
+  magnitude that they have without the option, and `min_mag` shows it. In the periods table that's the
+  highest cutoff of the segment and band, even for a period whose own is lower, so that its rates
+  still compare. Such rows could be left blank instead, or the run refused.
 
 ## Rules that must always hold
 1. The count at every magnitude is exactly what counting one event at a time gives.
 2. An event on a boundary belongs to one segment, one depth band and one period. It's never counted
    twice, and never falls between two.
 3. Two periods are compared only at and above the higher of their cutoffs. No smaller earthquake
-   counts toward the verdict.
+   counts toward the verdict, whatever `--min-mag` is.
 4. Too few events produce no slope, and no cutoff or comparison that would rest on one.
 5. No row of the catalog vanishes: it's counted or reported as left out, exactly once, or it stops
    the run. That includes rows on paused days. The summary's counts by period of rows with no depth
@@ -22,6 +26,9 @@ None.
    exactly once, however pauses overlap.
 10. The aftershocks are exactly those that checking every pair of rows gives. They stay out of rates,
     errors, p and verdicts, and stay in the counts, cutoffs and slopes.
+11. `--min-mag` leaves no row of the catalog out. The summary, `events`, cutoffs, `complete`, slopes,
+    aftershocks, pauses and the counts table are the same with it as without, as is which periods
+    have a rate.
 
 ## Other rules
 - A magnitude that's halfway between two tenths rounds up.
@@ -43,6 +50,7 @@ None.
 - A year is 365.25 days.
 - Rates and errors have two decimals, so one event's prints as 0.00 in a period of over 200 years.
 - A period with no cutoff gets no rate. Comparisons pass over it, to the last period that has one.
+- A `--min-mag` that's below a cutoff gets no warning. Only the `min_mag` column shows it.
 - With `--csv`, the summary goes to standard error.
 - A window's `km` may have decimals. A larger magnitude may have a smaller window.
 - "To within a meter" errs toward near, for aftershocks and for pauses: up to 96 cm beyond `km` is
