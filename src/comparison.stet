@@ -1,5 +1,5 @@
 // Compares periods on equal terms: only by the earthquakes that all of them recorded in full.
-import ./magnitudes { Magnitude }
+import ./magnitudes { Magnitude, lowest }
 import ./survey { Period }
 
 // A report has many comparisons, so one in twenty by chance would be too many.
@@ -22,13 +22,19 @@ pub data Comparison {
   verdict: Verdict,
 }
 
-pub fn compare(before: Period, after: Period) -> Comparison? {
+// `min_mag` can only raise the threshold. Below a cutoff, a better network would look like a rise.
+pub fn compare(before: Period, after: Period, min_mag: Magnitude? = none) -> Comparison? {
   claim match (before.estimate, after.estimate) {
     (:found(earlier, _), :found(later, _)) => result is some(comparison)
-      and comparison.threshold == max(earlier, later)
+      and comparison.threshold == max(max(earlier, later), min_mag else lowest)
       and comparison.before == before.basis.independent.at_least(comparison.threshold)
       and comparison.after == after.basis.independent.at_least(comparison.threshold)
     else => result is none
+  }
+
+  // Whatever the user asks for, no event counts that either period's network could have missed.
+  claim if result is some(comparison) {
+    is_complete_from(before, comparison.threshold) and is_complete_from(after, comparison.threshold)
   }
 
   // The verdict comes from those counts, each with its own period's unpaused days.
@@ -39,16 +45,29 @@ pub fn compare(before: Period, after: Period) -> Comparison? {
     )
   }
 
-  threshold = max(try before.cutoff(), try after.cutoff())
+  threshold = raised_to(max(try before.cutoff(), try after.cutoff()), min_mag)
   count_before = before.basis.independent.at_least(threshold)
   count_after = after.basis.independent.at_least(threshold)
   (p_value, verdict) = judge(count_before, before.basis.days, count_after, after.basis.days)
   Comparison { threshold, before: count_before, after: count_after, p_value, verdict }
 }
 
+fn raised_to(cutoff: Magnitude, min_mag: Magnitude?) -> Magnitude {
+  if min_mag is some(chosen) { max(cutoff, chosen) } else { cutoff }
+}
+
+spec fn is_complete_from(period: Period, threshold: Magnitude) -> Bool {
+  period.estimate is :found(cutoff, _) and cutoff <= threshold
+}
+
 // Given the cutoffs, it makes no difference how many events the better network recorded among those
 // that the other could miss.
-pub proof fn small_events_change_nothing(other: Period, period: Period, improved: Period) {
+pub proof fn small_events_change_nothing(
+  other: Period,
+  period: Period,
+  improved: Period,
+  min_mag: Magnitude?,
+) {
   require other.basis.days > 0 and improved.basis.days == period.basis.days > 0
   require period.estimate is :found(_, _) and identical(improved.estimate, period.estimate)
   require other.estimate is :found(limit, _) and every magnitude: Magnitude {
@@ -57,8 +76,8 @@ pub proof fn small_events_change_nothing(other: Period, period: Period, improved
     }
   }
 
-  claim compare(other, improved)?.verdict == compare(other, period)?.verdict
-  claim compare(improved, other)?.verdict == compare(period, other)?.verdict
+  claim compare(other, improved, min_mag)?.verdict == compare(other, period, min_mag)?.verdict
+  claim compare(improved, other, min_mag)?.verdict == compare(period, other, min_mag)?.verdict
 }
 
 // The lowest threshold at which all the periods that have a cutoff can be compared.
@@ -72,6 +91,23 @@ pub fn common_cutoff(periods: [Period]) -> Magnitude? {
   }
 
   periods.filter_map(period => period.cutoff()).max()
+}
+
+// The magnitude that all these periods' rates are counted from.
+pub fn common_threshold(periods: [Period], min_mag: Magnitude?) -> Magnitude? {
+  claim match common_cutoff(periods) {
+    some(common) => result == max(common, min_mag else lowest)
+    none => result is none
+  }
+
+  // Whatever the user asks for, no rate counts events that one of the networks could have missed.
+  claim every period in periods {
+    if period.estimate is :found(_, _) {
+      result is some(threshold) and is_complete_from(period, threshold)
+    }
+  }
+
+  raised_to(try common_cutoff(periods), min_mag)
 }
 
 // If the rate didn't change, each event falls in a period with a chance in proportion to its days.

@@ -52,6 +52,30 @@ test "a period with no cutoff isn't compared, and doesn't set the common cutoff"
   expect common_cutoff([few]) is none
 }
 
+test "a chosen magnitude above the cutoffs is the threshold" {
+  (sparse, dense) = (period_of(ideal(1000, 40)), period_of(ideal(20_000, 30)))
+  expect compare(sparse, dense, 50)
+    is some(Comparison { threshold: 50, before: 100, after: 200, verdict: :rose, .. })
+  expect compare(sparse, dense, 70)
+    is some(Comparison { threshold: 70, before: 1, after: 2, verdict: :unclear, .. })
+  expect common_threshold([sparse, dense], 43) == 43
+}
+
+test "a chosen magnitude below a cutoff doesn't make a better network a rise" {
+  (sparse, dense) = (period_of(ideal(1000, 40)), period_of(ideal(10_000, 30)))
+  min_mag = Magnitude(each(-50, 31, 32, 41, 42))
+  expected = Comparison { threshold: 42, before: 631, after: 631, p_value: 1.0, verdict: :unclear }
+  expect compare(sparse, dense, min_mag) == expected
+  expect compare(dense, sparse, min_mag) == expected
+  expect common_threshold([dense, sparse], min_mag) == 42
+}
+
+test "a chosen magnitude doesn't stand in for a missing cutoff" {
+  (few, dense) = (period_of(ideal(9, 60)), period_of(ideal(99, 30)))
+  expect compare(few, dense, 60) is none and compare(dense, few, 60) is none
+  expect common_threshold([few], 60) is none
+}
+
 test "a steady fault seldom seems to change when its network improves" {
   set_time_limit(120s)
   var rng = random.new(1), false_alarms = 0
@@ -99,6 +123,10 @@ test "a verdict never goes against the rates" (
   gain = after * days_before - before * days_after
   verdict = judge(before, days_before, after, days_after).1
   expect verdict == :unclear or (verdict == :rose and gain > 0) or (verdict == :fell and gain < 0)
+}
+
+test "two periods with no events have a p of 1, whatever their lengths" (one: Days, other: Days) {
+  expect judge(0, one, 0, other) == (1.0, Verdict.unclear)
 }
 
 test "verdicts on very small and very large counts" {
