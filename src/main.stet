@@ -33,6 +33,7 @@ data Options {
   through: Date?,              // last day that the catalog covers, if not its last event's
   min_events: MinEvents = 50,  // fewest events at or above a cutoff that give a slope
   margin: Margin = 0.2,        // added to the lowest magnitude that looks complete
+  min_mag: Chosen?,            // give rates from this magnitude up, unless a cutoff is higher
   windows: cli.File?,          // CSV with mag, km and days, to keep aftershocks out of the rates
   pause_mag: Text?,            // smallest magnitude that pauses segments, or none, if not 7.0
   csv: report.Table?,          // print just this table, as CSV
@@ -44,6 +45,7 @@ Options is cli.Cli {
   from as "--from DATE",
   through as "--through DATE",
   margin as "--margin MAG",
+  min_mag as "--min-mag MAG",
   pause_mag as "--pause-mag MAG",
   csv as "--csv"
 }
@@ -147,11 +149,12 @@ fn run(options: Options) {
   settings = Settings { min_events: options.min_events, margin: options.margin.units }
   all = found.series(plan, covered, settings, background)
   summary = report.summary(found, plan, covered, background)
+  min_mag = options.min_mag.map(chosen => Magnitude(chosen.units))
   output = if options.csv is some(which) {
     io.print_error(summary.trim_end())
-    report.as_csv(which, all, plan, covered, background)
+    report.as_csv(which, all, plan, covered, background, min_mag)
   } else {
-    "{summary}\n{report.for_people(all, background)}"
+    "{summary}\n{report.for_people(all, background, min_mag)}"
   }
 
   io.with_stdout(add => add(output)) catch error {

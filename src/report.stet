@@ -57,11 +57,17 @@ pub fn summary(
   text
 }
 
-pub fn for_people(all: [Series], background: read Background?) -> Text {
-  "Cutoffs and slopes, with yearly rates from the highest cutoff of each segment and depth band\n"
-    + periods_sheet(all, background is not none).aligned()
-    + "\nEach period against the one before, from the higher of their two cutoffs\n"
-    + comparisons_sheet(all).aligned()
+pub fn for_people(all: [Series], background: read Background?, min_mag: Magnitude?) -> Text {
+  (rates_from, compared_from) = if min_mag is none {
+    ("the highest cutoff of each segment and depth band", "the higher of their two cutoffs")
+  } else {
+    ("min_mag", "min_mag")
+  }
+
+  "Cutoffs and slopes, with yearly rates from {rates_from}\n"
+    + periods_sheet(all, background is not none, min_mag).aligned()
+    + "\nEach period against the one before, from {compared_from}\n"
+    + comparisons_sheet(all, min_mag).aligned()
 }
 
 pub type Table = periods | comparisons | counts | pauses
@@ -72,10 +78,11 @@ pub fn as_csv(
   plan: Plan,
   covered: Span,
   background: read Background? = none,
+  min_mag: Magnitude? = none,
 ) -> Text {
   sheet = match which {
-    :periods => periods_sheet(all, background is not none)
-    :comparisons => comparisons_sheet(all)
+    :periods => periods_sheet(all, background is not none, min_mag)
+    :comparisons => comparisons_sheet(all, min_mag)
     :counts => counts_sheet(all)
     :pauses => pauses_sheet(background else panic("it needs --windows"), plan.segments, covered)
   }
@@ -83,7 +90,7 @@ pub fn as_csv(
   sheet.as_csv()
 }
 
-fn periods_sheet(all: [Series], has_windows: Bool) -> Sheet {
+fn periods_sheet(all: [Series], has_windows: Bool, min_mag: Magnitude?) -> Sheet {
   var columns = ["segment", "depth_km", "from", "through"].map(words)
   if has_windows { columns.push(number("days")) }
   columns.append(["events", "cutoff", "complete", "b", "b_error", "min_mag"].map(number))
@@ -92,7 +99,7 @@ fn periods_sheet(all: [Series], has_windows: Bool) -> Sheet {
 
   var rows = List<List<Text>>()
   for series in all {
-    common = comparison.common_cutoff(series.periods)
+    common = comparison.common_threshold(series.periods, min_mag)
     for period in series.periods {
       var row = period_labels(series, period)
       if has_windows { row.push("{period.basis.days}") }
@@ -116,24 +123,27 @@ fn periods_sheet(all: [Series], has_windows: Bool) -> Sheet {
   Sheet { columns, rows }
 }
 
-fn comparisons_sheet(all: [Series]) -> Sheet {
+fn comparisons_sheet(all: [Series], min_mag: Magnitude?) -> Sheet {
   columns = ["segment", "depth_km", "before", "after"].map(words)
     + ["min_mag", "n_before", "n_after", "rate_before", "rate_after", "p"].map(number)
     + [words("verdict")]
 
   var rows = List<List<Text>>()
-  for some_rows in take parallel.map(all, comparison_rows) { rows.append(some_rows) }
+  for some_rows in take parallel.map(all, series => comparison_rows(series, min_mag)) {
+    rows.append(some_rows)
+  }
+
   Sheet { columns, rows }
 }
 
-fn comparison_rows(series: Series) -> List<List<Text>> {
+fn comparison_rows(series: Series, min_mag: Magnitude?) -> List<List<Text>> {
   var rows = List<List<Text>>()
 
   // A period with no cutoff is passed over, so that those on each side of it are still compared.
   usable = series.periods.filter(period => period.cutoff() is not none)
   for at in 1..usable.size {
     (before, after) = (usable[at - 1], usable[at])
-    compared = comparison.compare(before, after) else panic("both periods have cutoffs")
+    compared = comparison.compare(before, after, min_mag) else panic("both periods have cutoffs")
     rows.push([
       series.segment,
       series.band,

@@ -18,9 +18,10 @@ fn Sample.period(self) -> Period {
 test "an error is a Poisson count's, and never less than what one event adds to the rate" (
   one: Sample,
   other: Sample,
+  chosen: Magnitude,
 ) {
   series = Series { segment: "A", band: "all", periods: [one.period(), other.period()] }
-  printed = periods_sheet([series], has_windows: false).as_csv()
+  printed = periods_sheet([series], has_windows: false, min_mag: each(none, some(chosen))).as_csv()
   for at, period in series.periods {
     cells = printed.lines()[at + 1].split(',').list()
     threshold = magnitudes.parse(cells[9]) else panic("the period has a min_mag")
