@@ -804,3 +804,41 @@ test "--min-mag needs whole tenths within the range" with scenarios {
     }
   })
 }
+
+// The lines of a CSV table, with * for each value that goes with the rates.
+fn apart_from_rates(table: Str) -> List<Text> {
+  of_rates = "min_mag independent rate rate_error n_before n_after rate_before rate_after p verdict"
+  headings = table.lines()[0].split(',').list()
+  table.lines().map(line => {
+    var kept = ""
+    for at, cell in line.split(',').list() {
+      kept.add(if cell != "" and of_rates.words().has(headings[at]) { "*," } else { "{cell}," })
+    }
+
+    kept
+  })
+}
+
+test "--min-mag changes nothing but the rates" (seed: u32) with scenarios {
+  var rng = random.new(seed)
+  catalog_rows = ideal(300, 30).map(event => {
+    place = "{pick(edit rng, ["-25", "-29.9", "-30.2", "35"])},-71,{pick(edit rng, ["30", "30", "30", ""])}"
+    "{date(12_000 + rng.below(800))},{place},{magnitudes.format(event)}\n"
+  })
+
+  start = pick(edit rng, [inputs, windowed + " --pause-mag 4.5"])
+  min_mag = magnitudes.format(Magnitude(pick(edit rng, [-50, 30, 31, 33, 36, 41, 46, 60, 99])))
+  with_windows(() => {
+    write_file("catalog", header + catalog_rows.join(""))
+    for table in report.Table.all {
+      command = "{start} --min-events 10 --margin 0 --csv {table.name}"
+      (before, after) = (run_command(command), run_command("{command} --min-mag {min_mag}"))
+      if table is :counts | :pauses {
+        expect after == before
+      } else {
+        expect after.exit_code == 0 and after.stderr == before.stderr
+        expect apart_from_rates(after.stdout) == apart_from_rates(before.stdout)
+      }
+    }
+  })
+}

@@ -97,20 +97,20 @@ def plain_p(before, days_before, after, days_after):
     return min(1, 2 * Fraction(min(sum(weights[after:]), sum(weights[: after + 1])), sum(weights)))
 
 
-def plain_estimates(cells, days):
+def plain_estimates(cells, days, min_mag):
     """The numbers in the periods table and in the comparisons table."""
     periods, comparisons = {}, {}
     for series in {cell[:2] for cell in cells}:
         events = {start: cells[(*series, start)] for start in PERIOD_STARTS if (*series, start) in cells}
         cutoffs = {start: cutoff for start in events if (cutoff := plain_cutoff(events[start])) is not None}
         for start, cutoff in cutoffs.items():
-            common = max(cutoffs.values())
+            common = max(*cutoffs.values(), min_mag)
             count, years = count_from(events[start], common), days[start] / 365.25
             periods[(*series, start)] = [cutoff / 10, count_from(events[start], cutoff), *plain_slope(events[start], cutoff)]
             periods[(*series, start)] += [common / 10, count / years, math.sqrt(count or 1) / years]
 
         for first, second in zip(cutoffs, list(cutoffs)[1:]):
-            higher = max(cutoffs[first], cutoffs[second])
+            higher = max(cutoffs[first], cutoffs[second], min_mag)
             before, after = count_from(events[first], higher), count_from(events[second], higher)
             rates = [before * 365.25 / days[first], after * 365.25 / days[second]]
             p = float(plain_p(before, days[first], after, days[second]))
@@ -133,19 +133,24 @@ assert program_counts(catalog) == expected, "the counts differ from the plain ve
 
 last_day = datetime.date.fromisoformat(max(event["time"] for event in rows_of(catalog))[:10])
 bounds = [datetime.date.fromisoformat(start).toordinal() for start in PERIOD_STARTS] + [last_day.toordinal() + 1]
-periods, comparisons = plain_estimates(cells, {start: bounds[at + 1] - bounds[at] for at, start in enumerate(PERIOD_STARTS)})
-expect_numbers(
-    table("periods", catalog),
-    ["segment", "depth_km", "from"],
-    {"cutoff": 1, "complete": 0, "b": 2, "b_error": 3, "min_mag": 1, "rate": 2, "rate_error": 2},
-    periods,
-)
-expect_numbers(
-    table("comparisons", catalog),
-    ["segment", "depth_km", "before", "after"],
-    {"min_mag": 1, "n_before": 0, "n_after": 0, "rate_before": 2, "rate_after": 2, "p": 4},
-    comparisons,
-)
+days = {start: bounds[at + 1] - bounds[at] for at, start in enumerate(PERIOD_STARTS)}
+
+# The chosen magnitudes are below all the cutoffs, among them, above them, and above every event.
+for min_mag in (None, -50, 36, 40, 45, 65, 99):
+    options = [] if min_mag is None else ["--min-mag", str(min_mag / 10)]
+    periods, comparisons = plain_estimates(cells, days, -math.inf if min_mag is None else min_mag)
+    expect_numbers(
+        table("periods", catalog, *options),
+        ["segment", "depth_km", "from"],
+        {"cutoff": 1, "complete": 0, "b": 2, "b_error": 3, "min_mag": 1, "rate": 2, "rate_error": 2},
+        periods,
+    )
+    expect_numbers(
+        table("comparisons", catalog, *options),
+        ["segment", "depth_km", "before", "after"],
+        {"min_mag": 1, "n_before": 0, "n_after": 0, "rate_before": 2, "rate_after": 2, "p": 4},
+        comparisons,
+    )
 
 # Every segment has far more events on record in each period, but only one really woke up.
 changed = [

@@ -99,8 +99,9 @@ def check_against_every_pair():
     events = steady_fault(boxes[0], 700) + steady_fault(boxes[1], 700) + steady_fault(boxes[2], 700, 500)
     write(events, boxes)
     periods, summary = run_with_windows("periods", "--pause-mag", "5.5")
+    chosen, _ = run_with_windows("periods", "--pause-mag", "5.5", "--min-mag", "4.5")
     paused_count = aftershock_count = 0
-    for box, first, row in zip([box for box in boxes for _ in range(2)], [FIRST, CHANGE] * 3, periods, strict=True):
+    for box, first, row, chosen_row in zip([box for box in boxes for _ in range(2)], [FIRST, CHANGE] * 3, periods, chosen, strict=True):
         days = set(range(first, CHANGE if first == FIRST else END))
         own = [event for event in events if event.day in days and nearest(event, box) == event[1:3]]
         for event in events:
@@ -112,10 +113,11 @@ def check_against_every_pair():
         paused_count += len(own) - len(counted)
         aftershock_count += len(counted) - len(independent)
         complete = sum(event.tenths / 10 >= float(row["cutoff"]) for event in counted)
-        count, years = sum(event.tenths / 10 >= float(row["min_mag"]) for event in independent), len(days) / 365.25
-        expected = [len(days), len(counted), complete, count, f"{count / years:.2f}", f"{math.sqrt(count) / years:.2f}"]
-        printed = [row[key] for key in ("days", "events", "complete", "independent", "rate", "rate_error")]
-        assert printed == list(map(str, expected)), (printed, expected)
+        for shown, min_mag in ((row, float(row["min_mag"])), (chosen_row, 4.5)):
+            count, years = sum(event.tenths / 10 >= min_mag for event in independent), len(days) / 365.25
+            expected = [len(days), len(counted), complete, count, f"{count / years:.2f}", f"{math.sqrt(count) / years:.2f}"]
+            printed = [shown[key] for key in ("days", "events", "complete", "independent", "rate", "rate_error")]
+            assert printed == list(map(str, expected)), (printed, expected)
 
     assert paused_count > 200 and aftershock_count > 200
     assert summary[-1] == f"Left out on paused days: {paused_count}. Aftershocks among those counted: {aftershock_count}."
