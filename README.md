@@ -31,6 +31,7 @@ change to the network, can look like a rise.
 | `--from DATE`, `--through DATE` | The days that the catalog covers. By default they're the first and last rows' days |
 | `--min-events 50` | The fewest events at or above a cutoff that give a slope |
 | `--margin 0.2` | What's added to the lowest magnitude that looks complete. Raise it if the network loses small events gradually, or a better network can look like a rise |
+| `--min-mag MAG` | Gives the rates from this magnitude up, unless a cutoff is higher. It's in whole tenths from -5.0 to 9.9. See [Rates from one magnitude](#rates-from-one-magnitude) |
 | `--pause-mag 7.0` | With `--windows`, the smallest magnitude that pauses the segments near it, or `none` |
 | `--csv TABLE` | Prints only `periods`, `comparisons`, `counts` (at every magnitude) or, with `--windows`, `pauses`, as CSV |
 
@@ -60,8 +61,9 @@ and 3 if output was lost, or 141 if that's because a pipe was closed.
 - **b** is the maximum-likelihood Gutenberg-Richter slope, and **b_error** its standard error.
 - **rate** is the events a year at or above **min_mag**, with its Poisson standard error. In the
   first table, min_mag is the highest cutoff of that segment and band, so all its rates compare. In
-  the second, it's the higher cutoff of the two periods, which are named by their first days. A
-  period with no such event has a rate of 0.00, and the error that one event would have.
+  the second, it's the higher cutoff of the two periods, which are named by their first days.
+  `--min-mag` can raise both. A period with no such event has a rate of 0.00, and the error that one
+  event would have.
 - **verdict** is "rose" or "fell" if an exact binomial test gives **p** below 0.01. That assumes
   independent events, so give `--windows` if the catalog has aftershocks.
 
@@ -101,6 +103,33 @@ The limits:
   fall in one. The example has no true aftershocks, and still loses 10,707 events, mostly small ones.
 - Earthquakes before the catalog starts are unseen, as are those outside its area. Their aftershocks
   count, and they pause nothing. So supply earlier rows if you have them, and set `--from`.
+
+## Rates from one magnitude
+Each segment and band has its rates from its own cutoffs. To read along the fault, choose a magnitude:
+
+    tmp/main tmp/catalog.csv --segments example/segments.csv --changes example/changes.csv \
+      --windows example/windows.csv --min-mag 4.5
+
+Both tables then give the events a year of magnitude 4.5 and up, and the report ends:
+
+    Each period against the one before, from min_mag
+    segment   depth_km  before      after       min_mag  n_before  n_after  rate_before  rate_after       p  verdict
+    Tarapacá  <70       2000-01-01  2007-01-01      4.5        42       49         6.00        7.00  0.5296  no clear change
+    Tarapacá  <70       2007-01-01  2014-01-01      4.5        49       73         7.00        7.30  0.8957  no clear change
+    Tarapacá  70-300    2007-01-01  2014-01-01      4.5        14       24         2.00        2.40  0.7117  no clear change
+    Atacama   <70       2000-01-01  2007-01-01      4.5        59       63         9.99       10.67  0.7861  no clear change
+    Atacama   <70       2007-01-01  2014-01-01      4.5        63      216        10.67       21.60  0.0000  rose
+    Atacama   70-300    2007-01-01  2014-01-01      4.5        17       61         2.88        6.10  0.0055  rose
+    Maule     <70       2000-01-01  2007-01-01      4.5        79       59        11.28       12.27  0.6877  no clear change
+    Maule     <70       2007-01-01  2014-01-01      4.5        59      124        12.27       12.40  1.0000  no clear change
+    Maule     70-300    2007-01-01  2014-01-01      4.5        12       47         2.49        4.70  0.0568  no clear change
+
+- Errors, `independent`, `n_before`, `n_after`, p and verdicts go with the rates. No row of the catalog
+  is left out for it, so the other numbers don't change, and a period with no cutoff still has no rate.
+- **It never lowers min_mag,** since below a cutoff a better network would look like a rise. With
+  `--min-mag 4.0`, the example's shallow rates in the first table are still from 4.2, as are the
+  comparisons with the first period. So check a row's min_mag before you quote its rate.
+- A higher magnitude leaves fewer events, so a real change is likelier to get "no clear change".
 
 ## What's proved
 Each proof covers one stage, from the file to the report. None covers the whole run, or rules out a
@@ -165,9 +194,12 @@ panic.
   or ever pass, is only tested.
 - No slope is estimated from fewer than the minimum number of events at or above its cutoff.
 - Two periods are compared only if both have cutoffs, and by their independent events from the
-  higher one up, and their own unpaused days. Given the cutoffs and those days, a period's count of
-  events below the other's cutoff can't change the verdict. A cutoff is an estimate, though, and one
-  that's too low can give a false rise.
+  higher one up, or from `--min-mag` if that's higher still, and their own unpaused days. Given the
+  cutoffs and those days, a period's count of events below the other's cutoff can't change the
+  verdict, whatever `--min-mag` is. A cutoff is an estimate, though, and one that's too low can give a
+  false rise.
+- The magnitude that's worked out for a segment and band's rates is its highest cutoff, or
+  `--min-mag` if that's higher. With no cutoff there's none.
 
 ## What's only tested
 - Parsing: the options and the small files, finding a catalog's header, rows and cells, lining up
@@ -179,14 +211,16 @@ panic.
 - That the vector code takes ordinary rows. The proofs would let it leave them all to slower code.
 - The values of slopes, rates and p, and which verdict a pair of counts gets.
 - The report: which periods it pairs, which counts its rates use, and printing it.
+- That `--min-mag` reaches both tables, and changes only their titles and what goes with the rates.
 
 Tests use plain versions and made-up catalogs with known answers, and no real one. The fast reader
 has to give the plain one's counts or error on generated and damaged catalogs, and a failing disk
 may stop a run but not change a count. test/example.py and test/load.py compare the built program's
 counts with separate versions in Python, and the first also compares its cutoffs, slopes, rates and
-p. test/windows.py does that for aftershocks, paused days and rates. It also simulates 100 steady
-faults, each with a magnitude 8.8 and with aftershocks that stay within their windows. 91 "rose"
-without windows, all "fell" with windows and no pauses, and none changed with both.
+p, with and without `--min-mag`. test/windows.py does that for aftershocks, paused days and rates. It
+also simulates 100 steady faults, each with a magnitude 8.8 and with aftershocks that stay within
+their windows. 91 "rose" without windows, all "fell" with windows and no pauses, and none changed
+with both.
 
 The ranges of the values, that a span doesn't end before it starts, and that a rate has at least one
 day, are checked at run time.
