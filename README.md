@@ -132,43 +132,45 @@ Both tables then give the events a year of magnitude 4.5 and up, and the report 
 - A higher magnitude leaves fewer events, so a real change is likelier to get "no clear change".
 
 ## What's proved
-Each proof covers one stage, from the file to the report. None covers the whole run, or rules out a
-panic.
+Each proof covers one stage between the file and the report. None covers the whole run, or rules out
+a panic. They show that the rules are followed, and not that a verdict is true of the fault: a cutoff
+that's too low can give a false rise, and crowded windows can turn a real rise into "fell".
+
+For speed, most rows are read and counted many at a time, by "vector code". The rest are read singly.
 
 **Reading**
 - A file that doesn't change while the cores read it is cut into pieces that have each line after
   the header exactly once. Pieces are dealt in order, and a core parses each one that it's dealt,
-  once. Input that's read in order is cut into pieces with no gap or overlap, up to its end.
-- In a batch of rows, each one up to where the batch stops is counted once, by the vector code or
-  else by itself.
+  once. Input that's read from start to end, as a pipe is, is cut with no gap or overlap too.
+- The vector code works through a piece in batches. Each row that a batch gets through is counted
+  once, even if it has to be read singly.
 
 **Placing**
 - A place inside a box or on its edge gets the segment of the first such box, and any other place
   gets none. Boxes share at most an edge.
 - A depth is in exactly one band, and a day in exactly one period. A boundary belongs to the deeper
   band or the later period.
-- Each segment, band and period has a cell of its own. An event goes to its cell, or is left out for
-  the first reason that applies: its date, its place, or a blank depth or magnitude. With
+- Each segment, band and period has counts of its own. An event goes to the right ones, or is left
+  out for the first reason that applies: its date, its place, or a blank depth or magnitude. With
   `--depths none`, it makes no difference whether it has a depth, or what that is.
-- If the vector code takes a row, it gives it that same cell or reason, and rounds its magnitude to
-  the nearest tenth, with a half going up. This proof starts from the row's digits. That they're the
-  digits of the event in the row's text is only tested.
+- The vector code places a row in just the same way, and rounds its magnitude to the nearest tenth,
+  with a half going up. That it picks the right digits out of the row's text is only tested.
 
 **Counting**
 - The vector code's counts at and above every magnitude, and its magnitude sums, equal those from
   taking one event at a time.
-- An event that's been placed adds one to its own cell at its own magnitude, or to its reason for
-  being left out, and to nothing else. That holds while it waits to be tallied, when a core hands in
-  its counts, and when two cores' counts are merged.
-- The events that are counted and those that are left out add up to the summary's total.
-- The summary's line on rows with no depth or magnitude is given each period that's shown, with its
-  own count. That those add up to the second line's last is only tested.
+- An event that's been placed is counted once, at its own magnitude, or is left out once. Merging two
+  cores' counts loses and repeats none.
+- The events that are counted and those that are left out add up to the summary's total. That this
+  is the number of rows in the file is only tested.
+- Each period that's shown gets its own count of rows with no depth or magnitude. That those add up
+  to the summary's count of such rows is only tested.
 
 **Gaps**
-- The record of the rows' days has their first and last, and just their gaps, as days are added and
-  two cores' records are merged. That it's given the right days is only tested.
-- Unless both dates are given, the covered days have none of that record's gaps in them. A gap is
-  refused only if it's one of those, within the dates, and a date is missing.
+- Given the rows' days, the first, the last and the gaps of over 365 days are found exactly.
+  Collecting those days from the file is only tested.
+- Unless both `--from` and `--through` are given, a catalog with such a gap within its dates is
+  refused. No other is refused for a gap.
 
 **Aftershocks and pauses**
 - An event's window is the row with the largest magnitude at or below its own.
@@ -176,30 +178,28 @@ panic.
   That this is the great circle's, to within a meter, is only tested.
 - No smaller earthquake makes a larger one an aftershock, and the order of the rows changes no
   aftershock. That it changes nothing else in the report is only tested.
-- Each row that was read is counted or left out once. It's left out as paused just if no other reason
-  applies and its segment is paused that day. The independent events are just the counted ones that
-  aren't aftershocks.
-- Just the rows with a window, at or above `--pause-mag`, make pauses. A segment's paused days are
-  those of the pauses that are found to reach it. Finding those is only tested.
+- Each row that was read is counted or left out once. It's left out as paused when its segment is
+  paused that day and no other reason applies, and only then. The independent events are exactly the
+  counted ones that aren't aftershocks.
+- Each row that has a window and is at or above `--pause-mag` makes a pause, and no other does. A
+  segment is paused on the days of the pauses that reach it. Which ones reach it is only tested.
 - A period is given its own independent events, and each of its unpaused days once, however pauses
   overlap. Without `--windows`, it's given all its events and days.
 
 **Estimating and comparing**
-- The report is given each segment and band once, and each period with its own cell's counts and the
-  estimate from those. Every covered day is in one period's span, which is the period that its events
-  count in, and a span's length is its number of days.
+- The report is given each segment and band once, and each period with its own counts and the cutoff
+  and slope from those. Each covered day counts toward one period, the same one as its events.
 - A cutoff is found whenever some magnitude, from the commonest up, passes the tests of the slope
   and the counts, and leaves enough events, with some above the cutoff. It's the margin above the
   lowest such magnitude, and the slope is taken from the cutoff. That those two tests judge rightly,
   or ever pass, is only tested.
 - No slope is estimated from fewer than the minimum number of events at or above its cutoff.
-- Two periods are compared only if both have cutoffs, and by their independent events from the
-  higher one up, or from `--min-mag` if that's higher still, and their own unpaused days. Given the
-  cutoffs and those days, a period's count of events below the other's cutoff can't change the
-  verdict, whatever `--min-mag` is. A cutoff is an estimate, though, and one that's too low can give a
-  false rise.
-- The magnitude that's worked out for a segment and band's rates is its highest cutoff, or
-  `--min-mag` if that's higher. With no cutoff there's none.
+- Two periods are compared only if both have cutoffs. Their independent events are counted from the
+  higher cutoff up, or from `--min-mag` if that's higher still, over their own unpaused days.
+- Once the cutoffs and those days are settled, a period's events below the other's cutoff can't
+  change the verdict, whatever `--min-mag` is.
+- A segment and band's min_mag for the first table is its highest cutoff, or `--min-mag` if that's
+  higher. With no cutoff there's none.
 
 ## What's only tested
 - Parsing: the options and the small files, finding a catalog's header, rows and cells, lining up
