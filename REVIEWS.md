@@ -59,3 +59,65 @@ The worst comes first. "The example" is README.md's first run, where only Atacam
 6. **Two limits that the owner has already accepted are as README.md says.** Where detection goes
    from 16% to 84% over 1.0 of a magnitude, a steady fault "rose" in up to 25 of 100 runs. Adding 0.1
    to the example's magnitudes from 2014 made Tarapacá and Maule rise.
+
+## 2027-01-07, a second review, of ee1e613
+
+**No bug was found.** This one looked where the first didn't. It found more ways for the rules to
+mislead, and the first of them is the very mistake that the program is meant to prevent.
+
+### What was tried
+- 1,010 catalogs with mixed ways of writing numbers and times, rows of many KB, tiny boxes, and values
+  just beside an edge or a depth boundary. Every count matched a separate version in Python. Those and
+  11,110 copies with damaged bytes got the same counts or message from a file, a pipe, a build with
+  `--no-avx512`, and the reader that `--windows` uses.
+- Named pipes, `<(…)`, a late writer, 7 bytes at a time, standard input that's partly read or closed,
+  odd file names, UTF-16, one core, and output that's full or closed.
+- 74 odd segments, changes, windows and options, such as spreadsheet exports and decimal commas.
+- Catalogs with known slopes of 0.7 to 1.5. The mean b was within 0.01, and 92% to 97% were within two
+  errors. Old magnitudes that were rounded to halves gave no more false verdicts than chance does.
+- 100 million rows (4.7 GB), with exact counts, and the right line for a bad last row. A cell of 100 MB,
+  150 bands by 294 periods, and a million events just beyond one another's windows. None took over 4 s.
+- A million events in 70,000 segments took 17 s, or 26 s with windows. In 14,000 they took 5 s with
+  windows, but were stopped after 100 s with `--pause-mag 2`. Every event then makes a pause, which
+  no real run would ask for.
+
+### For the owner to decide
+The worst comes first.
+
+1. **A steady fault "rose" when a better network spread from half of a segment to all of it.** Here
+   the north records everything from 2.6 up, and the south only from 3.8 until 2014:
+
+       import datetime as d, random as r
+       r.seed(1); print("time,latitude,longitude,depth,mag")
+       for _ in range(2000):
+           day = d.date(2007, 1, 1) + d.timedelta(r.randrange(5114))
+           lat, mag = r.uniform(-23, -18), 2.55 + r.expovariate(2.3)
+           if lat > -20.5 or day.year >= 2014 or mag >= 3.75: print(day, lat, -70, 10, mag, sep=",")
+
+   Use the example's segments and changes. The first period's true cutoff is 3.8, and the right verdict
+   is "no clear change". It got a cutoff of 2.8, and "rose" from 36.34 to 74.48 with a p of 0.0000, as
+   did 99 of 100 such catalogs. The only hint is that b goes from 0.87 to 1.07.
+   README.md's advice to raise the margin hardly helps: with `--margin 0.5`, 92 still "rose". None did
+   with `--min-mag 3.8`, nor did this one with its halves as two segments. Where the halves differ by
+   0.6 and not 1.2, up to 10% "rose".
+   It isn't listed as a bug, since the owner has kept this cutoff method, and the counts pass its tests.
+   But README.md doesn't say that the network has to cover each segment evenly, and a box that's partly
+   offshore may well not be. Should it say so, or should parts of a segment get cutoffs of their own?
+2. **The largest changes get no verdict, and no row in the second table.** Keep one in 20 of the
+   example's rows north of -23 before 2014. Shallow Tarapacá then really grows 20-fold, and isn't among
+   the comparisons at all. Keep one in 300 of them from 2014 instead, and its only row there says "no
+   clear change", about 2007. The first table does say "too few events", as the spec asks, but
+   `--csv comparisons` gives no sign. Should a pair that can't be compared have a row that says so?
+3. **Mine blasts count as earthquakes.** A USGS download marks them in its `type` column, which is
+   ignored. Add 500 rows of `mining explosion` to the example from 2014, at -22.3, -68.9, with magnitudes
+   of 3.5 ± 0.3. Shallow Tarapacá "rose", from 43.42 to 53.91. Smaller blasts changed no verdict there.
+4. **Ditto marks in a note swallow rows.** A cell that's just `"` opens a quoted cell, and the next
+   closes it, which is valid CSV. As the notes of the example's two changes, they lose the change of 2014.
+   As notes on the catalog's lines 1,000 and 3,000, they give "of 48000 events". Neither gets a warning.
+5. **README.md's "at most 3%" of false rises is too hopeful for few events or a steep slope.** With
+   detection as it describes, and a network that gains 0.6, up to 2.8% of 2,000 steady faults "rose" at a
+   slope of 1.0, and up to 5% at 1.5. But small periods often get no verdict. With 100 events in the
+   first period, 30 of 396 verdicts were "rose" at 1.0, 27 of 211 at 1.2, and 30 of 69 at 1.5.
+6. **Going from one decimal to two in the magnitudes adds 1.2% to the rates,** since a half rounds up.
+   It takes a large catalog to matter. The same 300,000 events, written each way in two equal periods,
+   "rose" with a p of 0.0005. With 100,000, there was "no clear change".
