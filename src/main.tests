@@ -842,3 +842,36 @@ test "--min-mag changes nothing but the rates" (seed: u32) with scenarios {
     }
   })
 }
+
+const north_and_south_boxes = north_box + "South,-35,-31,-72,-70\n"
+
+fn write_two_years(catalog: [u8], segments: Str) {
+  write_file("catalog", catalog)
+  write_file("segments", segments)
+  write_file("changes", "date\n2022-01-01\n")
+  write_file("windows", "mag,km,days\n3,20,10\n4,30,30\n")
+}
+
+const crowded_catalog: [u8] = embed "../test/crowded_windows.csv"
+const crowded_report: [u8] = embed "../test/crowded_windows.txt"
+
+test "a fault whose rate triples isn't said to have fallen when its windows are crowded"
+    with scenarios {
+  with_tool(() => {
+    write_two_years(crowded_catalog, north_box)
+    expect run_command("{windowed} {two_years}")
+      == CommandResult { stdout: crowded_report.utf8_lossy() }
+  })
+}
+
+const two_rises: [u8] = embed "../test/two_rises.csv"
+
+test "a rise stands only if the counts with aftershocks included show it too" with scenarios {
+  with_tool(() => {
+    write_two_years(two_rises, north_and_south_boxes)
+    expect table_rows("--windows windows {two_years} --csv comparisons") == [
+      "North,all,2021-01-01,2022-01-01,3.1,20,44,20.01,44.03,0.0037,rose",
+      "South,all,2021-01-01,2022-01-01,3.0,19,52,19.01,52.04,0.0001,depends on aftershocks",
+    ]
+  })
+}
