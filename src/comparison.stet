@@ -45,6 +45,17 @@ pub fn compare(before: Period, after: Period, min_mag: Magnitude? = none) -> Com
     )
   }
 
+  // Taking aftershocks out never makes a rise or a fall that the recorded events don't show.
+  claim if result is some(comparison) and comparison.verdict is :rose | :fell {
+    comparison.verdict
+      == judge(
+        before.tally.at_least(comparison.threshold),
+        before.basis.days,
+        after.tally.at_least(comparison.threshold),
+        after.basis.days,
+      ).1
+  }
+
   threshold = raised_to(max(try before.cutoff(), try after.cutoff()), min_mag)
   count_before = before.basis.independent.at_least(threshold)
   count_after = after.basis.independent.at_least(threshold)

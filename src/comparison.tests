@@ -112,6 +112,29 @@ test "the tail matches the textbook sum" (
   expect (chance_of_at_least(wanted, trials, F64(ours) / F64(theirs)) - sum).abs() < 1e-9
 }
 
+// A period with these events, of which any share are aftershocks, and any of whose days are paused.
+fn any_thinning(edit rng: random.Rng, events: [Magnitude]) -> Period {
+  (whole, share) = (period_of(events), rng.float())
+  var independent = List<Magnitude>()
+  for event in events {
+    if rng.float() < share { independent.push(event) }
+  }
+
+  basis = Basis { independent: Frozen.of(Tally.of(independent)), days: Size(500 + rng.below(962)) }
+  Period.of(whole.span, whole.tally, basis, Settings {})
+}
+
+test "whichever events are aftershocks, no verdict goes against the recorded rates" (seed: u32) {
+  var rng = random.new(seed)
+  before = any_thinning(edit rng, ideal(Size(200 + rng.below(400)), 40))
+  after = any_thinning(edit rng, ideal(Size(200 + rng.below(400)), 40))
+  comparison = compare(before, after) else panic("both periods have plenty of events")
+  gain = after.tally.at_least(comparison.threshold) * before.basis.days
+    - before.tally.at_least(comparison.threshold) * after.basis.days
+  expect comparison.verdict != :rose or gain > 0
+  expect comparison.verdict != :fell or gain < 0
+}
+
 type Count = Int where 0 <= it <= 5000
 
 test "a verdict never goes against the rates" (
