@@ -11,8 +11,8 @@
 1. The count at every magnitude is exactly what counting one event at a time gives.
 2. An event on a boundary belongs to one segment, one depth band and one period. It's never counted
    twice, and never falls between two.
-3. Two periods are compared only at and above the higher of their cutoffs. No smaller earthquake
-   counts toward the verdict, whatever `--min-mag` is.
+3. Two periods are compared only at and above the higher of their cutoffs, whatever `--min-mag` is.
+   No event below min_mag affects any verdict, once the cutoffs, aftershocks and pauses are settled.
 4. Too few events produce no slope, and no cutoff or comparison that would rest on one.
 5. No row of the catalog vanishes: it's counted or reported as left out, exactly once, or it stops
    the run. That includes rows on paused days. The summary's counts by period of rows with no depth
@@ -25,7 +25,8 @@
 9. A paused day gives its segment's rates neither events nor time. Every other covered day counts
    exactly once, however pauses overlap.
 10. The aftershocks are exactly those that checking every pair of rows gives. They stay out of rates,
-    errors, p and verdicts, and stay in the counts, cutoffs and slopes.
+    errors and p, and stay in the counts, cutoffs and slopes. They can withhold a verdict, but never
+    make one: "rose" or "fell" is never given unless the counts with them included give it too.
 11. `--min-mag` leaves no row of the catalog out. The summary, `events`, cutoffs, `complete`, slopes,
     aftershocks, pauses and the counts table are the same with it as without, as is which periods
     have a rate.

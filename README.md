@@ -66,6 +66,10 @@ and 3 if output was lost, or 141 if that's because a pipe was closed.
   event would have.
 - **verdict** is "rose" or "fell" if an exact binomial test gives **p** below 0.01. That assumes
   independent events, so give `--windows` if the catalog has aftershocks.
+- **depends on aftershocks** takes the place of "rose" or "fell", with `--windows`, unless the same test
+  gives that verdict with the aftershocks included, from the same min_mag and over the same unpaused
+  days. So aftershocks can withhold a verdict, but never make one. It can hide a real change, as on a
+  busy fault or when the quieter period has a long sequence. The row's numbers and p stay as they are.
 
 ## Aftershocks
 Aftershocks can make a steady fault seem to change. `--windows` keeps them out of the rates:
@@ -89,7 +93,7 @@ Without `--csv pauses` it prints the report, where Atacama is still the only seg
 - An **aftershock** is 0 to `days` UTC days after an event with a window, is within its `km` by great
   circle, and is smaller, or equal and on a later day. Depth and the time of day play no part.
   Aftershocks stay in `events`, the cutoffs, `complete`, the slopes and the counts table, since
-  removing them bends the slope. Rates, errors, `n_before`, `n_after`, p and verdicts leave them out.
+  removing them bends the slope. Rates, errors, `n_before`, `n_after` and p leave them out.
 - A great earthquake's window swallows ordinary events too. So one at or above `--pause-mag`
   **pauses** each segment that has a box within its `km`, for the `days` days after its own. That's
   measured to the box's point that's nearest in latitude and in longitude. The segment's events on
@@ -100,7 +104,8 @@ Without `--csv pauses` it prints the report, where Atacama is still the only seg
 The limits:
 - Aftershocks that outlast their window, or lie beyond it, can still look like a rise.
 - Crowded windows understate a real rise, since the busier a fault is, the more of its ordinary events
-  fall in one. The example has no true aftershocks, and still loses 10,707 events, mostly small ones.
+  fall in one. They can even make the rate go down, but that isn't called "fell".
+  The example has no true aftershocks, and still loses 10,707 events, mostly small ones.
 - Earthquakes before the catalog starts are unseen, as are those outside its area. Their aftershocks
   count, and they pause nothing. So supply earlier rows if you have them, and set `--from`.
 
@@ -134,7 +139,7 @@ Both tables then give the events a year of magnitude 4.5 and up, and the report 
 ## What's proved
 Each proof covers one stage between the file and the report. None covers the whole run, or rules out
 a panic. They show that the rules are followed, and not that a verdict is true of the fault: a cutoff
-that's too low can give a false rise, and crowded windows can turn a real rise into "fell".
+that's too low can give a false rise, and crowded windows can hide a real one.
 
 For speed, most rows are read and counted many at a time, by "vector code". The rest are read singly.
 
@@ -196,8 +201,10 @@ For speed, most rows are read and counted many at a time, by "vector code". The 
 - No slope is estimated from fewer than the minimum number of events at or above its cutoff.
 - Two periods are compared only if both have cutoffs. Their independent events are counted from the
   higher cutoff up, or from `--min-mag` if that's higher still, over their own unpaused days.
-- Once the cutoffs and those days are settled, a period's events below the other's cutoff can't
-  change the verdict, whatever `--min-mag` is.
+- "Rose" or "fell" is given only if the test gives it both for those counts and with the aftershocks
+  included. "Depends on aftershocks" is given just when it gives one for the first and not the second.
+- Once the cutoffs, the aftershocks and those days are settled, a period's events below the
+  comparison's min_mag can't change the verdict.
 - A segment and band's min_mag for the first table is its highest cutoff, or `--min-mag` if that's
   higher. With no cutoff there's none.
 
@@ -219,8 +226,8 @@ may stop a run but not change a count. test/example.py and test/load.py compare 
 counts with separate versions in Python, and the first also compares its cutoffs, slopes, rates and
 p, with and without `--min-mag`. test/windows.py does that for aftershocks, paused days and rates. It
 also simulates 100 steady faults, each with a magnitude 8.8 and with aftershocks that stay within
-their windows. 91 "rose" without windows, all "fell" with windows and no pauses, and none changed
-with both.
+their windows. 91 "rose" without windows. With windows and no pauses, 97 got "depends on aftershocks"
+and 3 "fell". None changed with both.
 
 The ranges of the values, that a span doesn't end before it starts, and that a rate has at least one
 day, are checked at run time.

@@ -7,10 +7,11 @@ const significance = 0.01
 
 const negligible_weight = 1e-30
 
-pub table Verdict | words: Str {
-  rose            | "rose"
-  fell            | "fell"
-  unclear         | "no clear change"
+pub table Verdict        | words: Str {
+  rose                   | "rose"
+  fell                   | "fell"
+  unclear                | "no clear change"
+  depends_on_aftershocks | "depends on aftershocks"
 }
 
 // The counts are of independent events at or above `threshold`.
@@ -37,30 +38,45 @@ pub fn compare(before: Period, after: Period, min_mag: Magnitude? = none) -> Com
     is_complete_from(before, comparison.threshold) and is_complete_from(after, comparison.threshold)
   }
 
-  // The verdict comes from those counts, each with its own period's unpaused days.
+  // p comes from those counts, each with its own period's unpaused days. So does the verdict,
+  // unless it's a change that's withheld, for a reason that holds.
   claim if result is some(comparison) {
-    identical(
-      (comparison.p_value, comparison.verdict),
-      judge(comparison.before, before.basis.days, comparison.after, after.basis.days),
-    )
-  }
+    spec tested = judge(comparison.before, before.basis.days, comparison.after, after.basis.days)
+    spec recorded = judge(
+      before.tally.at_least(comparison.threshold),
+      before.basis.days,
+      after.tally.at_least(comparison.threshold),
+      after.basis.days,
+    ).1
 
-  // Taking aftershocks out never makes a rise or a fall that the recorded events don't show.
-  claim if result is some(comparison) and comparison.verdict is :rose | :fell {
-    comparison.verdict
-      == judge(
-        before.tally.at_least(comparison.threshold),
-        before.basis.days,
-        after.tally.at_least(comparison.threshold),
-        after.basis.days,
-      ).1
+    identical(comparison.p_value, tested.0) and match comparison.verdict {
+      :unclear => tested.1 == :unclear
+      // Taking aftershocks out never makes a rise or a fall that the recorded events don't show.
+      :rose | :fell => comparison.verdict == tested.1 == recorded
+      :depends_on_aftershocks => tested.1 != :unclear and recorded != tested.1
+    }
   }
 
   threshold = raised_to(max(try before.cutoff(), try after.cutoff()), min_mag)
   count_before = before.basis.independent.at_least(threshold)
   count_after = after.basis.independent.at_least(threshold)
-  (p_value, verdict) = judge(count_before, before.basis.days, count_after, after.basis.days)
+  (p_value, tested) = judge(count_before, before.basis.days, count_after, after.basis.days)
+  verdict: Verdict = if tested == :unclear {
+    :unclear
+  } else if with_aftershocks(before, after, threshold) != tested {
+    :depends_on_aftershocks
+  } else {
+    tested
+  }
+
   Comparison { threshold, before: count_before, after: count_after, p_value, verdict }
+}
+
+// The busier a fault is, the more of its ordinary events fall in a window, so its independent
+// events can go the opposite way to its activity.
+fn with_aftershocks(before: Period, after: Period, threshold: Magnitude) -> Verdict {
+  (count_before, count_after) = (before.tally.at_least(threshold), after.tally.at_least(threshold))
+  judge(count_before, before.basis.days, count_after, after.basis.days).1
 }
 
 fn raised_to(cutoff: Magnitude, min_mag: Magnitude?) -> Magnitude {
@@ -71,8 +87,8 @@ spec fn is_complete_from(period: Period, threshold: Magnitude) -> Bool {
   period.estimate is :found(cutoff, _) and cutoff <= threshold
 }
 
-// Given the cutoffs, it makes no difference how many events the better network recorded among those
-// that the other could miss.
+// Given the cutoffs, it makes no difference how many events a period has below the threshold, such
+// as those that only the better network could record.
 pub proof fn small_events_change_nothing(
   other: Period,
   period: Period,
@@ -80,12 +96,16 @@ pub proof fn small_events_change_nothing(
   min_mag: Magnitude?,
 ) {
   require other.basis.days > 0 and improved.basis.days == period.basis.days > 0
-  require period.estimate is :found(_, _) and identical(improved.estimate, period.estimate)
-  require other.estimate is :found(limit, _) and every magnitude: Magnitude {
-    if magnitude >= limit {
-      improved.basis.independent.at_least(magnitude) == period.basis.independent.at_least(magnitude)
+  require identical(improved.estimate, period.estimate)
+  require period.estimate is :found(own, _)
+    and other.estimate is :found(limit, _)
+    and every magnitude: Magnitude {
+      if magnitude >= max(max(own, limit), min_mag else lowest) {
+        improved.basis.independent.at_least(magnitude)
+            == period.basis.independent.at_least(magnitude)
+          and improved.tally.at_least(magnitude) == period.tally.at_least(magnitude)
+      }
     }
-  }
 
   claim compare(other, improved, min_mag)?.verdict == compare(other, period, min_mag)?.verdict
   claim compare(improved, other, min_mag)?.verdict == compare(period, other, min_mag)?.verdict

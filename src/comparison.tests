@@ -36,12 +36,25 @@ test "a verdict goes by the independent events and the unpaused days" {
   for (count, days, verdict) in [
     (1000, 1461, Verdict.unclear),
     (500, 730, Verdict.unclear),
-    (500, 1461, Verdict.fell),
+    (500, 1461, Verdict.depends_on_aftershocks),
     (1000, 730, Verdict.rose),
   ] {
     basis = Basis { independent: Frozen.of(Tally.of(ideal(Size(count), 40))), days: Size(days) }
     expect compare(before, Period.of(busy.span, busy.tally, basis, Settings {}))?.verdict == verdict
   }
+}
+
+test "the counts with aftershocks are judged from the same magnitude, over the same days" {
+  steady = period_of(ideal(1000, 40))
+  half = Basis { independent: steady.tally, days: 730 }
+  paused = Period.of(steady.span, steady.tally, half, Settings {})
+  expect compare(steady, paused)?.verdict == :rose and compare(paused, steady)?.verdict == :fell
+
+  // It has half the other's events, but as many from 5.5 up, and nearly all those are aftershocks.
+  events = ideal(500, 40).filter(event => event < 55) + ideal(32, 55)
+  thinned = Basis { independent: Frozen.of(Tally.of(ideal(3, 55))), days: steady.basis.days }
+  crowded = Period.of(steady.span, Frozen.of(Tally.of(events)), thinned, Settings {})
+  expect compare(crowded, steady, 55)?.verdict == :depends_on_aftershocks
 }
 
 test "a period with no cutoff isn't compared, and doesn't set the common cutoff" {

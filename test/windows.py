@@ -131,8 +131,18 @@ def check_steady_faults():
 
     write([event for box in boxes for event in steady_fault(box, 3000, 3000)], boxes)
     assert verdicts(run("comparisons"))["rose"] >= 90
-    assert verdicts(run_with_windows("comparisons", "--pause-mag", "none"))["fell"] >= 90
+    assert verdicts(run_with_windows("comparisons", "--pause-mag", "none"))["depends on aftershocks"] >= 90
     assert verdicts(run_with_windows("comparisons"))["no clear change"] >= 97
+
+
+def check_crowded_windows():
+    # A square degree with no true aftershocks goes from 500 to 1,500 events a year.
+    days = random.choices(range(FIRST, CHANGE), k=4000) + random.choices(range(CHANGE, END), k=12_000)
+    events = [Event(day, random.uniform(-25.5, -24.5), random.uniform(-71, -70), any_tenths(30, 69)) for day in days]
+    write(events, [Box("Busy", -30, -23, -72.5, -68.5)])
+    [row], _ = run_with_windows("comparisons")
+    assert int(row["n_after"]) < int(row["n_before"]) and row["p"] == "0.0000", row
+    assert row["verdict"] == "depends on aftershocks", row
 
 
 def check_a_million_events():
@@ -163,4 +173,5 @@ def check_a_million_events():
 random.seed(1)
 check_against_every_pair()
 check_steady_faults()
+check_crowded_windows()
 check_a_million_events()
