@@ -148,6 +148,25 @@ test "whichever events are aftershocks, no verdict goes against the recorded rat
   expect comparison.verdict != :fell or gain < 0
 }
 
+test "periods with the same large events don't differ, however many more small ones one has" (
+  seed: u32,
+) {
+  var rng = random.new(seed)
+  (large, slope) = (F64(60 + rng.below(100)), 0.6 + 0.3 * rng.float())
+
+  // The cutoffs are 3.2, and each period has that many events from 4.2 up.
+  [sparse, dense] = [slope, slope + 0.25 + 0.2 * rng.float()].map(each => {
+    count = (large * F64(10).pow(1.2 * each)).to_int() else panic("that's finite")
+    period_of(ideal(Size(count), 30, each))
+  }) else panic("there are two")
+
+  for (before, after) in [(sparse, dense), (dense, sparse)] {
+    comparison = compare(before, after) else panic("both periods have plenty of events")
+    expect comparison.p_value < significance
+    expect comparison.verdict is not :rose | :fell
+  }
+}
+
 type Count = Int where 0 <= it <= 5000
 
 test "a verdict never goes against the rates" (
