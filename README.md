@@ -68,8 +68,21 @@ and 3 if output was lost, or 141 if that's because a pipe was closed.
   independent events, so give `--windows` if the catalog has aftershocks.
 - **depends on aftershocks** takes the place of "rose" or "fell", with `--windows`, unless the same test
   gives that verdict with the aftershocks included, from the same min_mag and over the same unpaused
-  days. So aftershocks can withhold a verdict, but never make one. It can hide a real change, as on a
-  busy fault or when the quieter period has a long sequence. The row's numbers and p stay as they are.
+  days. So aftershocks can withhold a verdict, but never make one.
+- **depends on small events** takes the place of a "rose" or "fell" that still stands, if the large
+  events tell another story. Those are the ones from min_mag + 1.0 up, among the events behind
+  `n_before` and `n_after`. Both of these have to hold:
+  - The same test on the large events alone doesn't give that verdict.
+  - They lean the other way: that test on them, with `n_before` and `n_after` in place of the days,
+    gives p below 0.05 in the opposite direction. They don't lean if either count is 0.
+
+Those two change only the verdict, and not the row's numbers or p. **Either can hide a real change,**
+as when a fault gets so busy that its windows are crowded, or really gains small events alone.
+
+**A network has to cover each segment evenly.** If it misses small events in one part, the cutoff can
+come out too low, and a steady fault "rose" once the network spreads there. "Depends on small events"
+misses many such cases. So split the segment where the coverage differs, or raise `--min-mag` to what
+its worst part records.
 
 ## Aftershocks
 Aftershocks can make a steady fault seem to change. `--windows` keeps them out of the rates:
@@ -216,7 +229,8 @@ For speed, most rows are read and counted many at a time, by "vector code". The 
   choosing which of a batch's days to record, and gathering every core's counts and days, or with
   `--windows` its rows.
 - That the vector code takes ordinary rows. The proofs would let it leave them all to slower code.
-- The values of slopes, rates and p, and which verdict a pair of counts gets.
+- The values of slopes, rates and p, which verdict a pair of counts gets, and when a change "depends
+  on small events".
 - The report: which periods it pairs, which counts its rates use, and printing it.
 - That `--min-mag` reaches both tables, and changes only their titles and what goes with the rates.
 
@@ -227,7 +241,8 @@ counts with separate versions in Python, and the first also compares its cutoffs
 p, with and without `--min-mag`. test/windows.py does that for aftershocks, paused days and rates. It
 also simulates 100 steady faults, each with a magnitude 8.8 and with aftershocks that stay within
 their windows. 91 "rose" without windows. With windows and no pauses, 97 got "depends on aftershocks"
-and 3 "fell". None changed with both.
+and 3 "fell". None changed with both. test/verdicts.py compares the verdicts on 650 made-up faults with
+a separate version in exact fractions.
 
 The ranges of the values, that a span doesn't end before it starts, and that a rate has at least one
 day, are checked at run time.

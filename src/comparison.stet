@@ -5,13 +5,20 @@ import ./survey { Period }
 // A report has many comparisons, so one in twenty by chance would be too many.
 const significance = 0.01
 
+// A large event is at least this many tenths above the threshold.
+const large_step = 10
+
+// Large events are few, and their lean can only withhold a verdict, so it needs less evidence.
+const lean_significance = 0.05
+
 const negligible_weight = 1e-30
 
-pub table Verdict        | words: Str {
-  rose                   | "rose"
-  fell                   | "fell"
-  unclear                | "no clear change"
-  depends_on_aftershocks | "depends on aftershocks"
+pub table Verdict         | words: Str {
+  rose                    | "rose"
+  fell                    | "fell"
+  unclear                 | "no clear change"
+  depends_on_aftershocks  | "depends on aftershocks"
+  depends_on_small_events | "depends on small events"
 }
 
 // The counts are of independent events at or above `threshold`.
@@ -54,6 +61,7 @@ pub fn compare(before: Period, after: Period, min_mag: Magnitude? = none) -> Com
       // Taking aftershocks out never makes a rise or a fall that the recorded events don't show.
       :rose | :fell => comparison.verdict == tested.1 == recorded
       :depends_on_aftershocks => tested.1 != :unclear and recorded != tested.1
+      :depends_on_small_events => tested.1 != :unclear and recorded == tested.1
     }
   }
 
@@ -65,6 +73,8 @@ pub fn compare(before: Period, after: Period, min_mag: Magnitude? = none) -> Com
     :unclear
   } else if with_aftershocks(before, after, threshold) != tested {
     :depends_on_aftershocks
+  } else if rests_on_small_events(tested, before, after, threshold) {
+    :depends_on_small_events
   } else {
     tested
   }
@@ -77,6 +87,26 @@ pub fn compare(before: Period, after: Period, min_mag: Magnitude? = none) -> Com
 fn with_aftershocks(before: Period, after: Period, threshold: Magnitude) -> Verdict {
   (count_before, count_after) = (before.tally.at_least(threshold), after.tally.at_least(threshold))
   judge(count_before, before.basis.days, count_after, after.basis.days).1
+}
+
+// A network that covers part of a segment badly can miss small events even above its cutoff. It
+// still records the large ones, which then lack the change, and whose share goes the opposite way.
+fn rests_on_small_events(
+  change: Verdict,
+  before: Period,
+  after: Period,
+  threshold: Magnitude,
+) -> Bool {
+  large = Magnitude.of(threshold + large_step) else return false
+  (earlier, later) = (before.basis.independent, after.basis.independent)
+  (count_before, count_after) = (earlier.at_least(threshold), later.at_least(threshold))
+  if count_before == 0 or count_after == 0 { return false }
+
+  (large_before, large_after) = (earlier.at_least(large), later.at_least(large))
+  lean = judge(large_before, count_before, large_after, count_after, lean_significance).1
+  lean != :unclear
+    and lean != change
+    and judge(large_before, before.basis.days, large_after, after.basis.days).1 != change
 }
 
 fn raised_to(cutoff: Magnitude, min_mag: Magnitude?) -> Magnitude {
@@ -143,12 +173,18 @@ pub fn common_threshold(periods: [Period], min_mag: Magnitude?) -> Magnitude? {
 
 // If the rate didn't change, each event falls in a period with a chance in proportion to its days.
 // This is the exact two-sided binomial test of that, so it holds for small counts too.
-fn judge(before: Size, days_before: Int, after: Size, days_after: Int) -> (F64, Verdict) {
+fn judge(
+  before: Size,
+  days_before: Int,
+  after: Size,
+  days_after: Int,
+  level: F64 = significance,
+) -> (F64, Verdict) {
   odds = F64(days_after) / F64(days_before)
   rise = chance_of_at_least(after, before + after, odds)
   fall = chance_of_at_least(before, before + after, 1.0 / odds)
   p_value = min(2.0 * min(rise, fall), 1.0)
-  (p_value, if p_value >= significance { :unclear } else if rise < fall { :rose } else { :fell })
+  (p_value, if p_value >= level { :unclear } else if rise < fall { :rose } else { :fell })
 }
 
 // The binomial distribution's upper tail. The weights are relative to the likeliest count's, so

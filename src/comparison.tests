@@ -167,6 +167,36 @@ test "periods with the same large events don't differ, however many more small o
   }
 }
 
+// Its cutoff is 3.2, and these are its only independent events.
+fn period_with(independent: [Magnitude]) -> Period {
+  whole = period_of(ideal(1000, 30))
+  basis = Basis { ..whole.basis, independent: Frozen.of(Tally.of(independent)) }
+  Period.of(whole.span, whole.tally, basis, Settings {})
+}
+
+fn rise_rests_on_small_events(
+  before: [Magnitude],
+  after: [Magnitude],
+  threshold: Magnitude,
+) -> Bool {
+  (one, other) = (period_with(before), period_with(after))
+  answer = rests_on_small_events(:rose, one, other, threshold)
+  expect rests_on_small_events(:fell, other, one, threshold) == answer
+  answer
+}
+
+test "large events start a whole magnitude up, and a lean with a p of just 0.05 isn't enough" {
+  expect rise_rests_on_small_events([50], List.filled(40, Magnitude(40)), 40)      // 2 / 41
+  expect not rise_rests_on_small_events([50], List.filled(39, Magnitude(40)), 40)  // 2 / 40
+  expect not rise_rests_on_small_events([49], List.filled(40, Magnitude(40)), 40)
+}
+
+test "large events don't lean if a period has no events, or none could be large" {
+  expect not rise_rests_on_small_events([], ideal(100, 40), 40)
+  expect rise_rests_on_small_events([99], List.filled(40, Magnitude(89)), 89)
+  expect not rise_rests_on_small_events([99], List.filled(40, Magnitude(90)), 90)
+}
+
 type Count = Int where 0 <= it <= 5000
 
 test "a verdict never goes against the rates" (
