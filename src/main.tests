@@ -913,3 +913,26 @@ test "a rise stands unless the large events both lack it and lean against it" wi
     ]
   })
 }
+
+test "a period that can't be compared still has a row" with scenarios {
+  catalog = header
+    + year_of(2021, -22, 32, [1, 0, 0, 0, 1, 0, 1])
+    + year_of(2022, -22, 30, [7, 5, 1, 4, 2, 1, 1, 0, 1, 1, 0, 0, 0, 0, 0, 0, 0, 0, 1])
+    + year_of(2023, -22, 30, [1, 0, 0, 0, 1])
+    + year_of(2024, -22, 30, [2, 3, 3, 3, 3, 2, 1, 1, 2, 2, 1, 1, 0, 1])
+    + year_of(2024, -22, 54, [1])
+
+  with_tool(() => {
+    write_file("catalog", catalog)
+    write_file("segments", north_and_south_boxes)
+    write_file("changes", "date\n2022-01-01\n2023-01-01\n2024-01-01\n")
+    expect table_rows("{from_2021} --through 2024-12-31 --csv comparisons") == [
+      "North,all,2021-01-01,2022-01-01,,,,,,,not compared",
+      "North,all,2022-01-01,2023-01-01,,,,,,,not compared",
+      "North,all,2022-01-01,2024-01-01,3.4,7,15,7.00,14.97,0.1355,no clear change",
+      "South,all,2021-01-01,2022-01-01,,,,,,,not compared",
+      "South,all,2022-01-01,2023-01-01,,,,,,,not compared",
+      "South,all,2023-01-01,2024-01-01,,,,,,,not compared",
+    ]
+  })
+}
