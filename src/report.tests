@@ -35,3 +35,30 @@ test "an error is a Poisson count's, and never less than what one event adds to 
     }
   }
 }
+
+fn start_of(at: Int) -> Date { Date.of(2000 + at, 1, 1) else panic("that's in range") }
+
+fn period_at(at: Int, has_cutoff: Bool) -> Period {
+  tally = Frozen.of(Tally.of(ideal(if has_cutoff { 100 } else { 5 }, 30)))
+  span = Span { first: start_of(at), last: start_of(at) }
+  Period.of(span, tally, Basis { independent: tally, days: 1 }, Settings {})
+}
+
+test "whichever periods have cutoffs, each but the first has one row, in order" {
+  has_cutoff = List.filled_by(each(1..=6), _ => each(false, true))
+  periods = List.filled_by(has_cutoff.size, at => period_at(at, has_cutoff[at]))
+  rows = comparison_rows(Series { segment: "A", band: "all", periods }, none)
+  expect rows.size == periods.size - 1
+
+  var latest_with_cutoff: Int? = none
+  for at, row in rows {
+    if has_cutoff[at] { latest_with_cutoff = at }
+    (before, rest) = if has_cutoff[at + 1] and latest_with_cutoff is some(earlier) {
+      (earlier, "3.2,63,63,23010.75,23010.75,1.0000,no clear change")
+    } else {
+      (at, ",,,,,,not compared")
+    }
+
+    expect row.join(",") == "A,all,{start_of(before)},{start_of(at + 1)},{rest}"
+  }
+}
