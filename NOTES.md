@@ -50,7 +50,7 @@
 - A date that's given is trusted, however far it is from the nearest row within the dates.
 - A year is 365.25 days.
 - Rates and errors have two decimals, so one event's prints as 0.00 in a period of over 200 years.
-- A period with no cutoff gets no rate. Comparisons pass over it, to the last period that has one.
+- A period with no cutoff gets no rate.
 - A `--min-mag` that's below a cutoff gets no warning. Only the `min_mag` column shows it.
 - With `--csv`, the summary goes to standard error.
 - A window's `km` may have decimals. A larger magnitude may have a smaller window.

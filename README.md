@@ -75,8 +75,12 @@ and 3 if output was lost, or 141 if that's because a pipe was closed.
   - The same test on the large events alone doesn't give that verdict.
   - They lean the other way: that test on them, with `n_before` and `n_after` in place of the days,
     gives p below 0.05 in the opposite direction. They don't lean if either count is 0.
+- **not compared** means that the `after` period has no cutoff, or that no earlier one has. Each period
+  but the first has exactly one row as `after`, in each segment and band. Its `before` is the last
+  earlier period with a cutoff, or in these rows, which have no numbers, the period just before it.
+  The largest changes can end up here, so look at their `events` in the first table.
 
-Those two change only the verdict, and not the row's numbers or p. **Either can hide a real change,**
+The two "depends" verdicts leave the row's numbers and p as they are. **Either can hide a real change,**
 as when a fault gets so busy that its windows are crowded, or really gains small events alone.
 
 **A network has to cover each segment evenly.** If it misses small events in one part, the cutoff can
@@ -134,13 +138,22 @@ Both tables then give the events a year of magnitude 4.5 and up, and the report 
     segment   depth_km  before      after       min_mag  n_before  n_after  rate_before  rate_after       p  verdict
     Tarapacá  <70       2000-01-01  2007-01-01      4.5        42       49         6.00        7.00  0.5296  no clear change
     Tarapacá  <70       2007-01-01  2014-01-01      4.5        49       73         7.00        7.30  0.8957  no clear change
+    Tarapacá  70-300    2000-01-01  2007-01-01                                                               not compared
     Tarapacá  70-300    2007-01-01  2014-01-01      4.5        14       24         2.00        2.40  0.7117  no clear change
+    Tarapacá  >=300     2000-01-01  2007-01-01                                                               not compared
+    Tarapacá  >=300     2007-01-01  2014-01-01                                                               not compared
     Atacama   <70       2000-01-01  2007-01-01      4.5        59       63         9.99       10.67  0.7861  no clear change
     Atacama   <70       2007-01-01  2014-01-01      4.5        63      216        10.67       21.60  0.0000  rose
+    Atacama   70-300    2000-01-01  2007-01-01                                                               not compared
     Atacama   70-300    2007-01-01  2014-01-01      4.5        17       61         2.88        6.10  0.0055  rose
+    Atacama   >=300     2000-01-01  2007-01-01                                                               not compared
+    Atacama   >=300     2007-01-01  2014-01-01                                                               not compared
     Maule     <70       2000-01-01  2007-01-01      4.5        79       59        11.28       12.27  0.6877  no clear change
     Maule     <70       2007-01-01  2014-01-01      4.5        59      124        12.27       12.40  1.0000  no clear change
+    Maule     70-300    2000-01-01  2007-01-01                                                               not compared
     Maule     70-300    2007-01-01  2014-01-01      4.5        12       47         2.49        4.70  0.0568  no clear change
+    Maule     >=300     2000-01-01  2007-01-01                                                               not compared
+    Maule     >=300     2007-01-01  2014-01-01                                                               not compared
 
 - Errors, `independent`, `n_before`, `n_after`, p and verdicts go with the rates. No row of the catalog
   is left out for it, so the other numbers don't change, and a period with no cutoff still has no rate.

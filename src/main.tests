@@ -69,8 +69,12 @@ test "the periods on each side of an empty one are compared" with scenarios {
     write_file("changes", "date\n2002-01-01\n2004-01-01\n")
     output = run_command(usual + " --csv comparisons").stdout
     expect output.lines()[1..] == [
+      "North,all,2000-01-01,2002-01-01,,,,,,,not compared",
       "North,all,2002-01-01,2004-01-01,4.2,63,63,31.52,15.75,0.0002,fell",
+      "Center,all,2000-01-01,2002-01-01,,,,,,,not compared",
       "Center,all,2000-01-01,2004-01-01,4.2,63,126,31.48,31.50,1.0000,no clear change",
+      "South,all,2000-01-01,2002-01-01,,,,,,,not compared",
+      "South,all,2002-01-01,2004-01-01,,,,,,,not compared",
     ]
   })
 }

@@ -136,30 +136,37 @@ fn comparisons_sheet(all: [Series], min_mag: Magnitude?) -> Sheet {
   Sheet { columns, rows }
 }
 
+// A row for each period but the first.
 fn comparison_rows(series: Series, min_mag: Magnitude?) -> List<List<Text>> {
   var rows = List<List<Text>>()
+  for at in 1..series.periods.size {
+    after = series.periods[at]
+    before = series.periods[find_before(series.periods, at)]
+    labels: List<Text> = [series.segment, series.band, "{before.span.first}", "{after.span.first}"]
+    cells: List<Text> = match comparison.compare(before, after, min_mag) {
+      some(compared) => [
+        magnitudes.format(compared.threshold),
+        "{compared.before}",
+        "{compared.after}",
+        rate(before, F64(compared.before)),
+        rate(after, F64(compared.after)),
+        compared.p_value.to_fixed(4),
+        compared.verdict.words,
+      ]
+      none => ["", "", "", "", "", "", "not compared"]
+    }
 
-  // A period with no cutoff is passed over, so that those on each side of it are still compared.
-  usable = series.periods.filter(period => period.cutoff() is not none)
-  for at in 1..usable.size {
-    (before, after) = (usable[at - 1], usable[at])
-    compared = comparison.compare(before, after, min_mag) else panic("both periods have cutoffs")
-    rows.push([
-      series.segment,
-      series.band,
-      "{before.span.first}",
-      "{after.span.first}",
-      magnitudes.format(compared.threshold),
-      "{compared.before}",
-      "{compared.after}",
-      rate(before, F64(compared.before)),
-      rate(after, F64(compared.after)),
-      compared.p_value.to_fixed(4),
-      compared.verdict.words,
-    ])
+    rows.push(labels + cells)
   }
 
   rows
+}
+
+// A period with no cutoff is passed over, so that those on each side of it are still compared. One
+// that can't be compared with any is listed beside the period just before it.
+fn find_before(periods: [Period], at: Int) -> Int {
+  if periods[at].cutoff() is none { return at - 1 }
+  periods[..at].find_last_where(period => period.cutoff() is not none) else at - 1
 }
 
 // A row for each magnitude from a period's smallest event to its largest, for plotting.

@@ -12,4 +12,8 @@ Maule    >=70      2000-05-01  2000-08-31       1                               
 Maule    >=70      2000-09-01  2000-12-05       0                                                           too few events
 
 Each period against the one before, from the higher of their two cutoffs
-segment  depth_km  before  after  min_mag  n_before  n_after  rate_before  rate_after  p  verdict
+segment  depth_km  before      after       min_mag  n_before  n_after  rate_before  rate_after  p  verdict
+Maule    <70       2000-01-05  2000-05-01                                                          not compared
+Maule    <70       2000-05-01  2000-09-01                                                          not compared
+Maule    >=70      2000-01-05  2000-05-01                                                          not compared
+Maule    >=70      2000-05-01  2000-09-01                                                          not compared

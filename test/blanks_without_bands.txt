@@ -9,4 +9,6 @@ Maule    all       2000-05-01  2000-08-31       1                               
 Maule    all       2000-09-01  2000-12-05       1                                                           too few events
 
 Each period against the one before, from the higher of their two cutoffs
-segment  depth_km  before  after  min_mag  n_before  n_after  rate_before  rate_after  p  verdict
+segment  depth_km  before      after       min_mag  n_before  n_after  rate_before  rate_after  p  verdict
+Maule    all       2000-01-05  2000-05-01                                                          not compared
+Maule    all       2000-05-01  2000-09-01                                                          not compared

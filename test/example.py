@@ -156,9 +156,16 @@ for min_mag in (None, -50, 36, 40, 45, 65, 99):
 changed = [
     (row["segment"], row["depth_km"], row["after"], row["verdict"])
     for row in table("comparisons", catalog)
-    if row["verdict"] != "no clear change"
+    if row["min_mag"] and row["verdict"] != "no clear change"
 ]
 assert changed == [("Atacama", band, "2014-01-01", "rose") for band in ("<70", "70-300")], changed
+
+# Each period but the first has a row, even if there are too few events to compare it.
+listed = [(row["segment"], row["depth_km"], row["after"], row["verdict"]) for row in table("comparisons", catalog)]
+series = [(name, band) for name in ("Tarapacá", "Atacama", "Maule") for band in ("<70", "70-300", ">=300")]
+compared = {(name, band, after) for name, band, _, after in comparisons}
+assert [row[:3] for row in listed] == [(*each, start) for each in series for start in PERIOD_STARTS[1:]], listed
+assert all((row[3] == "not compared") == (row[:3] not in compared) for row in listed), listed
 
 # Older rows often lack a depth, which only matters to depth bands.
 blanked = b"".join(

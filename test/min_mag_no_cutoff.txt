@@ -9,4 +9,5 @@ North    all       2023-01-01  2023-12-31      34     3.0        34  2.03    0.3
 
 Each period against the one before, from min_mag
 segment  depth_km  before      after       min_mag  n_before  n_after  rate_before  rate_after       p  verdict
+North    all       2021-01-01  2022-01-01                                                               not compared
 North    all       2021-01-01  2023-01-01      3.4         6        5         6.00        5.00  1.0000  no clear change

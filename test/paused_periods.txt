@@ -16,4 +16,10 @@ Fiji     all       2010-04-01  2010-05-31    61       0                         
 Fiji     all       2010-06-01  2010-12-31   184       0                                                                        too few events
 
 Each period against the one before, from the higher of their two cutoffs
-segment  depth_km  before  after  min_mag  n_before  n_after  rate_before  rate_after  p  verdict
+segment  depth_km  before      after       min_mag  n_before  n_after  rate_before  rate_after  p  verdict
+Maule    all       2010-01-01  2010-04-01                                                          not compared
+Maule    all       2010-04-01  2010-06-01                                                          not compared
+Illapel  all       2010-01-01  2010-04-01                                                          not compared
+Illapel  all       2010-04-01  2010-06-01                                                          not compared
+Fiji     all       2010-01-01  2010-04-01                                                          not compared
+Fiji     all       2010-04-01  2010-06-01                                                          not compared

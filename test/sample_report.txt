@@ -15,3 +15,4 @@ Each period against the one before, from the higher of their two cutoffs
 segment  depth_km  before      after       min_mag  n_before  n_after  rate_before  rate_after       p  verdict
 North    all       2000-01-01  2004-01-01      4.2        63       63        15.75       15.75  1.0000  no clear change
 Center   all       2000-01-01  2004-01-01      4.2        63      126        15.75       31.50  0.0000  rose
+South    all       2000-01-01  2004-01-01                                                               not compared
