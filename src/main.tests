@@ -940,3 +940,49 @@ test "a period that can't be compared still has a row" with scenarios {
     ]
   })
 }
+
+const ditto_reason = "a quote that looks like a ditto mark opens a cell of several lines"
+const noted_header = "time,latitude,longitude,depth,mag,note,net\n"
+
+test "ditto marks among the changes don't lose a change" with scenarios {
+  with_tool(() => {
+    write_north()
+    write_file("changes", "date,note\n2021-03-01,new stations\n2021-05-01,\"\n2021-09-01,\"\n")
+    expect run_command(inputs) == refusal(1, "changes: line 3: {ditto_reason}")
+  })
+}
+
+test "ditto marks in the catalog don't swallow rows" with scenarios {
+  catalog = noted_header
+    + "2021-01-01,-22,-71,20,3.9,felt,guc\n"
+    + "2021-02-01,-22,-71,20,3.8,felt,guc\n"
+    + "2021-03-01,-22,-71,20,3.9,\",guc\n"
+    + "2021-04-01,-22,-71,20,3.8,,guc\n"
+    + "2021-05-01,-22,-71,20,3.9,\",guc\n"
+    + "2021-06-01,-22,-71,20,3.8,,guc\n"
+
+  with_tool(() => {
+    write_file("catalog", catalog)
+    expect run_command(inputs) == refusal(1, "catalog: line 4: {ditto_reason}")
+  })
+}
+
+test "other quoted cells are read, even over several lines" with scenarios {
+  catalog = noted_header
+    + "2021-01-01,-22,-71,20,3.9,\"felt in\nCalama\",guc\n"
+    + "2021-02-01,-22,-71,20,3.8,\"\"\"\",guc\n"
+    + "2021-03-01,-22,-71,20,3.9,\", Chile\",guc\n"
+    + "2021-04-01,-22,-71,20,3.8,\"\",guc\n"
+    + "2021-05-01,-22,-71,20,3.9,\"\"\"\",guc\n"
+
+  with_tool(() => {
+    write_file("catalog", catalog)
+    write_file("changes", "date,note\n2021-04-01,\"new\nstations\"\n")
+    expect table_rows("--depths none --csv counts") == [
+      "North,all,2021-01-01,2021-03-31,3.8,1,3",
+      "North,all,2021-01-01,2021-03-31,3.9,2,2",
+      "North,all,2021-04-01,2021-05-01,3.8,1,2",
+      "North,all,2021-04-01,2021-05-01,3.9,1,1",
+    ]
+  })
+}
