@@ -986,3 +986,51 @@ test "other quoted cells are read, even over several lines" with scenarios {
     ]
   })
 }
+
+const harmless_notes: [Str; 7] = [
+  "felt", "\"\"", "\"\"\"\"", "\", Chile\"", "\"a\nb\"", "\"\"\",\n\"", "\"\ra\r\n\"",
+]
+
+// The file's lines, with a column of notes at either end.
+fn annotated(text: Str, notes: [Str], is_first: Bool, ending: Str) -> List<Text> {
+  lines = text.lines()
+  List.filled_by(lines.size, at => {
+    if is_first { "{notes[at]},{lines[at]}{ending}" } else { "{lines[at]},{notes[at]}{ending}" }
+  })
+}
+
+test "in any file, the first ditto mark is named, and no row is lost without one" (seed: u32)
+    with scenarios {
+  var rng = random.new(seed)
+  files: List<(Str, Text)> = [
+    // It has enough rows for vector code to read most of them.
+    ("catalog", header + rows("2003-01-01", -25, ideal(60, 40))),
+    ("segments", north_and_south_boxes + "Far,0,1,0,1\n"),
+    ("changes", "date\n2002-01-01\n2004-01-01\n2006-01-01\n"),
+    ("windows", "mag,km,days\n3,20,10\n4,30,30\n5,40,90\n"),
+  ]
+
+  (name, text) = pick(edit rng, files[..3 + rng.below(2)] + files[..1])
+  command = if name == "windows" or rng.below(2) == 0 { windowed } else { inputs }
+  (is_first, ending) = (rng.below(2) == 0, pick(edit rng, ["\n", "\r\n"]))
+  var notes = text.lines().map(_ => {
+    pick(edit rng, if rng.below(4) == 0 { harmless_notes[..] } else { harmless_notes[..1] })
+  })
+
+  with_tool(() => {
+    for (each_name, each_text) in files { write_file(each_name, each_text) }
+    expected = run_command(command)
+    expect expected.exit_code == 0
+    write_file(name, annotated(text, notes, is_first, ending).join(""))
+    expect run_command(command) == expected
+
+    // The header's note may be one too, and a later note may have quotes of its own.
+    first = rng.below(notes.size - 1)
+    notes[first] = "\""
+    notes[first + 1 + rng.below(notes.size - first - 1)] = "\""
+    lines = annotated(text, notes, is_first, ending)
+    write_file(name, lines.join(""))
+    line = 1 + lines[..first].sum(each => each.count("\n"))
+    expect run_command(command) == refusal(1, "{name}: line {line}: {ditto_reason}")
+  })
+}
