@@ -38,6 +38,8 @@
   -10 to 1000 km, so that placeholders such as -9.9 aren't counted.
 - A time is a date or an RFC 3339 timestamp. One with no offset is in UTC.
 - A byte-order mark is skipped before the header and just after it. Anywhere else it's part of a cell.
+- For ditto marks, a line break is LF or CR LF, and not a lone CR. A mistake that comes before the mark
+  is named in its place, and a mark with no later quote gets "a quote isn't closed".
 - Column names ignore case. The catalog's may also be `date`, `lat`, `lon` and `magnitude`.
 - In the segments, the changes and the windows, no two columns may have one name, even if they aren't
   used.

@@ -22,6 +22,11 @@ apart from the segments'.
 | `--changes` | `date`. Each starts a new period at midnight UTC |
 | `--windows`, which is optional | `mag` (whole tenths, none repeated), `km` (0 to 2000) and `days` (whole, 0 to 36500). See [Aftershocks](#aftershocks) |
 
+A lone `"`, as a ditto mark, would open a quoted cell and swallow the rows up to the next one. So in all
+four files, a quoted cell is refused if it holds a line break and its opening quote is directly followed
+by a comma or a line ending. The message names that quote's line. Other quoted cells may span lines, so
+**other stray quotes can still pair up,** as `"a` and a later `b"` do, and the rows between them are lost.
+
 The catalog has to be on one magnitude scale. Scales aren't converted, and a shift of 0.1, as at a
 change to the network, can look like a rise.
 
@@ -236,8 +241,8 @@ For speed, most rows are read and counted many at a time, by "vector code". The 
 
 ## What's only tested
 - Parsing: the options and the small files, finding a catalog's header, rows and cells, lining up
-  their digits, and reading a row by itself, which includes rounding its magnitude. So is that a
-  piece that's read in order ends within a row only if it has a mistake.
+  their digits, and reading a row by itself, which includes rounding its magnitude. So is refusing ditto
+  marks, and that a piece that's read in order ends within a row only if it has a mistake.
 - Joining the stages: going from one batch to the next, starting again after a cut in a quoted cell,
   choosing which of a batch's days to record, and gathering every core's counts and days, or with
   `--windows` its rows.

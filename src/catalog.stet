@@ -3,6 +3,7 @@ import csv
 import io
 import time { Date }
 import ./depths { Depth }
+import ./dittos { Ditto }
 import ./magnitudes { Magnitude }
 import ./segments { Latitude, Longitude }
 
@@ -69,10 +70,9 @@ pub type PieceSize = Int where it >= 1
 
 pub fn Pieces.read_header(edit self) -> Columns {
   while @take_rows(1) is some(piece) {
-    text = piece.bytes.utf8_lossy()
-    var rows = csv.reader(text, ',')
-    if not next_row(edit rows, piece.first_line) { continue }
-    columns = Columns.of(rows.row, piece.first_line + rows.line - 1)
+    columns = read_rows(piece.bytes.utf8_lossy(), piece.first_line, (edit rows) => {
+      if rows.next() { some(Columns.of(rows.row, piece.first_line + rows.line - 1)) } else { none }
+    }) else continue
 
     // A header may have been put in front of a file that had none.
     _ = @reader.fill(byte_order_mark.size)
@@ -153,9 +153,24 @@ fn can_start_csv(bytes: [u8]) -> Bool {
   }
 }
 
-fn next_row(edit rows: csv.Reader, first_line: Int) -> Bool {
-  rows.next() catch error {
-    fail BadRow { line: first_line + error.line - 1, reason: "{error.kind.message()}" }
+// Gives `read` a reader for a piece's text, and names a mistake by its line in the file.
+fn read_rows<T>(
+  text: Str,
+  first_line: Int,
+  read: fn(edit csv.Reader) -> T fails BadRow | csv.ParseError,
+) -> T {
+  dittos.refusing(text, part => {
+    var rows = csv.reader(part, ',')
+    read(edit rows)
+  }) catch error {
+    fail match take error {
+      csv.ParseError(bad) => BadRow {
+        line: first_line + bad.line - 1,
+        reason: "{bad.kind.message()}",
+      }
+      Ditto(mark) => BadRow { line: first_line + mark.line - 1, reason: dittos.reason }
+      BadRow(row) => row
+    }
   }
 }
 
@@ -166,12 +181,11 @@ pub fn Columns.events(self, bytes: [u8], first_line: Int) -> List<Event> {
 
   // The reader drops one byte-order mark, but this isn't the start of the file.
   if text.starts_with(byte_order_mark) { text.insert(0, byte_order_mark) }
-  var rows = csv.reader(text, ','), events = List<Event>()
-  while next_row(edit rows, first_line) {
-    events.push(@event(rows.row, first_line + rows.line - 1))
-  }
-
-  events
+  read_rows(text, first_line, (edit rows) => {
+    var events = List<Event>()
+    while rows.next() { events.push(@event(rows.row, first_line + rows.line - 1)) }
+    events
+  })
 }
 
 fn Columns.event(self, row: [Text], line: Int) -> Event {

@@ -1,5 +1,6 @@
 // Finds where a batch of rows start, from a bit mask for each block of 64 bytes.
 import masks
+import ./dittos
 
 pub const block_size = 64
 const group_size = 8  // A vector holds the masks of this many blocks.
@@ -65,7 +66,7 @@ pub simd fn Lines.split(edit self, text: [u8], start: Skew, end: Size) -> RowCou
 }
 
 // Like `split`, but passes over quoted cells, and counts the separators. It finds no rows if the
-// text has a misplaced quote or carriage return.
+// text has a misplaced quote or carriage return, or if a ditto mark is among them.
 pub fn Lines.follow_quotes(edit self, text: [u8], start: Skew, end: Size) -> RowCount {
   groups = group_count(text, end)
   @classify(text, groups)
@@ -78,8 +79,10 @@ pub fn Lines.follow_quotes(edit self, text: [u8], start: Skew, end: Size) -> Row
   @returns[first_mask] &= ~before
   (@line_feeds[after], @quotes[after]) = (u64.max_value(), 0)
 
-  is_csv = @drop_quoted(groups)
-  @list_rows(if is_csv { groups } else { 0 }, start, end)
+  (is_csv, may_have_ditto) = @drop_quoted(groups)
+  count = @list_rows(if is_csv { groups } else { 0 }, start, end)
+  has_ditto = may_have_ditto and dittos.find(text[start..@start(count)]) is not none
+  if has_ditto { @list_rows(0, start, end) } else { count }
 }
 
 simd fn Lines.classify(edit self, text: [u8], groups: GroupCount) {
@@ -104,9 +107,10 @@ simd fn Lines.classify(edit self, text: [u8], groups: GroupCount) {
 
 const lane_bits: [u64; group_size] = [1, 2, 4, 8, 16, 32, 64, 128]
 
-// Clears the line feeds and commas that are in quoted cells. Returns false if the text isn't CSV.
-simd fn Lines.drop_quoted(edit self, groups: GroupCount) -> Bool {
-  var faults = [u64(0); group_size], carry: u64 = 0
+// Clears the line feeds and commas that are in quoted cells. Returns whether the text is CSV, and
+// whether it may have a ditto mark: a quote that's followed by a quoted comma or line ending.
+simd fn Lines.drop_quoted(edit self, groups: GroupCount) -> (Bool, Bool) {
+  var faults = [u64(0); group_size], suspects = [u64(0); group_size], carry: u64 = 0
   for group in 0..groups {
     first = first_mask + group * group_size
     var quoted = [u64(0); group_size], flips: u8 = 0
@@ -126,19 +130,21 @@ simd fn Lines.drop_quoted(edit self, groups: GroupCount) -> Bool {
     for k in 0..group_size {
       quoted[k] = if opens & lane_bits[k] != 0 { ~quoted[k] } else { quoted[k] }
       at = first + k
-      ordinary = ~(@quotes[at] | @commas[at] | @line_feeds[at] | @returns[at])
+      cell_ends = @commas[at] | @line_feeds[at] | @returns[at]
+      ordinary = ~(@quotes[at] | cell_ends)
       after_quote = (@quotes[at] <<% 1) | (@quotes[at - 1] >> 63)
       before_quote = (@quotes[at] >> 1) | (@quotes[at + 1] <<% 63)
       before_line_feed = (@line_feeds[at] >> 1) | (@line_feeds[at + 1] <<% 63)
       misplaced = (ordinary & (after_quote | before_quote)) | (@returns[at] & ~before_line_feed)
       faults[k] |= misplaced & ~quoted[k]
+      suspects[k] |= cell_ends & after_quote & quoted[k]
     }
 
     for k in 0..group_size { @line_feeds[first + k] &= ~quoted[k] }
     for k in 0..group_size { @commas[first + k] &= ~quoted[k] }
   }
 
-  is_all_zero(faults)
+  (is_all_zero(faults), not is_all_zero(suspects))
 }
 
 fn Lines.list_rows(edit self, groups: GroupCount, start: Skew, end: Size) -> RowCount {

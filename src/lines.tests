@@ -44,14 +44,18 @@ test "rows are found as they are a byte at a time" (seed: u32) {
   }
 }
 
-test "a misplaced quote or carriage return is noticed wherever it is in a block" {
+test "a misplaced quote, carriage return or ditto mark is noticed wherever it is in a block" {
   lead = "a".repeat(each(56..66) + each(0, 7 * block_size))
   var lines = Lines {}
   for bad in [",a\"b\"", ",\"a\"b", ",a\rb", ",\"a\"\r,", ",\r\"a\""] {
     expect lines.follow_quotes(padded("{lead}{bad}\n"), 0, lead.size + bad.size + 1) == 0
   }
 
-  for good in [",\"a\"\"b\"", ",\"a\",b", ",\"a\rb\"", ",\"a\"\r", ",\"\n\""] {
+  for marked in [",\"\n\"", ",\"\r\n\"", ",\",\"\"\n\"", ",\",{"a".repeat(600)}\n\""] {
+    expect lines.follow_quotes(padded("{lead}{marked}\n"), 0, lead.size + marked.size + 1) == 0
+  }
+
+  for good in [",\"a\"\"b\"", ",\"a\",b", ",\"a\rb\"", ",\"a\"\r", ",\" \n\"", ",\",\",\"a\n\""] {
     expect lines.follow_quotes(padded("{lead}{good}\n"), 0, lead.size + good.size + 1) == 1
   }
 }

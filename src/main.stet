@@ -9,6 +9,7 @@ import ./catalog
 import ./completeness { MinEvents, Settings }
 import ./declustering { Rules }
 import ./depths { Bands }
+import ./dittos
 import ./magnitudes { Chosen, Magnitude, Tenths }
 import ./periods { Changes, Span }
 import ./reading
@@ -66,12 +67,12 @@ fn read_plan(options: Options) -> Plan {
   }
 
   segments_text = read_text(options.segments)
-  fault_segments = Segments.parse(segments_text) catch error {
+  fault_segments = dittos.refusing(segments_text, Segments.parse) catch error {
     fail Failure { trouble: :bad_input, message: "segments: {error}" }
   }
 
   changes_text = read_text(options.changes)
-  changes = Changes.parse(changes_text) catch error {
+  changes = dittos.refusing(changes_text, Changes.parse) catch error {
     fail Failure { trouble: :bad_input, message: "changes: {error}" }
   }
 
@@ -91,7 +92,7 @@ fn read_pause_mag(options: Options) -> Magnitude? {
 
 fn read_windows(file: cli.File) -> Windows {
   text = read_text(file)
-  Windows.parse(text) catch error {
+  dittos.refusing(text, Windows.parse) catch error {
     fail Failure { trouble: :bad_input, message: "windows: {error}" }
   }
 }

@@ -146,7 +146,9 @@ test "a note may be in Latin-1, but a segment's name is a mistake on its line" w
   })
 }
 
-test "no bytes in another column of any file change the report" (note: List<u8>) with scenarios {
+test "no bytes in another column of any file change the report, unless they follow a ditto mark" (
+  note: List<u8>,
+) with scenarios {
   with_tool(() => {
     write_file("catalog", header + "2003-01-01,-25,-71,30,4\n2005-01-01,-25,-71,30,5\n")
     expected = run_command(usual)
@@ -161,7 +163,12 @@ test "no bytes in another column of any file change the report" (note: List<u8>)
       }
 
       write_file(name, annotated)
-      expect run_command(usual) == expected
+      if note is [',' | '\n', ..] | ['\r', '\n', ..] and note.has('\n') {
+        expect run_command(usual) == refusal(1, "{name}: line 2: {ditto_reason}")
+        write_file(name, text)
+      } else {
+        expect run_command(usual) == expected
+      }
     }
   })
 }

@@ -3,6 +3,7 @@ import system { FakeDisk }
 import time { Date }
 import ./completeness { Settings }
 import ./depths { Bands }
+import ./dittos
 import ./periods { Changes, Span }
 import ./report
 import ./row_days { Gap }
@@ -165,4 +166,17 @@ test "a failing disk stops the run, or changes no event in the list" {
     found = events("catalog", 64) catch io.Error { .. } { return }
     expect found == expected
   })
+}
+
+test "however it's cut, the first mistake is named, be it a ditto mark or not" (
+  places: List<Place>,
+  size: SmallPiece,
+) {
+  (start, marked) = (rows_with(places), "\",2001-01-01,0,0,1,2\n")
+  pair = marked + "a,2001-01-01,0,0,1,2\n".repeat(each(0, 9)) + marked
+  (rest, reason) =
+    each((pair + "x\n", dittos.reason), ("x\n" + pair, "expected 6 cells, but found 1"))
+
+  expected = "line {start.count("\n") + 1}: {reason}"
+  expect outcome(start + rest, size) == expected and listed(start + rest, size) == expected
 }

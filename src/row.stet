@@ -2,6 +2,7 @@
 // leaves the rest for that to read or to refuse.
 import masks
 import ./catalog { Columns, Event }
+import ./dittos
 import ./magnitudes
 
 // Where a cell's text is, without its quotes. `next` is just past its comma or line ending.
@@ -57,7 +58,8 @@ pub fn past_line_end(text: [u8], at: Size) -> Size? {
 inline fn cell_at(text: [u8], at: Size, is_last: Bool) -> Cell? {
   is_quoted = text.get(at) == '"'
   start = at + Int(is_quoted)
-  end = if is_quoted { try closing_quote(text, start) } else { unquoted_end(text, start) }
+  end = if is_quoted { try dittos.closing_quote(text, start) } else { unquoted_end(text, start) }
+  if is_quoted and dittos.opened(text[start..end]) { return none }
   after = end + Int(is_quoted)
   if is_last {
     return Cell { start, end, next: try past_line_end(text, after) }
@@ -79,13 +81,4 @@ inline fn unquoted_end(text: [u8], start: Size) -> Size {
 
 inline fn ends_cell(byte: u8) -> Bool {
   (byte == ',') | (byte == '"') | (byte == '\r') | (byte == '\n')
-}
-
-fn closing_quote(text: [u8], start: Size) -> Size? {
-  var at = start
-  loop {
-    at += try text[at..].find('"')
-    if text.get(at + 1) != '"' { return at }
-    at += 2
-  }
 }

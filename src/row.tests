@@ -17,7 +17,7 @@ test "a row that's taken is read as the plain reader reads it" (seed: u32) {
 
 test "rows with misplaced quotes, line ends or commas aren't taken" {
   columns = Columns { count: 5, time: 0, latitude: 1, longitude: 2, depth: 3, magnitude: 4 }
-  ending = each("a\"b\n", "\"a\"b\n", "\"a\n", "a\rb\n", "a,b\n")
+  ending = each("a\"b\n", "\"a\"b\n", "\"a\n", "a\rb\n", "a,b\n", "\"\n\"\n", "\"\r\n\"\n")
   expect Row.at("2020-01-01,0,0,1," + ending, 0, columns) is none
   expect Row.at("2020-01-01,0,0,1\n2\n", 0, columns) is none
 }

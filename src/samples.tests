@@ -65,7 +65,17 @@ fn any_cell(edit rng: Rng, columns: Columns, column: Size, is_unusual: Bool) -> 
   } else if column == columns.magnitude {
     (["0", "2", "4", "8", "-0", "-4"], ["", "\t4.25\n", "9.949", "-5.05", "04.2", "4.", ".35"])
   } else if is_unusual {
-    return pick(edit rng, ["a \"b\"", "\"", "a\nb", "a\rb", "\r\n", " ", "x".repeat(70)])
+    return pick(edit rng, [
+      "a \"b\"",
+      "\"",
+      "a\nb",
+      "a\rb",
+      " \r\n",
+      ", a",
+      "\",\n",
+      " ",
+      "x".repeat(70),
+    ])
   } else {
     return pick(edit rng, ["", "mb", "0.5", "us70", "36 km W of Aysén, Chile"])
   }

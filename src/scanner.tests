@@ -1,6 +1,7 @@
 import random { Rng }
 import time { Date }
 import ./depths { Bands }
+import ./dittos
 import ./periods { Changes }
 import ./samples { pick }
 import ./segments { Segments }
@@ -185,4 +186,16 @@ test "a mistake after the needed cells is refused, though the shape is known" {
   )
   expect job.columns.events(good + bad + good, 1) fails catalog.BadRow { line: 2, .. }
   expect_plain_answer(job, good + bad + good)
+}
+
+test "ditto marks are refused in any column, though the shape is known" {
+  job = Job.new(plan_with("70"), Columns { ..five, count: each(5, 6, 7) })
+  cells = ["2020-01-01", "1", "1", "1", "1", "a", "b"][..job.columns.count].map(cell => "{cell}")
+  var marked = copy cells
+  marked[each(0..job.columns.count)] = "\""
+  ending = each("\n", "\r\n")
+  (good, bad) = (cells.join(",") + ending, marked.join(",") + ending)
+  text = good.repeat(30) + bad + good.repeat(each(0, 1, 1000)) + bad + good
+  expect job.columns.events(text, 1) fails catalog.BadRow { line: 31, reason: dittos.reason }
+  expect_plain_answer(job, text)
 }

@@ -176,6 +176,15 @@ assert blanked.count(b",,") > 1000
 for name in ("periods", "comparisons", "counts"):
     assert table(name, blanked, "--depths", "none") == table(name, catalog, "--depths", "none"), name
 
+# Ditto marks are refused, whether the cores read a file at once or a pipe in order.
+notes = {1: b"note", 1000: b'"', 3000: b'"'}
+noted = b"".join(row + b"," + notes.get(at + 1, b"") + b"\n" for at, row in enumerate(catalog.splitlines()))
+pathlib.Path("noted.csv").write_bytes(noted)
+for source in ("noted.csv", "-"):
+    command = [os.environ["PROGRAM"], source, "--segments", EXAMPLE / "segments.csv", "--changes", EXAMPLE / "changes.csv"]
+    done = subprocess.run(command, input=noted, capture_output=True)
+    assert (done.returncode, done.stdout) == (1, b"") and b"catalog: line 1000: " in done.stderr, done.stderr
+
 # Five million events, which is more than any regional catalog has.
 copies = 100
 header, body = catalog.split(b"\n", 1)
