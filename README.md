@@ -59,10 +59,7 @@ and 3 if output was lost, or 141 if that's because a pipe was closed.
 - **cutoff** is the magnitude of completeness, and **complete** is the count at or above it.
   Magnitudes are rounded to 0.1. From the commonest one up, the command looks for the first whose
   slope holds steady over the next 0.4 (Woessner and Wiemer, 2005) and whose counts fit that slope
-  (Kolmogorov-Smirnov), and adds the margin. A margin of 0.2 is enough if detection goes from 16% to
-  84% within 0.6 of a magnitude, where at most 3% of simulated steady faults "rose". If that takes
-  0.8, up to 14% did, and if it takes 1.0, up to 39%. `--margin 0.5` brought the cases that were
-  tried down to 1% or less, but leaves half as many events.
+  (Kolmogorov-Smirnov), and adds the margin. It can still be too low: see [False rises](#false-rises).
 - **b** is the maximum-likelihood Gutenberg-Richter slope, and **b_error** its standard error.
 - **rate** is the events a year at or above **min_mag**, with its Poisson standard error. In the
   first table, min_mag is the highest cutoff of that segment and band, so all its rates compare. In
@@ -92,6 +89,31 @@ as when a fault gets so busy that its windows are crowded, or really gains small
 come out too low, and a steady fault "rose" once the network spreads there. "Depends on small events"
 misses many such cases. So split the segment where the coverage differs, or raise `--min-mag` to what
 its worst part records.
+
+## False rises
+A network loses small events gradually, and those that it misses above its cutoff can make a better
+network look like a rise. That's likeliest with few events or a steep slope.
+
+test/false_rises.py simulates steady faults over two equal periods, with a network that covers them
+evenly and reaches 0.6 of a magnitude lower in the second. Detection follows a normal curve, and goes
+from 16% to 84% over the **width**, in magnitudes. **Events** is how many the first period has on
+average. These are the shares that "rose", **of the pairs that were compared**:
+
+| Width | `--margin` | Events | Slope 1.0 | Slope 1.2 | Slope 1.5 |
+|-|-|-|-|-|-|
+| 0.6 | 0.2 | 100 | 6.7% (137 of 2041) | 11.5% (127 of 1105) | 30.4% (112 of 368) |
+| 0.6 | 0.2 | 300 | 2.7% (86 of 3206) | 2.9% (86 of 2987) | 5.2% (116 of 2212) |
+| 0.6 | 0.2 | 1000 | 2.1% (21 of 1000) | 1.9% (19 of 996) | 3.4% (32 of 939) |
+| 0.8 | 0.2 | 100 | 19.4% (363 of 1874) | 38.9% (442 of 1137) | 61.3% (312 of 509) |
+| 0.8 | 0.2 | 1000 | 5.2% (52 of 1000) | 7.9% (77 of 980) | 12.2% (109 of 890) |
+| 1.0 | 0.2 | 100 | 38.8% (700 of 1802) | 57.6% (712 of 1237) | 73.3% (562 of 767) |
+| 1.0 | 0.2 | 1000 | 11.5% (115 of 997) | 18.1% (174 of 963) | 31.8% (263 of 827) |
+| 0.6 | 0.5 | 300 | 0.2% (5 of 2051) | 0.2% (2 of 860) | 0.0% (0 of 113) |
+| 1.0 | 0.5 | 300 | 4.0% (70 of 1769) | 8.5% (70 of 821) | 22.0% (56 of 255) |
+| 1.0 | 0.5 | 1000 | 2.3% (22 of 944) | 3.1% (23 of 746) | 6.1% (21 of 344) |
+
+Each cell drew 10,000 faults for 100 events, 3,330 for 300 and 1,000 for 1000, and the rest weren't
+compared. `--margin 0.5` helps, but leaves half as many events at a slope of 1.0, and fewer pairs.
 
 ## Aftershocks
 Aftershocks can make a steady fault seem to change. `--windows` keeps them out of the rates:
