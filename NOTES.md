@@ -1,11 +1,7 @@
 # Notes
 
 ## Open questions
-- **What should `--min-mag` do where it's below a cutoff?** Its ticket asks for rates from MAG up, but
-  there that would break rule 3, and a better network would look like a rise. So those rows keep the
-  magnitude that they have without the option, and `min_mag` shows it. In the periods table that's the
-  highest cutoff of the segment and band, even for a period whose own is lower, so that its rates
-  still compare. Such rows could be left blank instead, or the run refused.
+None.
 
 ## Rules that must always hold
 1. The count at every magnitude is exactly what counting one event at a time gives.
