@@ -35,7 +35,7 @@ None.
 - A time is a date or an RFC 3339 timestamp. One with no offset is in UTC.
 - A byte-order mark is skipped before the header and just after it. Anywhere else it's part of a cell.
 - For ditto marks, a line break is LF or CR LF, and not a lone CR. A mistake that comes before the mark
-  is named in its place, and a mark with no later quote gets "a quote isn't closed".
+  is named in its place, and one whose cell is never closed gets "a quote isn't closed".
 - Column names ignore case. The catalog's may also be `date`, `lat`, `lon` and `magnitude`.
 - In the segments, the changes and the windows, no two columns may have one name, even if they aren't
   used.

@@ -86,9 +86,9 @@ The two "depends" verdicts leave the row's numbers and p as they are. **Either c
 as when a fault gets so busy that its windows are crowded, or really gains small events alone.
 
 **A network has to cover each segment evenly.** If it misses small events in one part, the cutoff can
-come out too low, and a steady fault "rose" once the network spreads there. "Depends on small events"
-misses many such cases. So split the segment where the coverage differs, or raise `--min-mag` to what
-its worst part records.
+come out too low, and a steady fault then seems to rise when the network spreads there. The rule on
+small events misses many such cases. So split the segment where the coverage differs, or raise
+`--min-mag` to what its worst part records in full.
 
 ## False rises
 A network loses small events gradually, and those that it misses above its cutoff can make a better
@@ -112,8 +112,9 @@ average. These are the shares that "rose", **of the pairs that were compared**:
 | 1.0 | 0.5 | 300 | 4.0% (70 of 1769) | 8.5% (70 of 821) | 22.0% (56 of 255) |
 | 1.0 | 0.5 | 1000 | 2.3% (22 of 944) | 3.1% (23 of 746) | 6.1% (21 of 344) |
 
-Each cell drew 10,000 faults for 100 events, 3,330 for 300 and 1,000 for 1000, and the rest weren't
-compared. `--margin 0.5` helps, but leaves half as many events at a slope of 1.0, and fewer pairs.
+Each figure comes from 10,000 faults with 100 events, 3,330 with 300, or 1,000 with 1000. Those that
+aren't in its count were "not compared". `--margin 0.5` helps, but it leaves half as many events at a
+slope of 1.0, and fewer pairs to compare.
 
 ## Aftershocks
 Aftershocks can make a steady fault seem to change. `--windows` keeps them out of the rates:
@@ -255,7 +256,8 @@ For speed, most rows are read and counted many at a time, by "vector code". The 
 - Two periods are compared only if both have cutoffs. Their independent events are counted from the
   higher cutoff up, or from `--min-mag` if that's higher still, over their own unpaused days.
 - "Rose" or "fell" is given only if the test gives it both for those counts and with the aftershocks
-  included. "Depends on aftershocks" is given just when it gives one for the first and not the second.
+  included. "Depends on aftershocks" is given just when those counts give a rise or a fall that the
+  counts with aftershocks don't.
 - Once the cutoffs, the aftershocks and those days are settled, a period's events below the
   comparison's min_mag can't change the verdict.
 - A segment and band's min_mag for the first table is its highest cutoff, or `--min-mag` if that's
