@@ -39,7 +39,7 @@ fn with_tool(scene: fn()) {
   scenarios.run(main, autostart: false, files: files.map(x => (x.0, x.1.bytes)), scene)
 }
 
-const sample_report: [u8] = embed "../test/sample_report.txt"
+const sample_report: [u8] = embed "end_to_end/reports/sample_report.txt"
 
 test "the whole report" with scenarios {
   with_tool(() => {
@@ -337,7 +337,7 @@ fn write_catalog_with_blanks() {
   )
 }
 
-const blanks_with_bands: [u8] = embed "../test/blanks_with_bands.txt"
+const blanks_with_bands: [u8] = embed "end_to_end/reports/blanks_with_bands.txt"
 
 test "the summary says which periods lost rows with no depth or magnitude" with scenarios {
   with_tool(() => {
@@ -394,7 +394,7 @@ test "the third line has each shown period's own lost rows, which add up to the 
   })
 }
 
-const blanks_without_bands: [u8] = embed "../test/blanks_without_bands.txt"
+const blanks_without_bands: [u8] = embed "end_to_end/reports/blanks_without_bands.txt"
 
 test "with no depth bands, a row with no depth is counted" with scenarios {
   with_tool(() => {
@@ -468,7 +468,7 @@ fn with_windows(scene: fn()) {
   })
 }
 
-const window_edges: [u8] = embed "../test/window_edges.txt"
+const window_edges: [u8] = embed "end_to_end/reports/window_edges.txt"
 
 test "aftershocks go by UTC days, rounded magnitudes and the distance along the ground"
     with scenarios {
@@ -495,7 +495,7 @@ test "aftershocks go by UTC days, rounded magnitudes and the distance along the 
   })
 }
 
-const causes_left_out: [u8] = embed "../test/causes_left_out.txt"
+const causes_left_out: [u8] = embed "end_to_end/reports/causes_left_out.txt"
 
 test "a row that's left out still has aftershocks, if it has a magnitude" with scenarios {
   with_windows(() => {
@@ -540,7 +540,7 @@ fn write_great_earthquakes() {
   )
 }
 
-const paused_periods: [u8] = embed "../test/paused_periods.txt"
+const paused_periods: [u8] = embed "end_to_end/reports/paused_periods.txt"
 
 test "paused days come off their periods, and their events are left out" with scenarios {
   with_windows(() => {
@@ -571,8 +571,8 @@ fn write_sequence() {
   write_maule(["2010-01-01"], text.lines())
 }
 
-const sequence_unpaused: [u8] = embed "../test/sequence_unpaused.txt"
-const sequence_paused: [u8] = embed "../test/sequence_paused.txt"
+const sequence_unpaused: [u8] = embed "end_to_end/reports/sequence_unpaused.txt"
+const sequence_paused: [u8] = embed "end_to_end/reports/sequence_paused.txt"
 
 test "a sequence isn't a rise, with or without a pause" with scenarios {
   with_windows(() => {
@@ -718,7 +718,7 @@ fn write_north_and_south() {
   write_file("segments", north_box + "South,-35,-30,-72,-70\n")
 }
 
-const min_mag_two_segments: [u8] = embed "../test/min_mag_two_segments.txt"
+const min_mag_two_segments: [u8] = embed "end_to_end/reports/min_mag_two_segments.txt"
 
 test "--min-mag gives segments with different cutoffs their rates from one magnitude"
     with scenarios {
@@ -755,7 +755,7 @@ test "--min-mag goes by rounded magnitudes" with scenarios {
   })
 }
 
-const min_mag_no_events: [u8] = embed "../test/min_mag_no_events.txt"
+const min_mag_no_events: [u8] = embed "end_to_end/reports/min_mag_no_events.txt"
 
 test "a --min-mag above every event gives rates of zero, and no clear change" with scenarios {
   with_tool(() => {
@@ -765,7 +765,7 @@ test "a --min-mag above every event gives rates of zero, and no clear change" wi
   })
 }
 
-const min_mag_no_cutoff: [u8] = embed "../test/min_mag_no_cutoff.txt"
+const min_mag_no_cutoff: [u8] = embed "end_to_end/reports/min_mag_no_cutoff.txt"
 
 test "--min-mag gives no rate to a period with no cutoff" with scenarios {
   with_tool(() => {
@@ -778,7 +778,7 @@ test "--min-mag gives no rate to a period with no cutoff" with scenarios {
   })
 }
 
-const min_mag_windows: [u8] = embed "../test/min_mag_windows.txt"
+const min_mag_windows: [u8] = embed "end_to_end/reports/min_mag_windows.txt"
 
 test "with windows, --min-mag counts independent events on unpaused days" with scenarios {
   with_tool(() => {
@@ -863,8 +863,8 @@ fn write_two_years(catalog: [u8], segments: Str) {
   write_file("windows", "mag,km,days\n3,20,10\n4,30,30\n")
 }
 
-const crowded_catalog: [u8] = embed "../test/crowded_windows.csv"
-const crowded_report: [u8] = embed "../test/crowded_windows.txt"
+const crowded_catalog: [u8] = embed "end_to_end/catalogs/crowded_windows.csv"
+const crowded_report: [u8] = embed "end_to_end/reports/crowded_windows.txt"
 
 test "a fault whose rate triples isn't said to have fallen when its windows are crowded"
     with scenarios {
@@ -875,7 +875,7 @@ test "a fault whose rate triples isn't said to have fallen when its windows are 
   })
 }
 
-const two_rises: [u8] = embed "../test/two_rises.csv"
+const two_rises: [u8] = embed "end_to_end/catalogs/two_rises.csv"
 
 test "a rise stands only if the counts with aftershocks included show it too" with scenarios {
   with_tool(() => {
@@ -887,7 +887,7 @@ test "a rise stands only if the counts with aftershocks included show it too" wi
   })
 }
 
-const small_events_report: [u8] = embed "../test/small_events.txt"
+const small_events_report: [u8] = embed "end_to_end/reports/small_events.txt"
 
 test "a change that's only among the small events isn't a rise or a fall" with scenarios {
   catalog = header
