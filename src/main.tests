@@ -1,43 +1,67 @@
-// These tests run the real main on a simulated machine.
+// Runs the real main on a simulated machine. The tests that do so are in end_to_end/, which has a
+// file for each rule.
 import random
 import time { Date }
 import server/scenarios { CommandResult, read_file, run_command, start_command, write_file }
+import ./clusters { date }
+import ./end_to_end/made_up {
+  changes_on, eight_years, header, in_2010, rows, sample_catalog, three_segments,
+}
 import ./magnitudes { Magnitude }
 import ./samples { pick }
 import ./synthetic { ideal }
 
-const header = "time,latitude,longitude,depth,mag\n"
-const inputs = "catalog --segments segments --changes changes"
-const usual = inputs + " --depths none --from 2000-01-01 --through 2007-12-31"
-
-fn rows(day: Str, latitude: Int, events: [Magnitude]) -> Text {
-  events.map(event => "{day},{latitude},-71,30,{magnitudes.format(event)}\n").join("")
+// What's on the disk at the start, each under its field's name. A test gives those that matter to
+// it.
+pub data Files {
+  catalog: Text? = none,
+  segments: Text = three_segments,
+  changes: Text = changes_on(["2004-01-01"]),
+  windows: Text = "mag,km,days\n7,150,100\n4,30,10\n5.0,40,30\n",
 }
 
-// In 2004 the network's reach goes from magnitude 4 to 3. North stays as it was, with ten times the
-// events on record. Center's activity doubles. South has too few events at first.
-fn sample_catalog() -> Text {
-  header
-    + rows("2003-12-31", -25, ideal(100, 40))
-    + rows("2004-01-01", -25, ideal(1000, 30))
-    + rows("2001-05-05", -35, ideal(100, 40))
-    + rows("2006-05-05", -35, ideal(2000, 30))
-    + rows("2001-05-05", -45, ideal(10, 40))
-    + rows("2006-05-05", -45, ideal(100, 30))
-    + "1960-05-22,-38,-73,25,9.5\n2001-01-01,35,139,10,5\n2001-01-01,-35,-71,10,\n"
-}
-
-fn with_tool(scene: fn()) {
-  files = [
-    (
-      "segments",
-      "name,south,north,west,east\nNorth,-30,-20,-75,-68\nCenter,-40,-30,-75,-68\nSouth,-50,-40,-75,-68\n",
-    ),
-    ("changes", "date\n2004-01-01\n"),
+pub fn with_files(files: Files, scene: fn()) {
+  var disk: List<(Str, [u8])> = [
+    ("segments", files.segments.bytes),
+    ("changes", files.changes.bytes),
+    ("windows", files.windows.bytes),
   ]
 
-  scenarios.run(main, autostart: false, files: files.map(x => (x.0, x.1.bytes)), scene)
+  if files.catalog is some(text) { disk.push(("catalog", text.bytes)) }
+  scenarios.run(main, autostart: false, files: disk, scene)
 }
+
+// The arguments that name those files.
+pub const inputs = "catalog --segments segments --changes changes"
+pub const windowed = inputs + " --windows windows"
+
+pub fn date_options(from: Int?, through: Int?) -> Text {
+  (from.map(day => " --from {date(day)}") else "")
+    + (through.map(day => " --through {date(day)}") else "")
+}
+
+// The rows of a table, after its header.
+pub fn table_rows(options: Str) -> List<Text> {
+  outcome = run_command("{inputs} {options}")
+  expect outcome.exit_code == 0
+  outcome.stdout.lines()[1..].map(line => "{line}")
+}
+
+pub fn refusal(exit_code: u8, message: Str) -> CommandResult {
+  CommandResult { exit_code, stderr: "completeness: {message}\n" }
+}
+
+pub fn gap_refusal(before: Str, after: Str) -> CommandResult {
+  refusal(
+    1,
+    "catalog: there are no rows between {before} and {after}, which are more than 365 days apart, "
+      + "so give both --from and --through to say which days it covers",
+  )
+}
+
+const usual = inputs + " " + eight_years
+
+fn with_tool(scene: fn()) { with_files(Files {}, scene) }
 
 const sample_report: [u8] = embed "end_to_end/reports/sample_report.txt"
 
@@ -114,10 +138,6 @@ test "plenty of events that don't decline get a note, and no slope" with scenari
     expect output.lines()[1]
       == "North,all,2000-01-01,2003-12-31,199,,,,,,,,too few events decline steadily"
   })
-}
-
-fn refusal(exit_code: u8, message: Str) -> CommandResult {
-  CommandResult { exit_code, stderr: "completeness: {message}\n" }
 }
 
 test "bad input exits with 1, and prints no report" with scenarios {
@@ -203,240 +223,6 @@ fn write_maule(changes: [Str], catalog_rows: [Str]) {
   write_file("catalog", header + catalog_rows.map(row => "{row}\n").join(""))
 }
 
-fn gap_refusal(before: Str, after: Str) -> CommandResult {
-  refusal(
-    1,
-    "catalog: there are no rows between {before} and {after}, which are more than 365 days apart, "
-      + "so give both --from and --through to say which days it covers",
-  )
-}
-
-// The rows of a table, after its header.
-fn table_rows(options: Str) -> List<Text> {
-  outcome = run_command("{inputs} {options}")
-  expect outcome.exit_code == 0
-  outcome.stdout.lines()[1..].map(line => "{line}")
-}
-
-test "a stray date is refused, unless it's outside the dates" with scenarios {
-  with_tool(() => {
-    write_maule(
-      ["2000-06-01"],
-      [
-        "2000-01-05T10:00:00Z,-35,-72,20,4.1",
-        "1960-03-20T17:07:30Z,39.8,143.2,15,8.0",
-        "2000-06-01T03:00:00Z,-35,-72,20,4.2",
-        "2000-11-30T22:00:00Z,-35,-72,20,4.1",
-      ],
-    )
-    expect run_command(inputs) == gap_refusal("1960-03-20", "2000-01-05")
-    expect table_rows("--from 2000-01-01 --csv counts") == [
-      "Maule,<70,2000-01-01,2000-05-31,4.1,1,1",
-      "Maule,<70,2000-06-01,2000-11-30,4.1,1,2",
-      "Maule,<70,2000-06-01,2000-11-30,4.2,1,1",
-    ]
-  })
-}
-
-test "rows may be exactly 365 days apart, and one outside the segments counts" with scenarios {
-  with_tool(() => {
-    write_maule(
-      [],
-      [
-        "2003-01-01T23:59:59Z,-35,-72,20,4.0",
-        "2001-01-01T00:00:00Z,-35,-72,20,4.0",
-        "2002-01-01T12:00:00Z,10,-72,20,5.0",
-      ],
-    )
-    expect table_rows("--csv counts") == ["Maule,<70,2001-01-01,2003-01-01,4.0,2,2"]
-  })
-}
-
-test "the latest gap is named, unless both dates are given" with scenarios {
-  with_tool(() => {
-    write_maule(
-      [],
-      [
-        "2001-01-01T23:59:59Z,-35,-72,20,4.0",
-        "2002-01-02T00:00:00Z,-35,-72,20,4.1",
-        "1985-03-03T22:47:07Z,-33.1,-71.9,33,4.2",
-      ],
-    )
-    expect run_command("{inputs} --from 1985-01-01") == gap_refusal("2001-01-01", "2002-01-02")
-    expect table_rows("--from 1985-01-01 --through 2002-12-31 --csv counts") == [
-      "Maule,<70,1985-01-01,2002-12-31,4.0,1,3",
-      "Maule,<70,1985-01-01,2002-12-31,4.1,1,2",
-      "Maule,<70,1985-01-01,2002-12-31,4.2,1,1",
-    ]
-  })
-}
-
-test "a bad row is reported before a gap" with scenarios {
-  with_tool(() => {
-    write_maule([], ["1960-01-01,0,0,1,2", "2020-01-01,0,0,1,2", "2020-01-01,0,0,1,big"])
-    expect run_command(inputs)
-      == refusal(1, `catalog: line 4: expected a magnitude from -5.0 to 9.9, but found "big"`)
-  })
-}
-
-fn date(number: Int) -> Date { Date.from_day_number(time.DayNumber(number)) }
-
-fn date_options(from: Int?, through: Int?) -> Text {
-  (from.map(day => " --from {date(day)}") else "")
-    + (through.map(day => " --through {date(day)}") else "")
-}
-
-test "no rate is worked out across a gap, unless both dates are given" (seed: u32) with scenarios {
-  var rng = random.new(seed), days: List<Int> = [rng.below(20_000) - 10_000]
-  for at in 0..rng.below(8) {
-    days.push(days[at] + pick(edit rng, [0, 1, 200, 364, 365, 365, 366, 731, 9000]))
-  }
-
-  // Each date is on a row or just beyond it, so there's a row to cover.
-  (one, other) = (pick(edit rng, days), pick(edit rng, days))
-  from = if rng.below(3) == 0 { some(min(one, other) - rng.below(2)) } else { none }
-  through = if rng.below(3) == 0 { some(max(one, other) + rng.below(2)) } else { none }
-  var catalog_rows = days.map(day => {
-    stamps: List<Text> = ["{date(day)}", "{date(day)}T23:59:59Z", "{date(day - 1)}T22:00:00-03:00"]
-    rest = pick(edit rng, ["-35,-71,30,4", "35,139,30,4", "-35,-71,,4", "-35,-71,30,"])
-    "{pick(edit rng, stamps)},{rest}\n"
-  })
-
-  rng.shuffle(edit catalog_rows)
-  dated = days.filter(day => (from else day) <= day <= (through else day))
-  var latest_gap: (Date, Date)? = none
-  for at in 1..dated.size {
-    if dated[at] - dated[at - 1] > 365 { latest_gap = (date(dated[at - 1]), date(dated[at])) }
-  }
-
-  with_tool(() => {
-    write_file("catalog", header + catalog_rows.join(""))
-    outcome = run_command(inputs + date_options(from, through))
-    if (from is none or through is none) and latest_gap is some((before, after)) {
-      expect outcome == gap_refusal("{before}", "{after}")
-    } else {
-      (first, last) = (date(from else dated[0]), date(through else dated[dated.size - 1]))
-      expect outcome.exit_code == 0
-      expect outcome.stdout.lines()[0].ends_with("from {first} through {last}.")
-    }
-  })
-}
-
-fn write_catalog_with_blanks() {
-  write_maule(
-    ["2000-05-01", "2000-09-01"],
-    [
-      "2000-01-05T10:00:00Z,-35,-72,,4.1",
-      "2000-02-05T10:00:00Z,-35,-72,,3.9",
-      "2000-03-05T10:00:00Z,-35,-72,20,4.0",
-      "2000-04-05T10:00:00Z,10,-72,,4.0",
-      "2000-07-05T10:00:00Z,-35,-72,100,3.5",
-      "2000-09-01T00:00:00Z,-35,-72,20,",
-      "2000-12-05T10:00:00Z,-35,-72,20,3.0",
-    ],
-  )
-}
-
-const blanks_with_bands: [u8] = embed "end_to_end/reports/blanks_with_bands.txt"
-
-test "the summary says which periods lost rows with no depth or magnitude" with scenarios {
-  with_tool(() => {
-    write_catalog_with_blanks()
-    expect run_command("{inputs} --depths 70")
-      == CommandResult { stdout: blanks_with_bands.utf8_lossy() }
-  })
-}
-
-// So few days that rows are often on a change, and changes are often outside the covered days.
-type Day = Int where 0 <= it <= 9
-data Sample { day: Day, is_inside: Bool, has_depth: Bool, has_magnitude: Bool }
-
-fn Sample.row(self) -> Text {
-  latitude = if @is_inside { "-35" } else { "35" }
-  (depth, magnitude) = (if @has_depth { "30" } else { "" }, if @has_magnitude { "4" } else { "" })
-  "{date(@day)},{latitude},-71,{depth},{magnitude}\n"
-}
-
-test "the third line has each shown period's own lost rows, which add up to the second's" (
-  drawn: List<Sample>,
-  changes: List<Day>,
-  from: Day?,
-  through: Day?,
-) with scenarios {
-  first = (from else drawn.map(sample => sample.day).min()) else return
-  last = (through else drawn.map(sample => sample.day).max()) else return
-  if first > last { return }
-
-  lost = drawn.filter(sample => {
-    first <= sample.day <= last
-      and sample.is_inside
-      and not (sample.has_depth and sample.has_magnitude)
-  })
-
-  var parts = List<Text>(), start: Int = first
-  for end in first + 1..=last + 1 {
-    if end <= last and not changes.any(change => change == end) { continue }
-    parts.push("{lost.count(sample => start <= sample.day < end)} from {date(start)}")
-    start = end
-  }
-
-  with_tool(() => {
-    write_file("catalog", header + drawn.map(sample => sample.row()).join(""))
-    write_file("changes", "date\n" + changes.map(day => "{date(day)}\n").join(""))
-    outcome = run_command("{inputs} --csv counts{date_options(from, through)}")
-    summary = outcome.stderr.lines()
-    expect summary[1].ends_with(", {lost.size} with no depth or magnitude.")
-    if lost.is_empty() {
-      expect summary.size == 2
-    } else {
-      expect summary[2..] == ["No depth or magnitude, by period: {parts.join(", ")}."]
-    }
-  })
-}
-
-const blanks_without_bands: [u8] = embed "end_to_end/reports/blanks_without_bands.txt"
-
-test "with no depth bands, a row with no depth is counted" with scenarios {
-  with_tool(() => {
-    write_catalog_with_blanks()
-    expect run_command("{inputs} --depths none")
-      == CommandResult { stdout: blanks_without_bands.utf8_lossy() }
-  })
-}
-
-test "with no depth bands, a bad depth or a missing column still stops the run" with scenarios {
-  with_tool(() => {
-    write_file("catalog", header + "2001-01-01,-35,-71,-99,4\n")
-    expect run_command(usual)
-      == refusal(1, `catalog: line 2: expected a depth from -10 to 1000 km, but found "-99"`)
-    write_file("catalog", "time,latitude,longitude,mag\n2001-01-01,-35,-71,4\n")
-    expect run_command(usual)
-      == refusal(1, "catalog: line 1: the header needs exactly one column named depth")
-  })
-}
-
-test "with no depth bands, blanking any depths changes nothing" (seed: u32) with scenarios {
-  var rng = random.new(seed), filled: Text = header, blanked: Text = header
-  for _ in 0..1 + rng.below(40) {
-    // A row on an edge, or with a no-break space, is read by slower code than the others.
-    day = pick(edit rng, ["1999-12-31", "2003-12-31", "2004-01-01"])
-    start = "{day},{pick(edit rng, [-25, -25, -30, 35])},-71"
-    depth = pick(edit rng, ["-2.5", "0", "70", "650.25"])
-    magnitude = pick(edit rng, ["", "-0.5", "4", "4.15", "4.3", "7"])
-    filled.add("{start},{depth},{magnitude}\n")
-    blanked.add("{start},{pick(edit rng, [depth, "", "", " ", "\"\"", "\u{a0}"])},{magnitude}\n")
-  }
-
-  command = usual + pick(edit rng, ["", " --csv counts"])
-  with_tool(() => {
-    write_file("catalog", filled)
-    expected = run_command(command)
-    expect expected.exit_code == 0
-    write_file("catalog", blanked)
-    expect run_command(command) == expected
-  })
-}
-
 test "a period with no event at or above min_mag has the error of one" with scenarios {
   steps = [0, 0, 0, 0, 0, 0, 1, 1, 1, 1, 1, 2, 2, 2, 2, 3, 3, 3, 4, 4, 5, 5, 6, 6, 7, 8, 9, 11, 13]
   var text = ""
@@ -457,9 +243,6 @@ test "a period with no event at or above min_mag has the error of one" with scen
     ]
   })
 }
-
-const windowed = inputs + " --windows windows"
-const in_2010 = "--from 2010-01-01 --through 2010-12-31"
 
 fn with_windows(scene: fn()) {
   with_tool(() => {
