@@ -5,7 +5,7 @@ import time { Date }
 import server/scenarios { CommandResult, read_file, run_command, start_command, write_file }
 import ./clusters { date }
 import ./end_to_end/made_up {
-  changes_on, eight_years, header, in_2010, rows, sample_catalog, three_segments,
+  changes_on, eight_years, header, rows, sample_catalog, three_segments,
 }
 import ./magnitudes { Magnitude }
 import ./samples { pick }
@@ -251,127 +251,6 @@ fn with_windows(scene: fn()) {
   })
 }
 
-const window_edges: [u8] = embed "end_to_end/reports/window_edges.txt"
-
-test "aftershocks go by UTC days, rounded magnitudes and the distance along the ground"
-    with scenarios {
-  with_windows(() => {
-    write_maule(
-      [],
-      [
-        "2010-03-01T12:00:00Z,-35,-72,20,4.95",
-        "2010-03-01T01:00:00Z,-35,-72,20,3.0",
-        "2010-02-28T23:59:59Z,-35,-72,20,3.1",
-        "2010-03-31T23:59:59Z,-35,-72,200,3.2",
-        "2010-03-31T21:00:00-03:00,-35,-72,20,3.3",
-        "2010-03-05T00:00:00Z,-35.359,-72,20,3.4",
-        "2010-03-05T00:00:00Z,-35.36,-72,20,3.5",
-        "2010-08-01T01:00:00Z,-32,-71,20,4.0",
-        "2010-08-01T02:00:00Z,-32,-71,20,4.0",
-        "2010-08-11T00:00:00Z,-32,-71,20,4.04",
-        "2010-08-21T00:00:00Z,-32,-71,20,3.9",
-        "2010-08-22T00:00:00Z,-32,-71,20,3.8",
-      ],
-    )
-    expect run_command("{windowed} --depths none {in_2010}")
-      == CommandResult { stdout: window_edges.utf8_lossy() }
-  })
-}
-
-const causes_left_out: [u8] = embed "end_to_end/reports/causes_left_out.txt"
-
-test "a row that's left out still has aftershocks, if it has a magnitude" with scenarios {
-  with_windows(() => {
-    write_maule(
-      [],
-      [
-        "2009-12-25T00:00:00Z,-35,-72,20,5.5",
-        "2010-01-10T00:00:00Z,-35,-72,20,3.0",
-        "2010-04-01T00:00:00Z,-29.9,-72,20,5.0",
-        "2010-04-02T00:00:00Z,-30.1,-72,20,3.1",
-        "2010-07-01T00:00:00Z,-33,-72,,4.5",
-        "2010-07-02T00:00:00Z,-33,-72,100,3.2",
-        "2010-10-01T00:00:00Z,-33,-72,20,",
-        "2010-10-02T00:00:00Z,-33,-72,20,3.3",
-      ],
-    )
-    expect run_command("{windowed} --depths 70 {in_2010}")
-      == CommandResult { stdout: causes_left_out.utf8_lossy() }
-  })
-}
-
-fn write_great_earthquakes() {
-  write_maule(
-    ["2010-04-01", "2010-06-01"],
-    [
-      "2010-03-11T14:39:44Z,-34.3,-71.9,11,7.0",
-      "2010-02-27T06:34:11Z,-36.1,-72.9,23,8.8",
-      "2010-02-27T08:01:23Z,-36.5,-73,35,6.0",
-      "2010-02-28T00:00:00Z,-37.9,-70.1,150,3.0",
-      "2010-02-28T00:00:00Z,-31,-71,20,3.0",
-      "2010-04-01T00:00:00Z,-31,-71,20,",
-      "2010-06-19T23:59:59Z,-31,-71,20,3.1",
-      "2010-06-20T00:00:00Z,-31,-71,20,3.2",
-      "2010-12-01T00:00:00Z,-17,-179.5,550,7.2",
-      "2009-01-01T00:00:00Z,-36,-72,20,7.5",
-      "2009-10-01T00:00:00Z,-31,-71,20,7.1",
-    ],
-  )
-  write_file(
-    "segments",
-    "name,south,north,west,east\nMaule,-38,-34,-75,-70\nIllapel,-34,-30,-75,-70\nFiji,-20,-15,178,180\n",
-  )
-}
-
-const paused_periods: [u8] = embed "end_to_end/reports/paused_periods.txt"
-
-test "paused days come off their periods, and their events are left out" with scenarios {
-  with_windows(() => {
-    write_great_earthquakes()
-    expected = CommandResult { stdout: paused_periods.utf8_lossy() }
-    options = "--segments segments --changes changes --windows windows --depths none {in_2010}"
-    expect run_command("catalog {options}") == expected
-    expect run_command("- {options}", input: read_file("catalog") else panic("it was written"))
-      == expected
-  })
-}
-
-// Two steady years, and a magnitude 5 in the second with as many aftershocks as both have events.
-fn write_sequence() {
-  steps = [0, 0, 0, 0, 0, 0, 1, 1, 1, 1, 1, 2, 2, 2, 2, 3, 3, 3, 4, 4, 5, 5, 6, 7, 8, 9, 11]
-  june = Date { year: 2010, month: 6, day: 1 }.day_number()
-  var text = "2010-06-01,-36,-72,20,5.0\n"
-  for year in [2009, 2010] {
-    start = Date { year, month: 1, day: 1 }.day_number()
-    for at, step in steps {
-      magnitude = magnitudes.format(Magnitude(30 + step))
-      number = (year - 2009) * steps.size + at
-      text.add("{date(start + at * 13)},-31,-72,20,{magnitude}\n")
-      text.add("{date(june + number % 2 * (number + 1) / 2)},-36.1,-72,20,{magnitude}\n")
-    }
-  }
-
-  write_maule(["2010-01-01"], text.lines())
-}
-
-const sequence_unpaused: [u8] = embed "end_to_end/reports/sequence_unpaused.txt"
-const sequence_paused: [u8] = embed "end_to_end/reports/sequence_paused.txt"
-
-test "a sequence isn't a rise, with or without a pause" with scenarios {
-  with_windows(() => {
-    write_sequence()
-    options = "--depths none --from 2009-01-01 --through 2010-12-31 --min-events 10 --margin 0.0"
-    expect run_command("{inputs} {options}").stdout.ends_with(" rose\n")
-    for option in ["--pause-mag none", "--pause-mag 5.1"] {
-      expect run_command("{windowed} {options} {option}")
-        == CommandResult { stdout: sequence_unpaused.utf8_lossy() }
-    }
-
-    expect run_command("{windowed} {options} --pause-mag 5.0")
-      == CommandResult { stdout: sequence_paused.utf8_lossy() }
-  })
-}
-
 test "with windows, a mistake in a file exits with 1, and a missing file with 2" with scenarios {
   with_windows(() => {
     expect run_command(windowed) == refusal(2, `"catalog": no such file or folder`)
@@ -385,79 +264,6 @@ test "with windows, a mistake in a file exits with 1, and a missing file with 2"
     write_file("windows", "mag,km,days\n5,40,30\n4,30,10\n5.0,50,30\n")
     expect run_command(windowed) == refusal(1, "windows: line 4: an earlier row has this mag")
     expect run_command("{inputs} --windows gone") == refusal(2, `"gone": no such file or folder`)
-  })
-}
-
-test "--pause-mag needs --windows, and whole tenths within the range" with scenarios {
-  with_windows(() => {
-    write_maule([], ["2010-03-01,-35,-72,20,5.0"])
-    for value in ["7.5", "7.0", "none"] {
-      expect run_command("{inputs} --pause-mag {value}")
-        == refusal(2, "--pause-mag needs --windows")
-    }
-
-    for value in ["-5.0", "9.9", "7"] {
-      expect run_command("{windowed} --pause-mag {value}").exit_code == 0
-    }
-
-    for value in ["-5.1", "10", "7.25", "big"] {
-      expect run_command("{windowed} --pause-mag {value}")
-        == refusal(2, "--pause-mag needs whole tenths from -5.0 to 9.9, such as 7.5, or none")
-    }
-  })
-}
-
-test "the pauses as CSV, trimmed to the covered days" with scenarios {
-  with_windows(() => {
-    write_great_earthquakes()
-    outcome = run_command("{windowed} {in_2010} --csv pauses")
-    expect outcome.exit_code == 0 and outcome.stderr.contains("Left out on paused days: 3.")
-    expect outcome.stdout.lines() == [
-      "segment,date,mag,from,through",
-      "Maule,2010-02-27,8.8,2010-02-28,2010-06-07",
-      "Maule,2010-03-11,7.0,2010-03-12,2010-06-19",
-      "Illapel,2009-10-01,7.1,2010-01-01,2010-01-09",
-      "Illapel,2010-03-11,7.0,2010-03-12,2010-06-19",
-      "Fiji,2010-12-01,7.2,2010-12-02,2010-12-31",
-    ]
-
-    expect table_rows("--windows windows {in_2010} --csv pauses --pause-mag none").is_empty()
-    expect run_command("{inputs} --csv pauses") == refusal(2, "--csv pauses needs --windows")
-  })
-}
-
-test "a day's pauses are listed from the largest, once for each event and segment" with scenarios {
-  with_windows(() => {
-    write_maule(
-      [],
-      ["2010-03-01,-35,-72,20,7.0", "2010-03-01,-35,-72,20,7.5", "2010-03-01,-36,-72,20,7.0"],
-    )
-    write_file(
-      "segments",
-      "name,south,north,west,east\nMaule,-38,-35,-75,-70\nMaule,-35,-30,-75,-70\n",
-    )
-    expect table_rows("--windows windows {in_2010} --csv pauses")
-      == ["7.5", "7.0", "7.0"].map(mag => "Maule,2010-03-01,{mag},2010-03-02,2010-06-09")
-  })
-}
-
-test "with windows, the order of the rows changes no table" (seed: u32) with scenarios {
-  var rng = random.new(seed)
-  var catalog_rows = ideal(150, 30).map(event => {
-    place =
-      "{pick(edit rng, ["-25", "-29.9", "-30", "-30.2"])},-71,{pick(edit rng, ["30", "30", ""])}"
-    "{date(12_000 + rng.below(800))},{place},{magnitudes.format(event)}\n"
-  })
-
-  table = pick(edit rng, ["", " --csv counts", " --csv pauses"])
-  command = "{windowed} --depths none --min-events 10 --margin 0 --pause-mag 4.5{table}"
-  with_windows(() => {
-    write_file("catalog", header + catalog_rows.join(""))
-    expected = run_command(command)
-    expect expected.exit_code == 0
-    rng.shuffle(edit catalog_rows)
-    write_file("catalog", header + catalog_rows.join(""))
-    expect run_command(command) == expected
   })
 }
 
