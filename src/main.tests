@@ -5,7 +5,8 @@ import time { Date }
 import server/scenarios { CommandResult, read_file, run_command, start_command, write_file }
 import ./clusters { date }
 import ./end_to_end/made_up {
-  changes_on, eight_years, header, rows, sample_catalog, three_segments,
+  changes_on, eight_years, from_2021, header, north_and_south_boxes, north_box, north_improving_in,
+  year_of, rows, sample_catalog, three_segments,
 }
 import ./magnitudes { Magnitude }
 import ./samples { pick }
@@ -267,253 +268,6 @@ test "with windows, a mistake in a file exits with 1, and a missing file with 2"
   })
 }
 
-// A year of events, from the largest down. `counts` has how many there are of each tenth from
-// `smallest` up.
-fn year_of(year: Int, latitude: Int, smallest: Int, counts: [Int]) -> Text {
-  start = Date { year, month: 1, day: 1 }.day_number()
-  var lines = List<Text>()
-  for step, count in reverse counts {
-    magnitude = magnitudes.format(Magnitude(smallest + step))
-    for _ in 0..count {
-      lines.push("{date(start + lines.size * 37 % 360)},{latitude},-71,20,{magnitude}\n")
-    }
-  }
-
-  lines.join("")
-}
-
-// North is steady, and its network's cutoff goes from 3.2 in 2021 to 3.0 in this year.
-fn north_improving_in(year: Int) -> Text {
-  year_of(2021, -22, 32, [5, 3, 2, 2, 1, 0, 0, 1])
-    + year_of(year, -22, 30, [13, 7, 5, 4, 2, 1, 1, 0, 0, 1])
-}
-
-const north_box = "name,south,north,west,east\nNorth,-25,-20,-72,-70\n"
-const from_2021 = "--depths none --min-events 10 --margin 0 --from 2021-01-01"
-const two_years = from_2021 + " --through 2022-12-31"
-
-fn write_north(more_rows: Str = "") {
-  write_file("segments", north_box)
-  write_file("changes", "date\n2022-01-01\n")
-  write_file("catalog", header + north_improving_in(2022) + more_rows)
-}
-
-// South's cutoff stays at 3.0, and its activity rises.
-fn write_north_and_south() {
-  write_north(
-    year_of(2021, -33, 30, [4, 3, 2, 1, 1, 0, 1])
-      + year_of(2022, -33, 30, [26, 16, 10, 7, 4, 3, 1, 1, 1, 0, 1])
-  )
-  write_file("segments", north_box + "South,-35,-30,-72,-70\n")
-}
-
-const min_mag_two_segments: [u8] = embed "end_to_end/reports/min_mag_two_segments.txt"
-
-test "--min-mag gives segments with different cutoffs their rates from one magnitude"
-    with scenarios {
-  with_tool(() => {
-    write_north_and_south()
-    expect run_command("{inputs} {two_years} --min-mag 3.2")
-      == CommandResult { stdout: min_mag_two_segments.utf8_lossy() }
-  })
-}
-
-test "--min-mag gives way to a higher cutoff, in just that segment" with scenarios {
-  with_tool(() => {
-    write_north_and_south()
-    expect table_rows("{two_years} --min-mag 3.1 --csv periods") == [
-      "North,all,2021-01-01,2021-12-31,14,3.2,14,2.00,0.538,3.2,14.01,3.74,",
-      "North,all,2022-01-01,2022-12-31,34,3.0,34,2.03,0.352,3.2,14.01,3.74,",
-      "South,all,2021-01-01,2021-12-31,12,3.0,12,2.04,0.595,3.1,8.01,2.83,",
-      "South,all,2022-01-01,2022-12-31,70,3.0,70,2.01,0.242,3.1,44.03,6.64,",
-    ]
-    expect table_rows("{two_years} --min-mag 3.1 --csv comparisons") == [
-      "North,all,2021-01-01,2022-01-01,3.2,14,14,14.01,14.01,1.0000,no clear change",
-      "South,all,2021-01-01,2022-01-01,3.1,8,44,8.01,44.03,0.0000,rose",
-    ]
-  })
-}
-
-test "--min-mag goes by rounded magnitudes" with scenarios {
-  with_tool(() => {
-    write_north("2021-06-01,-22,-71,20,3.45\n2021-06-02,-22,-71,20,3.44\n")
-    expect table_rows("{two_years} --csv periods --min-mag 3.5") == [
-      "North,all,2021-01-01,2021-12-31,16,3.2,16,1.91,0.481,3.5,5.00,2.24,",
-      "North,all,2022-01-01,2022-12-31,34,3.0,34,2.03,0.352,3.5,3.00,1.73,",
-    ]
-  })
-}
-
-const min_mag_no_events: [u8] = embed "end_to_end/reports/min_mag_no_events.txt"
-
-test "a --min-mag above every event gives rates of zero, and no clear change" with scenarios {
-  with_tool(() => {
-    write_north()
-    expect run_command("{inputs} {two_years} --min-mag 6")
-      == CommandResult { stdout: min_mag_no_events.utf8_lossy() }
-  })
-}
-
-const min_mag_no_cutoff: [u8] = embed "end_to_end/reports/min_mag_no_cutoff.txt"
-
-test "--min-mag gives no rate to a period with no cutoff" with scenarios {
-  with_tool(() => {
-    write_file("segments", north_box)
-    write_file("changes", "date\n2022-01-01\n2023-01-01\n")
-    few = year_of(2022, -22, 35, [1, 0, 0, 0, 0, 1, 0, 0, 0, 1])
-    write_file("catalog", header + north_improving_in(2023) + few)
-    expect run_command("{inputs} {from_2021} --through 2023-12-31 --min-mag 3.4")
-      == CommandResult { stdout: min_mag_no_cutoff.utf8_lossy() }
-  })
-}
-
-const min_mag_windows: [u8] = embed "end_to_end/reports/min_mag_windows.txt"
-
-test "with windows, --min-mag counts independent events on unpaused days" with scenarios {
-  with_tool(() => {
-    write_north(
-      "2022-05-10,-24.9,-71,20,3.6\n2022-05-10,-25.1,-71,20,4.5\n2022-05-12,-24.9,-71,20,3.5\n"
-    )
-    write_file("windows", "mag,km,days\n4,30,10\n")
-    expect run_command("{windowed} {two_years} --pause-mag 4.5 --min-mag 3.4")
-      == CommandResult { stdout: min_mag_windows.utf8_lossy() }
-  })
-}
-
-test "--min-mag leaves the counts table whole" with scenarios {
-  with_tool(() => {
-    write_north()
-    counts = table_rows("{two_years} --csv counts --min-mag 3.6")
-    expect counts.size == 18 and counts[0] == "North,all,2021-01-01,2021-12-31,3.2,5,14"
-    expect counts == table_rows("{two_years} --csv counts")
-  })
-}
-
-test "--min-mag needs whole tenths within the range" with scenarios {
-  with_tool(() => {
-    write_north()
-    expect run_command("--help").stdout.contains("--min-mag MAG")
-    for value in ["-5.0", "9.9", "0", "4.50"] {
-      expect run_command("{inputs} --min-mag {value}").exit_code == 0
-    }
-
-    for value in ["-5.1", "10", "4.25", "9.94", "big", "none", "nan", "99999999999999999999"] {
-      outcome = run_command("{inputs} --min-mag {value}")
-      expect outcome.exit_code == 2 and outcome.stdout == ""
-      expect outcome.stderr.lines()[0].contains("--min-mag")
-    }
-  })
-}
-
-// The lines of a CSV table, with * for each value that goes with the rates.
-fn apart_from_rates(table: Str) -> List<Text> {
-  of_rates = "min_mag independent rate rate_error n_before n_after rate_before rate_after p verdict"
-  headings = table.lines()[0].split(',').list()
-  table.lines().map(line => {
-    var kept = ""
-    for at, cell in line.split(',').list() {
-      kept.add(if cell != "" and of_rates.words().has(headings[at]) { "*," } else { "{cell}," })
-    }
-
-    kept
-  })
-}
-
-test "--min-mag changes nothing but the rates" (seed: u32) with scenarios {
-  var rng = random.new(seed)
-  catalog_rows = ideal(300, 30).map(event => {
-    place = "{pick(edit rng, ["-25", "-29.9", "-30.2", "35"])},-71,{pick(edit rng, ["30", "30", "30", ""])}"
-    "{date(12_000 + rng.below(800))},{place},{magnitudes.format(event)}\n"
-  })
-
-  start = pick(edit rng, [inputs, windowed + " --pause-mag 4.5"])
-  min_mag = magnitudes.format(Magnitude(pick(edit rng, [-50, 30, 31, 33, 36, 41, 46, 60, 99])))
-  with_windows(() => {
-    write_file("catalog", header + catalog_rows.join(""))
-    for table in report.Table.all {
-      command = "{start} --min-events 10 --margin 0 --csv {table.name}"
-      (before, after) = (run_command(command), run_command("{command} --min-mag {min_mag}"))
-      if table is :counts | :pauses {
-        expect after == before
-      } else {
-        expect after.exit_code == 0 and after.stderr == before.stderr
-        expect apart_from_rates(after.stdout) == apart_from_rates(before.stdout)
-      }
-    }
-  })
-}
-
-const north_and_south_boxes = north_box + "South,-35,-31,-72,-70\n"
-
-fn write_two_years(catalog: [u8], segments: Str) {
-  write_file("catalog", catalog)
-  write_file("segments", segments)
-  write_file("changes", "date\n2022-01-01\n")
-  write_file("windows", "mag,km,days\n3,20,10\n4,30,30\n")
-}
-
-const crowded_catalog: [u8] = embed "end_to_end/catalogs/crowded_windows.csv"
-const crowded_report: [u8] = embed "end_to_end/reports/crowded_windows.txt"
-
-test "a fault whose rate triples isn't said to have fallen when its windows are crowded"
-    with scenarios {
-  with_tool(() => {
-    write_two_years(crowded_catalog, north_box)
-    expect run_command("{windowed} {two_years}")
-      == CommandResult { stdout: crowded_report.utf8_lossy() }
-  })
-}
-
-const two_rises: [u8] = embed "end_to_end/catalogs/two_rises.csv"
-
-test "a rise stands only if the counts with aftershocks included show it too" with scenarios {
-  with_tool(() => {
-    write_two_years(two_rises, north_and_south_boxes)
-    expect table_rows("--windows windows {two_years} --csv comparisons") == [
-      "North,all,2021-01-01,2022-01-01,3.1,20,44,20.01,44.03,0.0037,rose",
-      "South,all,2021-01-01,2022-01-01,3.0,19,52,19.01,52.04,0.0001,depends on aftershocks",
-    ]
-  })
-}
-
-const small_events_report: [u8] = embed "end_to_end/reports/small_events.txt"
-
-test "a change that's only among the small events isn't a rise or a fall" with scenarios {
-  catalog = header
-    + year_of(2021, -22, 30, [7, 5, 4, 5, 1, 1, 3, 0, 1, 0, 1, 2, 0, 4, 2])
-    + year_of(2021, -22, 50, [2, 1, 0, 0, 0, 0, 0, 0, 1])
-    + year_of(2022, -22, 30, [22, 12, 10, 11, 4, 3, 6, 3, 0, 2, 3, 2, 1, 0, 1])
-    + year_of(2021, -33, 30, [21, 11, 12, 9, 7, 5, 3, 0, 1, 2, 4, 0, 2, 1, 0, 1, 0, 1])
-    + year_of(2022, -33, 30, [8, 4, 2, 2, 2, 4, 1, 1, 1, 3, 2, 4])
-    + year_of(2022, -33, 47, [1, 0, 2, 0, 1, 1, 0, 0, 0, 0, 1])
-
-  with_tool(() => {
-    write_two_years(catalog, north_and_south_boxes)
-    expect run_command("{inputs} {two_years}")
-      == CommandResult { stdout: small_events_report.utf8_lossy() }
-  })
-}
-
-// North's large events lean the other way, but too little. South's do, but they rose too.
-test "a rise stands unless the large events both lack it and lean against it" with scenarios {
-  catalog = header
-    + year_of(2021, -22, 30, [6, 4, 4, 4, 3, 4, 1, 1, 3, 1, 0, 1, 0, 1, 2, 0, 0, 0, 2, 1])
-    + year_of(2021, -22, 62, [1, 0, 0, 0, 0, 0, 0, 1])
-    + year_of(2022, -22, 30, [20, 12, 11, 3, 10, 5, 3, 1, 4, 5, 1, 1, 2, 0, 0, 1, 0, 1])
-    + year_of(2021, -33, 30, [3, 1, 1, 1, 0, 1, 0, 2, 2])
-    + year_of(2021, -33, 47, [1, 1, 1, 0, 1, 0, 0, 0, 1, 0, 1, 0, 1, 0, 0, 0, 0, 1, 0, 1])
-    + year_of(2022, -33, 30, [46, 32, 19, 19, 13, 13, 13, 11, 3, 6])
-    + year_of(2022, -33, 40, [3, 4, 7, 2, 1, 0, 0, 1, 1, 2, 2, 0, 0, 0, 0, 1, 1])
-
-  with_tool(() => {
-    write_two_years(catalog, north_and_south_boxes)
-    expect table_rows("{two_years} --csv comparisons") == [
-      "North,all,2021-01-01,2022-01-01,3.0,40,80,40.03,80.05,0.0003,rose",
-      "South,all,2021-01-01,2022-01-01,3.0,20,200,20.01,200.14,0.0000,rose",
-    ]
-  })
-}
-
 test "a period that can't be compared still has a row" with scenarios {
   catalog = header
     + year_of(2021, -22, 32, [1, 0, 0, 0, 1, 0, 1])
@@ -542,7 +296,8 @@ const noted_header = "time,latitude,longitude,depth,mag,note,net\n"
 
 test "ditto marks among the changes don't lose a change" with scenarios {
   with_tool(() => {
-    write_north()
+    write_file("segments", north_box)
+    write_file("catalog", header + north_improving_in(2022))
     write_file("changes", "date,note\n2021-03-01,new stations\n2021-05-01,\"\n2021-09-01,\"\n")
     expect run_command(inputs) == refusal(1, "changes: line 3: {ditto_reason}")
   })
