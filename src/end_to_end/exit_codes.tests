@@ -1,7 +1,7 @@
 // What stops a run, with which message and exit code.
 import server/scenarios { run_command, start_command, write_file }
 import ../main { Files, gap_refusal, inputs, refusal, windowed, with_files }
-import ./made_up { catalog_of, changes_on, header, maule }
+import ./made_up { catalog_of, changes_on, header, maule, north_box }
 
 test "bad input exits with 1, and prints no report" with scenarios {
   with_files(Files { catalog: header + "2020-01-01,0,0,1,2\n2020-01-01,0,0,1,big\n" }, () => {
@@ -52,5 +52,24 @@ test "a reader that goes away ends the tool with 141" with scenarios {
     process = start_command(inputs)
     process.close_output()
     expect process.wait_for_exit(1m) == 141
+  })
+}
+
+test "a mistake names its file, and the options are checked before any file" with scenarios {
+  files = Files {
+    catalog: catalog_of(["2021-03-01,-22,-71,20,3.0"]),
+    segments: north_box + "South,-30,-24.9,-72,-70\n",
+    changes: "2021-01-01\n",
+    windows: "Mag, KM\n5,40\n",
+  }
+
+  with_files(files, () => {
+    expect run_command("{inputs} --csv pauses") == refusal(2, "--csv pauses needs --windows")
+    expect run_command(windowed) == refusal(1, "segments: line 3: this box overlaps one of North")
+    write_file("segments", north_box)
+    expect run_command(windowed) == refusal(1, "changes: the header has no column named date")
+    write_file("changes", changes_on([]))
+    expect run_command(windowed)
+      == refusal(1, "windows: line 1: the header has no column named days")
   })
 }

@@ -1,7 +1,9 @@
 // The days on which a great earthquake pauses the segments near it.
 import server/scenarios { CommandResult, read_file, run_command }
 import ../main { Files, inputs, refusal, table_rows, windowed, with_files }
-import ./made_up { catalog_of, changes_on, in_2010, maule, segments_header }
+import ./made_up {
+  catalog_of, changes_on, header, in_2010, maule, north_box, segments_header, two_years, year_of,
+}
 
 fn great_earthquakes() -> Files {
   catalog = catalog_of([
@@ -83,5 +85,24 @@ test "--pause-mag needs --windows, and whole tenths within the range" with scena
       expect run_command("{windowed} --pause-mag {value}")
         == refusal(2, "--pause-mag needs whole tenths from -5.0 to 9.9, such as 7.5, or none")
     }
+  })
+}
+
+test "a period whose days are all paused says so" with scenarios {
+  files = Files {
+    catalog: header
+      + year_of(2021, -22, 30, [4, 3, 3, 2, 2, 1, 1, 1, 0, 1, 0, 1, 0, 0, 0, 0, 1])
+      + "2021-12-31,-24.9,-71,20,7.0\n2022-01-20,-22,-71,20,3.5\n2022-06-01,-22,-71,20,3.3\n",
+    segments: north_box,
+    changes: changes_on(["2022-01-01", "2022-03-01"]),
+    windows: "mag,km,days\n4,30,20\n7,150,100\n",
+  }
+
+  with_files(files, () => {
+    expect table_rows("--windows windows {two_years} --csv periods") == [
+      "North,all,2021-01-01,2021-12-31,365,21,3.0,21,0.72,0.157,3.0,19,19.01,4.36,",
+      "North,all,2022-01-01,2022-02-28,0,0,,,,,,,,,all days paused",
+      "North,all,2022-03-01,2022-12-31,265,1,,,,,,,,,too few events",
+    ]
   })
 }
