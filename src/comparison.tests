@@ -1,21 +1,5 @@
 import random
-import time { Date }
-import ./completeness { Settings }
-import ./periods { Span }
-import ./survey { Basis }
-import ./synthetic { ideal, recorded }
-import ./tally { Tally }
-
-// The lengths of the periods matter here, and their dates don't.
-fn period_of(events: [Magnitude], years: Int = 4) -> Period {
-  span = Span {
-    first: Date { year: 2000, month: 1, day: 1 },
-    last: Date { year: 1999 + years, month: 12, day: 31 },
-  }
-
-  tally = Frozen.of(Tally.of(events))
-  Period.of(span, tally, Basis { independent: tally, days: Size(span.days()) }, Settings {})
-}
+import ./synthetic { ideal, period_of, recorded }
 
 test "ten times the events from a better network aren't a rise, nor the reverse a fall" {
   (sparse, dense) = (period_of(ideal(1000, 40)), period_of(ideal(10_000, 30)))
@@ -28,32 +12,31 @@ test "a real change is found, and it's a change of rate and not of count" {
   before = period_of(ideal(1000, 40))
   expect compare(before, period_of(ideal(20_000, 30)))?.verdict == :rose
   expect compare(before, period_of(ideal(5000, 30)))?.verdict == :fell
-  expect compare(before, period_of(ideal(20_000, 30), years: 8))?.verdict == :unclear
+  expect compare(before, period_of(ideal(20_000, 30), days: 2922))?.verdict == :unclear
 }
 
 test "a verdict goes by the independent events and the unpaused days" {
-  (before, busy) = (period_of(ideal(1000, 40)), period_of(ideal(3000, 40)))
+  before = period_of(ideal(1000, 40))
   for (count, days, verdict) in [
     (1000, 1461, Verdict.unclear),
     (500, 730, Verdict.unclear),
     (500, 1461, Verdict.depends_on_aftershocks),
     (1000, 730, Verdict.rose),
   ] {
-    basis = Basis { independent: Frozen.of(Tally.of(ideal(Size(count), 40))), days: Size(days) }
-    expect compare(before, Period.of(busy.span, busy.tally, basis, Settings {}))?.verdict == verdict
+    busy =
+      period_of(ideal(3000, 40), independent: ideal(Size(count), 40), unpaused_days: Size(days))
+    expect compare(before, busy)?.verdict == verdict
   }
 }
 
 test "the counts with aftershocks are judged from the same magnitude, over the same days" {
   steady = period_of(ideal(1000, 40))
-  half = Basis { independent: steady.tally, days: 730 }
-  paused = Period.of(steady.span, steady.tally, half, Settings {})
+  paused = period_of(ideal(1000, 40), unpaused_days: 730)
   expect compare(steady, paused)?.verdict == :rose and compare(paused, steady)?.verdict == :fell
 
   // It has half the other's events, but as many from 5.5 up, and nearly all those are aftershocks.
   events = ideal(500, 40).filter(event => event < 55) + ideal(32, 55)
-  thinned = Basis { independent: Frozen.of(Tally.of(ideal(3, 55))), days: steady.basis.days }
-  crowded = Period.of(steady.span, Frozen.of(Tally.of(events)), thinned, Settings {})
+  crowded = period_of(events, independent: ideal(3, 55))
   expect compare(crowded, steady, 55)?.verdict == :depends_on_aftershocks
 }
 
@@ -125,22 +108,19 @@ test "the tail matches the textbook sum" (
   expect (chance_of_at_least(wanted, trials, F64(ours) / F64(theirs)) - sum).abs() < 1e-9
 }
 
-// A period with these events, of which any share are aftershocks, and any of whose days are paused.
-fn any_thinning(edit rng: random.Rng, events: [Magnitude]) -> Period {
-  (whole, share) = (period_of(events), rng.float())
-  var independent = List<Magnitude>()
-  for event in events {
-    if rng.float() < share { independent.push(event) }
-  }
-
-  basis = Basis { independent: Frozen.of(Tally.of(independent)), days: Size(500 + rng.below(962)) }
-  Period.of(whole.span, whole.tally, basis, Settings {})
-}
-
 test "whichever events are aftershocks, no verdict goes against the recorded rates" (seed: u32) {
   var rng = random.new(seed)
-  before = any_thinning(edit rng, ideal(Size(200 + rng.below(400)), 40))
-  after = any_thinning(edit rng, ideal(Size(200 + rng.below(400)), 40))
+  [before, after] = List.filled_by(2, _ => {
+    // Any share of its events are aftershocks, and any of its days are paused.
+    (events, share) = (ideal(Size(200 + rng.below(400)), 40), rng.float())
+    var independent = List<Magnitude>()
+    for event in events {
+      if rng.float() < share { independent.push(event) }
+    }
+
+    period_of(events, independent, unpaused_days: Size(500 + rng.below(962)))
+  }) else panic("there are two")
+
   comparison = compare(before, after) else panic("both periods have plenty of events")
   gain = after.tally.at_least(comparison.threshold) * before.basis.days
     - before.tally.at_least(comparison.threshold) * after.basis.days
@@ -167,19 +147,13 @@ test "periods with the same large events don't differ, however many more small o
   }
 }
 
-// Its cutoff is 3.2, and these are its only independent events.
-fn period_with(independent: [Magnitude]) -> Period {
-  whole = period_of(ideal(1000, 30))
-  basis = Basis { ..whole.basis, independent: Frozen.of(Tally.of(independent)) }
-  Period.of(whole.span, whole.tally, basis, Settings {})
-}
-
+// `before` and `after` are the only independent events of two periods whose cutoffs are 3.2.
 fn rise_rests_on_small_events(
   before: [Magnitude],
   after: [Magnitude],
   threshold: Magnitude,
 ) -> Bool {
-  (one, other) = (period_with(before), period_with(after))
+  (one, other) = (period_of(ideal(1000, 30), before), period_of(ideal(1000, 30), after))
   answer = rests_on_small_events(:rose, one, other, threshold)
   expect rests_on_small_events(:fell, other, one, threshold) == answer
   answer

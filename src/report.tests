@@ -1,26 +1,17 @@
 import time { Date }
-import ./completeness { Settings }
-import ./survey { Basis }
-import ./synthetic { ideal }
-import ./tally { Tally }
+import ./synthetic { ideal, period_of }
 
 type Days = Int where 1 <= it <= 40_000
 type Reach = Int where 10 <= it <= 50
 data Sample { days: Days, reach: Reach }
-
-fn Sample.period(self) -> Period {
-  first = Date { year: 1900, month: 1, day: 1 }
-  span = Span { first, last: first.plus_days(@days - 1) else panic("that's in range") }
-  tally = Frozen.of(Tally.of(ideal(100, Magnitude(@reach))))
-  Period.of(span, tally, Basis { independent: tally, days: @days }, Settings {})
-}
 
 test "an error is a Poisson count's, and never less than what one event adds to the rate" (
   one: Sample,
   other: Sample,
   chosen: Magnitude,
 ) {
-  series = Series { segment: "A", band: "all", periods: [one.period(), other.period()] }
+  periods = [one, other].map(each => period_of(ideal(100, Magnitude(each.reach)), days: each.days))
+  series = Series { segment: "A", band: "all", periods }
   printed = periods_sheet([series], has_windows: false, min_mag: each(none, some(chosen))).as_csv()
   for at, period in series.periods {
     cells = printed.lines()[at + 1].split(',').list()
@@ -38,15 +29,12 @@ test "an error is a Poisson count's, and never less than what one event adds to 
 
 fn start_of(at: Int) -> Date { Date.of(2000 + at, 1, 1) else panic("that's in range") }
 
-fn period_at(at: Int, has_cutoff: Bool) -> Period {
-  tally = Frozen.of(Tally.of(ideal(if has_cutoff { 100 } else { 5 }, 30)))
-  span = Span { first: start_of(at), last: start_of(at) }
-  Period.of(span, tally, Basis { independent: tally, days: 1 }, Settings {})
-}
-
 test "whichever periods have cutoffs, each but the first has one row, in order" {
   has_cutoff = List.filled_by(each(1..=6), _ => each(false, true))
-  periods = List.filled_by(has_cutoff.size, at => period_at(at, has_cutoff[at]))
+  periods = List.filled_by(has_cutoff.size, at => {
+    period_of(ideal(if has_cutoff[at] { 100 } else { 5 }, 30), first: start_of(at), days: 1)
+  })
+
   rows = comparison_rows(Series { segment: "A", band: "all", periods }, none)
   expect rows.size == periods.size - 1
 

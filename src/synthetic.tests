@@ -1,6 +1,29 @@
 // Made-up earthquakes whose true cutoff, slope and rate are known.
 import random
+import time { Date }
+import ./completeness { Settings }
 import ./magnitudes { Magnitude, highest }
+import ./periods { Span }
+import ./survey { Basis, Period }
+import ./tally { Tally }
+
+// A period with the usual settings. Unless it's told otherwise, it lasts four years, none of its
+// days is paused, and none of its events is an aftershock.
+pub fn period_of(
+  events: [Magnitude],
+  independent: [Magnitude]? = none,
+  first: Date = Date { year: 2000, month: 1, day: 1 },
+  days: Size = 1461,
+  unpaused_days: Size? = none,
+) -> Period {
+  span = Span { first, last: first.plus_days(days - 1) else panic("that's in range") }
+  basis = Basis {
+    independent: Frozen.of(Tally.of(independent else events)),
+    days: unpaused_days else days,
+  }
+
+  Period.of(span, Frozen.of(Tally.of(events)), basis, Settings {})
+}
 
 // `count` events from `cutoff` up, whose tallies follow the slope as closely as whole numbers can.
 pub fn ideal(count: Size, cutoff: Magnitude, slope: F64 = 1.0) -> List<Magnitude> {
