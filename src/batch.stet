@@ -11,9 +11,9 @@ import ./grid { Column, Grid, GroupCount, lanes }
 import ./lines { Lines, RowCount, Skew, max_rows }
 import ./magnitudes { Magnitude }
 import ./periods { Span }
+import ./plans { Plan }
 import ./shape
 import ./shapes { Readings, Shapes }
-import ./survey { Plan }
 import ./values { Values, code_of, day_code, is_in_tenth }
 
 // With these ranges, a fate fits in a vector's lane.

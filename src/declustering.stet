@@ -4,8 +4,9 @@ import ./aftershocks { Causes, is_aftershock }
 import ./catalog { Event }
 import ./magnitudes { Magnitude }
 import ./pauses { PausedDays }
+import ./plans { Plan }
 import ./sorter { Sorter, floor }
-import ./survey { Background, Plan, Survey }
+import ./survey { Background, Survey }
 import ./windows { Windows }
 
 pub data Rules { windows: Windows, pause_mag: Magnitude? }

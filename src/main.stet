@@ -12,11 +12,12 @@ import ./depths { Bands }
 import ./dittos
 import ./magnitudes { Chosen, Magnitude, Tenths }
 import ./periods { Changes, Span }
+import ./plans { Plan }
 import ./reading
 import ./report
 import ./row_days
 import ./segments { Segments }
-import ./survey { Background, Plan, Survey }
+import ./survey { Background, Survey }
 import ./windows { Windows }
 
 const default_pause_mag: Magnitude = 70

@@ -2,8 +2,9 @@
 import cores
 import io
 import ./catalog { Event, PieceSize, Pieces }
+import ./plans { Plan }
 import ./scanner { Job, Scanner }
-import ./survey { Plan, Survey }
+import ./survey { Survey }
 
 // A piece stays in a core's own cache between being read and being parsed.
 const usual_piece_size = 1 << 18
@@ -75,7 +76,7 @@ pub fn events(path: Path?, piece_size: PieceSize = usual_piece_size) -> List<Eve
 
 // One core at a time reads, and follows the quotes and the line numbers. All of them parse.
 fn read_in_order(take pieces: Pieces, job: Job) -> Survey {
-  with Team = TeamState { total: job.plan.empty_survey() } {
+  with Team = TeamState { total: Survey.empty_for(job.plan) } {
     _ = cores.fold_stream(
       pieces,
       Pieces.next,
@@ -111,7 +112,7 @@ data NoLineEnd {}
 // parses, every cut was between rows. It returns none after any trouble, for `read_in_order` to get
 // past or to explain.
 fn read_at_once(file: io.File, body: Body, job: Job) -> Survey? {
-  with Team = TeamState { total: job.plan.empty_survey() } {
+  with Team = TeamState { total: Survey.empty_for(job.plan) } {
     outcomes = cores.map(List.filled(cores.count(), 0), _ => {
       read_share(file, body, job) catch _ {
         Team.give_up()

@@ -7,8 +7,9 @@ import ./completeness { Estimate }
 import ./magnitudes { Magnitude, highest, lowest }
 import ./pauses
 import ./periods { Span, per_year }
+import ./plans { Plan }
 import ./segments { Segments }
-import ./survey { Background, Period, Plan, Series, Survey }
+import ./survey { Background, Period, Series, Survey }
 
 data Column { heading: Text, align: unicode.Align }
 type Sheet { columns: List<Column>, rows: List<List<Text>> }

@@ -5,9 +5,10 @@ import ./batch { Batch, Rules }
 import ./catalog { Columns, Event }
 import ./lines
 import ./magnitudes { Magnitude }
+import ./plans { Plan }
 import ./row { Row }
 import ./sorter { Sorter, floor, matching }
-import ./survey { Plan, Survey }
+import ./survey { Survey }
 
 // What all the scanners share.
 pub type Job { pub readonly plan: Plan, columns: Columns, rules: Rules? }

@@ -5,8 +5,9 @@ part proofs/sorter
 import time { Date }
 import ./catalog { Event }
 import ./magnitudes { Magnitude, lowest }
+import ./plans { Omission, Plan }
 import ./row_days { RowDays }
-import ./survey { Omission, Plan, Survey }
+import ./survey { Survey }
 
 const tray_size = 1024
 const reserved_trays = 1024
@@ -76,7 +77,7 @@ pub fn Sorter.new(plan: Plan) -> Sorter {
   claim result.cells() == plan.omission_number(:outside_dates) and result.seen().span() is none
   claim every fate: Size, threshold: Magnitude { result.at_least(fate, threshold) == 0 }
 
-  empty = plan.empty_survey()
+  empty = Survey.empty_for(plan)
   fate_count = empty.fate_count()
 
   // Unused room takes no memory, but the smaller lists that growing leaves behind would.

@@ -18,7 +18,7 @@ test "no magnitude is lost or repeated as trays fill and surveys are merged" {
     through: none,
   }
 
-  var rng = random.new(1), sorter = Sorter.new(plan), total = plan.empty_survey()
+  var rng = random.new(1), sorter = Sorter.new(plan), total = Survey.empty_for(plan)
   cells =
     List.filled_by(2, _ => List.filled_by(size, _ => Magnitude(lowest + rng.below(bin_count))))
   for at in 0..size {

@@ -1,3 +1,7 @@
+import ./catalog { Event }
+import ./depths { Bands }
+import ./periods { Changes }
+import ./segments { Segments }
 import ./sorter { Sorter }
 
 // So few values that most events are on a boundary.

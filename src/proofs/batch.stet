@@ -73,11 +73,11 @@ proof fn fate_is_the_plans(
     }
 
     if segment != grid.outside {
-      survey.cells_are_distinct(plan, Size(segment), band, 0)
+      plans.cells_are_distinct(plan, Size(segment), band, 0)
       prove first_cell(rules.depths, tenths) == plan.cell_number(0, band, 0)
     }
   } else if plan.bands.count() == 1 and segment != grid.outside {
-    survey.cells_are_distinct(plan, Size(segment), 0, 0)
+    plans.cells_are_distinct(plan, Size(segment), 0, 0)
     prove first_cell(rules.depths, tenths) == 0
   }
 }
