@@ -1,6 +1,6 @@
 // Compares periods on equal terms: only by the earthquakes that all of them recorded in full.
 import ./magnitudes { Magnitude, lowest }
-import ./survey { Period }
+import ./results { Period }
 
 // A report has many comparisons, so one in twenty by chance would be too many.
 const significance = 0.01

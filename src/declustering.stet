@@ -5,8 +5,9 @@ import ./catalog { Event }
 import ./magnitudes { Magnitude }
 import ./pauses { PausedDays }
 import ./plans { Plan }
+import ./results { Background }
 import ./sorter { Sorter, floor }
-import ./survey { Background, Survey }
+import ./survey { Survey }
 import ./windows { Windows }
 
 pub data Rules { windows: Windows, pause_mag: Magnitude? }

@@ -29,7 +29,13 @@ test "each period has the plain version's events, independent events and days" (
   var rng = random.new(seed), paused_count = 0, aftershock_count = 0
   (events, rules, plan) = (any_events(edit rng, rng.below(150)), any_rules(edit rng), small_plan())
   (found, background) = survey(events, plan, rules)
-  all = found.series(plan, Span { first: date(3), last: date(27) }, Settings {}, background)
+  all = results.all_series(
+    found,
+    plan,
+    Span { first: date(3), last: date(27) },
+    Settings {},
+    background,
+  )
   for at, series in all {
     (segment, is_deep) = (at / 2, at % 2 == 1)
     pausing = events.filter(event => {

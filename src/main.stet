@@ -15,9 +15,10 @@ import ./periods { Changes, Span }
 import ./plans { Plan }
 import ./reading
 import ./report
+import ./results { Background }
 import ./row_days
 import ./segments { Segments }
-import ./survey { Background, Survey }
+import ./survey { Survey }
 import ./windows { Windows }
 
 const default_pause_mag: Magnitude = 70
@@ -149,7 +150,7 @@ fn run(options: Options) {
   (found, background) = read_catalog(options.catalog, plan, rules)
   covered = covered_days(found, plan)
   settings = Settings { min_events: options.min_events, margin: options.margin.units }
-  all = found.series(plan, covered, settings, background)
+  all = results.all_series(found, plan, covered, settings, background)
   summary = report.summary(found, plan, covered, background)
   min_mag = options.min_mag.map(chosen => Magnitude(chosen.units))
   output = if options.csv is some(which) {

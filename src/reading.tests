@@ -6,6 +6,7 @@ import ./depths { Bands }
 import ./dittos
 import ./periods { Changes, Span }
 import ./report
+import ./results
 import ./row_days { Gap }
 import ./samples { pick }
 import ./segments { Segments }
@@ -36,7 +37,7 @@ fn outcome(text: Str, piece_size: PieceSize) -> Text {
 fn described(found: Survey, plan: Plan) -> Text {
   covered = found.covered(plan) else return "no events"
   report.summary(found, plan, covered)
-    + report.as_csv(:counts, found.series(plan, covered, Settings {}), plan, covered)
+    + report.as_csv(:counts, results.all_series(found, plan, covered, Settings {}), plan, covered)
 }
 
 table Place     | text: Str {

@@ -8,8 +8,9 @@ import ./magnitudes { Magnitude, highest, lowest }
 import ./pauses
 import ./periods { Span, per_year }
 import ./plans { Plan }
+import ./results { Background, Period, Series }
 import ./segments { Segments }
-import ./survey { Background, Period, Series, Survey }
+import ./survey { Survey }
 
 data Column { heading: Text, align: unicode.Align }
 type Sheet { columns: List<Column>, rows: List<List<Text>> }

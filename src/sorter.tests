@@ -4,6 +4,7 @@ import ./completeness { Settings }
 import ./depths { Bands }
 import ./magnitudes { bin_count, lowest }
 import ./periods { Changes, Span }
+import ./results
 import ./segments { Segments }
 import ./tally { Tally }
 
@@ -29,7 +30,7 @@ test "no magnitude is lost or repeated as trays fill and surveys are merged" {
 
   total.merge(sorter.take_survey())
   day = time.date(Moment.epoch())
-  all = total.series(plan, Span { first: day, last: day }, Settings {})
+  all = results.all_series(total, plan, Span { first: day, last: day }, Settings {})
   for cell in 0..2 {
     expect all[cell].periods[0].tally.value == Tally.of(cells[cell])
   }

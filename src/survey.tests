@@ -1,6 +1,8 @@
 import ./catalog { Event }
+import ./completeness { Settings }
 import ./depths { Bands }
 import ./periods { Changes }
+import ./results
 import ./segments { Segments }
 import ./sorter { Sorter }
 
@@ -57,7 +59,7 @@ test "each cell has just its own events, and the rest are reported" (
 
   var tallied = 0
   all = if survey.covered(plan) is some(covered) {
-    survey.series(plan, covered, Settings {})
+    results.all_series(survey, plan, covered, Settings {})
   } else {
     []
   }

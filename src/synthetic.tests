@@ -4,7 +4,7 @@ import time { Date }
 import ./completeness { Settings }
 import ./magnitudes { Magnitude, highest }
 import ./periods { Span }
-import ./survey { Basis, Period }
+import ./results { Basis, Period }
 import ./tally { Tally }
 
 // A period with the usual settings. Unless it's told otherwise, it lasts four years, none of its
