@@ -23,7 +23,7 @@ pub fn survey(events: [Event], plan: Plan, rules: Rules) -> (Survey, Background)
   // The rates get just the counted events that checking every pair shows not to be aftershocks.
   claim any marks: List<Bool> {
     are_marks_of(marks, events, plan, result.1.paused_days, rules.windows)
-      and every cell in 0..plan.cell_count(), threshold: Magnitude {
+      and every cell in 0..plan.cells(), threshold: Magnitude {
         result.1.independent.at_least(cell, threshold) == range_list(0, events.size).count(at => {
           marks[at] and counts_in(events[at], plan, result.1.paused_days, cell, threshold)
         })
@@ -53,14 +53,14 @@ pub fn survey(events: [Event], plan: Plan, rules: Rules) -> (Survey, Background)
   prove are_marks_of(is_independent, events, plan, paused_days, rules.windows)
   var all = Sorter.new(plan), independent = Sorter.new(plan)
   for at, event in events {
-    invariant all.cells() == plan.cell_count() == independent.cells()
+    invariant all.cells() == plan.cells() == independent.cells()
     invariant all.total() == at
     invariant every fate: Size, threshold: Magnitude {
       all.at_least(fate, threshold)
         == events[..at].count(each => counts_in(each, plan, paused_days, fate, threshold))
     }
 
-    invariant every cell in 0..plan.cell_count(), threshold: Magnitude {
+    invariant every cell in 0..plan.cells(), threshold: Magnitude {
       independent.at_least(cell, threshold) == range_list(0, at).count(each => {
         is_independent[each] and counts_in(events[each], plan, paused_days, cell, threshold)
       })
@@ -94,7 +94,7 @@ spec fn fate_of(event: Event, plan: Plan, paused_days: [PausedDays]) -> Int {
   is_paused = plan.segments.find(event.latitude, event.longitude) is some(segment)
     and paused_days.get(segment) is some(paused)
     and paused.covers(event.day.day_number())
-  has_cell = plan.fate_of(event) < plan.omission_number(:outside_dates)
+  has_cell = plan.fate_of(event) < plan.cells()
   if has_cell and is_paused { plan.omission_number(:paused) } else { plan.fate_of(event) }
 }
 
@@ -106,7 +106,7 @@ spec fn counts_in(
   threshold: Magnitude,
 ) -> Bool {
   fate_of(event, plan, paused_days) == fate
-    and (event.magnitude else 0) >= floor(plan.omission_number(:outside_dates), fate, threshold)
+    and (event.magnitude else 0) >= floor(plan.cells(), fate, threshold)
 }
 
 // Whether just the events that are counted, and aren't aftershocks, are marked.
@@ -119,7 +119,7 @@ spec fn are_marks_of(
 ) -> Bool {
   marks.size == events.size and every at, event in events {
     marks[at]
-      == (fate_of(event, plan, paused_days) < plan.omission_number(:outside_dates)
+      == (fate_of(event, plan, paused_days) < plan.cells()
         and not is_aftershock(event, events, windows))
   }
 }

@@ -35,8 +35,12 @@ pub fn Omission.numbered(number: Size) -> Omission {
   }
 }
 
+// How many cells there are, for claims. They end where another segment's would start, and the fates
+// from there on are omissions.
+pub spec fn Plan.cells(self) -> Int { @cell_number(@segments.names.size, 0, 0) }
+
 pub fn Plan.cell_count(self) -> Size {
-  claim result == @cell_number(@segments.names.size, 0, 0)
+  claim result == @cells()
 
   @segments.names.size * @bands.count() * @changes.period_count()
 }
@@ -90,9 +94,7 @@ pub spec fn Plan.cell_number(self, segment: Int, band: Int, period: Int) -> Int 
   (segment * (@bands.boundaries.size + 1) + band) * (@changes.dates.size + 1) + period
 }
 
-pub spec fn Plan.omission_number(self, omission: Omission) -> Int {
-  @cell_number(@segments.names.size, 0, 0) + omission.number()
-}
+pub spec fn Plan.omission_number(self, omission: Omission) -> Int { @cells() + omission.number() }
 
 // Each segment, band and period has a cell of its own, and no cell has an omission's number.
 pub proof fn cells_are_distinct(plan: Plan, segment: Size, band: Size, period: Size) {
@@ -100,7 +102,8 @@ pub proof fn cells_are_distinct(plan: Plan, segment: Size, band: Size, period: S
   require band < plan.bands.count() and period < plan.changes.period_count()
 
   spec cell = plan.cell_number(segment, band, period)
-  claim 0 <= cell < plan.omission_number(:outside_dates)
+  claim 0 <= cell < plan.cells()
+  claim every omission: Omission { cell < plan.omission_number(omission) }
   claim cell % plan.changes.period_count() == period
   claim cell / plan.changes.period_count() % plan.bands.count() == band
   claim cell / plan.changes.period_count() / plan.bands.count() == segment

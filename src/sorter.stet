@@ -74,7 +74,7 @@ pub spec fn Sorter.has_gained(self, before: Sorter, gained: Int, magnitude: Magn
 }
 
 pub fn Sorter.new(plan: Plan) -> Sorter {
-  claim result.cells() == plan.omission_number(:outside_dates) and result.seen().span() is none
+  claim result.cells() == plan.cells() and result.seen().span() is none
   claim every fate: Size, threshold: Magnitude { result.at_least(fate, threshold) == 0 }
 
   empty = Survey.empty_for(plan)
