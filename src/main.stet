@@ -14,7 +14,7 @@ import ./magnitudes { Chosen, Magnitude, Tenths }
 import ./periods { Changes, Span }
 import ./plans { Plan }
 import ./reading
-import ./report
+import ./report { Report }
 import ./results { Background }
 import ./row_days
 import ./segments { Segments }
@@ -150,14 +150,20 @@ fn run(options: Options) {
   (found, background) = read_catalog(options.catalog, plan, rules)
   covered = covered_days(found, plan)
   settings = Settings { min_events: options.min_events, margin: options.margin.units }
-  all = results.all_series(found, plan, covered, settings, background)
-  summary = report.summary(found, plan, covered, background)
-  min_mag = options.min_mag.map(chosen => Magnitude(chosen.units))
+  findings = Report {
+    plan,
+    survey: found,
+    covered,
+    all_series: results.all_series(found, plan, covered, settings, background),
+    background,
+    min_mag: options.min_mag.map(chosen => Magnitude(chosen.units)),
+  }
+
   output = if options.csv is some(which) {
-    io.print_error(summary.trim_end())
-    report.as_csv(which, all, plan, covered, background, min_mag)
+    io.print_error(findings.summary().trim_end())
+    findings.as_csv(which)
   } else {
-    "{summary}\n{report.for_people(all, background, min_mag)}"
+    "{findings.summary()}\n{findings.for_people()}"
   }
 
   io.with_stdout(add => add(output)) catch error {

@@ -5,7 +5,7 @@ import ./completeness { Settings }
 import ./depths { Bands }
 import ./dittos
 import ./periods { Changes, Span }
-import ./report
+import ./report { Report }
 import ./results
 import ./row_days { Gap }
 import ./samples { pick }
@@ -36,8 +36,9 @@ fn outcome(text: Str, piece_size: PieceSize) -> Text {
 
 fn described(found: Survey, plan: Plan) -> Text {
   covered = found.covered(plan) else return "no events"
-  report.summary(found, plan, covered)
-    + report.as_csv(:counts, results.all_series(found, plan, covered, Settings {}), plan, covered)
+  all_series = results.all_series(found, plan, covered, Settings {})
+  findings = Report { plan, survey: found, covered, all_series }
+  findings.summary() + findings.as_csv(:counts)
 }
 
 table Place     | text: Str {

@@ -5,7 +5,7 @@ import unicode
 import ./comparison
 import ./completeness { Estimate }
 import ./magnitudes { Magnitude, highest, lowest }
-import ./pauses
+import ./pauses { Pause }
 import ./periods { Span, per_year }
 import ./plans { Plan }
 import ./results { Background, Period, Series }
@@ -31,65 +31,68 @@ fn Sheet.as_csv(self) -> Text {
   writer.take_text()
 }
 
-pub fn summary(
-  survey: Survey,
-  plan: Plan,
+// All that a run found. It has a background just if there are windows.
+pub data Report {
+  plan: read Plan,
+  survey: read Survey,
   covered: Span,
+  all_series: List<Series>,
   background: read Background? = none,
-) -> Text {
-  incomplete = survey.incomplete.sum()
-  var text = "Counted {survey.counted()} of {survey.read} events, "
-    + "from {covered.first} through {covered.last}.\n"
-    + "Left out: {survey.outside_dates} outside those dates, "
-    + "{survey.outside_segments} outside the segments, "
+  min_mag: Magnitude? = none,
+}
+
+pub fn Report.summary(self) -> Text {
+  incomplete = @survey.incomplete.sum()
+  var text = "Counted {@survey.counted()} of {@survey.read} events, "
+    + "from {@covered.first} through {@covered.last}.\n"
+    + "Left out: {@survey.outside_dates} outside those dates, "
+    + "{@survey.outside_segments} outside the segments, "
     + "{incomplete} with no depth or magnitude.\n"
 
   if incomplete > 0 {
-    parts =
-      survey.incomplete_by_period(plan, covered).map(((span, count)) => "{count} from {span.first}")
+    by_period = @survey.incomplete_by_period(@plan, @covered)
+    parts = by_period.map(((span, count)) => "{count} from {span.first}")
     text.add("No depth or magnitude, by period: {parts.join(", ")}.\n")
   }
 
-  if background is some(kept) {
-    aftershocks = survey.counted() - kept.independent.counted()
-    text.add("Left out on paused days: {survey.paused}. ")
+  if @background is some(kept) {
+    aftershocks = @survey.counted() - kept.independent.counted()
+    text.add("Left out on paused days: {@survey.paused}. ")
     text.add("Aftershocks among those counted: {aftershocks}.\n")
   }
 
   text
 }
 
-pub fn for_people(all: [Series], background: read Background?, min_mag: Magnitude?) -> Text {
-  (rates_from, compared_from) = if min_mag is none {
+pub fn Report.for_people(self) -> Text {
+  (rates_from, compared_from) = if @min_mag is none {
     ("the highest cutoff of each segment and depth band", "the higher of their two cutoffs")
   } else {
     ("min_mag", "min_mag")
   }
 
   "Cutoffs and slopes, with yearly rates from {rates_from}\n"
-    + periods_sheet(all, background is not none, min_mag).aligned()
+    + @sheet(:periods).aligned()
     + "\nEach period against the one before, from {compared_from}\n"
-    + comparisons_sheet(all, min_mag).aligned()
+    + @sheet(:comparisons).aligned()
 }
 
 pub type Table = periods | comparisons | counts | pauses
 
-pub fn as_csv(
-  which: Table,
-  all: [Series],
-  plan: Plan,
-  covered: Span,
-  background: read Background? = none,
-  min_mag: Magnitude? = none,
-) -> Text {
-  sheet = match which {
-    :periods => periods_sheet(all, background is not none, min_mag)
-    :comparisons => comparisons_sheet(all, min_mag)
-    :counts => counts_sheet(all)
-    :pauses => pauses_sheet(background else panic("it needs --windows"), plan.segments, covered)
-  }
+pub fn Report.as_csv(self, which: Table) -> Text { @sheet(which).as_csv() }
 
-  sheet.as_csv()
+fn Report.sheet(self, which: Table) -> Sheet {
+  match which {
+    :periods => periods_sheet(@all_series, @background is not none, @min_mag)
+    :comparisons => comparisons_sheet(@all_series, @min_mag)
+    :counts => counts_sheet(@all_series)
+    :pauses => pauses_sheet(@all_pauses(), @plan.segments, @covered)
+  }
+}
+
+// Without windows, nothing makes a pause.
+fn Report.all_pauses(self) -> [Pause] {
+  if @background is some(kept) { kept.pauses } else { [] }
 }
 
 fn periods_sheet(all: [Series], has_windows: Bool, min_mag: Magnitude?) -> Sheet {
@@ -193,12 +196,12 @@ fn counts_sheet(all: [Series]) -> Sheet {
   Sheet { columns, rows }
 }
 
-fn pauses_sheet(background: Background, segments: Segments, covered: Span) -> Sheet {
+fn pauses_sheet(all: [Pause], segments: Segments, covered: Span) -> Sheet {
   columns = [words("segment"), words("date"), number("mag"), words("from"), words("through")]
 
   var rows = List<List<Text>>()
   for segment, name in segments.names {
-    for pause in pauses.of_segment(background.pauses, segments.boxes, segment) {
+    for pause in pauses.of_segment(all, segments.boxes, segment) {
       span = pause.span(covered) else continue
       magnitude = magnitudes.format(pause.magnitude)
       rows.push([name, "{pause.day}", magnitude, "{span.first}", "{span.last}"])
