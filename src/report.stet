@@ -2,8 +2,8 @@
 import csv
 import parallel
 import unicode
-import ./comparison
-import ./completeness { Estimate }
+import ./comparison { Comparison }
+import ./completeness { Estimate, Slope }
 import ./magnitudes { Magnitude, highest, lowest }
 import ./pauses { Pause }
 import ./periods { Span, per_year }
@@ -95,44 +95,92 @@ fn Report.all_pauses(self) -> [Pause] {
   if @background is some(kept) { kept.pauses } else { [] }
 }
 
-fn periods_sheet(all: [Series], has_windows: Bool, min_mag: Magnitude?) -> Sheet {
-  var columns = ["segment", "depth_km", "from", "through"].map(words)
-  if has_windows { columns.push(number("days")) }
-  columns.append(["events", "cutoff", "complete", "b", "b_error", "min_mag"].map(number))
-  if has_windows { columns.push(number("independent")) }
-  columns.append([number("rate"), number("rate_error"), words("note")])
+// Each name is its column's heading.
+table PeriodColumn | align: unicode.Align | needs_windows: Bool {
+  segment          | :left                | false
+  depth_km         | :left                | false
+  from             | :left                | false
+  through          | :left                | false
+  days             | :right               | true
+  events           | :right               | false
+  cutoff           | :right               | false
+  complete         | :right               | false
+  b                | :right               | false
+  b_error          | :right               | false
+  min_mag          | :right               | false
+  independent      | :right               | true
+  rate             | :right               | false
+  rate_error       | :right               | false
+  note             | :left                | false
+}
 
+fn periods_sheet(all: [Series], has_windows: Bool, min_mag: Magnitude?) -> Sheet {
+  shown = PeriodColumn.all.filter(column => has_windows or not column.needs_windows)
   var rows = List<List<Text>>()
   for series in all {
     common = comparison.common_threshold(series.periods, min_mag)
     for period in series.periods {
-      var row = period_labels(series, period)
-      if has_windows { row.push("{period.basis.days}") }
-      row.push("{period.tally.total()}")
-      if period.estimate is :found(cutoff, slope) {
-        threshold = common else panic("this period has a cutoff")
-        count = period.basis.independent.at_least(threshold)
-        row.append([magnitudes.format(cutoff), "{period.tally.at_least(cutoff)}"])
-        row.append([slope.value.to_fixed(2), slope.error.to_fixed(3)])
-        row.push(magnitudes.format(threshold))
-        if has_windows { row.push("{count}") }
-        row.append([rate(period, F64(count)), rate_error(period, F64(count))])
-      }
-
-      row.grow_to(columns.size - 1, "")
-      row.push(if period.basis.days == 0 { "all days paused" } else { note(period.estimate) })
-      rows.push(row)
+      figures = Figures.of(period, common)
+      rows.push(shown.map(column => column.cell(series, period, figures)))
     }
   }
 
-  Sheet { columns, rows }
+  Sheet { columns: shown.map(column => Column { heading: column.name, align: column.align }), rows }
+}
+
+// What only a period with a cutoff has. `count` is its independent events from `threshold` up.
+data Figures { cutoff: Magnitude, slope: Slope, threshold: Magnitude, count: Size }
+
+fn Figures.of(period: Period, common: Magnitude?) -> Figures? {
+  :found(cutoff, slope) = period.estimate else return none
+  threshold = common else panic("this period has a cutoff")
+  Figures { cutoff, slope, threshold, count: period.basis.independent.at_least(threshold) }
+}
+
+fn PeriodColumn.cell(self, series: Series, period: Period, figures: Figures?) -> Text {
+  match (self, figures) {
+    (:segment, _) => series.segment
+    (:depth_km, _) => series.band
+    (:from, _) => "{period.span.first}"
+    (:through, _) => "{period.span.last}"
+    (:days, _) => "{period.basis.days}"
+    (:events, _) => "{period.tally.total()}"
+    (:note, _) => note(period.basis.days, period.estimate)
+    (_, none) => ""
+    (:cutoff, some(found)) => magnitudes.format(found.cutoff)
+    (:complete, some(found)) => "{period.tally.at_least(found.cutoff)}"
+    (:b, some(found)) => found.slope.value.to_fixed(2)
+    (:b_error, some(found)) => found.slope.error.to_fixed(3)
+    (:min_mag, some(found)) => magnitudes.format(found.threshold)
+    (:independent, some(found)) => "{found.count}"
+    (:rate, some(found)) => rate(period, F64(found.count))
+    (:rate_error, some(found)) => rate_error(period, F64(found.count))
+  }
+}
+
+table note(unpaused_days: Size, estimate: Estimate) -> Str {
+  0 | _                  => "all days paused"
+  _ | :found(_, _)       => ""
+  _ | :too_few_events    => "too few events"
+  _ | :no_steady_decline => "too few events decline steadily"
+}
+
+table ComparisonColumn | align: unicode.Align {
+  segment              | :left
+  depth_km             | :left
+  before               | :left
+  after                | :left
+  min_mag              | :right
+  n_before             | :right
+  n_after              | :right
+  rate_before          | :right
+  rate_after           | :right
+  p                    | :right
+  verdict              | :left
 }
 
 fn comparisons_sheet(all: [Series], min_mag: Magnitude?) -> Sheet {
-  columns = ["segment", "depth_km", "before", "after"].map(words)
-    + ["min_mag", "n_before", "n_after", "rate_before", "rate_after", "p"].map(number)
-    + [words("verdict")]
-
+  columns = ComparisonColumn.all.map(column => Column { heading: column.name, align: column.align })
   var rows = List<List<Text>>()
   for some_rows in take parallel.map(all, series => comparison_rows(series, min_mag)) {
     rows.append(some_rows)
@@ -147,24 +195,35 @@ fn comparison_rows(series: Series, min_mag: Magnitude?) -> List<List<Text>> {
   for at in 1..series.periods.size {
     after = series.periods[at]
     before = series.periods[find_before(series.periods, at)]
-    labels: List<Text> = [series.segment, series.band, "{before.span.first}", "{after.span.first}"]
-    cells: List<Text> = match comparison.compare(before, after, min_mag) {
-      some(compared) => [
-        magnitudes.format(compared.threshold),
-        "{compared.before}",
-        "{compared.after}",
-        rate(before, F64(compared.before)),
-        rate(after, F64(compared.after)),
-        compared.p_value.to_fixed(4),
-        compared.verdict.words,
-      ]
-      none => ["", "", "", "", "", "", "not compared"]
-    }
-
-    rows.push(labels + cells)
+    compared = comparison.compare(before, after, min_mag)
+    rows.push(ComparisonColumn.all.map(column => column.cell(series, before, after, compared)))
   }
 
   rows
+}
+
+fn ComparisonColumn.cell(
+  self,
+  series: Series,
+  before: Period,
+  after: Period,
+  compared: Comparison?,
+) -> Text {
+  match (self, compared) {
+    (:segment, _) => series.segment
+    (:depth_km, _) => series.band
+    (:before, _) => "{before.span.first}"
+    (:after, _) => "{after.span.first}"
+    (:verdict, none) => "not compared"
+    (_, none) => ""
+    (:min_mag, some(found)) => magnitudes.format(found.threshold)
+    (:n_before, some(found)) => "{found.before}"
+    (:n_after, some(found)) => "{found.after}"
+    (:rate_before, some(found)) => rate(before, F64(found.before))
+    (:rate_after, some(found)) => rate(after, F64(found.after))
+    (:p, some(found)) => found.p_value.to_fixed(4)
+    (:verdict, some(found)) => found.verdict.words
+  }
 }
 
 // A period with no cutoff is passed over, so that those on each side of it are still compared. One
@@ -219,9 +278,3 @@ fn rate(period: Period, count: F64) -> Text { per_year(count, period.basis.days)
 
 // Seeing no events doesn't show that the fault is silent, so that has the error of one event.
 fn rate_error(period: Period, count: F64) -> Text { rate(period, max(count, 1.0).sqrt()) }
-
-table note(estimate: Estimate) -> Str {
-  :found(_, _)       => ""
-  :too_few_events    => "too few events"
-  :no_steady_decline => "too few events decline steadily"
-}
