@@ -2,6 +2,7 @@
 //
 // Reads the files and prints the report.
 import cli
+import csv
 import io
 import system
 import time { Date }
@@ -68,16 +69,8 @@ fn read_plan(options: Options) -> Plan {
     fail Failure { trouble: :bad_usage, message }
   }
 
-  segments_text = read_text(options.segments)
-  fault_segments = dittos.refusing(segments_text, Segments.parse) catch error {
-    fail Failure { trouble: :bad_input, message: "segments: {error}" }
-  }
-
-  changes_text = read_text(options.changes)
-  changes = dittos.refusing(changes_text, Changes.parse) catch error {
-    fail Failure { trouble: :bad_input, message: "changes: {error}" }
-  }
-
+  fault_segments = read_small_file("segments", options.segments, Segments.parse)
+  changes = read_small_file("changes", options.changes, Changes.parse)
   Plan { segments: fault_segments, bands, changes, from: options.from, through: options.through }
 }
 
@@ -92,17 +85,19 @@ fn read_pause_mag(options: Options) -> Magnitude? {
   fail Failure { trouble: :bad_usage, message }
 }
 
-fn read_windows(file: cli.File) -> Windows {
-  text = read_text(file)
-  dittos.refusing(text, Windows.parse) catch error {
-    fail Failure { trouble: :bad_input, message: "windows: {error}" }
-  }
-}
-
-// Notes may be in Latin-1, as in the catalog. A damaged byte in a column that matters is refused.
-fn read_text(file: cli.File) -> Text {
-  io.read(file.path()).utf8_lossy() catch error {
+// `name` is what a message calls the file.
+fn read_small_file<T: Owned, E: Shown>(
+  name: Str,
+  file: cli.File,
+  parse: fn(Str) -> T fails E | csv.ParseError,
+) -> T {
+  // Notes may be in Latin-1, as in the catalog. A damaged byte in a column that matters is refused.
+  text = io.read(file.path()).utf8_lossy() catch error {
     fail Failure { trouble: :unreadable, message: "{error}" }
+  }
+
+  dittos.refusing(text, parse) catch error {
+    fail Failure { trouble: :bad_input, message: "{name}: {error}" }
   }
 }
 
@@ -146,7 +141,10 @@ fn run(options: Options) {
 
   pause_mag = read_pause_mag(options)
   plan = read_plan(options)
-  rules = options.windows.map(file => Rules { windows: read_windows(file), pause_mag })
+  rules = options.windows.map(file => {
+    Rules { windows: read_small_file("windows", file, Windows.parse), pause_mag }
+  })
+
   (found, background) = read_catalog(options.catalog, plan, rules)
   covered = covered_days(found, plan)
   settings = Settings { min_events: options.min_events, margin: options.margin.units }

@@ -1,6 +1,7 @@
 // The periods between changes to the network. A change takes effect at the start of its UTC day.
 import csv
 import time { Date }
+import ./small_files
 
 data Change { date: Date }
 Change is csv.Csv
@@ -17,14 +18,11 @@ pub data Span { first: Date, last: Date } where first <= last
 pub spec fn Span.has(self, day: Date) -> Bool { @first <= day <= @last }
 
 pub fn Changes.parse(text: Str) -> Changes {
-  var rows = csv.named_reader(text, ','), dates = List<Date>()
-  rows.rename_columns(name => name.trim().lower_ascii())
+  var rows = small_files.open(text), dates = List<Date>()
 
   // Otherwise a lone date would be taken for the header, and the change would be lost.
   if not rows.names.has("date") { fail NoDateColumn {} }
-  while rows.next() {
-    dates.push(rows.decode<Change>(csv.RecordOptions { trim_cells: true }).date)
-  }
+  while rows.next() { dates.push(small_files.decode<Change>(rows).date) }
 
   dates.sort()
   dates.dedup()

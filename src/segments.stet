@@ -1,6 +1,7 @@
 // Fault segments. Each is one or more boxes of latitude and longitude, which include their edges.
 import csv
 import unicode
+import ./small_files
 
 pub type Latitude = F64 where -90.0 <= it <= 90.0, "must be from -90 to 90"
 pub type Longitude = F64 where -180.0 <= it <= 180.0, "must be from -180 to 180"
@@ -56,15 +57,14 @@ Problem is Shown {
 }
 
 pub fn Segments.parse(text: Str) -> Segments {
-  var rows = csv.named_reader(text, ','), names = List<Text>()
+  var rows = small_files.open(text), names = List<Text>()
   var areas = List<Area>(), segments = List<Size>()
-  rows.rename_columns(name => name.trim().lower_ascii())
   while rows.next() {
     invariant every later in 0..areas.size {
       every at in 0..later { not areas[at].overlaps(areas[later]) }
     }
 
-    area = rows.decode<Area>(csv.RecordOptions { trim_cells: true })
+    area = small_files.decode<Area>(rows)
     if area.south >= area.north or area.west >= area.east { fail Problem.empty_box(rows.line) }
     if areas.first_where(earlier => earlier.overlaps(area)) is some(other) {
       fail Problem.overlap(rows.line, other.name)

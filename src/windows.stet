@@ -1,6 +1,7 @@
 // How far from an earthquake, and for how long after it, others are taken for its aftershocks.
 import csv
 import ./magnitudes { Magnitude }
+import ./small_files
 
 pub type Km = F64 where 0.0 <= it <= 2000.0, "must be from 0 to 2000"
 pub type Days = Int where 0 <= it <= 36_500
@@ -34,15 +35,14 @@ Problem is Shown {
 }
 
 pub fn Windows.parse(text: Str) -> Windows {
-  var reader = csv.named_reader(text, ','), rows = List<Window>()
-  reader.rename_columns(name => name.trim().lower_ascii())
+  var reader = small_files.open(text), rows = List<Window>()
   header_line = reader.line
   for name in ["mag", "km", "days"] {
     if not reader.names.has(name) { fail Problem.no_column(header_line, name) }
   }
 
   while reader.next() {
-    row = reader.decode<Row>(csv.RecordOptions { trim_cells: true })
+    row = small_files.decode<Row>(reader)
     magnitude = Magnitude(row.mag.units)
     if rows.any(earlier => earlier.magnitude == magnitude) { fail Problem.repeat(reader.line) }
     rows.push(Window { magnitude, km: row.km, days: row.days.units })
