@@ -2,7 +2,8 @@
 //
 // By the Gutenberg-Richter law, each step up in magnitude keeps the same share of the events. Where
 // the network misses small ones, the counts fall short of that, and the slope comes out too low.
-import ./magnitudes { Magnitude, highest, lowest }
+import cli
+import ./magnitudes { Magnitude, Tenths, highest, lowest }
 import ./tally { Tally }
 
 // The slope has to hold over this many thresholds, as in Woessner and Wiemer (2005).
@@ -13,14 +14,17 @@ const max_misfit = 1.0
 
 pub type MinEvents = Int where it >= 2, "must be at least 2"
 
+// Misses that are too few for the tests to see can still bias a rate, so the cutoff is put this far
+// above the lowest threshold that passes. Its `units` are tenths, as a Magnitude's are.
+pub type Margin = Tenths where 0 <= it <= 14.9, "must be from 0 to 14.9"
+
+// These are options of the command, and their comments are in its help.
 pub data Settings {
-  min_events: MinEvents = 50,
-  // Misses that are too few for the tests to see can still bias a rate, so the cutoff is put this
-  // far above the lowest threshold that passes.
-  margin: Margin = 2,
+  min_events: MinEvents = 50,  // fewest events at or above a cutoff that give a slope
+  margin: Margin = 0.2,        // added to the lowest magnitude that looks complete
 }
 
-pub type Margin = Int where 0 <= it <= highest - lowest  // In tenths.
+pub Settings is cli.Cli { margin as "--margin MAG" }
 
 // The b-value, and its standard error.
 pub data Slope { value: F64, error: F64 }
@@ -35,12 +39,12 @@ pub fn estimate(tally: Tally, settings: Settings) -> Estimate {
   // If any threshold looks complete, there's a cutoff. It's the margin above the lowest of them.
   claim every threshold: Magnitude {
     if looks_complete(tally, threshold, settings) {
-      result is :found(cutoff, _) and cutoff <= threshold + settings.margin
+      result is :found(cutoff, _) and cutoff <= threshold + settings.margin.units
     }
   }
 
   claim if result is :found(cutoff, slope) {
-    Magnitude.of(cutoff - settings.margin) is some(threshold)
+    Magnitude.of(cutoff - settings.margin.units) is some(threshold)
       and looks_complete(tally, threshold, settings)
       and identical(slope_from(tally, cutoff), some(slope))
   }
@@ -52,7 +56,7 @@ pub fn estimate(tally: Tally, settings: Settings) -> Estimate {
 
   // The counts can only decline from the commonest magnitude on.
   var outcome = Estimate.too_few_events
-  for tenths in Int(commonest(tally))..=highest - settings.margin {
+  for tenths in Int(commonest(tally))..=highest - settings.margin.units {
     // No lower threshold passed.
     invariant every lower: Magnitude {
       lower >= tenths or not looks_complete(tally, lower, settings)
@@ -64,7 +68,7 @@ pub fn estimate(tally: Tally, settings: Settings) -> Estimate {
       outcome is :no_steady_decline and has_enough(tally, commonest(tally), settings)
     }
 
-    (threshold, cutoff) = (Magnitude(tenths), Magnitude(tenths + settings.margin))
+    (threshold, cutoff) = (Magnitude(tenths), Magnitude(tenths + settings.margin.units))
     if tally.at_least(cutoff) < settings.min_events { break }
     if has_stable_slope(tally, threshold) and counts_fit(tally, threshold) {
       if slope_from(tally, cutoff) is some(slope) { return :found(cutoff, slope) }
@@ -81,11 +85,11 @@ spec fn looks_complete(tally: Tally, threshold: Magnitude, settings: Settings) -
     and has_enough(tally, threshold, settings)
     and has_stable_slope(tally, threshold)
     and counts_fit(tally, threshold)
-    and slope_from(tally, Magnitude(threshold + settings.margin)) is not none
+    and slope_from(tally, Magnitude(threshold + settings.margin.units)) is not none
 }
 
 spec fn has_enough(tally: Tally, threshold: Magnitude, settings: Settings) -> Bool {
-  Magnitude.of(threshold + settings.margin) is some(cutoff)
+  Magnitude.of(threshold + settings.margin.units) is some(cutoff)
     and tally.at_least(cutoff) >= settings.min_events
 }
 

@@ -6,10 +6,10 @@ fn estimate_of(events: [Magnitude], settings: Settings = Settings {}) -> Estimat
 }
 
 test "a sharp cutoff and its slope are found" {
-  (true_cutoff, true_slope, margin) = (each(-10, 0, 35), each(0.7, 1.0, 1.5), each(0, 2))
+  (true_cutoff, true_slope, margin) = (each(-10, 0, 35), each(0.7, 1.0, 1.5), each(Margin(0), 0.2))
   events = ideal(5000, Magnitude(true_cutoff), true_slope)
   expect estimate_of(events, Settings { margin }) is :found(cutoff, slope)
-    and cutoff == true_cutoff + margin
+    and cutoff == true_cutoff + margin.units
     and (slope.value - true_slope).abs() < 0.005
 }
 

@@ -10,9 +10,10 @@ import ./sorter { Sorter, floor }
 import ./survey { Survey }
 import ./windows { Windows }
 
-pub data Rules { windows: Windows, pause_mag: Magnitude? }
+// What --windows and --pause-mag ask for. With no `pause_mag`, nothing pauses a segment.
+pub data Windowing { windows: Windows, pause_mag: Magnitude? }
 
-pub fn survey(events: [Event], plan: Plan, rules: Rules) -> (Survey, Background) {
+pub fn survey(events: [Event], plan: Plan, windowing: Windowing) -> (Survey, Background) {
   // Every row is counted or left out, exactly once.
   claim result.0.read == events.size
   claim every fate: Size, threshold: Magnitude {
@@ -22,7 +23,7 @@ pub fn survey(events: [Event], plan: Plan, rules: Rules) -> (Survey, Background)
 
   // The rates get just the counted events that checking every pair shows not to be aftershocks.
   claim any marks: List<Bool> {
-    are_marks_of(marks, events, plan, result.1.paused_days, rules.windows)
+    are_marks_of(marks, events, plan, result.1.paused_days, windowing.windows)
       and every cell in 0..plan.cells(), threshold: Magnitude {
         result.1.independent.at_least(cell, threshold) == range_list(0, events.size).count(at => {
           marks[at] and counts_in(events[at], plan, result.1.paused_days, cell, threshold)
@@ -31,7 +32,7 @@ pub fn survey(events: [Event], plan: Plan, rules: Rules) -> (Survey, Background)
   }
 
   // A segment's paused days are those of the pauses that reach it.
-  claim identical(result.1.pauses, pauses.find_all(events, rules.windows, rules.pause_mag))
+  claim identical(result.1.pauses, pauses.find_all(events, windowing.windows, windowing.pause_mag))
   claim every segment in 0..plan.segments.names.size, number: Int {
     result.1.paused_days[segment].covers(number)
       == any pause in pauses.of_segment(result.1.pauses, plan.segments.boxes, segment) {
@@ -39,18 +40,18 @@ pub fn survey(events: [Event], plan: Plan, rules: Rules) -> (Survey, Background)
       }
   }
 
-  all_pauses = pauses.find_all(events, rules.windows, rules.pause_mag)
+  all_pauses = pauses.find_all(events, windowing.windows, windowing.pause_mag)
   paused_days = parallel.filled_by(plan.segments.names.size, segment => {
     PausedDays.of(pauses.of_segment(all_pauses, plan.segments.boxes, segment))
   })
 
-  causes = Causes.of(events, rules.windows)
+  causes = Causes.of(events, windowing.windows)
   fates = parallel.map(events, event => fate_after_pauses(event, plan, paused_days))
   is_independent = parallel.filled_by(events.size, at => {
     fates[at] < plan.cell_count() and not causes.has_aftershock(events[at])
   })
 
-  prove are_marks_of(is_independent, events, plan, paused_days, rules.windows)
+  prove are_marks_of(is_independent, events, plan, paused_days, windowing.windows)
   var all = Sorter.new(plan), independent = Sorter.new(plan)
   for at, event in events {
     invariant all.cells() == plan.cells() == independent.cells()

@@ -18,17 +18,18 @@ fn small_plan() -> Plan {
   }
 }
 
-fn any_rules(edit rng: Rng) -> Rules {
+fn any_windowing(edit rng: Rng) -> Windowing {
   pause_mag: Magnitude? = pick(edit rng, [none, some(Magnitude(0)), some(3), some(4), some(5)])
-  Rules { windows: any_windows(edit rng), pause_mag }
+  Windowing { windows: any_windows(edit rng), pause_mag }
 }
 
 fn tally_of(events: [Event]) -> Tally { Tally.of(events.filter_map(event => event.magnitude)) }
 
 test "each period has the plain version's events, independent events and days" (seed: u32) {
   var rng = random.new(seed), paused_count = 0, aftershock_count = 0
-  (events, rules, plan) = (any_events(edit rng, rng.below(150)), any_rules(edit rng), small_plan())
-  (found, background) = survey(events, plan, rules)
+  (events, windowing, plan) =
+    (any_events(edit rng, rng.below(150)), any_windowing(edit rng), small_plan())
+  (found, background) = survey(events, plan, windowing)
   all = results.all_series(
     found,
     plan,
@@ -39,12 +40,12 @@ test "each period has the plain version's events, independent events and days" (
   for at, series in all {
     (segment, is_deep) = (at / 2, at % 2 == 1)
     pausing = events.filter(event => {
-      plain_pauses(event, plan.segments.boxes, segment, rules.windows, rules.pause_mag)
+      plain_pauses(event, plan.segments.boxes, segment, windowing.windows, windowing.pause_mag)
     })
 
     for period in series.periods {
       days = period.span.first.through(period.span.last)
-      unpaused = days.filter(day => not is_plain_paused(day, pausing, rules.windows))
+      unpaused = days.filter(day => not is_plain_paused(day, pausing, windowing.windows))
       own = events.filter(event => {
         plan.segments.find(event.latitude, event.longitude) == Size(segment)
           and event.depth is some(depth)
@@ -54,7 +55,8 @@ test "each period has the plain version's events, independent events and days" (
       })
 
       counted = own.filter(event => unpaused.has(event.day))
-      independent = counted.filter(event => not is_plain_aftershock(event, events, rules.windows))
+      independent =
+        counted.filter(event => not is_plain_aftershock(event, events, windowing.windows))
       expect period.tally.value == tally_of(counted)
       expect period.basis.independent.value == tally_of(independent)
       expect period.basis.days == unpaused.size

@@ -9,9 +9,6 @@ pub type Bands { pub readonly boundaries: List<Depth> }
     every at in 0..deeper { @boundaries[at] < @boundaries[deeper] }
   }
 
-// The usual division into shallow, intermediate and deep.
-pub fn Bands.standard() -> Bands { Bands { boundaries: [70.0, 300.0] } }
-
 // Reads rising boundaries such as "70,300", or "none" for a single band.
 pub fn Bands.parse(text: Str) -> Bands? {
   var boundaries = List<Depth>()

@@ -1,7 +1,7 @@
 fn band_at(bands: Bands, depth: Depth) -> Text { bands.name(bands.find(depth)) }
 
 test "a depth on a boundary is in the deeper band" {
-  bands = Bands.standard()
+  bands = Bands.parse("70,300") else panic("those rise")
   expect band_at(bands, -2.0) == "<70"
   expect band_at(bands, 69.999) == "<70"
   expect band_at(bands, 70.0) == "70-300"

@@ -7,8 +7,8 @@ import io
 import system
 import time { Date }
 import ./catalog
-import ./completeness { MinEvents, Settings }
-import ./declustering { Rules }
+import ./completeness { Settings }
+import ./declustering { Windowing }
 import ./depths { Bands }
 import ./dittos
 import ./magnitudes { Chosen, Magnitude, Tenths }
@@ -24,23 +24,20 @@ import ./windows { Windows }
 
 const default_pause_mag: Magnitude = 70
 
-type Margin = Tenths where 0 <= it <= 14.9, "must be from 0 to 14.9"
-
 // Finds the smallest earthquakes that a network reliably recorded in each period, and compares
 // activity above them.
 data Options {
-  catalog: cli.FileOrDash,     // CSV with time, latitude, longitude, depth and mag, or - for stdin
-  segments: cli.File,          // CSV with name, south, north, west and east
-  changes: cli.File,           // CSV with a date for each change to the network
-  depths: Text = "70,300",     // boundaries between depth bands, or none
-  from: Date?,                 // first day that the catalog covers, if not its first event's
-  through: Date?,              // last day that the catalog covers, if not its last event's
-  min_events: MinEvents = 50,  // fewest events at or above a cutoff that give a slope
-  margin: Margin = 0.2,        // added to the lowest magnitude that looks complete
-  min_mag: Chosen?,            // give rates from this magnitude up, unless a cutoff is higher
-  windows: cli.File?,          // CSV with mag, km and days, to keep aftershocks out of the rates
-  pause_mag: Text?,            // smallest magnitude that pauses segments, or none, if not 7.0
-  csv: report.Table?,          // print just this table, as CSV
+  catalog: cli.FileOrDash,  // CSV with time, latitude, longitude, depth and mag, or - for stdin
+  segments: cli.File,       // CSV with name, south, north, west and east
+  changes: cli.File,        // CSV with a date for each change to the network
+  depths: Text = "70,300",  // boundaries between depth bands, or none
+  from: Date?,              // first day that the catalog covers, if not its first event's
+  through: Date?,           // last day that the catalog covers, if not its last event's
+  settings: Settings,
+  min_mag: Chosen?,    // give rates from this magnitude up, unless a cutoff is higher
+  windows: cli.File?,  // CSV with mag, km and days, to keep aftershocks out of the rates
+  pause_mag: Text?,    // smallest magnitude that pauses segments, or none, if not 7.0
+  csv: report.Table?,  // print just this table, as CSV
 }
 
 Options is cli.Cli {
@@ -48,7 +45,6 @@ Options is cli.Cli {
   depths as "--depths KM,KM",
   from as "--from DATE",
   through as "--through DATE",
-  margin as "--margin MAG",
   min_mag as "--min-mag MAG",
   pause_mag as "--pause-mag MAG",
   csv as "--csv"
@@ -101,9 +97,9 @@ fn read_small_file<T: Owned, E: Shown>(
   }
 }
 
-fn read_catalog(file: cli.FileOrDash, plan: Plan, rules: Rules?) -> (Survey, Background?) {
+fn read_catalog(file: cli.FileOrDash, plan: Plan, windowing: Windowing?) -> (Survey, Background?) {
   {
-    given = rules else return (reading.survey(file.path(), plan), none)
+    given = windowing else return (reading.survey(file.path(), plan), none)
     (found, background) = declustering.survey(reading.events(file.path()), plan, given)
     (found, some(background))
   } catch error {
@@ -141,18 +137,17 @@ fn run(options: Options) {
 
   pause_mag = read_pause_mag(options)
   plan = read_plan(options)
-  rules = options.windows.map(file => {
-    Rules { windows: read_small_file("windows", file, Windows.parse), pause_mag }
+  windowing = options.windows.map(file => {
+    Windowing { windows: read_small_file("windows", file, Windows.parse), pause_mag }
   })
 
-  (found, background) = read_catalog(options.catalog, plan, rules)
+  (found, background) = read_catalog(options.catalog, plan, windowing)
   covered = covered_days(found, plan)
-  settings = Settings { min_events: options.min_events, margin: options.margin.units }
   findings = Report {
     plan,
     survey: found,
     covered,
-    all_series: results.all_series(found, plan, covered, settings, background),
+    all_series: results.all_series(found, plan, covered, options.settings, background),
     background,
     min_mag: options.min_mag.map(chosen => Magnitude(chosen.units)),
   }

@@ -19,7 +19,7 @@ const header = "place,time,latitude,longitude,depth,mag\n"
 fn small_plan() -> Plan {
   Plan {
     segments: Segments.parse("name,south,north,west,east\nA,0,1,0,1\n"),
-    bands: Bands.standard(),
+    bands: Bands.parse("70,300") else panic("those rise"),
     changes: Changes.parse("date\n2003-01-01\n2006-01-01\n"),
     from: none,
     through: none,
