@@ -19,3 +19,7 @@ pub fn format(magnitude: Magnitude) -> Text { (F64(magnitude) / 10.0).to_fixed(1
 // A magnitude that the user chooses. It isn't rounded, so it has to be a whole number of tenths.
 pub type Chosen = Tenths where -5.0 <= it <= 9.9, "must be from -5.0 to 9.9"
 pub type Tenths = Decimal(1)
+
+pub fn of_chosen(chosen: Chosen) -> Magnitude { Magnitude(chosen.units) }
+
+pub fn parse_chosen(text: Str) -> Magnitude? { of_chosen(try Chosen.of(try Tenths.read(text))) }

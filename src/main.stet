@@ -11,7 +11,7 @@ import ./completeness { Settings }
 import ./declustering { Windowing }
 import ./depths { Bands }
 import ./dittos
-import ./magnitudes { Chosen, Magnitude, Tenths }
+import ./magnitudes { Chosen, Magnitude }
 import ./periods { Changes, Span }
 import ./plans { Plan }
 import ./reading
@@ -22,7 +22,7 @@ import ./segments { Segments }
 import ./survey { Survey }
 import ./windows { Windows }
 
-const default_pause_mag: Magnitude = 70
+const default_pause_mag = "7.0"
 
 // Finds the smallest earthquakes that a network reliably recorded in each period, and compares
 // activity above them.
@@ -59,26 +59,46 @@ table Trouble | exit_code: u8 {
 
 data Failure { trouble: Trouble, message: Text }
 
-fn read_plan(options: Options) -> Plan {
-  bands = Bands.parse(options.depths) else {
-    message = "--depths needs rising depths from -10 to 1000 km, such as 70,300, or none"
-    fail Failure { trouble: :bad_usage, message }
+fn bad_usage(message: Str) -> Failure { Failure { trouble: :bad_usage, message } }
+
+// Refuses options that are each valid, but don't go together.
+fn check_combination(options: Options) {
+  if options.from is some(first) and options.through is some(last) and first > last {
+    fail bad_usage("--from is after --through")
   }
 
-  fault_segments = read_small_file("segments", options.segments, Segments.parse)
-  changes = read_small_file("changes", options.changes, Changes.parse)
-  Plan { segments: fault_segments, bands, changes, from: options.from, through: options.through }
+  if options.windows is none {
+    if options.pause_mag is not none { fail bad_usage("--pause-mag needs --windows") }
+    if options.csv is some(:pauses) { fail bad_usage("--csv pauses needs --windows") }
+  }
 }
 
-fn read_pause_mag(options: Options) -> Magnitude? {
-  text = options.pause_mag else return default_pause_mag
+fn parse_depths(text: Str) -> Bands {
+  Bands.parse(text)
+    else fail bad_usage("--depths needs rising depths from -10 to 1000 km, such as 70,300, or none")
+}
+
+fn parse_pause_mag(text: Str) -> Magnitude? {
   if text == "none" { return none }
-  if Tenths.read(text) is some(tenths) and Chosen.of(tenths) is some(chosen) {
-    return Magnitude(chosen.units)
+  magnitudes.parse_chosen(text)
+    else fail bad_usage("--pause-mag needs whole tenths from -5.0 to 9.9, such as 7.5, or none")
+}
+
+// Reads all but the catalog. A wrong option is named before a mistake in any file.
+fn read_setup(options: Options) -> (Plan, Windowing?) {
+  check_combination(options)
+  pause_mag = parse_pause_mag(options.pause_mag else default_pause_mag)
+  bands = parse_depths(options.depths)
+  plan = Plan {
+    segments: read_small_file("segments", options.segments, Segments.parse),
+    bands,
+    changes: read_small_file("changes", options.changes, Changes.parse),
+    from: options.from,
+    through: options.through,
   }
 
-  message = "--pause-mag needs whole tenths from -5.0 to 9.9, such as 7.5, or none"
-  fail Failure { trouble: :bad_usage, message }
+  file = options.windows else return (plan, none)
+  (plan, Windowing { windows: read_small_file("windows", file, Windows.parse), pause_mag })
 }
 
 // `name` is what a message calls the file.
@@ -123,24 +143,7 @@ fn covered_days(found: Survey, plan: Plan) -> Span {
 }
 
 fn run(options: Options) {
-  if options.from is some(first) and options.through is some(last) and first > last {
-    fail Failure { trouble: :bad_usage, message: "--from is after --through" }
-  }
-
-  if options.windows is none and options.pause_mag is not none {
-    fail Failure { trouble: :bad_usage, message: "--pause-mag needs --windows" }
-  }
-
-  if options.windows is none and options.csv is some(:pauses) {
-    fail Failure { trouble: :bad_usage, message: "--csv pauses needs --windows" }
-  }
-
-  pause_mag = read_pause_mag(options)
-  plan = read_plan(options)
-  windowing = options.windows.map(file => {
-    Windowing { windows: read_small_file("windows", file, Windows.parse), pause_mag }
-  })
-
+  (plan, windowing) = read_setup(options)
   (found, background) = read_catalog(options.catalog, plan, windowing)
   covered = covered_days(found, plan)
   findings = Report {
@@ -149,7 +152,7 @@ fn run(options: Options) {
     covered,
     all_series: results.all_series(found, plan, covered, options.settings, background),
     background,
-    min_mag: options.min_mag.map(chosen => Magnitude(chosen.units)),
+    min_mag: options.min_mag.map(magnitudes.of_chosen),
   }
 
   output = if options.csv is some(which) {

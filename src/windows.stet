@@ -43,7 +43,7 @@ pub fn Windows.parse(text: Str) -> Windows {
 
   while reader.next() {
     row = small_files.decode<Row>(reader)
-    magnitude = Magnitude(row.mag.units)
+    magnitude = magnitudes.of_chosen(row.mag)
     if rows.any(earlier => earlier.magnitude == magnitude) { fail Problem.repeat(reader.line) }
     rows.push(Window { magnitude, km: row.km, days: row.days.units })
   }
