@@ -5,7 +5,8 @@ import ./results { Period }
 // A report has many comparisons, so one in twenty by chance would be too many.
 const significance = 0.01
 
-// A large event is at least this many tenths above the threshold.
+// A large event is at least this many tenths above the threshold. A small one is at or above the
+// threshold, but not large. Events below the threshold are neither, and play no part.
 const large_step = 10
 
 // Large events are few, and their lean can only withhold a verdict, so it needs less evidence.
@@ -48,45 +49,53 @@ pub fn compare(before: Period, after: Period, min_mag: Magnitude? = none) -> Com
   // p comes from those counts, each with its own period's unpaused days. So does the verdict,
   // unless it's a change that's withheld, for a reason that holds.
   claim if result is some(comparison) {
-    spec tested = judge(comparison.before, before.basis.days, comparison.after, after.basis.days)
-    spec recorded = judge(
-      before.tally.at_least(comparison.threshold),
-      before.basis.days,
-      after.tally.at_least(comparison.threshold),
-      after.basis.days,
-    ).1
+    spec tested = judge(
+      Rate { count: comparison.before, per: before.basis.days },
+      Rate { count: comparison.after, per: after.basis.days },
+    )
 
-    identical(comparison.p_value, tested.0) and match comparison.verdict {
-      :unclear => tested.1 == :unclear
+    spec recorded = judge(
+      Rate { count: before.tally.at_least(comparison.threshold), per: before.basis.days },
+      Rate { count: after.tally.at_least(comparison.threshold), per: after.basis.days },
+    )
+
+    identical(comparison.p_value, tested.p_value) and match comparison.verdict {
+      :unclear => tested.verdict == :unclear
       // Taking aftershocks out never makes a rise or a fall that the recorded events don't show.
-      :rose | :fell => comparison.verdict == tested.1 == recorded
-      :depends_on_aftershocks => tested.1 != :unclear and recorded != tested.1
-      :depends_on_small_events => tested.1 != :unclear and recorded == tested.1
+      :rose | :fell => comparison.verdict == tested.verdict == recorded.verdict
+      :depends_on_aftershocks => tested.verdict != :unclear and recorded.verdict != tested.verdict
+      :depends_on_small_events => tested.verdict != :unclear and recorded.verdict == tested.verdict
     }
   }
 
   threshold = raised_to(max(try before.cutoff(), try after.cutoff()), min_mag)
   count_before = before.basis.independent.at_least(threshold)
   count_after = after.basis.independent.at_least(threshold)
-  (p_value, tested) = judge(count_before, before.basis.days, count_after, after.basis.days)
-  verdict: Verdict = if tested == :unclear {
+  tested = judge(over_days(count_before, before), over_days(count_after, after))
+  verdict: Verdict = if tested.verdict == :unclear {
     :unclear
-  } else if with_aftershocks(before, after, threshold) != tested {
+  } else if with_aftershocks(before, after, threshold) != tested.verdict {
     :depends_on_aftershocks
-  } else if rests_on_small_events(tested, before, after, threshold) {
+  } else if rests_on_small_events(tested.verdict, before, after, threshold) {
     :depends_on_small_events
   } else {
-    tested
+    tested.verdict
   }
 
-  Comparison { threshold, before: count_before, after: count_after, p_value, verdict }
+  Comparison {
+    threshold,
+    before: count_before,
+    after: count_after,
+    p_value: tested.p_value,
+    verdict,
+  }
 }
 
 // The busier a fault is, the more of its ordinary events fall in a window, so its independent
 // events can go the opposite way to its activity.
 fn with_aftershocks(before: Period, after: Period, threshold: Magnitude) -> Verdict {
   (count_before, count_after) = (before.tally.at_least(threshold), after.tally.at_least(threshold))
-  judge(count_before, before.basis.days, count_after, after.basis.days).1
+  judge(over_days(count_before, before), over_days(count_after, after)).verdict
 }
 
 // A network that covers part of a segment badly can miss small events even above its cutoff. It
@@ -103,10 +112,12 @@ fn rests_on_small_events(
   if count_before == 0 or count_after == 0 { return false }
 
   (large_before, large_after) = (earlier.at_least(large), later.at_least(large))
-  lean = judge(large_before, count_before, large_after, count_after, lean_significance).1
+  share_before = Rate { count: large_before, per: count_before }
+  share_after = Rate { count: large_after, per: count_after }
+  lean = judge(share_before, share_after, lean_significance).verdict
   lean != :unclear
     and lean != change
-    and judge(large_before, before.basis.days, large_after, after.basis.days).1 != change
+    and judge(over_days(large_before, before), over_days(large_after, after)).verdict != change
 }
 
 fn raised_to(cutoff: Magnitude, min_mag: Magnitude?) -> Magnitude {
@@ -119,7 +130,7 @@ spec fn is_complete_from(period: Period, threshold: Magnitude) -> Bool {
 
 // Given the cutoffs, it makes no difference how many events a period has below the threshold, such
 // as those that only the better network could record.
-pub proof fn small_events_change_nothing(
+pub proof fn events_below_threshold_change_nothing(
   other: Period,
   period: Period,
   improved: Period,
@@ -171,20 +182,23 @@ pub fn common_threshold(periods: [Period], min_mag: Magnitude?) -> Magnitude? {
   raised_to(try common_cutoff(periods), min_mag)
 }
 
-// If the rate didn't change, each event falls in a period with a chance in proportion to its days.
+// A count of events per so many days, or of large events per so many of all sizes.
+data Rate { count: Size, per: Int }
+
+fn over_days(count: Size, period: Period) -> Rate { Rate { count, per: period.basis.days } }
+
+// The verdict here is never one that's withheld.
+data Judgment { p_value: F64, verdict: Verdict }
+
+// If the rate didn't change, each event falls on a side with a chance in proportion to its `per`.
 // This is the exact two-sided binomial test of that, so it holds for small counts too.
-fn judge(
-  before: Size,
-  days_before: Int,
-  after: Size,
-  days_after: Int,
-  level: F64 = significance,
-) -> (F64, Verdict) {
-  odds = F64(days_after) / F64(days_before)
-  rise = chance_of_at_least(after, before + after, odds)
-  fall = chance_of_at_least(before, before + after, 1.0 / odds)
+fn judge(before: Rate, after: Rate, level: F64 = significance) -> Judgment {
+  (odds, trials) = (F64(after.per) / F64(before.per), before.count + after.count)
+  rise = chance_of_at_least(after.count, trials, odds)
+  fall = chance_of_at_least(before.count, trials, 1.0 / odds)
   p_value = min(2.0 * min(rise, fall), 1.0)
-  (p_value, if p_value >= level { :unclear } else if rise < fall { :rose } else { :fell })
+  verdict: Verdict = if p_value >= level { :unclear } else if rise < fall { :rose } else { :fell }
+  Judgment { p_value, verdict }
 }
 
 // The binomial distribution's upper tail. The weights are relative to the likeliest count's, so

@@ -171,6 +171,8 @@ test "large events don't lean if a period has no events, or none could be large"
   expect not rise_rests_on_small_events([99], List.filled(40, Magnitude(90)), 90)
 }
 
+fn rate(count: Size, days: Int) -> Rate { Rate { count, per: days } }
+
 type Count = Int where 0 <= it <= 5000
 
 test "a verdict never goes against the rates" (
@@ -180,17 +182,21 @@ test "a verdict never goes against the rates" (
   days_after: Days,
 ) {
   gain = after * days_before - before * days_after
-  verdict = judge(before, days_before, after, days_after).1
+  verdict = judge(rate(before, days_before), rate(after, days_after)).verdict
   expect verdict == :unclear or (verdict == :rose and gain > 0) or (verdict == :fell and gain < 0)
 }
 
 test "two periods with no events have a p of 1, whatever their lengths" (one: Days, other: Days) {
-  expect judge(0, one, 0, other) == (1.0, Verdict.unclear)
+  expect judge(rate(0, one), rate(0, other)) == Judgment { p_value: 1.0, verdict: :unclear }
 }
 
 test "verdicts on very small and very large counts" {
-  expect judge(0, 365, 7, 365).1 == :unclear  // 2 / 128
-  expect judge(0, 365, 8, 365).1 == :rose  // 2 / 256
-  expect judge(100, 10_000, 1, 5).1 == :unclear  // That's 20 times the rate, but only one event.
-  expect judge(5_003_100, 365, 4_996_900, 365).0.to_fixed(2) == "0.05"  // 1.96 standard deviations
+  expect judge(rate(0, 365), rate(7, 365)).verdict == :unclear  // 2 / 128
+  expect judge(rate(0, 365), rate(8, 365)).verdict == :rose     // 2 / 256
+
+  // That's 20 times the rate, but only one event.
+  expect judge(rate(100, 10_000), rate(1, 5)).verdict == :unclear
+
+  // That's 1.96 standard deviations.
+  expect judge(rate(5_003_100, 365), rate(4_996_900, 365)).p_value.to_fixed(2) == "0.05"
 }
