@@ -159,7 +159,7 @@ fn read_rows<T>(
   first_line: Int,
   read: fn(edit csv.Reader) -> T fails BadRow | csv.ParseError,
 ) -> T {
-  dittos.refusing(text, part => {
+  dittos.parse_or_refuse(text, part => {
     var rows = csv.reader(part, ',')
     read(edit rows)
   }) catch error {

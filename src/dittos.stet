@@ -1,6 +1,7 @@
 // A cell that's just a quote is meant as a ditto mark, but it opens a quoted cell, which swallows
 // the rows up to the next quote. That can be valid CSV, so every reader has to look out for it.
 import csv
+import ./quotes
 
 pub data Ditto { line: Int }
 
@@ -20,28 +21,22 @@ pub fn find(text: [u8]) -> Size? {
   var at: Size = 0
   loop {
     open = at + try text[at..].find('"')
-    close = try closing_quote(text, open + 1)
+    close = try quotes.find_closing(text, open + 1)
     if opened(text[open + 1..close]) { return open }
     at = close + 1
   }
 }
 
-// Has `parse` read this CSV, unless it has a ditto mark. Then `parse` gets just the text up to that
-// mark, so that an earlier mistake is still the one that's named.
-pub fn refusing<T, E>(text: Str, parse: fn(Str) -> T fails E | csv.ParseError) -> T {
+// Has `parse` read this CSV, but fails if it has a ditto mark.
+pub fn parse_or_refuse<T, E>(text: Str, parse: fn(Str) -> T fails E | csv.ParseError) -> T {
   mark = find(text) else return parse(text)
-  _ = parse(text[..mark + 1]) catch csv.ParseError { kind: :unclosed_quote, line } {
+
+  // Cutting the text just after the mark leaves its quote unclosed, on purpose. `parse` then fails
+  // at any earlier mistake, which is the one to name, or else at that quote, which gives its line.
+  left_unclosed = text[..mark + 1]
+  _ = parse(left_unclosed) catch csv.ParseError { kind: :unclosed_quote, line } {
     fail Ditto { line }
   }
 
   panic("an odd number of quotes isn't CSV")
-}
-
-pub fn closing_quote(text: [u8], start: Size) -> Size? {
-  var at = start
-  loop {
-    at += try text[at..].find('"')
-    if text.get(at + 1) != '"' { return at }
-    at += 2
-  }
 }

@@ -2,7 +2,7 @@ import random
 import ./samples { pick }
 
 fn outcome(text: Str) -> Text {
-  rows = refusing(text, part => csv.rows(part, ',')) catch error { return "{error}" }
+  rows = parse_or_refuse(text, part => csv.rows(part, ',')) catch error { return "{error}" }
   "{rows.size} rows"
 }
 

@@ -79,9 +79,9 @@ pub fn Lines.follow_quotes(edit self, text: [u8], start: Skew, end: Size) -> Row
   @returns[first_mask] &= ~before
   (@line_feeds[after], @quotes[after]) = (u64.max_value(), 0)
 
-  (is_csv, may_have_ditto) = @drop_quoted(groups)
-  count = @list_rows(if is_csv { groups } else { 0 }, start, end)
-  has_ditto = may_have_ditto and dittos.find(text[start..@start(count)]) is not none
+  quoting = @drop_quoted(groups)
+  count = @list_rows(if quoting.is_csv { groups } else { 0 }, start, end)
+  has_ditto = quoting.may_have_ditto and dittos.find(text[start..@start(count)]) is not none
   if has_ditto { @list_rows(0, start, end) } else { count }
 }
 
@@ -107,9 +107,13 @@ simd fn Lines.classify(edit self, text: [u8], groups: GroupCount) {
 
 const lane_bits: [u64; group_size] = [1, 2, 4, 8, 16, 32, 64, 128]
 
-// Clears the line feeds and commas that are in quoted cells. Returns whether the text is CSV, and
-// whether it may have a ditto mark: a quote that's followed by a quoted comma or line ending.
-simd fn Lines.drop_quoted(edit self, groups: GroupCount) -> (Bool, Bool) {
+data Quoting {
+  is_csv: Bool,          // No quote or carriage return is misplaced.
+  may_have_ditto: Bool,  // Some quote is followed by a quoted comma or line ending.
+}
+
+// Clears the line feeds and commas that are in quoted cells.
+simd fn Lines.drop_quoted(edit self, groups: GroupCount) -> Quoting {
   var faults = [u64(0); group_size], suspects = [u64(0); group_size], carry: u64 = 0
   for group in 0..groups {
     first = first_mask + group * group_size
@@ -144,7 +148,7 @@ simd fn Lines.drop_quoted(edit self, groups: GroupCount) -> (Bool, Bool) {
     for k in 0..group_size { @commas[first + k] &= ~quoted[k] }
   }
 
-  (is_all_zero(faults), not is_all_zero(suspects))
+  Quoting { is_csv: is_all_zero(faults), may_have_ditto: not is_all_zero(suspects) }
 }
 
 fn Lines.list_rows(edit self, groups: GroupCount, start: Skew, end: Size) -> RowCount {

@@ -112,7 +112,7 @@ fn read_small_file<T: Owned, E: Shown>(
     fail Failure { trouble: :unreadable, message: "{error}" }
   }
 
-  dittos.refusing(text, parse) catch error {
+  dittos.parse_or_refuse(text, parse) catch error {
     fail Failure { trouble: :bad_input, message: "{name}: {error}" }
   }
 }

@@ -4,6 +4,7 @@ import masks
 import ./catalog { Columns, Event }
 import ./dittos
 import ./magnitudes
+import ./quotes
 
 // Where a cell's text is, without its quotes. `next` is just past its comma or line ending.
 pub data Cell { start: Size, end: Size, next: Size }
@@ -58,7 +59,7 @@ pub fn past_line_end(text: [u8], at: Size) -> Size? {
 inline fn cell_at(text: [u8], at: Size, is_last: Bool) -> Cell? {
   is_quoted = text.get(at) == '"'
   start = at + Int(is_quoted)
-  end = if is_quoted { try dittos.closing_quote(text, start) } else { unquoted_end(text, start) }
+  end = if is_quoted { try quotes.find_closing(text, start) } else { unquoted_end(text, start) }
   if is_quoted and dittos.opened(text[start..end]) { return none }
   after = end + Int(is_quoted)
   if is_last {
