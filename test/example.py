@@ -2,10 +2,8 @@
 # Runs the built program, with its real vector instructions, on the example catalog. The plain
 # version here shares no code with it, and uses exact decimals where the program uses floats.
 import collections
-import csv
 import datetime
 import math
-import os
 import pathlib
 import re
 import subprocess
@@ -13,25 +11,20 @@ import sys
 from decimal import Decimal
 from fractions import Fraction
 
-EXAMPLE = pathlib.Path(__file__).resolve().parent.parent / "example"
+from common import EXAMPLE, read_csv, rows_of, run, table
+
 PERIOD_STARTS = ["2000-01-01", "2007-01-01", "2014-01-01"]
 
 
-def rows_of(data):
-    return list(csv.DictReader(data.decode().splitlines()))
-
-
-def table(name, catalog, *options):
-    command = [os.environ["PROGRAM"], "-", "--csv", name, *options]
-    command += ["--segments", EXAMPLE / "segments.csv", "--changes", EXAMPLE / "changes.csv"]
-    return rows_of(subprocess.run(command, input=catalog, stdout=subprocess.PIPE, check=True).stdout)
+def printed_rows(name, catalog, *options):
+    return table(name, [catalog], *options, folder=EXAMPLE).rows
 
 
 def plain_cells(catalog):
     """The magnitudes, in tenths, for each segment, band and first day."""
-    boxes = rows_of((EXAMPLE / "segments.csv").read_bytes())
+    boxes = read_csv(EXAMPLE / "segments.csv")
     cells = collections.defaultdict(list)
-    for event in rows_of(catalog):
+    for event in rows_of(catalog.decode()):
         latitude, longitude, depth = (Decimal(event[key]) for key in ("latitude", "longitude", "depth"))
         names = [
             box["name"]
@@ -58,7 +51,7 @@ def plain_counts(cells):
 def program_counts(catalog):
     return {
         (row["segment"], row["depth_km"], row["from"], row["mag"]): (int(row["exactly"]), int(row["at_least"]))
-        for row in table("counts", catalog)
+        for row in printed_rows("counts", catalog)
     }
 
 
@@ -131,7 +124,7 @@ expected = plain_counts(cells)
 assert len(expected) > 500
 assert program_counts(catalog) == expected, "the counts differ from the plain version's"
 
-last_day = datetime.date.fromisoformat(max(event["time"] for event in rows_of(catalog))[:10])
+last_day = datetime.date.fromisoformat(max(event["time"] for event in rows_of(catalog.decode()))[:10])
 bounds = [datetime.date.fromisoformat(start).toordinal() for start in PERIOD_STARTS] + [last_day.toordinal() + 1]
 days = {start: bounds[at + 1] - bounds[at] for at, start in enumerate(PERIOD_STARTS)}
 
@@ -140,13 +133,13 @@ for min_mag in (None, -50, 36, 40, 45, 65, 99):
     options = [] if min_mag is None else ["--min-mag", str(min_mag / 10)]
     periods, comparisons = plain_estimates(cells, days, -math.inf if min_mag is None else min_mag)
     expect_numbers(
-        table("periods", catalog, *options),
+        printed_rows("periods", catalog, *options),
         ["segment", "depth_km", "from"],
         {"cutoff": 1, "complete": 0, "b": 2, "b_error": 3, "min_mag": 1, "rate": 2, "rate_error": 2},
         periods,
     )
     expect_numbers(
-        table("comparisons", catalog, *options),
+        printed_rows("comparisons", catalog, *options),
         ["segment", "depth_km", "before", "after"],
         {"min_mag": 1, "n_before": 0, "n_after": 0, "rate_before": 2, "rate_after": 2, "p": 4},
         comparisons,
@@ -155,13 +148,13 @@ for min_mag in (None, -50, 36, 40, 45, 65, 99):
 # Every segment has far more events on record in each period, but only one really woke up.
 changed = [
     (row["segment"], row["depth_km"], row["after"], row["verdict"])
-    for row in table("comparisons", catalog)
+    for row in printed_rows("comparisons", catalog)
     if row["min_mag"] and row["verdict"] != "no clear change"
 ]
 assert changed == [("Atacama", band, "2014-01-01", "rose") for band in ("<70", "70-300")], changed
 
 # Each period but the first has a row, even if there are too few events to compare it.
-listed = [(row["segment"], row["depth_km"], row["after"], row["verdict"]) for row in table("comparisons", catalog)]
+listed = [(row["segment"], row["depth_km"], row["after"], row["verdict"]) for row in printed_rows("comparisons", catalog)]
 series = [(name, band) for name in ("Tarapacá", "Atacama", "Maule") for band in ("<70", "70-300", ">=300")]
 compared = {(name, band, after) for name, band, _, after in comparisons}
 assert [row[:3] for row in listed] == [(*each, start) for each in series for start in PERIOD_STARTS[1:]], listed
@@ -174,16 +167,15 @@ blanked = b"".join(
 )
 assert blanked.count(b",,") > 1000
 for name in ("periods", "comparisons", "counts"):
-    assert table(name, blanked, "--depths", "none") == table(name, catalog, "--depths", "none"), name
+    assert printed_rows(name, blanked, "--depths", "none") == printed_rows(name, catalog, "--depths", "none"), name
 
 # Ditto marks are refused, whether the cores read a file at once or a pipe in order.
 notes = {1: b"note", 1000: b'"', 3000: b'"'}
 noted = b"".join(row + b"," + notes.get(at + 1, b"") + b"\n" for at, row in enumerate(catalog.splitlines()))
 pathlib.Path("noted.csv").write_bytes(noted)
-for source in ("noted.csv", "-"):
-    command = [os.environ["PROGRAM"], source, "--segments", EXAMPLE / "segments.csv", "--changes", EXAMPLE / "changes.csv"]
-    done = subprocess.run(command, input=noted, capture_output=True)
-    assert (done.returncode, done.stdout) == (1, b"") and b"catalog: line 1000: " in done.stderr, done.stderr
+for source in ("noted.csv", [noted]):
+    outcome = run(source, folder=EXAMPLE)
+    assert (outcome.exit_code, outcome.stdout) == (1, "") and "catalog: line 1000: " in outcome.stderr, outcome.stderr
 
 # Five million events, which is more than any regional catalog has.
 copies = 100

@@ -2,16 +2,14 @@
 # Measures how often a steady fault "rose" when its network improved, and checks that README.md's
 # table has just what's measured. A fault that isn't compared can't rise, so it isn't counted.
 import bisect
-import csv
 import itertools
 import math
-import os
-import pathlib
 import random
 import statistics
-import subprocess
 
-README = pathlib.Path(__file__).resolve().parent.parent / "README.md"
+from common import ROOT, table, write_csv
+
+README = ROOT / "README.md"
 TENTHS = range(-10, 100)
 SLOPES = (1.0, 1.2, 1.5)
 
@@ -40,15 +38,13 @@ def poisson(mean):
 def verdicts_of(faults, draws, margin):
     """The verdicts on those of so many faults that are compared."""
     corners = [divmod(at, 50) for at in range(faults)]
-    boxes = [f"{y} {x},{y},{y + 1},{x},{x + 1}\n" for y, x in corners]
-    pathlib.Path("segments.csv").write_text("name,south,north,west,east\n" + "".join(boxes))
-    pathlib.Path("changes.csv").write_text("date\n2002-01-01\n")
+    write_csv("segments.csv", "name,south,north,west,east", [(f"{y} {x}", y, y + 1, x, x + 1) for y, x in corners])
+    write_csv("changes.csv", "date", [["2002-01-01"]])
     places = [f"{y}.5,{x}.5,9,".encode() for y, x in corners]
     rows = b"".join((place + rest) * draw() for place in places for rest, draw in draws)
-    command = [os.environ["PROGRAM"], "-", "--segments", "segments.csv", "--changes", "changes.csv", "--depths", "none"]
-    command += ["--from", "2001-01-01", "--through", "2002-12-31", "--margin", str(margin), "--csv", "comparisons"]
-    done = subprocess.run(command, input=b"latitude,longitude,depth,time,mag\n" + rows, capture_output=True, check=True)
-    return [row["verdict"] for row in csv.DictReader(done.stdout.decode().splitlines()) if row["verdict"] != "not compared"]
+    options = ["--depths", "none", "--from", "2001-01-01", "--through", "2002-12-31", "--margin", str(margin)]
+    comparisons = table("comparisons", [b"latitude,longitude,depth,time,mag\n", rows], *options).rows
+    return [row["verdict"] for row in comparisons if row["verdict"] != "not compared"]
 
 
 def share_that_rose(width, margin, events, slope):
@@ -67,8 +63,8 @@ def share_that_rose(width, margin, events, slope):
     return f"{rose / len(verdicts):.1%} ({rose} of {len(verdicts)})"
 
 
-table = "".join(
+measured = "".join(
     f"| {width} | {margin} | {events} | {' | '.join(share_that_rose(width, margin, events, slope) for slope in SLOPES)} |\n"
     for width, margin, events in CASES
 )
-assert table in README.read_text(encoding="utf-8"), f"README.md should have these rows:\n{table}"
+assert measured in README.read_text(encoding="utf-8"), f"README.md should have these rows:\n{measured}"

@@ -3,30 +3,24 @@
 # tuned for. The plain version here shares no code with it, and uses exact decimals.
 import bisect
 import collections
-import csv
 import math
-import os
 import pathlib
 import subprocess
 import sys
 from decimal import Decimal
 
-MAKE_LOAD = pathlib.Path(__file__).resolve().parent.parent / "example" / "make_load.py"
+from common import EXAMPLE, read_csv, table
+
+MAKE_LOAD = EXAMPLE / "make_load.py"
 ROWS = 40_000
-OPTIONS = ["--segments", "segments.csv", "--changes", "changes.csv", "--csv", "counts", "--from", "2000-01-01"]
-
-
-def rows_in(name):
-    with open(name, encoding="utf-8") as file:
-        return list(csv.DictReader(file))
 
 
 def plain_counts(name):
     edges = ("south", "north", "west", "east")
-    boxes = [(box["name"], *(Decimal(box[edge]) for edge in edges)) for box in rows_in("segments.csv")]
-    starts = ["2000-01-01"] + [change["date"] for change in rows_in("changes.csv")]
+    boxes = [(box["name"], *(Decimal(box[edge]) for edge in edges)) for box in read_csv("segments.csv")]
+    starts = ["2000-01-01"] + [change["date"] for change in read_csv("changes.csv")]
     counts = collections.Counter()
-    for event in rows_in(name):
+    for event in read_csv(name):
         y, x, depth, magnitude = (Decimal(event[key]) for key in ("latitude", "longitude", "depth", "mag"))
         within = (name for name, south, north, west, east in boxes if south <= y <= north and west <= x <= east)
         if segment := next(within, None):
@@ -37,14 +31,10 @@ def plain_counts(name):
     return counts
 
 
-def program_counts(name, piped=()):
-    with open("out.csv", "wb") as out:
-        with subprocess.Popen([os.environ["PROGRAM"], name, *OPTIONS], stdin=subprocess.PIPE, stdout=out) as run:
-            run.stdin.writelines(piped)
-
-    assert run.returncode == 0
+def program_counts(catalog):
     keys = ("segment", "depth_km", "from", "mag")
-    return {tuple(map(row.get, keys)): int(row["exactly"]) for row in rows_in("out.csv") if row["exactly"] != "0"}
+    rows = table("counts", catalog, "--from", "2000-01-01").rows
+    return {tuple(map(row.get, keys)): int(row["exactly"]) for row in rows if row["exactly"] != "0"}
 
 
 for kind, full_size in [("usgs", 10_000_000), ("five", 20_000_000)]:
@@ -69,4 +59,4 @@ for kind, full_size in [("usgs", 10_000_000), ("five", 20_000_000)]:
 
     # The full size goes through a pipe, to spare the disk.
     copies = full_size // ROWS
-    assert program_counts("-", [header] + [body] * copies) == times(copies), f"the counts differ for {kind}, piped"
+    assert program_counts([header] + [body] * copies) == times(copies), f"the counts differ for {kind}, piped"

@@ -2,14 +2,12 @@
 # Runs the built program on faults whose rates, slopes and aftershocks change in any way. The plain
 # version here shares no code with it, and uses exact fractions where the program uses floats.
 import collections
-import csv
 import datetime
 import math
-import os
-import pathlib
 import random
-import subprocess
 from fractions import Fraction
+
+from common import any_tenths, table, write_csv
 
 STARTS = [datetime.date(2007, 1, 1), datetime.date(2014, 1, 1)]
 DAYS = [2557, 1461]
@@ -42,16 +40,12 @@ def plain_verdict(periods, min_mag):
     return "depends on small events" if plain_test(large, DAYS, "0.01") != verdict and leans else verdict
 
 
-def any_tenths(smallest, slope):
-    return min(smallest + int(10 * random.expovariate(slope * math.log(10))), 99)
-
-
 def any_period(days):
     """The window is a single day and place, so all but a day's largest events are aftershocks."""
     slope, per_day = random.uniform(0.6, 1.4), random.choice([1, 1, 1, 2, 3])
     events = []
     for day in random.sample(range(days), int(days * random.uniform(0.03, 0.15))):
-        sizes = [any_tenths(30, slope) for _ in range(per_day)]
+        sizes = [any_tenths(30, slope=slope) for _ in range(per_day)]
         events += [Event(day, tenths, tenths < max(sizes)) for tenths in sizes]
 
     return events
@@ -59,27 +53,25 @@ def any_period(days):
 
 def spreading_network():
     """A steady fault. In the first period, half of it is recorded only from magnitude 3.8."""
-    periods = [[Event(day, any_tenths(26, 1), False) for day in random.sample(range(days), days * 2 // 5)] for days in DAYS]
+    periods = [[Event(day, any_tenths(26), False) for day in random.sample(range(days), days * 2 // 5)] for days in DAYS]
     return [[event for event in periods[0] if event.tenths >= 38 or random.random() < 0.5], periods[1]]
 
 
 def comparisons(faults, *options):
     """Each fault that was compared, with its row."""
-    boxes = [f"{at},{at / 10},{at / 10 + 0.05},0,1\n" for at in range(len(faults))]
+    boxes = [(at, at / 10, at / 10 + 0.05, 0, 1) for at in range(len(faults))]
     rows = [
-        f"{start + datetime.timedelta(event.day)},{at / 10 + 0.02},0.5,20,{event.tenths / 10}\n"
+        (start + datetime.timedelta(event.day), at / 10 + 0.02, 0.5, 20, event.tenths / 10)
         for at, periods in enumerate(faults)
         for start, events in zip(STARTS, periods)
         for event in events
     ]
-    pathlib.Path("segments.csv").write_text("name,south,north,west,east\n" + "".join(boxes))
-    pathlib.Path("catalog.csv").write_text("time,latitude,longitude,depth,mag\n" + "".join(rows))
-    pathlib.Path("changes.csv").write_text(f"date\n{STARTS[1]}\n")
-    pathlib.Path("windows.csv").write_text("mag,km,days\n-5,1,0\n")
-    command = [os.environ["PROGRAM"], "catalog.csv", "--segments", "segments.csv", "--changes", "changes.csv", "--depths", "none"]
-    command += ["--from", "2007-01-01", "--through", "2017-12-31", "--csv", "comparisons", *options]
-    table = csv.DictReader(subprocess.check_output(command, text=True).splitlines())
-    return [(faults[int(row["segment"])], row) for row in table if row["min_mag"]]
+    write_csv("segments.csv", "name,south,north,west,east", boxes)
+    write_csv("catalog.csv", "time,latitude,longitude,depth,mag", rows)
+    write_csv("changes.csv", "date", [[STARTS[1]]])
+    write_csv("windows.csv", "mag,km,days", [(-5, 1, 0)])
+    printed = table("comparisons", "catalog.csv", "--depths", "none", "--from", "2007-01-01", "--through", "2017-12-31", *options)
+    return [(faults[int(row["segment"])], row) for row in printed.rows if row["min_mag"]]
 
 
 def checked_verdicts(faults, *options):

@@ -3,27 +3,21 @@
 # and checks every pair of events by the haversine formula.
 import bisect
 import collections
-import csv
 import datetime
 import math
-import os
 import pathlib
 import random
-import subprocess
 import time
 
-EXAMPLE = pathlib.Path(__file__).resolve().parent.parent / "example"
+from common import EXAMPLE, any_tenths, read_csv, table, write_csv
+
 FIRST, CHANGE, END = (datetime.date(year, 1, 1).toordinal() for year in (2000, 2008, 2016))
 GREAT_DAY = datetime.date(2010, 2, 27).toordinal()
 Event = collections.namedtuple("Event", "day latitude longitude tenths")
 Box = collections.namedtuple("Box", "name south north west east")
-
-
-def rows_of(text):
-    return list(csv.DictReader(text.splitlines()))
-
-
-WINDOWS = {10 * int(row["mag"]): (int(row["km"]), int(row["days"])) for row in rows_of((EXAMPLE / "windows.csv").read_text())}
+WINDOWS = {10 * int(row["mag"]): (int(row["km"]), int(row["days"])) for row in read_csv(EXAMPLE / "windows.csv")}
+USUAL = ["--depths", "none", "--from", "2000-01-01", "--through", "2015-12-31"]
+WINDOWED = [*USUAL, "--windows", EXAMPLE / "windows.csv"]
 
 
 def window(event):
@@ -49,28 +43,11 @@ def nearest(event, box):
 
 
 def write(events, boxes):
-    rows = [f"{datetime.date.fromordinal(day)},{y},{x},20,{tenths / 10}\n" for day, y, x, tenths in events]
+    rows = [(datetime.date.fromordinal(day), y, x, 20, tenths / 10) for day, y, x, tenths in events]
     random.shuffle(rows)
-    pathlib.Path("catalog.csv").write_text("time,latitude,longitude,depth,mag\n" + "".join(rows))
-    pathlib.Path("segments.csv").write_text("".join(",".join(map(str, box)) + "\n" for box in [Box._fields, *boxes]))
-    pathlib.Path("changes.csv").write_text("date\n2008-01-01\n")
-
-
-def run(table, *options, piped=False):
-    """The table's rows, and the summary's lines."""
-    command = [os.environ["PROGRAM"], "-" if piped else "catalog.csv", "--segments", "segments.csv", "--changes", "changes.csv"]
-    command += ["--depths", "none", "--from", "2000-01-01", "--through", "2015-12-31", "--csv", table, *options]
-    text = pathlib.Path("catalog.csv").read_text() if piped else ""
-    done = subprocess.run(command, input=text, capture_output=True, text=True, check=True)
-    return rows_of(done.stdout), done.stderr.splitlines()
-
-
-def run_with_windows(table, *options, piped=False):
-    return run(table, "--windows", EXAMPLE / "windows.csv", *options, piped=piped)
-
-
-def any_tenths(smallest, largest):
-    return min(smallest + int(10 * random.expovariate(math.log(10))), largest)
+    write_csv("catalog.csv", "time,latitude,longitude,depth,mag", rows)
+    write_csv("segments.csv", "name,south,north,west,east", boxes)
+    write_csv("changes.csv", "date", [["2008-01-01"]])
 
 
 def sequence(cause, count):
@@ -78,14 +55,14 @@ def sequence(cause, count):
     km, days = window(cause)
     for _ in range(count):
         y, x = (round(middle + random.uniform(-km, km) / 200, 4) for middle in (cause.latitude, cause.longitude))
-        yield Event(cause.day + int((days + 1) ** random.random()) - 1, y, x, any_tenths(30, cause.tenths - 1))
+        yield Event(cause.day + int((days + 1) ** random.random()) - 1, y, x, any_tenths(30, largest=cause.tenths - 1))
 
 
 def steady_fault(box, count, great_aftershocks=0):
     def anywhere():
         return round(random.uniform(box.south, box.north), 4), round(random.uniform(box.west, box.east), 4)
 
-    events = [Event(random.randrange(FIRST, END), *anywhere(), any_tenths(30, 75)) for _ in range(count)]
+    events = [Event(random.randrange(FIRST, END), *anywhere(), any_tenths(30, largest=75)) for _ in range(count)]
     events += [shock for cause in events for shock in sequence(cause, int(0.1 * 10 ** ((cause.tenths - 30) / 10)))]
     if great_aftershocks:
         great = Event(GREAT_DAY, *anywhere(), 88)
@@ -98,8 +75,8 @@ def check_against_every_pair():
     boxes = [Box("North", -30, -26, -73, -70), Box("Center", -34, -30, -73, -70), Box("South", -38, -34, -73, -70)]
     events = steady_fault(boxes[0], 700) + steady_fault(boxes[1], 700) + steady_fault(boxes[2], 700, 500)
     write(events, boxes)
-    periods, summary = run_with_windows("periods", "--pause-mag", "5.5")
-    chosen, _ = run_with_windows("periods", "--pause-mag", "5.5", "--min-mag", "4.5")
+    periods, summary = table("periods", "catalog.csv", *WINDOWED, "--pause-mag", "5.5")
+    chosen, _ = table("periods", "catalog.csv", *WINDOWED, "--pause-mag", "5.5", "--min-mag", "4.5")
     paused_count = aftershock_count = 0
     for box, first, row, chosen_row in zip([box for box in boxes for _ in range(2)], [FIRST, CHANGE] * 3, periods, chosen, strict=True):
         days = set(range(first, CHANGE if first == FIRST else END))
@@ -126,21 +103,21 @@ def check_against_every_pair():
 def check_steady_faults():
     boxes = [Box(f"Fault {at}", at // 25 * 15 - 25, at // 25 * 15 - 21, at % 25 * 14 - 170, at % 25 * 14 - 167) for at in range(100)]
 
-    def verdicts(outcome):
-        return collections.Counter(row["verdict"] for row in outcome[0])
+    def verdicts(*options):
+        return collections.Counter(row["verdict"] for row in table("comparisons", "catalog.csv", *options).rows)
 
     write([event for box in boxes for event in steady_fault(box, 3000, 3000)], boxes)
-    assert verdicts(run("comparisons"))["rose"] >= 90
-    assert verdicts(run_with_windows("comparisons", "--pause-mag", "none"))["depends on aftershocks"] >= 90
-    assert verdicts(run_with_windows("comparisons"))["no clear change"] >= 97
+    assert verdicts(*USUAL)["rose"] >= 90
+    assert verdicts(*WINDOWED, "--pause-mag", "none")["depends on aftershocks"] >= 90
+    assert verdicts(*WINDOWED)["no clear change"] >= 97
 
 
 def check_crowded_windows():
     # A square degree with no true aftershocks goes from 500 to 1,500 events a year.
     days = random.choices(range(FIRST, CHANGE), k=4000) + random.choices(range(CHANGE, END), k=12_000)
-    events = [Event(day, random.uniform(-25.5, -24.5), random.uniform(-71, -70), any_tenths(30, 69)) for day in days]
+    events = [Event(day, random.uniform(-25.5, -24.5), random.uniform(-71, -70), any_tenths(30, largest=69)) for day in days]
     write(events, [Box("Busy", -30, -23, -72.5, -68.5)])
-    [row], _ = run_with_windows("comparisons")
+    [row], _ = table("comparisons", "catalog.csv", *WINDOWED)
     assert int(row["n_after"]) < int(row["n_before"]) and row["p"] == "0.0000", row
     assert row["verdict"] == "depends on aftershocks", row
 
@@ -152,7 +129,7 @@ def check_a_million_events():
     events, expected = [], 0
     for site in sites:
         days = sorted(random.randrange(FIRST, END) for _ in range(667_000 // len(sites)))
-        own = [Event(day, *site, any_tenths(20, 39)) for day in days]
+        own = [Event(day, *site, any_tenths(20, largest=39)) for day in days]
         for event in own:
             recent = own[bisect.bisect_left(days, event.day - 10) : bisect.bisect(days, event.day)]
             expected += is_aftershock(event, recent)
@@ -162,9 +139,9 @@ def check_a_million_events():
     great = Event(GREAT_DAY, -36.1, -72.9, 88)
     events += [great, *sequence(great, 333_333)]
     write(events, [Box("Chile", -40, -18, -76, -68)])
-    for piped in (False, True):
+    for catalog in ("catalog.csv", [pathlib.Path("catalog.csv").read_bytes()]):
         start = time.monotonic()
-        _, summary = run_with_windows("periods", "--pause-mag", "none", piped=piped)
+        summary = table("periods", catalog, *WINDOWED, "--pause-mag", "none").summary
         assert time.monotonic() - start < 60
         assert summary[0].startswith(f"Counted {len(events)} of {len(events)} events")
         assert summary[-1].endswith(f"those counted: {expected + 333_333}."), (summary, expected)
