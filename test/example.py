@@ -118,67 +118,97 @@ def expect_numbers(rows, keys, decimals, expected):
     assert len(rounded) >= 8 and printed == rounded, (printed, rounded)
 
 
-catalog = subprocess.check_output([sys.executable, EXAMPLE / "make_catalog.py"])
-cells = plain_cells(catalog)
-expected = plain_counts(cells)
-assert len(expected) > 500
-assert program_counts(catalog) == expected, "the counts differ from the plain version's"
+def period_days(catalog):
+    """How many days each period has, by its first."""
+    last_day = datetime.date.fromisoformat(max(event["time"] for event in rows_of(catalog.decode()))[:10])
+    bounds = [datetime.date.fromisoformat(start).toordinal() for start in PERIOD_STARTS] + [last_day.toordinal() + 1]
+    return {start: bounds[at + 1] - bounds[at] for at, start in enumerate(PERIOD_STARTS)}
 
-last_day = datetime.date.fromisoformat(max(event["time"] for event in rows_of(catalog.decode()))[:10])
-bounds = [datetime.date.fromisoformat(start).toordinal() for start in PERIOD_STARTS] + [last_day.toordinal() + 1]
-days = {start: bounds[at + 1] - bounds[at] for at, start in enumerate(PERIOD_STARTS)}
 
-# The chosen magnitudes are below all the cutoffs, among them, above them, and above every event.
-for min_mag in (None, -50, 36, 40, 45, 65, 99):
-    options = [] if min_mag is None else ["--min-mag", str(min_mag / 10)]
-    periods, comparisons = plain_estimates(cells, days, -math.inf if min_mag is None else min_mag)
-    expect_numbers(
-        printed_rows("periods", catalog, *options),
-        ["segment", "depth_km", "from"],
-        {"cutoff": 1, "complete": 0, "b": 2, "b_error": 3, "min_mag": 1, "rate": 2, "rate_error": 2},
-        periods,
+def check_counts(catalog, cells):
+    expected = plain_counts(cells)
+    assert len(expected) > 500
+    assert program_counts(catalog) == expected, "the counts differ from the plain version's"
+
+
+def check_cutoffs_slopes_and_rates(catalog, cells, days):
+    # The chosen magnitudes are below all the cutoffs, among them, above them, and above every event.
+    for min_mag in (None, -50, 36, 40, 45, 65, 99):
+        options = [] if min_mag is None else ["--min-mag", str(min_mag / 10)]
+        periods, comparisons = plain_estimates(cells, days, -math.inf if min_mag is None else min_mag)
+        expect_numbers(
+            printed_rows("periods", catalog, *options),
+            ["segment", "depth_km", "from"],
+            {"cutoff": 1, "complete": 0, "b": 2, "b_error": 3, "min_mag": 1, "rate": 2, "rate_error": 2},
+            periods,
+        )
+        expect_numbers(
+            printed_rows("comparisons", catalog, *options),
+            ["segment", "depth_km", "before", "after"],
+            {"min_mag": 1, "n_before": 0, "n_after": 0, "rate_before": 2, "rate_after": 2, "p": 4},
+            comparisons,
+        )
+
+
+def check_only_atacama_rose(catalog):
+    # Every segment has far more events on record in each period, but only one really woke up.
+    changed = [
+        (row["segment"], row["depth_km"], row["after"], row["verdict"])
+        for row in printed_rows("comparisons", catalog)
+        if row["min_mag"] and row["verdict"] != "no clear change"
+    ]
+    assert changed == [("Atacama", band, "2014-01-01", "rose") for band in ("<70", "70-300")], changed
+
+
+def check_each_later_period_has_a_row(catalog, cells, days):
+    listed = [(row["segment"], row["depth_km"], row["after"], row["verdict"]) for row in printed_rows("comparisons", catalog)]
+    series = [(name, band) for name in ("Tarapacá", "Atacama", "Maule") for band in ("<70", "70-300", ">=300")]
+    _, comparisons = plain_estimates(cells, days, -math.inf)
+    compared = {(name, band, after) for name, band, _, after in comparisons}
+    assert [row[:3] for row in listed] == [(*each, start) for each in series for start in PERIOD_STARTS[1:]], listed
+    assert all((row[3] == "not compared") == (row[:3] not in compared) for row in listed), listed
+
+
+def check_blank_depths_matter_only_to_bands(catalog):
+    # Older rows often lack a depth.
+    blanked = b"".join(
+        re.sub(rb",[^,]*(,[^,]*)$", rb",\1", row) if row < b"2014" and at % 10 < 3 else row
+        for at, row in enumerate(catalog.splitlines(keepends=True))
     )
-    expect_numbers(
-        printed_rows("comparisons", catalog, *options),
-        ["segment", "depth_km", "before", "after"],
-        {"min_mag": 1, "n_before": 0, "n_after": 0, "rate_before": 2, "rate_after": 2, "p": 4},
-        comparisons,
-    )
+    assert blanked.count(b",,") > 1000
+    for name in ("periods", "comparisons", "counts"):
+        assert printed_rows(name, blanked, "--depths", "none") == printed_rows(name, catalog, "--depths", "none"), name
 
-# Every segment has far more events on record in each period, but only one really woke up.
-changed = [
-    (row["segment"], row["depth_km"], row["after"], row["verdict"])
-    for row in printed_rows("comparisons", catalog)
-    if row["min_mag"] and row["verdict"] != "no clear change"
-]
-assert changed == [("Atacama", band, "2014-01-01", "rose") for band in ("<70", "70-300")], changed
 
-# Each period but the first has a row, even if there are too few events to compare it.
-listed = [(row["segment"], row["depth_km"], row["after"], row["verdict"]) for row in printed_rows("comparisons", catalog)]
-series = [(name, band) for name in ("Tarapacá", "Atacama", "Maule") for band in ("<70", "70-300", ">=300")]
-compared = {(name, band, after) for name, band, _, after in comparisons}
-assert [row[:3] for row in listed] == [(*each, start) for each in series for start in PERIOD_STARTS[1:]], listed
-assert all((row[3] == "not compared") == (row[:3] not in compared) for row in listed), listed
+def check_ditto_marks_are_refused(catalog):
+    notes = {1: b"note", 1000: b'"', 3000: b'"'}
+    noted = b"".join(row + b"," + notes.get(at + 1, b"") + b"\n" for at, row in enumerate(catalog.splitlines()))
+    pathlib.Path("noted.csv").write_bytes(noted)
 
-# Older rows often lack a depth, which only matters to depth bands.
-blanked = b"".join(
-    re.sub(rb",[^,]*(,[^,]*)$", rb",\1", row) if row < b"2014" and at % 10 < 3 else row
-    for at, row in enumerate(catalog.splitlines(keepends=True))
-)
-assert blanked.count(b",,") > 1000
-for name in ("periods", "comparisons", "counts"):
-    assert printed_rows(name, blanked, "--depths", "none") == printed_rows(name, catalog, "--depths", "none"), name
+    # The cores read a file at once, and a pipe in order.
+    for source in ("noted.csv", [noted]):
+        outcome = run(source, folder=EXAMPLE)
+        assert (outcome.exit_code, outcome.stdout) == (1, "") and "catalog: line 1000: " in outcome.stderr, outcome.stderr
 
-# Ditto marks are refused, whether the cores read a file at once or a pipe in order.
-notes = {1: b"note", 1000: b'"', 3000: b'"'}
-noted = b"".join(row + b"," + notes.get(at + 1, b"") + b"\n" for at, row in enumerate(catalog.splitlines()))
-pathlib.Path("noted.csv").write_bytes(noted)
-for source in ("noted.csv", [noted]):
-    outcome = run(source, folder=EXAMPLE)
-    assert (outcome.exit_code, outcome.stdout) == (1, "") and "catalog: line 1000: " in outcome.stderr, outcome.stderr
 
-# Five million events, which is more than any regional catalog has.
-copies = 100
-header, body = catalog.split(b"\n", 1)
-multiplied = {key: (exactly * copies, at_least * copies) for key, (exactly, at_least) in expected.items()}
-assert program_counts(header + b"\n" + body * copies) == multiplied, "the large catalog's counts differ"
+def check_five_million_events(catalog, cells):
+    # That's more than any regional catalog has.
+    copies = 100
+    header, body = catalog.split(b"\n", 1)
+    multiplied = {key: (exactly * copies, at_least * copies) for key, (exactly, at_least) in plain_counts(cells).items()}
+    assert program_counts(header + b"\n" + body * copies) == multiplied, "the large catalog's counts differ"
+
+
+def main():
+    catalog = subprocess.check_output([sys.executable, EXAMPLE / "make_catalog.py"])
+    cells, days = plain_cells(catalog), period_days(catalog)
+    check_counts(catalog, cells)
+    check_cutoffs_slopes_and_rates(catalog, cells, days)
+    check_only_atacama_rose(catalog)
+    check_each_later_period_has_a_row(catalog, cells, days)
+    check_blank_depths_matter_only_to_bands(catalog)
+    check_ditto_marks_are_refused(catalog)
+    check_five_million_events(catalog, cells)
+
+
+main()
