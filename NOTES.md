@@ -25,7 +25,6 @@
 
 ## Other rules
 **Reading the files**
-- A magnitude that's halfway between two tenths rounds up.
 - A depth or a magnitude may be blank. Any other bad value stops the run and names its line, whatever
   the options. That includes a magnitude that rounds outside -5.0 to 9.9 and a depth outside -10 to
   1000 km, so that placeholders such as -9.9 aren't counted.
@@ -38,13 +37,11 @@
 - In the segments, the changes and the windows, no two columns may have one name, even if they aren't
   used.
 - A column that isn't used may be in any encoding, such as Latin-1. A segment's name has to be UTF-8.
-- Repeated rows are separate events.
 
 **Segments, periods and windows**
 - Capitals tell segments' names apart. Spaces around a name don't, nor does how an accent was typed.
 - A segment that crosses longitude 180 needs a box on each side.
 - A repeated change date counts once. A period that lies outside the covered days isn't shown.
-- A date that's given is trusted, however far it is from the nearest row within the dates.
 - A window's `km` may have decimals. A larger magnitude may have a smaller window.
 - "To within a meter" errs toward near, for aftershocks and for pauses: up to 96 cm beyond `km` is
   within it, and over a meter beyond isn't.

@@ -2,14 +2,59 @@
 
 More instruments detect more small earthquakes, which can make a quiet fault seem to be waking up.
 This command finds the smallest magnitude that a network reliably recorded in each period, and then
-compares activity above it, for each fault segment and depth band.
+compares activity above it, for each fault segment and depth band. You give it a catalog, the fault's
+segments, and the dates when the network changed.
+
+## A first run
+These commands build the program, make up a catalog in which only Atacama's rate really changes, and
+print the report. Each `…` stands for rows that are left out here.
 
     stet build
     python3 example/make_catalog.py > tmp/catalog.csv
     tmp/main tmp/catalog.csv --segments example/segments.csv --changes example/changes.csv
 
-In that made-up catalog, Tarapacá's shallow events go from 249 to 6,169 a period, and the report
-says "no clear change". Only Atacama, whose rate really doubles, is said to have risen.
+    Counted 47876 of 50000 events, from 2000-01-01 through 2023-12-31.
+    Left out: 0 outside those dates, 2124 outside the segments, 0 with no depth or magnitude.
+
+    Cutoffs and slopes, with yearly rates from the highest cutoff of each segment and depth band
+    segment   depth_km  from        through     events  cutoff  complete     b  b_error  min_mag   rate  rate_error  note
+    Tarapacá  <70       2000-01-01  2006-12-31     249     4.2       106  1.12    0.109      4.2  15.14        1.47
+    Tarapacá  <70       2007-01-01  2013-12-31    1110     3.7       373  1.05    0.054      4.2  16.43        1.53
+    Tarapacá  <70       2014-01-01  2023-12-31    6169     3.1      2078  0.99    0.022      4.2  16.50        1.28
+    …
+
+    Each period against the one before, from the higher of their two cutoffs
+    segment   depth_km  before      after       min_mag  n_before  n_after  rate_before  rate_after       p  verdict
+    Tarapacá  <70       2000-01-01  2007-01-01      4.2       106      115        15.14       16.43  0.5906  no clear change
+    Tarapacá  <70       2007-01-01  2014-01-01      3.7       373      541        53.28       54.11  0.8467  no clear change
+    …
+    Atacama   <70       2000-01-01  2007-01-01      4.2       157      151        22.43       21.57  0.7758  no clear change
+    Atacama   <70       2007-01-01  2014-01-01      3.6       576     1768        82.28      176.82  0.0000  rose
+    …
+
+- The **cutoff** is the smallest magnitude that was reliably recorded. As the network grew, Tarapacá's
+  shallow cutoff fell from 4.2 to 3.1, and its events on record went from 249 to 6,169.
+- The **rate** is the events a year from `min_mag` up. Counted from 4.2, which all three networks
+  recorded in full, Tarapacá's stayed between 15 and 17.
+- The **verdict** compares two periods from the higher of their cutoffs. Tarapacá shows "no clear
+  change". Atacama "rose" in 2014, from 82 to 177 events a year of magnitude 3.6 and up.
+
+Give `--windows` if your catalog has aftershocks, and read the [limits](#limits) before you trust a
+verdict, since several common flaws in a catalog give a false one with no warning.
+
+## What's proved, and what's only tested
+The compiler proves these rules for every input, each for one stage of the program:
+- The fast code's count at every magnitude equals that from taking one event at a time.
+- An event that's been read is counted once, in one segment, depth band and period, or is left out once.
+- The step that compares two periods counts no event below the higher of their cutoffs.
+- No slope is estimated from too few events.
+- The aftershocks are those that checking every pair of events gives, and taking them out never makes
+  a rise or a fall.
+
+Reading numbers from the files, joining the stages, judging where the counts look complete, the values
+of distances, slopes, rates and p, and printing the report are only tested, on made-up catalogs and no
+real one. No proof covers the whole run, rules out a panic, or shows that a verdict is true of the
+fault. [The proofs](#the-proofs-in-detail) and [the tests](#the-tests-in-detail) are listed below.
 
 ## Input
 All the files are CSV with a header. Other columns are ignored, and so is the order of the rows,
@@ -24,19 +69,15 @@ apart from the segments'.
 
 A lone `"`, as a ditto mark, would open a quoted cell and swallow the rows up to the next one. So in all
 four files, a quoted cell is refused if it holds a line break and its opening quote is directly followed
-by a comma or a line ending. The message names that quote's line. Other quoted cells may span lines, so
-**other stray quotes can still pair up,** as `"a` and a later `b"` do, and the rows between them are lost.
-
-The catalog has to be on one magnitude scale. Scales aren't converted, and a shift of 0.1, as at a
-change to the network, can look like a rise.
+by a comma or a line ending. The message names that quote's line. Other quoted cells may span lines.
 
 | Option | |
 |-|-|
 | `--depths 70,300` | The boundaries between depth bands, or `none`. A boundary belongs to the deeper band |
 | `--from DATE`, `--through DATE` | The days that the catalog covers. By default they're the first and last rows' days |
 | `--min-events 50` | The fewest events at or above a cutoff that give a slope |
-| `--margin 0.2` | What's added to the lowest magnitude that looks complete. Raise it if the network loses small events gradually, or a better network can look like a rise |
-| `--min-mag MAG` | Gives the rates from this magnitude up, unless a cutoff is higher. It's in whole tenths from -5.0 to 9.9. See [Rates from one magnitude](#rates-from-one-magnitude) |
+| `--margin 0.2` | What's added to the lowest magnitude that looks complete. See [False rises](#false-rises) for when to raise it |
+| `--min-mag MAG` | Gives the rates from this magnitude up, unless a cutoff is higher, so that you can read along the fault. It's in whole tenths from -5.0 to 9.9 |
 | `--pause-mag 7.0` | With `--windows`, the smallest magnitude that pauses the segments near it, or `none` |
 | `--csv TABLE` | Prints only `periods`, `comparisons`, `counts` (at every magnitude) or, with `--windows`, `pauses`, as CSV |
 
@@ -47,27 +88,27 @@ The rows can't say which days were covered if there's a gap among them, as after
 historic earthquake. So unless both `--from` and `--through` are given, a catalog is refused if two
 rows' UTC days, with none between them, are more than 365 days apart. The message names the latest
 such gap. Rows outside the dates don't count here, but rows that are left out for another reason do.
-A stray row within a year of the others isn't noticed, so give both dates if you can.
 
-It exits with 1 for a gap or a mistake in a file, 2 for a wrong option or a file that can't be read,
-and 3 if output was lost, or 141 if that's because a pipe was closed.
+The command exits with 1 for a gap or a mistake in a file, 2 for a wrong option or a file that can't
+be read, and 3 if output was lost, or 141 if that's because a pipe was closed.
 
 ## Reading the report
 - The summary says how many rows were left out, and why. If any had no depth or magnitude, a third
-  line says how many each period lost. A period that lost a larger share than the others has rates
-  that are too low beside theirs.
+  line says how many each period lost.
 - **cutoff** is the magnitude of completeness, and **complete** is the count at or above it.
-  Magnitudes are rounded to 0.1. From the commonest one up, the command looks for the first whose
-  slope holds steady over the next 0.4 (Woessner and Wiemer, 2005) and whose counts fit that slope
-  (Kolmogorov-Smirnov), and adds the margin. It can still be too low: see [False rises](#false-rises).
+  Magnitudes are rounded to 0.1, and a half goes up. From the commonest one up, the command looks for
+  the first whose slope holds steady over the next 0.4 (Woessner and Wiemer, 2005) and whose counts fit
+  that slope (Kolmogorov-Smirnov), and adds the margin.
 - **b** is the maximum-likelihood Gutenberg-Richter slope, and **b_error** its standard error.
 - **rate** is the events a year at or above **min_mag**, with its Poisson standard error. In the
   first table, min_mag is the highest cutoff of that segment and band, so all its rates compare. In
   the second, it's the higher cutoff of the two periods, which are named by their first days.
-  `--min-mag` can raise both. A period with no such event has a rate of 0.00, and the error that one
-  event would have.
-- **verdict** is "rose" or "fell" if an exact binomial test gives **p** below 0.01. That assumes
-  independent events, so give `--windows` if the catalog has aftershocks.
+  A period with no such event has a rate of 0.00, and the error that one event would have. A period
+  with no cutoff has no rate.
+- `--min-mag` can raise min_mag in both tables. Errors, `independent`, `n_before`, `n_after`, p and
+  verdicts go with the rates. No row of the catalog is left out for it, so the other numbers don't change.
+- **verdict** is "rose" or "fell" if an exact binomial test gives **p** below 0.01. The two
+  "depends" verdicts below leave the row's numbers and p as they are.
 - **depends on aftershocks** takes the place of "rose" or "fell", with `--windows`, unless the same test
   gives that verdict with the aftershocks included, from the same min_mag and over the same unpaused
   days. So aftershocks can withhold a verdict, but never make one.
@@ -80,41 +121,6 @@ and 3 if output was lost, or 141 if that's because a pipe was closed.
 - **not compared** means that the `after` period has no cutoff, or that no earlier one has. Each period
   but the first has exactly one row as `after`, in each segment and band. Its `before` is the last
   earlier period with a cutoff, or in these rows, which have no numbers, the period just before it.
-  The largest changes can end up here, so look at their `events` in the first table.
-
-The two "depends" verdicts leave the row's numbers and p as they are. **Either can hide a real change,**
-as when a fault gets so busy that its windows are crowded, or really gains small events alone.
-
-**A network has to cover each segment evenly.** If it misses small events in one part, the cutoff can
-come out too low, and a steady fault then seems to rise when the network spreads there. The rule on
-small events misses many such cases. So split the segment where the coverage differs, or raise
-`--min-mag` to what its worst part records in full.
-
-## False rises
-A network loses small events gradually, and those that it misses above its cutoff can make a better
-network look like a rise. That's likeliest with few events or a steep slope.
-
-test/false_rises.py simulates steady faults over two equal periods, with a network that covers them
-evenly and reaches 0.6 of a magnitude lower in the second. Detection follows a normal curve, and goes
-from 16% to 84% over the **width**, in magnitudes. **Events** is how many the first period has on
-average. These are the shares that "rose", **of the pairs that were compared**:
-
-| Width | `--margin` | Events | Slope 1.0 | Slope 1.2 | Slope 1.5 |
-|-|-|-|-|-|-|
-| 0.6 | 0.2 | 100 | 6.7% (137 of 2041) | 11.5% (127 of 1105) | 30.4% (112 of 368) |
-| 0.6 | 0.2 | 300 | 2.7% (86 of 3206) | 2.9% (86 of 2987) | 5.2% (116 of 2212) |
-| 0.6 | 0.2 | 1000 | 2.1% (21 of 1000) | 1.9% (19 of 996) | 3.4% (32 of 939) |
-| 0.8 | 0.2 | 100 | 19.4% (363 of 1874) | 38.9% (442 of 1137) | 61.3% (312 of 509) |
-| 0.8 | 0.2 | 1000 | 5.2% (52 of 1000) | 7.9% (77 of 980) | 12.2% (109 of 890) |
-| 1.0 | 0.2 | 100 | 38.8% (700 of 1802) | 57.6% (712 of 1237) | 73.3% (562 of 767) |
-| 1.0 | 0.2 | 1000 | 11.5% (115 of 997) | 18.1% (174 of 963) | 31.8% (263 of 827) |
-| 0.6 | 0.5 | 300 | 0.2% (5 of 2051) | 0.2% (2 of 860) | 0.0% (0 of 113) |
-| 1.0 | 0.5 | 300 | 4.0% (70 of 1769) | 8.5% (70 of 821) | 22.0% (56 of 255) |
-| 1.0 | 0.5 | 1000 | 2.3% (22 of 944) | 3.1% (23 of 746) | 6.1% (21 of 344) |
-
-Each figure comes from 10,000 faults with 100 events, 3,330 with 300, or 1,000 with 1000. Those that
-aren't in its count were "not compared". `--margin 0.5` helps, but it leaves half as many events at a
-slope of 1.0, and fewer pairs to compare.
 
 ## Aftershocks
 Aftershocks can make a steady fault seem to change. `--windows` keeps them out of the rates:
@@ -146,7 +152,29 @@ Without `--csv pauses` it prints the report, where Atacama is still the only seg
 - The periods table gains **days**, which are the unpaused ones, and **independent**, the count behind
   the rate. `--csv pauses` lists each pause that has a covered day, trimmed to those days.
 
-The limits:
+## Limits
+**The catalog is taken at its word.** Each of these can give a false change, with no warning.
+- Days with no data count as quiet days. That's so for an outage of up to a year, a segment whose rows
+  start late, and a `--from` or `--through` that's far beyond the rows. A stray row within a year of
+  the others isn't noticed either, so give both dates if you know them.
+- Repeated rows count twice, as when two downloads overlap.
+- A magnitude of 0.0 that means "unknown" is counted as real.
+- Mine blasts count as earthquakes, since a download's `type` column is ignored.
+- The catalog has to be on one magnitude scale. Scales aren't converted, and a shift of 0.1, as at a
+  change to the network, can look like a rise.
+- Going from one decimal to two in the magnitudes adds 1.2% to the rates, since a half rounds up. That
+  made a false rise with 300,000 events, but not with 100,000.
+- Stray quotes other than ditto marks can pair up, as `"a` and a later `b"` do, and the rows between
+  them are lost.
+
+**A cutoff can be too low,** and a better network then looks like a rise.
+- A network has to cover each segment evenly. If it misses small events in one part, a steady fault
+  seems to rise when the network spreads there. The rule on small events misses many such cases. So
+  split the segment where the coverage differs, or raise `--min-mag` to what its worst part records in full.
+- A network loses small events gradually, and may miss some above its cutoff. That's likeliest to matter
+  with few events or a steep slope, and raising `--margin` helps, as the table [below](#false-rises) shows.
+
+**Aftershocks can mislead,** since p assumes independent events. `--windows` has limits of its own.
 - Aftershocks that outlast their window, or lie beyond it, can still look like a rise.
 - Crowded windows understate a real rise, since the busier a fault is, the more of its ordinary events
   fall in one. They can even make the rate go down, but that isn't called "fell".
@@ -154,47 +182,47 @@ The limits:
 - Earthquakes before the catalog starts are unseen, as are those outside its area. Their aftershocks
   count, and they pause nothing. So supply earlier rows if you have them, and set `--from`.
 
-## Rates from one magnitude
-Each segment and band has its rates from its own cutoffs. To read along the fault, choose a magnitude:
+**The report can hide a real change, or be misread.**
+- Either "depends" verdict can hide one, as when a fault gets so busy that its windows are crowded, or
+  really gains small events alone.
+- The largest changes can end up "not compared", so look at their `events` in the first table.
+- A higher `--min-mag` leaves fewer events, so a real change is likelier to get "no clear change".
+- `--min-mag` never lowers min_mag, and gives no warning when it's below a cutoff. With `--min-mag 4.0`,
+  the example's shallow rates in the first table are still from 4.2, as are the comparisons with the
+  first period. So check a row's min_mag before you quote its rate.
+- A period that lost a larger share of its rows to blank depths or magnitudes has rates that are too
+  low beside the others'. Only the summary's third line shows that.
 
-    tmp/main tmp/catalog.csv --segments example/segments.csv --changes example/changes.csv \
-      --windows example/windows.csv --min-mag 4.5
+**A few inputs take much more time or memory.**
+- With `--windows`, every row is kept, which takes about 300 MB a million.
+- Each box is checked against all the others, which takes 0.5 s for 10,000 and 5 s for 40,000.
+- A row is held whole, so a quote that's never closed takes about three times the size of the rest of
+  the file.
 
-Both tables then give the events a year of magnitude 4.5 and up, and the report ends:
+### False rises
+test/false_rises.py simulates steady faults over two equal periods, with a network that covers them
+evenly and reaches 0.6 of a magnitude lower in the second. Detection follows a normal curve, and goes
+from 16% to 84% over the **width**, in magnitudes. **Events** is how many the first period has on
+average. These are the shares that "rose", **of the pairs that were compared**:
 
-    Each period against the one before, from min_mag
-    segment   depth_km  before      after       min_mag  n_before  n_after  rate_before  rate_after       p  verdict
-    Tarapacá  <70       2000-01-01  2007-01-01      4.5        42       49         6.00        7.00  0.5296  no clear change
-    Tarapacá  <70       2007-01-01  2014-01-01      4.5        49       73         7.00        7.30  0.8957  no clear change
-    Tarapacá  70-300    2000-01-01  2007-01-01                                                               not compared
-    Tarapacá  70-300    2007-01-01  2014-01-01      4.5        14       24         2.00        2.40  0.7117  no clear change
-    Tarapacá  >=300     2000-01-01  2007-01-01                                                               not compared
-    Tarapacá  >=300     2007-01-01  2014-01-01                                                               not compared
-    Atacama   <70       2000-01-01  2007-01-01      4.5        59       63         9.99       10.67  0.7861  no clear change
-    Atacama   <70       2007-01-01  2014-01-01      4.5        63      216        10.67       21.60  0.0000  rose
-    Atacama   70-300    2000-01-01  2007-01-01                                                               not compared
-    Atacama   70-300    2007-01-01  2014-01-01      4.5        17       61         2.88        6.10  0.0055  rose
-    Atacama   >=300     2000-01-01  2007-01-01                                                               not compared
-    Atacama   >=300     2007-01-01  2014-01-01                                                               not compared
-    Maule     <70       2000-01-01  2007-01-01      4.5        79       59        11.28       12.27  0.6877  no clear change
-    Maule     <70       2007-01-01  2014-01-01      4.5        59      124        12.27       12.40  1.0000  no clear change
-    Maule     70-300    2000-01-01  2007-01-01                                                               not compared
-    Maule     70-300    2007-01-01  2014-01-01      4.5        12       47         2.49        4.70  0.0568  no clear change
-    Maule     >=300     2000-01-01  2007-01-01                                                               not compared
-    Maule     >=300     2007-01-01  2014-01-01                                                               not compared
+| Width | `--margin` | Events | Slope 1.0 | Slope 1.2 | Slope 1.5 |
+|-|-|-|-|-|-|
+| 0.6 | 0.2 | 100 | 6.7% (137 of 2041) | 11.5% (127 of 1105) | 30.4% (112 of 368) |
+| 0.6 | 0.2 | 300 | 2.7% (86 of 3206) | 2.9% (86 of 2987) | 5.2% (116 of 2212) |
+| 0.6 | 0.2 | 1000 | 2.1% (21 of 1000) | 1.9% (19 of 996) | 3.4% (32 of 939) |
+| 0.8 | 0.2 | 100 | 19.4% (363 of 1874) | 38.9% (442 of 1137) | 61.3% (312 of 509) |
+| 0.8 | 0.2 | 1000 | 5.2% (52 of 1000) | 7.9% (77 of 980) | 12.2% (109 of 890) |
+| 1.0 | 0.2 | 100 | 38.8% (700 of 1802) | 57.6% (712 of 1237) | 73.3% (562 of 767) |
+| 1.0 | 0.2 | 1000 | 11.5% (115 of 997) | 18.1% (174 of 963) | 31.8% (263 of 827) |
+| 0.6 | 0.5 | 300 | 0.2% (5 of 2051) | 0.2% (2 of 860) | 0.0% (0 of 113) |
+| 1.0 | 0.5 | 300 | 4.0% (70 of 1769) | 8.5% (70 of 821) | 22.0% (56 of 255) |
+| 1.0 | 0.5 | 1000 | 2.3% (22 of 944) | 3.1% (23 of 746) | 6.1% (21 of 344) |
 
-- Errors, `independent`, `n_before`, `n_after`, p and verdicts go with the rates. No row of the catalog
-  is left out for it, so the other numbers don't change, and a period with no cutoff still has no rate.
-- **It never lowers min_mag,** since below a cutoff a better network would look like a rise. With
-  `--min-mag 4.0`, the example's shallow rates in the first table are still from 4.2, as are the
-  comparisons with the first period. So check a row's min_mag before you quote its rate.
-- A higher magnitude leaves fewer events, so a real change is likelier to get "no clear change".
+Each figure comes from 10,000 faults with 100 events, 3,330 with 300, or 1,000 with 1000. Those that
+aren't in its count were "not compared". `--margin 0.5` helps, but it leaves half as many events at a
+slope of 1.0, and fewer pairs to compare.
 
-## What's proved
-Each proof covers one stage between the file and the report. None covers the whole run, or rules out
-a panic. They show that the rules are followed, and not that a verdict is true of the fault: a cutoff
-that's too low can give a false rise, and crowded windows can hide a real one.
-
+## The proofs in detail
 For speed, most rows are read and counted many at a time, by "vector code". The rest are read singly.
 
 **Reading**
@@ -263,7 +291,8 @@ For speed, most rows are read and counted many at a time, by "vector code". The 
 - A segment and band's min_mag for the first table is its highest cutoff, or `--min-mag` if that's
   higher. With no cutoff there's none.
 
-## What's only tested
+## The tests in detail
+These jobs are only tested:
 - Parsing: the options and the small files, finding a catalog's header, rows and cells, lining up
   their digits, and reading a row by itself, which includes rounding its magnitude. So is refusing ditto
   marks, and that a piece that's read in order ends within a row only if it has a mistake.
@@ -289,6 +318,9 @@ a separate version in exact fractions.
 The ranges of the values, that a span doesn't end before it starts, and that a rate has at least one
 day, are checked at run time.
 
+The tests of the whole command are in src/end_to_end/, with a file for each rule, and src/main.tests
+has their setup. `stet prove` checks the proofs, and `stet test --scripts` runs all the tests.
+
 ## Speed
 These are for four cores, with the file in the system's cache. example/make_load.py makes the catalogs.
 
@@ -306,11 +338,9 @@ Each core reads its own pieces of the file (src/reading.stet). Vector code then 
   and a row whose needed cells don't end within its first 64 bytes.
 - A pipe is read by one core at a time, at about 1.5 GB a second. A file is read that way too, from
   the start, if it has a mistake, or if a piece would end in a quoted cell or a row of over 1 KB.
-- A catalog that isn't in order of time, or the reverse, takes 14 MB. A row is held whole, so a quote
-  that's never closed takes about three times the size of the rest of the file.
-- Each box is checked against all the others, which takes 0.5 s for 10,000 and 5 s for 40,000.
+- A catalog that isn't in order of time, or the reverse, takes 14 MB.
 
-With `--windows`, every row is read by the plain reader and kept, which takes about 300 MB a million.
-Each magnitude's events go in a k-d tree (aftershocks, nearby). A million events, a third of them in
-one sequence, take under 2 s with the example's windows, from a file or a pipe, and the slowest windows
-that were tried took 4 s. 20 million events take 22 s and 6 GB.
+With `--windows`, every row is read by the plain reader, and each magnitude's events go in a k-d tree
+(aftershocks, nearby). A million events, a third of them in one sequence, take under 2 s with the
+example's windows, from a file or a pipe, and the slowest windows that were tried took 4 s. 20 million
+events take 22 s and 6 GB.

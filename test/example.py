@@ -11,7 +11,7 @@ import sys
 from decimal import Decimal
 from fractions import Fraction
 
-from common import EXAMPLE, read_csv, rows_of, run, table
+from common import EXAMPLE, ROOT, read_csv, rows_of, run, table
 
 PERIOD_STARTS = ["2000-01-01", "2007-01-01", "2014-01-01"]
 
@@ -125,6 +125,19 @@ def period_days(catalog):
     return {start: bounds[at + 1] - bounds[at] for at, start in enumerate(PERIOD_STARTS)}
 
 
+def check_readme_shows_what_is_printed(catalog):
+    readme = (ROOT / "README.md").read_text(encoding="utf-8").replace("\\\n", "")
+    command = "tmp/main tmp/catalog.csv --segments example/segments.csv --changes example/changes.csv"
+    examples = re.findall(rf"^    {command}(.*)\n\n((?:    .*\n|\n)+)", readme, re.MULTILINE)
+    assert len(examples) == readme.count("tmp/main") > 0
+    for words, shown in examples:
+        options = [ROOT / word if word.startswith("example/") else word for word in words.split()]
+        outcome = run([catalog], *options, folder=EXAMPLE)
+        lines = [line.strip() for line in shown.strip().splitlines()]
+        pattern = "".join(r"(?:.*\n)+" if line == "…" else re.escape(line) + r"\n" for line in lines)
+        assert re.fullmatch(pattern, outcome.stderr + outcome.stdout), (words, outcome)
+
+
 def check_counts(catalog, cells):
     expected = plain_counts(cells)
     assert len(expected) > 500
@@ -202,6 +215,7 @@ def check_five_million_events(catalog, cells):
 def main():
     catalog = subprocess.check_output([sys.executable, EXAMPLE / "make_catalog.py"])
     cells, days = plain_cells(catalog), period_days(catalog)
+    check_readme_shows_what_is_printed(catalog)
     check_counts(catalog, cells)
     check_cutoffs_slopes_and_rates(catalog, cells, days)
     check_only_atacama_rose(catalog)
